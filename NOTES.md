@@ -1,0 +1,28 @@
+# Notes
+
+## Open questions
+SPEC.md is a brief, so each of these was decided here. An inspection engineer should confirm them.
+
+- **Should a thicker reading count as an inspection?** It does, as one that found no loss. The wall
+  stays at its thinnest reading, the recent rate is zero, and the lifetime rate governs. So it can
+  move a deadline later, just as an unchanged reading would. The tube is marked for the engineer.
+- **How cautious is an estimate?** An unmeasured tube is taken to be as bad as the worst of the
+  measured tubes nearest to it, with no further margin.
+- **What if a bundle has no readings, or shows no loss?** It has no remaining life to take a
+  fraction of. So each exchanger also has a longest interval between inspections.
+- **What if the calendar ends before a deadline?** The work goes on the last shutdown's list, marked
+  provisional, since a later shutdown may never be added.
+- **Who uses one server?** One refinery, with one calendar. Everyone who has an account sees it all.
+
+## Rules that must always hold
+1. The faster of a tube's recent and lifetime thinning rates governs its life.
+2. A thicker reading never means that metal grew back.
+3. A tube that nobody measured is never given longer than a measured tube beside it.
+4. Each plugged tube counts exactly once toward the limit, however often it's reported.
+5. Work is planned for the last shutdown that starts by its deadline. If none does, it's shown as
+   overdue, and never dropped.
+6. Postponing a shutdown flags every exchanger whose deadline it would pass.
+7. Only an engineer sets limits and shutdown dates, and an inspector's report is never lost or
+   rewritten.
+
+## Other rules
