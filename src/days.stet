@@ -1,0 +1,21 @@
+// Calendar days. They're numbers, so that deadlines are plain arithmetic, and clients see them as
+// dates such as 2027-03-01.
+import time
+
+// The count of days since 1970-01-01, for a date in the years 0 to 9999.
+pub type Day = distinct Int where -719_528 <= it <= 2_932_896
+
+pub Day is Shown {
+  fn text(self) -> Text { "{time.Date.from_day_number(Int(self))}" }
+}
+
+pub Day is FromText {
+  misfit = "must be a date, such as 2027-03-01"
+  fn read(text: Str) -> Day? { Day((try time.Date.parse(text)).day_number()) }
+}
+
+// The day in UTC.
+pub fn day_of(moment: Moment) -> Day { Day(time.date(moment).day_number()) }
+
+expect Day.read("1970-01-02") == Day(1) and "{Day(-1)}" == "1969-12-31"
+expect Day.read("2027-02-29") is none
