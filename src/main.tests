@@ -4,10 +4,20 @@ import server/scenarios { Reply, TestClient, anonymous, as_user, kill, start }
 
 with scenarios
 
-fn with_server(scene: fn()) { scenarios.run(main, scene) }
+fn with_server(scene: fn()) {
+  scenarios.run(main, settings: ["ADMIN_NAME=ada", "ADMIN_PASSWORD=ada password"], scene)
+}
 
-fn sign_up(name: Str) -> TestClient {
-  as_user(name).with_login(anonymous().post("/join", "name={name}&password={name}+password", :form))
+fn try_login(name: Str, password: Str) -> Reply {
+  anonymous().post("/login", json.object().put("name", name).put("password", password).finish())
+}
+
+fn log_in(name: Str) -> TestClient { as_user(name).with_login(try_login(name, "{name} password")) }
+
+fn hire(name: Str, role: Str) -> TestClient {
+  body = json.object().put("name", name).put("password", "{name} password").put("role", role)
+  expect log_in("ada").post("/accounts", body.finish()).status() == 201
+  log_in(name)
 }
 
 fn add_shutdown(client: TestClient, name: Str, starts_on: Str, ends_on: Str) -> Reply {
@@ -15,11 +25,43 @@ fn add_shutdown(client: TestClient, name: Str, starts_on: Str, ends_on: Str) -> 
   client.post("/shutdowns", body.finish())
 }
 
+// ## Accounts
+
+test "only an admin gives out accounts, and removing one ends its sessions" {
+  with_server(() => {
+    eve = hire("eve", "engineer")
+    new_admin = `{"name":"mal","password":"mal password","role":"admin"}`
+    expect anonymous().post("/accounts", new_admin).status() == 401
+    expect eve.post("/accounts", new_admin).status() == 403
+
+    ada = log_in("ada")
+    expect ada.delete("/accounts/ada").status() == 403
+    expect ada.delete("/accounts/eve").status() == 204
+    expect add_shutdown(eve, "spring", "2028-03-01", "2028-03-20").status() == 401
+  })
+}
+
+test "people can change the password that they were given" {
+  with_server(() => {
+    change = `{"old_password":"ian password","password":"only ian knows"}`
+    expect hire("ian", "inspector").post("/password", change).status() == 200
+    expect try_login("ian", "ian password").status() == 401
+    expect try_login("ian", "only ian knows").status() == 200
+  })
+}
+
 // ## The calendar
+
+test "an inspector can't add a shutdown" {
+  with_server(() => {
+    ian = hire("ian", "inspector")
+    expect add_shutdown(ian, "spring", "2028-03-01", "2028-03-20").status() == 403
+  })
+}
 
 test "a shutdown needs its own name and days, even after a crash" {
   with_server(() => {
-    eve = sign_up("eve")
+    eve = hire("eve", "engineer")
     added = add_shutdown(eve, "spring", "2028-03-01", "2028-03-20")
     expect added.body == `{"name":"spring","starts_on":"2028-03-01","ends_on":"2028-03-20"}`
 

@@ -1,15 +1,16 @@
 // The routes for the shutdown calendar.
 import error
-import server/http { Created, Reply, Request, Response, SignedIn }
+import server/http { Created, Reply, Request, Response }
 import server/verbs { Verbs }
 import ./calendar { Shutdown }
+import ./roles { Engineer }
 import ./state { database }
 
 pub fn add_routes(edit router: http.Router<Text>) { router.write("POST /shutdowns", create) }
 
 // A shutdown may be in the past, so that old inspections can be entered.
-fn create(caller: SignedIn<Text>, request: Request, shutdown: Shutdown) -> Response {
-  database.write(request, caller, (state, _) => {
+fn create(engineer: Engineer, request: Request, shutdown: Shutdown) -> Response {
+  database.write(request, engineer.caller, (state, _) => {
     if state.shutdowns.has(shutdown.name) {
       fail error.conflict("a shutdown already has that name", code: "taken")
     }

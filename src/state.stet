@@ -3,6 +3,7 @@ import server/saved_state { Tx }
 import server/store
 import ./calendar { Period }
 import ./names { Name }
+import ./roles
 
 pub type State { pub shutdowns: store.Table<Name, Period> = store.Table() }
 pub State is store.Tables
@@ -15,6 +16,10 @@ pub State is saved_state.Stored {
   fn rules(before: State, after: State, edit tx: Tx) {
     // A new table won't compile until it's listed here.
     State { shutdowns } = after
+
+    is_engineer = tx.role >= roles.engineer_rank
+    same_calendar = shutdowns.all_changes(before.shutdowns, (_, _, _) => false)
+    tx.guard_rule("only an engineer changes the calendar", is_engineer or same_calendar)
 
     are_apart = shutdowns.all_changes(before.shutdowns, (name, _, changed) => {
       period = changed else return true
