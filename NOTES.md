@@ -26,3 +26,6 @@ SPEC.md is a brief, so each of these was decided here. An inspection engineer sh
    rewritten.
 
 ## Other rules
+- A tube that first reads thicker than nominal is given no more wall than nominal, but its losses
+  count from that first reading.
+- A tube whose wall is exactly at the minimum is worn out.

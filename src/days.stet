@@ -5,6 +5,8 @@ import time
 // The count of days since 1970-01-01, for a date in the years 0 to 9999.
 pub type Day = distinct Int where -719_528 <= it <= 2_932_896
 
+pub const last_day = Day(2_932_896)
+
 pub Day is Shown {
   fn text(self) -> Text { "{time.Date.from_day_number(Int(self))}" }
 }
@@ -17,5 +19,9 @@ pub Day is FromText {
 // The day in UTC.
 pub fn day_of(moment: Moment) -> Day { Day(time.date(moment).day_number()) }
 
+// Returns none if that's outside the years 0 to 9999.
+pub fn Day.plus_days(self, count: Int) -> Day? { Day.of(try Int(self).checked_add(count)) }
+
+expect "{last_day}" == "9999-12-31" and last_day.plus_days(1) is none
 expect Day.read("1970-01-02") == Day(1) and "{Day(-1)}" == "1969-12-31"
 expect Day.read("2027-02-29") is none
