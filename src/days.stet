@@ -22,6 +22,12 @@ pub fn day_of(moment: Moment) -> Day { Day(time.date(moment).day_number()) }
 // Returns none if that's outside the years 0 to 9999.
 pub fn Day.plus_days(self, count: Int) -> Day? { Day.of(try Int(self).checked_add(count)) }
 
+// Compares two deadlines, of which none never comes.
+pub fn is_sooner(a: Day?, b: Day?) -> Bool {
+  day = a else return false
+  day < (b else return true)
+}
+
 expect "{last_day}" == "9999-12-31" and last_day.plus_days(1) is none
 expect Day.read("1970-01-02") == Day(1) and "{Day(-1)}" == "1969-12-31"
 expect Day.read("2027-02-29") is none
