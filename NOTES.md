@@ -32,3 +32,5 @@ SPEC.md is a brief, so each of these was decided here. An inspection engineer sh
 - A plugged tube's readings still count as evidence about its neighbors.
 - A tube that was measured before is judged by a neighbor if that neighbor was measured more
   recently and wears out sooner.
+- Readings and plugs are dated by the first day of their shutdown. If a tube is read more than once
+  in a shutdown, the thinnest reading counts.
