@@ -34,3 +34,6 @@ SPEC.md is a brief, so each of these was decided here. An inspection engineer sh
   recently and wears out sooner.
 - Readings and plugs are dated by the first day of their shutdown. If a tube is read more than once
   in a shutdown, the thinnest reading counts.
+- The remaining life that sets an inspection is that of the worst open tube, counted from the
+  exchanger's latest readings. A report that only has plugs doesn't restart it.
+- Plugs are recorded even past the limit. The bundle is then due from the day that it went over.

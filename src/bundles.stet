@@ -1,0 +1,23 @@
+// What an engineer says about an exchanger: the bundle that's in it, and the limits that it runs to.
+import json { Json }
+import ./days { Day }
+import ./layout { Layout, Rows }
+import ./thinning { Wall }
+
+pub data Bundle is Json { installed_on: Day, nominal_wall_mm: Wall, rows: Rows }
+
+pub fn Bundle.layout(self) -> Layout { Layout { rows: @rows } }
+
+pub type Hundredths = Decimal(2)
+pub type Fraction = Hundredths where 0 < it <= 1, "must be from 0.01 to 1"
+pub type PlugLimit = Int where 0 <= it < 10_000
+pub type Interval = Int where 1 <= it <= 36_500
+pub type LeadTime = Int where 0 <= it <= 3_650
+
+pub data Limits is Json {
+  minimum_wall_mm: Wall,
+  max_plugged_tubes: PlugLimit,   // A bundle may run with exactly this many.
+  inspection_fraction: Fraction,  // of the remaining life
+  max_interval_days: Interval,    // between inspections, however slowly the tubes thin
+  lead_time_days: LeadTime,       // from ordering a bundle to having it
+}
