@@ -1,4 +1,5 @@
-// What an engineer says about an exchanger: the bundle that's in it, and the limits that it runs to.
+// What an engineer says about an exchanger: the bundle that's in it, and the limits that it runs
+// to.
 import json { Json }
 import ./days { Day }
 import ./layout { Layout, Rows }

@@ -10,12 +10,14 @@ import server/http
 import server/members
 import server/saved_state
 import ./accounts
+import ./exchangers
 import ./roles
 import ./shutdowns
 import ./state { database }
 
 fn add_routes(edit router: http.Router<Text>) {
   accounts.add_routes(edit router)
+  exchangers.add_routes(edit router)
   shutdowns.add_routes(edit router)
   router.health("/healthz", () => true)
 }
@@ -33,7 +35,7 @@ fn main() {
   http_config = http.Config {
     max_body: 65_536,
     staff_role: roles.admin_rank,
-    logged_params: ["name"],
+    logged_params: ["name", "tag"],
   }
 
   // Check the settings first, since opening the data may upgrade it, and that can't be undone.

@@ -75,3 +75,57 @@ test "a shutdown needs its own name and days, even after a crash" {
     expect add_shutdown(eve, "other", "2028-03-21", "2028-03-21").status() == 201
   })
 }
+
+// ## Exchangers
+
+// One row of four tubes.
+const bundle = `{"installed_on":"2020-03-01","nominal_wall_mm":2,"rows":[4]}`
+
+const limits = `{"minimum_wall_mm":1,"max_plugged_tubes":1,"inspection_fraction":0.5,`
+  + `"max_interval_days":3650,"lead_time_days":200}`
+
+fn exchanger_json(tag: Str) -> Text {
+  "\{\"tag\":\"{tag}\",\"bundle\":{bundle},\"limits\":{limits}}"
+}
+
+fn add_exchanger(client: TestClient, tag: Str) {
+  expect client.post("/exchangers", exchanger_json(tag)).status() == 201
+}
+
+test "an engineer adds exchangers and sets their limits, and an inspector only reads them" {
+  with_server(() => {
+    (eve, ian) = (hire("eve", "engineer"), hire("ian", "inspector"))
+    for tag in ["E-1", "E-2"] { add_exchanger(eve, tag) }
+    expect eve.post("/exchangers", exchanger_json("E-1")).status() == 409
+    expect ian.post("/exchangers", exchanger_json("E-3")).status() == 403
+    expect ian.get("/exchangers/E-1").text_at("inspect_by") == "2030-02-27"
+    expect ian.get("/exchangers/E-3").status() == 404
+
+    sooner = limits.replace("3650", "365")
+    expect ian.put("/exchangers/E-1/limits", sooner).status() == 403
+    expect eve.put("/exchangers/E-1/limits", sooner).text_at("inspect_by") == "2021-03-01"
+
+    cursor = ian.get("/exchangers?limit=1").text_at("next")
+    rest = ian.get("/exchangers?from={cursor}")
+    expect rest.text_at("items.0.tag") == "E-2" and rest.json_at("next") == "null"
+  })
+}
+
+test "an exchanger that makes no sense is refused" {
+  with_server(() => {
+    eve = hire("eve", "engineer")
+    mistakes = [
+      ("2020-03-01", "2027-03-02"),
+      ("[4]", "[]"),
+      ("[4]", "[4,0]"),
+      (`"minimum_wall_mm":1`, `"minimum_wall_mm":2`),
+      (`"minimum_wall_mm":1`, `"minimum_wall_mm":1.0005`),
+      (`"max_plugged_tubes":1`, `"max_plugged_tubes":4`),
+      ("0.5", "0"),
+      ("0.5", "1.01"),
+    ]
+    for (good, bad) in mistakes {
+      expect eve.post("/exchangers", exchanger_json("E-1").replace(good, bad)).status() == 400
+    }
+  })
+}

@@ -1,25 +1,64 @@
 // The stored data, and the rules that every change to it has to follow.
+import error
 import server/saved_state { Tx }
 import server/store
+import ./bundles { Bundle, Limits }
 import ./calendar { Period }
 import ./names { Name }
+import ./outlook { Outlook, outlook_for }
 import ./roles
 
-pub type State { pub shutdowns: store.Table<Name, Period> = store.Table() }
+pub data Exchanger { bundle: Bundle, limits: Limits }
+
+pub type State {
+  pub shutdowns: store.Table<Name, Period> = store.Table(),
+  pub exchangers: store.Table<Name, Exchanger> = store.Table(),
+
+  // Each exchanger's deadlines are saved, so that a work list or a postponement doesn't have to go
+  // through every tube in the refinery.
+  outlooks: store.Table<Name, Outlook> = store.Table(),
+}
+
 pub State is store.Tables
 
 pub const database = saved_state.Database<State>.new()
+
+// Fails with 404 if there's no such exchanger.
+pub fn State.exchanger(self, tag: Name) -> Exchanger { error.found(@exchangers.get(tag)) }
+
+pub fn State.outlook(self, tag: Name) -> Outlook { error.found(@outlooks.get(tag)) }
+
+// Call this after any change to an exchanger. A change that forgets breaks a rule.
+pub fn State.refresh_outlook(edit self, tag: Name) {
+  match @current_outlook(tag) {
+    some(fresh) => @outlooks.put(tag, fresh)
+    none => @outlooks.remove(tag)
+  }
+}
+
+fn State.current_outlook(self, tag: Name) -> Outlook? {
+  exchanger = try @exchangers.get(tag)
+  outlook_for(exchanger.bundle, exchanger.limits, [])
+}
+
+fn State.is_up_to_date(self, tag: Name) -> Bool { @outlooks.get(tag) == @current_outlook(tag) }
 
 pub State is saved_state.Stored {
   keeps_members = true
 
   fn rules(before: State, after: State, edit tx: Tx) {
     // A new table won't compile until it's listed here.
-    State { shutdowns } = after
+    State { shutdowns, exchangers, outlooks: _ } = after
 
     is_engineer = tx.role >= roles.engineer_rank
     same_calendar = shutdowns.all_changes(before.shutdowns, (_, _, _) => false)
     tx.guard_rule("only an engineer changes the calendar", is_engineer or same_calendar)
+
+    same_exchangers = exchangers.all_changes(before.exchangers, (_, _, _) => false)
+    tx.guard_rule("only an engineer changes an exchanger", is_engineer or same_exchangers)
+
+    is_fresh = exchangers.all_changes(before.exchangers, (tag, _, _) => after.is_up_to_date(tag))
+    tx.guard_rule("saved deadlines are never out of date", is_fresh)
 
     are_apart = shutdowns.all_changes(before.shutdowns, (name, _, changed) => {
       period = changed else return true
@@ -28,7 +67,15 @@ pub State is saved_state.Stored {
 
     tx.guard_rule("shutdowns don't overlap", are_apart, message: "That overlaps another shutdown.")
 
-    has_room = shutdowns.size() <= 1_000
-    tx.guard_rule("at most 1,000 shutdowns", has_room, message: "There are too many shutdowns.")
+    tx.guard_rule(
+      "at most 1,000 shutdowns",
+      shutdowns.size() <= 1_000,
+      message: "There are too many shutdowns.",
+    )
+    tx.guard_rule(
+      "at most 5,000 exchangers",
+      exchangers.size() <= 5_000,
+      message: "There are too many exchangers.",
+    )
   }
 }

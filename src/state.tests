@@ -27,3 +27,32 @@ test "there are at most 1,000 shutdowns" {
   add_shutdown(edit before, 0)
   expect not is_allowed(:engineer, before, state => add_shutdown(edit state, 1_000))
 }
+
+const exchanger = Exchanger {
+  bundle: Bundle { installed_on: Day(0), nominal_wall_mm: 2, rows: [4] },
+  limits: Limits {
+    minimum_wall_mm: 1,
+    max_plugged_tubes: 1,
+    inspection_fraction: 0.5,
+    max_interval_days: 3_650,
+    lead_time_days: 100,
+  },
+}
+
+fn add_exchanger(edit state: State, tag: Name) {
+  state.exchangers.put(tag, exchanger)
+  state.refresh_outlook(tag)
+}
+
+test "only an engineer changes an exchanger, and its deadlines have to follow" {
+  expect is_allowed(:engineer, State {}, state => add_exchanger(edit state, "E-1"))
+  expect not is_allowed(:inspector, State {}, state => add_exchanger(edit state, "E-1"))
+  expect not is_allowed(:engineer, State {}, state => state.exchangers.put("E-1", exchanger))
+}
+
+test "there are at most 5,000 exchangers" {
+  var before = State {}
+  for i in 0..5_000 { add_exchanger(edit before, "E-{i}") }
+  expect is_allowed(:engineer, before, state => add_exchanger(edit state, "E-0"))
+  expect not is_allowed(:engineer, before, state => add_exchanger(edit state, "E-5000"))
+}

@@ -1,0 +1,95 @@
+// The routes for exchangers, their bundles and their limits.
+import error
+import json { Json }
+import server/http { Created, Reply, Request, Response }
+import server/verbs { Verbs }
+import ./bundles { Bundle, Limits }
+import ./days { Day, day_of }
+import ./names { Name }
+import ./paging { Page, Wanted }
+import ./roles { Engineer, Inspector }
+import ./state { database, Exchanger, State }
+
+pub fn add_routes(edit router: http.Router<Text>) {
+  router.write("POST /exchangers", create)
+  router.read("GET /exchangers", list)
+  router.read("GET /exchangers/:tag", show)
+  router.write("PUT /exchangers/:tag/limits", set_limits)
+}
+
+data ExchangerView {
+  tag: Name,
+  bundle: Bundle,
+  limits: Limits,
+  tubes: Int,
+  plugged_tubes: Int,
+  last_measured_on: Day?,
+  inspect_by: Day?,
+  replace_by: Day?,
+}
+
+ExchangerView is Json { writes_null = true }
+
+fn view(state: State, tag: Name) -> ExchangerView {
+  Exchanger { bundle, limits } = state.exchanger(tag)
+  outlook = state.outlook(tag)
+  ExchangerView {
+    tag,
+    bundle,
+    limits,
+    tubes: bundle.layout().tube_count(),
+    plugged_tubes: outlook.plugged_tubes,
+    last_measured_on: outlook.last_measured_on,
+    inspect_by: outlook.inspect_by,
+    replace_by: outlook.replace_by,
+  }
+}
+
+fn list(_: Inspector, request: Request, wanted: Wanted) -> Page<ExchangerView> {
+  database.read(request, state => {
+    Page(state.exchangers.all().page(wanted.from, wanted.limit, (tag, _) => some(view(state, tag))))
+  })
+}
+
+fn show(_: Inspector, request: Request, tag: Name) -> ExchangerView {
+  database.read(request, state => view(state, tag))
+}
+
+data NewExchanger is Json { tag: Name, bundle: Bundle, limits: Limits }
+
+fn create(engineer: Engineer, request: Request, new: NewExchanger) -> Response {
+  database.write(request, engineer.caller, (state, tx) => {
+    if state.exchangers.has(new.tag) {
+      fail error.conflict("an exchanger already has that tag", code: "taken")
+    }
+
+    check_installed(new.bundle, day_of(tx.now))
+    save(edit state, new.tag, Exchanger { bundle: new.bundle, limits: new.limits })
+    Created(view(state, new.tag)).respond()
+  })
+}
+
+fn set_limits(engineer: Engineer, request: Request, tag: Name, limits: Limits) -> Response {
+  database.write(request, engineer.caller, (state, _) => {
+    save(edit state, tag, Exchanger { ..state.exchanger(tag), limits })
+    http.json_of(200, view(state, tag))
+  })
+}
+
+fn check_installed(bundle: Bundle, today: Day) {
+  error.check(bundle.installed_on <= today, "installed_on can't be in the future")
+}
+
+fn save(edit state: State, tag: Name, take exchanger: Exchanger) {
+  error.check(
+    exchanger.limits.minimum_wall_mm < exchanger.bundle.nominal_wall_mm,
+    "minimum_wall_mm must be less than nominal_wall_mm",
+  )
+  error.check(
+    exchanger.limits.max_plugged_tubes < exchanger.bundle.layout().tube_count(),
+    "max_plugged_tubes must be less than the number of tubes",
+  )
+
+  state.exchangers.put(tag, exchanger)
+  state.refresh_outlook(tag)
+}
