@@ -1,13 +1,35 @@
 // What an engineer says about an exchanger: the bundle that's in it, and the limits that it runs
 // to.
+import error
 import json { Json }
 import ./days { Day }
+import ./inspections { Inspection }
 import ./layout { Layout, Rows }
 import ./thinning { Wall }
 
 pub data Bundle is Json { installed_on: Day, nominal_wall_mm: Wall, rows: Rows }
 
 pub fn Bundle.layout(self) -> Layout { Layout { rows: @rows } }
+
+// Fails unless the inspection could have been of this bundle.
+pub fn Bundle.check_fits(self, inspection: Inspection) {
+  if inspection.on <= @installed_on {
+    fail error.conflict(
+      "a report's shutdown must start after the bundle was installed",
+      code: "before_installation",
+    )
+  }
+
+  tubesheet = @layout()
+  for tube in inspection.readings.map(reading => reading.tube()) + inspection.plugged {
+    if not tubesheet.has(tube) {
+      fail error.conflict(
+        "a report names row {tube.row}, column {tube.column}, which isn't in the bundle",
+        code: "no_such_tube",
+      )
+    }
+  }
+}
 
 pub type Hundredths = Decimal(2)
 pub type Fraction = Hundredths where 0 < it <= 1, "must be from 0.01 to 1"

@@ -12,6 +12,8 @@ pub fn Reading.tube(self) -> Tube { Tube { row: @row, column: @column } }
 // days, a gauge's noise between Monday and Tuesday would look like a very fast rate.
 pub data Inspection { on: Day, readings: List<Reading>, plugged: List<Tube> }
 
+pub fn Inspection.size(self) -> Int { @readings.size + @plugged.size }
+
 // Returns each measured tube's thinnest reading at each shutdown, oldest first.
 pub fn samples_by_tube(inspections: [Inspection]) -> Map<Tube, List<Sample>> {
   var by_tube = Map<Tube, List<Sample>>()

@@ -11,6 +11,7 @@ import server/members
 import server/saved_state
 import ./accounts
 import ./exchangers
+import ./reports
 import ./roles
 import ./shutdowns
 import ./state { database }
@@ -18,6 +19,7 @@ import ./state { database }
 fn add_routes(edit router: http.Router<Text>) {
   accounts.add_routes(edit router)
   exchangers.add_routes(edit router)
+  reports.add_routes(edit router)
   shutdowns.add_routes(edit router)
   router.health("/healthz", () => true)
 }
@@ -35,7 +37,7 @@ fn main() {
   http_config = http.Config {
     max_body: 65_536,
     staff_role: roles.admin_rank,
-    logged_params: ["name", "tag"],
+    logged_params: ["name", "tag", "id"],
   }
 
   // Check the settings first, since opening the data may upgrade it, and that can't be undone.

@@ -1,5 +1,6 @@
 // These tests run the real server on a simulated network, disk and clock, from 2027-03-01.
 import json
+import tasks
 import server/scenarios { Reply, TestClient, anonymous, as_user, kill, start }
 
 with scenarios
@@ -127,5 +128,92 @@ test "an exchanger that makes no sense is refused" {
     for (good, bad) in mistakes {
       expect eve.post("/exchangers", exchanger_json("E-1").replace(good, bad)).status() == 400
     }
+  })
+}
+
+// ## Reports
+
+// `walls` has the readings of the first tubes in the row.
+fn report(client: TestClient, tag: Str, shutdown: Str, walls: [Str], plugged: [Int] = []) -> Reply {
+  readings = List
+    .filled_by(walls.size, i => "\{\"row\":1,\"column\":{i + 1},\"wall_mm\":{walls[i]}}")
+    .join(",")
+  plugs = plugged.map(column => "\{\"row\":1,\"column\":{column}}").join(",")
+  client.post(
+    "/exchangers/{tag}/reports",
+    "\{\"shutdown\":\"{shutdown}\",\"readings\":[{readings}],\"plugged\":[{plugs}]}",
+  )
+}
+
+// Returns an engineer and an inspector, at a refinery that has E-1, a past shutdown that began
+// 2,000 days after E-1 was installed, and three more to come.
+fn set_up_refinery() -> (TestClient, TestClient) {
+  eve = hire("eve", "engineer")
+  add_exchanger(eve, "E-1")
+  expect add_shutdown(eve, "y2025", "2025-08-22", "2025-09-10").status() == 201
+  for year in [2028, 2031, 2034] {
+    expect add_shutdown(eve, "y{year}", "{year}-03-01", "{year}-03-20").status() == 201
+  }
+
+  (eve, hire("ian", "inspector"))
+}
+
+// Read in y2025, these wear out on 2031-02-12, 2033-11-08, 2047-07-18 and never.
+const usual_walls: List<Str> = ["1.5", "1.6", "1.8", "2"]
+
+test "a report sets the deadlines, and withdrawing it takes them back" {
+  with_server(() => {
+    (eve, ian) = set_up_refinery()
+    expect report(ian, "E-1", "y2025", usual_walls).text_at("inspector") == "ian"
+    expected = ian.get("/exchangers/E-1")
+    expect expected.text_at("inspect_by") == "2028-05-18"
+    expect expected.text_at("replace_by") == "2033-11-08"
+
+    typo = report(ian, "E-1", "y2025", ["0.15"], [4]).text_at("id")
+    expect ian.get("/exchangers/E-1").text_at("replace_by") == "2025-08-22"
+
+    path = "/exchangers/E-1/reports/{typo}/withdrawal"
+    expect ian.post(path, `{"reason":"typo"}`).status() == 403
+    expect eve.post(path, `{"reason":"typo"}`).status() == 200
+    expect eve.post(path, `{"reason":"again"}`).status() == 409
+    expect ian.get("/exchangers/E-1").body == expected.body
+    expect ian.get("/exchangers/E-1/reports").text_at("items.1.withdrawn_because") == "typo"
+  })
+}
+
+test "a report has to be of the bundle's tubes, in a shutdown that has started" {
+  with_server(() => {
+    (eve, ian) = set_up_refinery()
+    _ = add_shutdown(eve, "y2020", "2020-03-01", "2020-03-20")
+    expect report(ian, "E-1", "y2028", usual_walls).text_at("error") == "not_started"
+    expect report(ian, "E-1", "y2020", usual_walls).text_at("error") == "before_installation"
+    expect report(ian, "E-1", "y2025", usual_walls, [5]).text_at("error") == "no_such_tube"
+    expect report(ian, "E-1", "y2025", usual_walls + ["1"]).text_at("error") == "no_such_tube"
+    expect report(ian, "E-1", "never", usual_walls).status() == 400
+    expect report(ian, "E-1", "y2025", ["-1"]).status() == 400
+    expect report(ian, "E-1", "y2025", []).status() == 400
+    expect report(ian, "E-9", "y2025", usual_walls).status() == 404
+    expect ian.get("/exchangers/E-1/reports").int_at("items.size") == 0
+  })
+}
+
+// Every one of these plugs tube 1, and one other.
+fn report_plugs(client: TestClient, i: Int) -> Reply {
+  report(client.with_header("idempotency-key", "key-{i}"), "E-1", "y2025", [], [1, i + 2])
+}
+
+test "whatever fails, reports sent at once are each kept once, and each plug counts once" {
+  set_time_limit(5m)
+  with_server(() => {
+    (_, ian) = set_up_refinery()
+    replies = simulate(() => tasks.map_index(2, i => report_plugs(ian, i)))
+    saved = ian.get("/exchangers/E-1/reports")
+    for reply in replies {
+      if reply.end is :status(201) { expect saved.contains(reply.text_at("id")) }
+    }
+
+    expect tasks.map_index(2, i => report_plugs(ian, i).status()) == [201, 201]
+    expect ian.get("/exchangers/E-1/reports").int_at("items.size") == 2
+    expect ian.get("/exchangers/E-1").int_at("plugged_tubes") == 3
   })
 }

@@ -4,15 +4,27 @@ import server/saved_state { Tx }
 import server/store
 import ./bundles { Bundle, Limits }
 import ./calendar { Period }
+import ./inspections { Inspection }
 import ./names { Name }
 import ./outlook { Outlook, outlook_for }
 import ./roles
 
 pub data Exchanger { bundle: Bundle, limits: Limits }
 
+pub type Reason = Text where not it.is_blank() and it.size <= 1_000, "must have 1 to 1,000 bytes"
+
+// `inspector` is a name, so that it outlasts their account.
+pub data Report {
+  shutdown: Name,
+  inspector: Text,
+  inspection: Inspection,
+  withdrawn_because: Reason? = none,
+}
+
 pub type State {
   pub shutdowns: store.Table<Name, Period> = store.Table(),
   pub exchangers: store.Table<Name, Exchanger> = store.Table(),
+  pub reports: store.Table<(Name, Text), Report> = store.Table(),  // by exchanger and id
 
   // Each exchanger's deadlines are saved, so that a work list or a postponement doesn't have to go
   // through every tube in the refinery.
@@ -28,7 +40,18 @@ pub fn State.exchanger(self, tag: Name) -> Exchanger { error.found(@exchangers.g
 
 pub fn State.outlook(self, tag: Name) -> Outlook { error.found(@outlooks.get(tag)) }
 
-// Call this after any change to an exchanger. A change that forgets breaks a rule.
+// What the exchanger's reports found, apart from those that were withdrawn.
+pub fn State.history(self, tag: Name) -> List<Inspection> {
+  var found = List<Inspection>()
+  for row in @reports.all().under(tag) {
+    report = row.value()
+    if report.withdrawn_because is none { found.push(report.inspection) }
+  }
+
+  found
+}
+
+// Call this after any change to an exchanger or its reports. A change that forgets breaks a rule.
 pub fn State.refresh_outlook(edit self, tag: Name) {
   match @current_outlook(tag) {
     some(fresh) => @outlooks.put(tag, fresh)
@@ -38,7 +61,7 @@ pub fn State.refresh_outlook(edit self, tag: Name) {
 
 fn State.current_outlook(self, tag: Name) -> Outlook? {
   exchanger = try @exchangers.get(tag)
-  outlook_for(exchanger.bundle, exchanger.limits, [])
+  outlook_for(exchanger.bundle, exchanger.limits, @history(tag))
 }
 
 fn State.is_up_to_date(self, tag: Name) -> Bool { @outlooks.get(tag) == @current_outlook(tag) }
@@ -48,7 +71,7 @@ pub State is saved_state.Stored {
 
   fn rules(before: State, after: State, edit tx: Tx) {
     // A new table won't compile until it's listed here.
-    State { shutdowns, exchangers, outlooks: _ } = after
+    State { shutdowns, exchangers, reports, outlooks: _ } = after
 
     is_engineer = tx.role >= roles.engineer_rank
     same_calendar = shutdowns.all_changes(before.shutdowns, (_, _, _) => false)
@@ -57,7 +80,19 @@ pub State is saved_state.Stored {
     same_exchangers = exchangers.all_changes(before.exchangers, (_, _, _) => false)
     tx.guard_rule("only an engineer changes an exchanger", is_engineer or same_exchangers)
 
+    only_withdrawn = reports.all_changes(before.reports, (_, old_report, new_report) => {
+      was = old_report else return true
+      now = new_report else return false
+      is_engineer and Report { ..now, withdrawn_because: none } == was
+    })
+
+    tx.guard_rule(
+      "a report stays as it was written, and only an engineer withdraws it",
+      only_withdrawn,
+    )
+
     is_fresh = exchangers.all_changes(before.exchangers, (tag, _, _) => after.is_up_to_date(tag))
+      and reports.all_changes(before.reports, ((tag, _), _, _) => after.is_up_to_date(tag))
     tx.guard_rule("saved deadlines are never out of date", is_fresh)
 
     are_apart = shutdowns.all_changes(before.shutdowns, (name, _, changed) => {
@@ -67,6 +102,11 @@ pub State is saved_state.Stored {
 
     tx.guard_rule("shutdowns don't overlap", are_apart, message: "That overlaps another shutdown.")
 
+    tx.guard_rule(
+      "at most 2,000 reports on an exchanger",
+      reports.all_changes(before.reports, ((tag, _), _, _) => reports.count_under(tag) <= 2_000),
+      message: "This exchanger has too many reports.",
+    )
     tx.guard_rule(
       "at most 1,000 shutdowns",
       shutdowns.size() <= 1_000,

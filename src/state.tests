@@ -1,6 +1,7 @@
 // These tests break the rules in `State.rules` on purpose. The routes never do, so nothing else
 // would notice if one were weakened.
 import ./days { Day }
+import ./layout { Tube }
 import ./roles { Role }
 
 fn is_allowed(role: Role, before: State, make_edit: fn(edit State)) -> Bool {
@@ -55,4 +56,54 @@ test "there are at most 5,000 exchangers" {
   for i in 0..5_000 { add_exchanger(edit before, "E-{i}") }
   expect is_allowed(:engineer, before, state => add_exchanger(edit state, "E-0"))
   expect not is_allowed(:engineer, before, state => add_exchanger(edit state, "E-5000"))
+}
+
+const report = Report {
+  shutdown: "s10",
+  inspector: "ian",
+  inspection: Inspection { on: Day(10), readings: [], plugged: [Tube { row: 1, column: 1 }] },
+}
+
+fn put_report(edit state: State, id: Str, take row: Report) {
+  state.reports.put(("E-1", id), row)
+  state.refresh_outlook("E-1")
+}
+
+fn with_reports(count: Int) -> State {
+  var state = State {}
+  add_shutdown(edit state, 10)
+  for id in 0..count { state.reports.put(("E-1", "{id}"), report) }
+  add_exchanger(edit state, "E-1")
+  state
+}
+
+test "a report is never rewritten or removed, and only an engineer withdraws it" {
+  before = with_reports(2)
+  withdrawn = Report { ..report, withdrawn_because: "typo" }
+  expect is_allowed(:engineer, before, state => put_report(edit state, "0", withdrawn))
+  expect not is_allowed(:inspector, before, state => put_report(edit state, "0", withdrawn))
+  expect not is_allowed(:admin, before, state => put_report(edit state, "0", Report {
+    ..withdrawn,
+    inspector: "ada",
+  }))
+
+  expect not is_allowed(:admin, before, state => state.reports.remove(("E-1", "0")))
+}
+
+test "deadlines have to follow a report" {
+  expect is_allowed(:inspector, with_reports(0), state => put_report(edit state, "0", report))
+  expect not is_allowed(
+    :inspector,
+    with_reports(0),
+    state => state.reports.put(("E-1", "0"), report),
+  )
+}
+
+test "an exchanger has at most 2,000 reports" {
+  expect is_allowed(:inspector, with_reports(1_999), state => put_report(edit state, "new", report))
+  expect not is_allowed(
+    :inspector,
+    with_reports(2_000),
+    state => put_report(edit state, "new", report),
+  )
 }
