@@ -15,11 +15,13 @@ import ./reports
 import ./roles
 import ./shutdowns
 import ./state { database }
+import ./tubes
 
 fn add_routes(edit router: http.Router<Text>) {
   accounts.add_routes(edit router)
   exchangers.add_routes(edit router)
   reports.add_routes(edit router)
+  tubes.add_routes(edit router)
   shutdowns.add_routes(edit router)
   router.health("/healthz", () => true)
 }

@@ -197,6 +197,28 @@ test "a report has to be of the bundle's tubes, in a shutdown that has started" 
   })
 }
 
+test "each tube shows its wall, its rates and where they came from" {
+  with_server(() => {
+    (eve, ian) = set_up_refinery()
+    expect ian.get("/exchangers/E-1/tubes").json_at("tubes.0.condition") == "null"
+
+    _ = add_shutdown(eve, "y2022", "2022-11-26", "2022-12-10")
+    _ = report(ian, "E-1", "y2025", ["1.9", "1.5"], [4])
+    _ = report(ian, "E-1", "y2022", ["1.8", "1.9"])
+    shown = ian.get("/exchangers/E-1/tubes")
+    expect shown.json_at("tubes.0.condition.wall_mm") == "1.800"
+    expect shown.json_at("tubes.0.condition.recent_mm_per_year") == "0.0000"
+    expect shown.json_at("tubes.0.read_thicker") == "true"
+    expect shown.json_at("tubes.1.read_thicker") == "false"
+    expect shown.json_at("tubes.1.condition.lifetime_mm_per_year") == "0.0914"
+    expect shown.json_at("tubes.1.condition.governing_mm_per_year") == "0.1461"
+    expect shown.json_at("tubes.1.condition.estimated_from") == "null"
+    expect shown.int_at("tubes.2.condition.estimated_from.column") == 2
+    expect shown.text_at("tubes.2.condition.worn_out_on") == "2029-01-23"
+    expect shown.text_at("tubes.3.plugged_on") == "2025-08-22"
+  })
+}
+
 // Every one of these plugs tube 1, and one other.
 fn report_plugs(client: TestClient, i: Int) -> Reply {
   report(client.with_header("idempotency-key", "key-{i}"), "E-1", "y2025", [], [1, i + 2])

@@ -17,6 +17,13 @@ pub fn Rate.is_faster_than(self, other: Rate) -> Bool {
   @loss.units * other.days > other.loss.units * @days
 }
 
+pub type MillimetersPerYear = Decimal(4)
+
+// For people to read, rounded up, with a year of 365.25 days. No deadline is worked out from this.
+pub fn Rate.per_year(self) -> MillimetersPerYear {
+  MillimetersPerYear.units((@loss.units * 36_525).ceil_div(10 * @days))
+}
+
 // A tube's state at its latest reading.
 pub data Trend { as_of: Day, wall: Wall, lifetime: Rate, recent: Rate }
 
@@ -66,6 +73,11 @@ fn thinnest(readings: [Sample]) -> Wall {
   var wall = readings[0].wall
   for reading in readings { wall = min(wall, reading.wall) }
   wall
+}
+
+// Whether the latest reading is thicker than an earlier one, which means that one of them is off.
+pub fn reads_thicker(readings: [Sample]) -> Bool {
+  readings.last() is some(latest) and latest.wall > thinnest(readings)
 }
 
 pub fn Trend.governing_rate(self) -> Rate {

@@ -36,3 +36,6 @@ test "a life that runs past the year 9999 has no end" {
   slow = trend_of(Sample { on: Day(0), wall: 100 }, [Sample { on: Day(20_000), wall: 99.999 }])
   expect slow.worn_out_on(1) is none
 }
+
+expect Rate { loss: 0.4, days: 1_461 }.per_year() == 0.1
+expect Rate { loss: 0.001, days: 36_500 }.per_year() == 0.0001
