@@ -40,3 +40,5 @@ SPEC.md is a brief, so each of these was decided here. An inspection engineer sh
 - A report needs a shutdown that has started, and that started after the bundle was installed. So
   baseline readings of a new bundle aren't taken, and its nominal wall stands in for them.
 - "Today" is the date in UTC.
+- A report belongs to the current bundle if its shutdown started after `installed_on`. So enter an
+  old bundle's last reports before recording its replacement.

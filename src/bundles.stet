@@ -11,8 +11,19 @@ pub data Bundle is Json { installed_on: Day, nominal_wall_mm: Wall, rows: Rows }
 
 pub fn Bundle.layout(self) -> Layout { Layout { rows: @rows } }
 
-// Fails unless the inspection could have been of this bundle.
-pub fn Bundle.check_fits(self, inspection: Inspection) {
+// So that working out one exchanger's deadlines never holds up other writers for long.
+const max_readings_and_plugs = 200_000
+
+// Fails unless these could all be inspections of this bundle.
+pub fn Bundle.check_history(self, history: [Inspection]) {
+  if history.sum(inspection => inspection.size()) > max_readings_and_plugs {
+    fail error.conflict("this bundle has too many readings", code: "too_many")
+  }
+
+  for inspection in history { @check_fits(inspection) }
+}
+
+fn Bundle.check_fits(self, inspection: Inspection) {
   if inspection.on <= @installed_on {
     fail error.conflict(
       "a report's shutdown must start after the bundle was installed",

@@ -15,6 +15,8 @@ pub fn add_routes(edit router: http.Router<Text>) {
   router.read("GET /exchangers", list)
   router.read("GET /exchangers/:tag", show)
   router.write("PUT /exchangers/:tag/limits", set_limits)
+  router.write("PUT /exchangers/:tag/bundle", set_bundle)
+  router.write("DELETE /exchangers/:tag", remove)
 }
 
 data ExchangerView {
@@ -76,11 +78,36 @@ fn set_limits(engineer: Engineer, request: Request, tag: Name, limits: Limits) -
   })
 }
 
+// This records a replacement, or corrects a mistake. The date of installation decides which reports
+// are of this bundle, so putting the old one back undoes it.
+fn set_bundle(engineer: Engineer, request: Request, tag: Name, bundle: Bundle) -> Response {
+  database.write(request, engineer.caller, (state, tx) => {
+    exchanger = Exchanger { ..state.exchanger(tag), bundle }
+    check_installed(bundle, day_of(tx.now))
+    save(edit state, tag, exchanger)
+    http.json_of(200, view(state, tag))
+  })
+}
+
+// This is for one that was added by mistake.
+fn remove(engineer: Engineer, request: Request, tag: Name) -> Response {
+  database.write(request, engineer.caller, (state, _) => {
+    _ = state.exchanger(tag)
+    if state.reports.count_under(tag) > 0 {
+      fail error.conflict("that exchanger has reports", code: "has_reports")
+    }
+
+    state.exchangers.remove(tag)
+    state.refresh_outlook(tag)
+    http.empty(204)
+  })
+}
+
 fn check_installed(bundle: Bundle, today: Day) {
   error.check(bundle.installed_on <= today, "installed_on can't be in the future")
 }
 
-fn save(edit state: State, tag: Name, take exchanger: Exchanger) {
+fn save(edit state: State, tag: Name, exchanger: Exchanger) {
   error.check(
     exchanger.limits.minimum_wall_mm < exchanger.bundle.nominal_wall_mm,
     "minimum_wall_mm must be less than nominal_wall_mm",
@@ -91,5 +118,6 @@ fn save(edit state: State, tag: Name, take exchanger: Exchanger) {
   )
 
   state.exchangers.put(tag, exchanger)
+  exchanger.bundle.check_history(state.history(tag))
   state.refresh_outlook(tag)
 }

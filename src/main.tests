@@ -219,6 +219,36 @@ test "each tube shows its wall, its rates and where they came from" {
   })
 }
 
+test "a new bundle starts with no readings or plugs, and the old one's reports stay on record" {
+  with_server(() => {
+    (eve, ian) = set_up_refinery()
+    _ = report(ian, "E-1", "y2025", usual_walls, [1])
+    before = ian.get("/exchangers/E-1")
+
+    new_bundle = bundle.replace("2020-03-01", "2025-08-22")
+    expect ian.put("/exchangers/E-1/bundle", new_bundle).status() == 403
+    replaced = eve.put("/exchangers/E-1/bundle", new_bundle)
+    expect replaced.int_at("plugged_tubes") == 0 and replaced.json_at("replace_by") == "null"
+    expect ian.get("/exchangers/E-1/reports").int_at("items.size") == 1
+    expect report(ian, "E-1", "y2025", usual_walls).status() == 409
+
+    // A correction has to fit the reports that it would own.
+    expect eve.put("/exchangers/E-1/bundle", bundle.replace("[4]", "[3]")).status() == 409
+    expect eve.put("/exchangers/E-1/bundle", bundle).body == before.body
+  })
+}
+
+test "an exchanger can be removed only while it has no reports" {
+  with_server(() => {
+    (eve, ian) = set_up_refinery()
+    add_exchanger(eve, "E-2")
+    _ = report(ian, "E-1", "y2025", usual_walls)
+    expect eve.delete("/exchangers/E-1").status() == 409
+    expect eve.delete("/exchangers/E-2").status() == 204
+    expect eve.get("/exchangers/E-2").status() == 404
+  })
+}
+
 // Every one of these plugs tube 1, and one other.
 fn report_plugs(client: TestClient, i: Int) -> Reply {
   report(client.with_header("idempotency-key", "key-{i}"), "E-1", "y2025", [], [1, i + 2])

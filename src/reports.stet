@@ -55,9 +55,6 @@ fn list(_: Inspector, request: Request, tag: Name, wanted: Wanted) -> Page<Repor
 
 data NewReport is Json { shutdown: Name, readings: List<Reading> = [], plugged: List<Tube> = [] }
 
-// So that working out one exchanger's deadlines never holds up other writers for long.
-const max_entries_per_bundle = 200_000
-
 fn submit(inspector: Inspector, request: Request, tag: Name, new: NewReport) -> Response {
   error.check(new.readings.size + new.plugged.size > 0, "a report needs a reading or a plug")
   database.write(request, inspector, (state, tx) => {
@@ -69,10 +66,7 @@ fn submit(inspector: Inspector, request: Request, tag: Name, new: NewReport) -> 
     }
 
     inspection = Inspection { on: period.starts_on, readings: new.readings, plugged: new.plugged }
-    exchanger.bundle.check_fits(inspection)
-    if state.history(tag).sum(each => each.size()) + inspection.size() > max_entries_per_bundle {
-      fail error.conflict("this bundle has too many readings", code: "too_many")
-    }
+    exchanger.bundle.check_history(state.history(tag) + [inspection])
 
     id = tx.new_id()
     name = tx.members.get(tx.user_id)?.name else panic("the caller is a member")

@@ -40,12 +40,16 @@ pub fn State.exchanger(self, tag: Name) -> Exchanger { error.found(@exchangers.g
 
 pub fn State.outlook(self, tag: Name) -> Outlook { error.found(@outlooks.get(tag)) }
 
-// What the exchanger's reports found, apart from those that were withdrawn.
+// What has been found in the exchanger's current bundle. That leaves out withdrawn reports, and
+// those from before the bundle was installed, which were of an earlier one.
 pub fn State.history(self, tag: Name) -> List<Inspection> {
+  installed_on = @exchangers.get(tag)?.bundle.installed_on else return []
   var found = List<Inspection>()
   for row in @reports.all().under(tag) {
     report = row.value()
-    if report.withdrawn_because is none { found.push(report.inspection) }
+    if report.withdrawn_because is none and report.inspection.on > installed_on {
+      found.push(report.inspection)
+    }
   }
 
   found
