@@ -20,7 +20,7 @@ SPEC.md is a brief, so each of these was decided here. An inspection engineer sh
 3. A tube that nobody measured is never given longer than a measured tube beside it.
 4. Each plugged tube counts exactly once toward the limit, however often it's reported.
 5. Work is planned for the last shutdown that starts by its deadline. If none does, it's shown as
-   overdue, and never dropped.
+   late, and never dropped.
 6. Postponing a shutdown flags every exchanger whose deadline it would pass.
 7. Only an engineer sets limits and shutdown dates, and an inspector's report is never lost or
    rewritten.

@@ -15,3 +15,69 @@ pub data Shutdown is Json { name: Name, starts_on: Day, ends_on: Day }
   where starts_on <= ends_on, "can't end before it starts"
 
 pub fn Shutdown.period(self) -> Period { Period { starts_on: @starts_on, ends_on: @ends_on } }
+
+// The shutdowns that work can still be planned for, in order.
+pub type Calendar { pub readonly open: List<Shutdown> }
+  claim is_in_order(@open)
+
+spec fn is_in_order(shutdowns: [Shutdown]) -> Bool {
+  every i in 0..shutdowns.size {
+    every j in i..shutdowns.size { shutdowns[i].starts_on <= shutdowns[j].starts_on }
+  }
+}
+
+// A shutdown that's under way is still open.
+pub fn Calendar.new(shutdowns: [Shutdown], today: Day) -> Calendar {
+  claim every shutdown: Shutdown {
+    result.open.has(shutdown) == (shutdowns.has(shutdown) and shutdown.ends_on >= today)
+  }
+
+  open = shutdowns.filter(shutdown => shutdown.ends_on >= today)
+  Calendar { open: open.sorted_by(shutdown => shutdown.starts_on) }
+}
+
+// - `on_time`: the last shutdown that starts by the deadline.
+// - `provisional`: the same, but the calendar ends first, so one that's added later may do.
+// - `late`: no shutdown starts by the deadline, so the work waits for the next one, if any.
+pub type Timing = on_time | provisional | late
+pub Timing is Json
+
+pub data Slot { timing: Timing, shutdown: Shutdown? }
+
+// Chooses the shutdown for some work. If `after` is given, only one that starts later will do.
+pub fn Calendar.slot_for(self, deadline: Day, after: Day? = none) -> Slot {
+  claim (result.timing == :late)
+    == not any each in @open { may_use(each, after) and each.starts_on <= deadline }
+  claim (result.shutdown is none) == not any each in @open { may_use(each, after) }
+  claim if result.shutdown is some(chosen) {
+    @open.has(chosen)
+      and may_use(chosen, after)
+      and if result.timing == :late {
+        every each in @open {
+          if may_use(each, after) { chosen.starts_on <= each.starts_on }
+        }
+      } else {
+        chosen.starts_on <= deadline
+          and every each in @open { not chosen.starts_on < each.starts_on <= deadline }
+      }
+  }
+
+  first = if after is some(day) { @count_starting_by(day) } else { 0 }
+  in_time = @count_starting_by(deadline)
+  if in_time <= first { return Slot { timing: :late, shutdown: @open.get(first) } }
+
+  last = @open[in_time - 1]
+  calendar_ends_first = in_time == @open.size and last.ends_on < deadline
+  Slot { timing: if calendar_ends_first { :provisional } else { :on_time }, shutdown: last }
+}
+
+spec fn may_use(shutdown: Shutdown, after: Day?) -> Bool {
+  if after is some(day) { shutdown.starts_on > day }
+}
+
+fn Calendar.count_starting_by(self, day: Day) -> Size {
+  claim result <= @open.size
+  claim every i in 0..@open.size { (i < result) == (@open[i].starts_on <= day) }
+
+  @open.partition_point(shutdown => shutdown.starts_on <= day)
+}
