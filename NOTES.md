@@ -42,3 +42,8 @@ SPEC.md is a brief, so each of these was decided here. An inspection engineer sh
 - "Today" is the date in UTC.
 - A report belongs to the current bundle if its shutdown started after `installed_on`. So enter an
   old bundle's last reports before recording its replacement.
+- A shutdown takes work until its last day. An exchanger that has any readings in a shutdown counts
+  as inspected in it.
+- Tubes aren't listed for plugging in the shutdown that their bundle comes out in, unless they're
+  late or the replacement is provisional.
+- If a replacement is late, its order deadline is counted back from the bundle's own deadline.

@@ -2,12 +2,12 @@
 // to.
 import error
 import json { Json }
-import ./days { Day }
+import ./days { RecordedDay }
 import ./inspections { Inspection }
 import ./layout { Layout, Rows }
 import ./thinning { Wall }
 
-pub data Bundle is Json { installed_on: Day, nominal_wall_mm: Wall, rows: Rows }
+pub data Bundle is Json { installed_on: RecordedDay, nominal_wall_mm: Wall, rows: Rows }
 
 pub fn Bundle.layout(self) -> Layout { Layout { rows: @rows } }
 

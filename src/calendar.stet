@@ -1,18 +1,22 @@
 // The refinery's shutdowns, which are the only times that a tube can be reached.
 import json { Json }
-import ./days { Day }
+import ./days { Day, RecordedDay }
 import ./names { Name }
 
 // Both days are part of the shutdown.
-pub data Period is Json { starts_on: Day, ends_on: Day }
+pub data Period is Json { starts_on: RecordedDay, ends_on: RecordedDay }
   where starts_on <= ends_on, "can't end before it starts"
 
 pub fn Period.overlaps(self, other: Period) -> Bool {
   @starts_on <= other.ends_on and other.starts_on <= @ends_on
 }
 
-pub data Shutdown is Json { name: Name, starts_on: Day, ends_on: Day }
+pub data Shutdown is Json { name: Name, starts_on: RecordedDay, ends_on: RecordedDay }
   where starts_on <= ends_on, "can't end before it starts"
+
+pub fn Shutdown.new(name: Name, period: Period) -> Shutdown {
+  Shutdown { name, starts_on: period.starts_on, ends_on: period.ends_on }
+}
 
 pub fn Shutdown.period(self) -> Period { Period { starts_on: @starts_on, ends_on: @ends_on } }
 

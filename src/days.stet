@@ -5,6 +5,9 @@ import time
 // The count of days since 1970-01-01, for a date in the years 0 to 9999.
 pub type Day = distinct Int where -719_528 <= it <= 2_932_896
 
+// A day that someone enters. An earlier one is a typing mistake.
+pub type RecordedDay = Day where it >= -25_567, "must be in 1900 or later"
+
 pub const last_day = Day(2_932_896)
 
 pub Day is Shown {
@@ -29,5 +32,6 @@ pub fn is_sooner(a: Day?, b: Day?) -> Bool {
 }
 
 expect "{last_day}" == "9999-12-31" and last_day.plus_days(1) is none
+expect "{Day(-25_567)}" == "1900-01-01"
 expect Day.read("1970-01-02") == Day(1) and "{Day(-1)}" == "1969-12-31"
 expect Day.read("2027-02-29") is none

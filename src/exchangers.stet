@@ -4,7 +4,9 @@ import json { Json }
 import server/http { Created, Reply, Request, Response }
 import server/verbs { Verbs }
 import ./bundles { Bundle, Limits }
+import ./calendar { Calendar }
 import ./days { Day, day_of }
+import ./jobs { Job }
 import ./names { Name }
 import ./paging { Page, Wanted }
 import ./roles { Engineer, Inspector }
@@ -28,11 +30,12 @@ data ExchangerView {
   last_measured_on: Day?,
   inspect_by: Day?,
   replace_by: Day?,
+  jobs: List<Job>,
 }
 
 ExchangerView is Json { writes_null = true }
 
-fn view(state: State, tag: Name) -> ExchangerView {
+fn view(state: State, tag: Name, calendar: Calendar) -> ExchangerView {
   Exchanger { bundle, limits } = state.exchanger(tag)
   outlook = state.outlook(tag)
   ExchangerView {
@@ -44,17 +47,22 @@ fn view(state: State, tag: Name) -> ExchangerView {
     last_measured_on: outlook.last_measured_on,
     inspect_by: outlook.inspect_by,
     replace_by: outlook.replace_by,
+    jobs: state.jobs(tag, calendar),
   }
 }
 
 fn list(_: Inspector, request: Request, wanted: Wanted) -> Page<ExchangerView> {
+  today = day_of(Clock.now())
   database.read(request, state => {
-    Page(state.exchangers.all().page(wanted.from, wanted.limit, (tag, _) => some(view(state, tag))))
+    calendar = state.calendar(today)
+    rows = state.exchangers.all()
+    Page(rows.page(wanted.from, wanted.limit, (tag, _) => some(view(state, tag, calendar))))
   })
 }
 
 fn show(_: Inspector, request: Request, tag: Name) -> ExchangerView {
-  database.read(request, state => view(state, tag))
+  today = day_of(Clock.now())
+  database.read(request, state => view(state, tag, state.calendar(today)))
 }
 
 data NewExchanger is Json { tag: Name, bundle: Bundle, limits: Limits }
@@ -67,14 +75,14 @@ fn create(engineer: Engineer, request: Request, new: NewExchanger) -> Response {
 
     check_installed(new.bundle, day_of(tx.now))
     save(edit state, new.tag, Exchanger { bundle: new.bundle, limits: new.limits })
-    Created(view(state, new.tag)).respond()
+    Created(view(state, new.tag, state.calendar(day_of(tx.now)))).respond()
   })
 }
 
 fn set_limits(engineer: Engineer, request: Request, tag: Name, limits: Limits) -> Response {
-  database.write(request, engineer.caller, (state, _) => {
+  database.write(request, engineer.caller, (state, tx) => {
     save(edit state, tag, Exchanger { ..state.exchanger(tag), limits })
-    http.json_of(200, view(state, tag))
+    http.json_of(200, view(state, tag, state.calendar(day_of(tx.now))))
   })
 }
 
@@ -85,7 +93,7 @@ fn set_bundle(engineer: Engineer, request: Request, tag: Name, bundle: Bundle) -
     exchanger = Exchanger { ..state.exchanger(tag), bundle }
     check_installed(bundle, day_of(tx.now))
     save(edit state, tag, exchanger)
-    http.json_of(200, view(state, tag))
+    http.json_of(200, view(state, tag, state.calendar(day_of(tx.now))))
   })
 }
 

@@ -117,6 +117,7 @@ test "an exchanger that makes no sense is refused" {
     eve = hire("eve", "engineer")
     mistakes = [
       ("2020-03-01", "2027-03-02"),
+      ("2020-03-01", "0202-03-01"),
       ("[4]", "[]"),
       ("[4]", "[4,0]"),
       (`"minimum_wall_mm":1`, `"minimum_wall_mm":2`),
@@ -267,5 +268,23 @@ test "whatever fails, reports sent at once are each kept once, and each plug cou
     expect tasks.map_index(2, i => report_plugs(ian, i).status()) == [201, 201]
     expect ian.get("/exchangers/E-1/reports").int_at("items.size") == 2
     expect ian.get("/exchangers/E-1").int_at("plugged_tubes") == 3
+  })
+}
+
+// ## Planning
+
+test "an exchanger shows the shutdown for each job, and when to order its next bundle" {
+  with_server(() => {
+    (_, ian) = set_up_refinery()
+    _ = report(ian, "E-1", "y2025", usual_walls)
+    shown = ian.get("/exchangers/E-1")
+    expect shown.int_at("jobs.size") == 3
+    expect shown.json_at("jobs.0")
+      == `{"work":"inspect","due_by":"2028-05-18","timing":"on_time","shutdown":"y2028"}`
+    expect shown.text_at("jobs.1.shutdown") == "y2028"
+    expect shown.json_at("jobs.1.tubes")
+      == `[{"tube":{"row":1,"column":1},"worn_out_on":"2031-02-12","is_estimate":false}]`
+    expect shown.text_at("jobs.2.shutdown") == "y2031"
+    expect shown.text_at("jobs.2.order_by") == "2030-08-13"
   })
 }

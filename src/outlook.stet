@@ -1,5 +1,6 @@
 // An exchanger's deadlines. They follow from its bundle, limits and inspections alone, and not from
 // the calendar or today's date.
+import json { Json }
 import ./bundles { Bundle, Fraction, Interval, Limits, PlugLimit }
 import ./days { Day, is_sooner }
 import ./estimates { Evidence }
@@ -30,10 +31,11 @@ pub fn survey(bundle: Bundle, limits: Limits, history: [Inspection]) -> Survey {
 }
 
 // An open tube, and the last day that it can run.
-pub data Wear { tube: Tube, worn_out_on: Day, is_estimate: Bool }
+pub data Wear is Json { tube: Tube, worn_out_on: Day, is_estimate: Bool }
 
 // A deadline is none if it never comes.
 pub data Outlook {
+  known_as_of: Day,  // its latest readings, or else its installation
   last_measured_on: Day?,
   plugged_tubes: Int,
   inspect_by: Day?,
@@ -65,6 +67,7 @@ pub fn outlook_for(bundle: Bundle, limits: Limits, history: [Inspection]) -> Out
   }
 
   Outlook {
+    known_as_of: since,
     last_measured_on: found.last_measured_on,
     plugged_tubes: found.plugged.size,
     inspect_by,

@@ -3,8 +3,10 @@ import error
 import server/saved_state { Tx }
 import server/store
 import ./bundles { Bundle, Limits }
-import ./calendar { Period }
+import ./calendar { Calendar, Period, Shutdown }
+import ./days { Day }
 import ./inspections { Inspection }
+import ./jobs { Job, jobs_for }
 import ./names { Name }
 import ./outlook { Outlook, outlook_for }
 import ./roles
@@ -35,10 +37,20 @@ pub State is store.Tables
 
 pub const database = saved_state.Database<State>.new()
 
+pub fn State.all_shutdowns(self) -> List<Shutdown> {
+  @shutdowns.all().to_list().map(((name, period)) => Shutdown(name, period))
+}
+
+pub fn State.calendar(self, today: Day) -> Calendar { Calendar(@all_shutdowns(), today) }
+
 // Fails with 404 if there's no such exchanger.
 pub fn State.exchanger(self, tag: Name) -> Exchanger { error.found(@exchangers.get(tag)) }
 
 pub fn State.outlook(self, tag: Name) -> Outlook { error.found(@outlooks.get(tag)) }
+
+pub fn State.jobs(self, tag: Name, calendar: Calendar) -> List<Job> {
+  jobs_for(@outlook(tag), @exchanger(tag).limits.lead_time_days, calendar)
+}
 
 // What has been found in the exchanger's current bundle. That leaves out withdrawn reports, and
 // those from before the bundle was installed, which were of an earlier one.

@@ -1,0 +1,57 @@
+import ./calendar { Shutdown }
+import ./layout { Tube }
+
+fn calendar_on(today: Int, starts: [Int]) -> Calendar {
+  shutdowns =
+    starts.map(day => Shutdown { name: "s{day}", starts_on: Day(day), ends_on: Day(day + 10) })
+  Calendar(shutdowns, Day(today))
+}
+
+// It was measured on day 100.
+const worn = Outlook {
+  known_as_of: Day(100),
+  last_measured_on: Day(100),
+  plugged_tubes: 0,
+  inspect_by: Day(175),
+  replace_by: Day(450),
+  to_plug: [250, 260, 350, 420].map(day => Wear {
+    tube: Tube { row: 1, column: day / 10 },
+    worn_out_on: Day(day),
+    is_estimate: false,
+  }),
+}
+
+fn plan(today: Int, starts: [Int]) -> Text {
+  jobs = jobs_for(worn, 30, calendar_on(today, starts))
+  jobs
+    .map(job => {
+      count = job.tubes.map(tubes => " {tubes.size}") else ""
+      "{job.work}{count} {job.timing} {job.shutdown else "-"}"
+    })
+    .join(", ")
+}
+
+test "tubes are plugged shutdown by shutdown, until the bundle is replaced" {
+  expect plan(120, [150, 300, 400, 500])
+    == "inspect on_time s150, plug 2 on_time s150, plug 1 on_time s300, replace on_time s400"
+}
+
+test "a provisional replacement doesn't excuse the plugs" {
+  expect plan(120, [150])
+    == "inspect provisional s150, plug 4 provisional s150, replace provisional s150"
+}
+
+test "a tube that wears out before the next shutdown is late, even if the bundle comes out then" {
+  expect plan(120, [400, 500]) == "inspect late s400, plug 3 late s400, replace on_time s400"
+  expect plan(120, []) == "inspect late -, plug 4 late -, replace late -"
+}
+
+test "the shutdown that's under way can take plugs, but not a second inspection" {
+  expect plan(105, [100, 400, 500])
+    == "inspect late s400, plug 3 on_time s100, replace on_time s400"
+}
+
+test "a bundle is ordered for its shutdown, or for its deadline if that comes first" {
+  expect replacement(Day(450), 30, calendar_on(0, [400, 500])).order_by == Day(370)
+  expect replacement(Day(450), 30, calendar_on(0, [500])).order_by == Day(420)
+}
