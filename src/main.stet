@@ -16,6 +16,7 @@ import ./roles
 import ./shutdowns
 import ./state { database }
 import ./tubes
+import ./work_lists
 
 fn add_routes(edit router: http.Router<Text>) {
   accounts.add_routes(edit router)
@@ -23,6 +24,7 @@ fn add_routes(edit router: http.Router<Text>) {
   reports.add_routes(edit router)
   tubes.add_routes(edit router)
   shutdowns.add_routes(edit router)
+  work_lists.add_routes(edit router)
   router.health("/healthz", () => true)
 }
 

@@ -1,7 +1,7 @@
 // These tests run the real server on a simulated network, disk and clock, from 2027-03-01.
 import json
 import tasks
-import server/scenarios { Reply, TestClient, anonymous, as_user, kill, start }
+import server/scenarios { Reply, TestClient, anonymous, as_user, day, kill, start, wait }
 
 with scenarios
 
@@ -74,6 +74,7 @@ test "a shutdown needs its own name and days, even after a crash" {
     expect add_shutdown(eve, "other", "2028-03-25", "2028-03-21").status() == 400
     expect add_shutdown(eve, "other", "2028-02-30", "2028-03-21").status() == 400
     expect add_shutdown(eve, "other", "2028-03-21", "2028-03-21").status() == 201
+    expect eve.get("/shutdowns").text_at("shutdowns.1.name") == "other"
   })
 }
 
@@ -286,5 +287,54 @@ test "an exchanger shows the shutdown for each job, and when to order its next b
       == `[{"tube":{"row":1,"column":1},"worn_out_on":"2031-02-12","is_estimate":false}]`
     expect shown.text_at("jobs.2.shutdown") == "y2031"
     expect shown.text_at("jobs.2.order_by") == "2030-08-13"
+  })
+}
+
+// Returns a shutdown's work list, as in "E-1 inspect on_time, E-2 replace late".
+fn work_in(client: TestClient, shutdown: Str) -> Text {
+  list = client.get("/shutdowns/{shutdown}/work")
+  var lines = List<Text>()
+  for i in 0..list.int_at("items.size") {
+    tag = list.text_at("items.{i}.exchanger")
+    for j in 0..list.int_at("items.{i}.jobs.size") {
+      job = "items.{i}.jobs.{j}"
+      lines.push("{tag} {list.text_at("{job}.work")} {list.text_at("{job}.timing")}")
+    }
+  }
+
+  lines.join(", ")
+}
+
+test "each shutdown lists its work, and work that's skipped moves to the next as late" {
+  with_server(() => {
+    (eve, ian) = set_up_refinery()
+    add_exchanger(eve, "E-2")
+    _ = report(ian, "E-1", "y2025", usual_walls)
+    expect work_in(ian, "y2028") == "E-1 inspect on_time, E-1 plug on_time, E-2 inspect on_time"
+    expect work_in(ian, "y2031") == "E-1 replace on_time"
+    expect work_in(ian, "y2034") == ""
+    expect ian.get("/shutdowns/y2025/work").status() == 409
+    expect ian.get("/shutdowns/y2099/work").status() == 404
+
+    kill()
+    wait(400 * day)
+    start([])
+    expect work_in(log_in("ian"), "y2031")
+      == "E-1 inspect late, E-1 plug late, E-1 replace on_time, E-2 inspect late"
+  })
+}
+
+test "bundles to order are listed with the most urgent first" {
+  with_server(() => {
+    (eve, ian) = set_up_refinery()
+    for tag in ["E-2", "E-3"] { add_exchanger(eve, tag) }
+    _ = report(ian, "E-1", "y2025", usual_walls)
+    _ = report(ian, "E-2", "y2025", ["1.2"])
+    orders = ian.get("/orders")
+    expect orders.int_at("orders.size") == 2
+    expect orders.json_at("orders.0")
+      == `{"exchanger":"E-2","order_by":"2026-06-18","days_left":-256,`
+        + `"replace_by":"2027-01-04","shutdown":"y2028","timing":"late"}`
+    expect orders.text_at("orders.1.order_by") == "2030-08-13"
   })
 }

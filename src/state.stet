@@ -37,6 +37,11 @@ pub State is store.Tables
 
 pub const database = saved_state.Database<State>.new()
 
+// Fails with 404 if there's no such shutdown.
+pub fn State.shutdown(self, name: Name) -> Shutdown {
+  Shutdown(name, error.found(@shutdowns.get(name)))
+}
+
 pub fn State.all_shutdowns(self) -> List<Shutdown> {
   @shutdowns.all().to_list().map(((name, period)) => Shutdown(name, period))
 }
