@@ -47,3 +47,4 @@ SPEC.md is a brief, so each of these was decided here. An inspection engineer sh
 - Tubes aren't listed for plugging in the shutdown that their bundle comes out in, unless they're
   late or the replacement is provisional.
 - If a replacement is late, its order deadline is counted back from the bundle's own deadline.
+- A postponement also flags work that was already late and was waiting for that shutdown.
