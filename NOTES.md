@@ -48,3 +48,4 @@ SPEC.md is a brief, so each of these was decided here. An inspection engineer sh
   late or the replacement is provisional.
 - If a replacement is late, its order deadline is counted back from the bundle's own deadline.
 - A postponement also flags work that was already late and was waiting for that shutdown.
+- A flag stays until an engineer clears it, even if the shutdown is moved back.

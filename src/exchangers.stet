@@ -31,6 +31,7 @@ data ExchangerView {
   inspect_by: Day?,
   replace_by: Day?,
   jobs: List<Job>,
+  is_flagged: Bool,
 }
 
 ExchangerView is Json { writes_null = true }
@@ -48,6 +49,7 @@ fn view(state: State, tag: Name, calendar: Calendar) -> ExchangerView {
     inspect_by: outlook.inspect_by,
     replace_by: outlook.replace_by,
     jobs: state.jobs(tag, calendar),
+    is_flagged: state.flags.count_under(tag) > 0,
   }
 }
 
@@ -106,6 +108,7 @@ fn remove(engineer: Engineer, request: Request, tag: Name) -> Response {
     }
 
     state.exchangers.remove(tag)
+    _ = state.flags.remove_range(:under(tag))
     state.refresh_outlook(tag)
     http.empty(204)
   })

@@ -11,6 +11,7 @@ import server/members
 import server/saved_state
 import ./accounts
 import ./exchangers
+import ./flags
 import ./reports
 import ./roles
 import ./shutdowns
@@ -24,6 +25,7 @@ fn add_routes(edit router: http.Router<Text>) {
   reports.add_routes(edit router)
   tubes.add_routes(edit router)
   shutdowns.add_routes(edit router)
+  flags.add_routes(edit router)
   work_lists.add_routes(edit router)
   router.health("/healthz", () => true)
 }

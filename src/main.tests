@@ -1,7 +1,9 @@
 // These tests run the real server on a simulated network, disk and clock, from 2027-03-01.
 import json
 import tasks
-import server/scenarios { Reply, TestClient, anonymous, as_user, day, kill, start, wait }
+import server/scenarios {
+  Reply, TestClient, anonymous, as_user, day, kill, power_loss, start, wait,
+}
 
 with scenarios
 
@@ -336,5 +338,73 @@ test "bundles to order are listed with the most urgent first" {
       == `{"exchanger":"E-2","order_by":"2026-06-18","days_left":-256,`
         + `"replace_by":"2027-01-04","shutdown":"y2028","timing":"late"}`
     expect orders.text_at("orders.1.order_by") == "2030-08-13"
+  })
+}
+
+// ## Postponing
+
+fn reschedule(client: TestClient, shutdown: Str, starts_on: Str, ends_on: Str) -> Reply {
+  client.put(
+    "/shutdowns/{shutdown}",
+    json.object().put("starts_on", starts_on).put("ends_on", ends_on).finish(),
+  )
+}
+
+test "postponing a shutdown flags the exchangers whose deadlines it passes, until that's cleared" {
+  with_server(() => {
+    (eve, ian) = set_up_refinery()
+    add_exchanger(eve, "E-2")
+    _ = report(ian, "E-1", "y2025", usual_walls)
+    expect reschedule(ian, "y2028", "2028-05-18", "2028-06-01").status() == 403
+    expect reschedule(eve, "y2028", "2028-05-18", "2028-06-01").json_at("flagged") == "[]"
+    expect reschedule(eve, "y2028", "2028-05-19", "2028-06-01").json_at("flagged")
+      == `[{"exchanger":"E-1","passed":[{"work":"inspect","due_by":"2028-05-18"}]}]`
+
+    power_loss()
+    start([])
+    expect work_in(ian, "y2028") == "E-1 inspect late, E-1 plug on_time, E-2 inspect on_time"
+    expect ian.get("/exchangers/E-1").json_at("is_flagged") == "true"
+    expect ian.get("/exchangers/E-2").json_at("is_flagged") == "false"
+
+    // Neither a longer shutdown nor an earlier one is a postponement.
+    expect reschedule(eve, "y2028", "2028-05-19", "2028-07-01").json_at("flagged") == "[]"
+    expect reschedule(eve, "y2028", "2028-03-01", "2028-03-20").json_at("flagged") == "[]"
+
+    listed = ian.get("/flags")
+    expect listed.int_at("items.size") == 1
+      and listed.text_at("items.0.postponed_to") == "2028-05-19"
+    path = "/exchangers/E-1/flags/{listed.text_at("items.0.id")}"
+    expect ian.delete(path).status() == 403 and eve.delete(path).status() == 204
+    expect ian.get("/exchangers/E-1").json_at("is_flagged") == "false"
+  })
+}
+
+test "a preview or a refused postponement saves nothing" {
+  with_server(() => {
+    (eve, ian) = set_up_refinery()
+    _ = report(ian, "E-1", "y2025", usual_walls)
+    before = ian.get("/shutdowns").body
+    preview = reschedule(eve, "y2028?preview=true", "2033-12-01", "2033-12-20")
+    expect preview.int_at("flagged.0.passed.size") == 3
+    expect reschedule(eve, "y2028?preview=true", "2031-03-10", "2031-03-30").status() == 409
+    expect reschedule(eve, "y2028", "2031-03-10", "2031-03-30").status() == 409
+    expect reschedule(eve, "y2025", "2025-08-23", "2025-09-10").status() == 409
+    expect ian.get("/shutdowns").body == before and ian.get("/flags").int_at("items.size") == 0
+    expect reschedule(eve, "y2025", "2025-08-22", "2025-09-30").status() == 200
+  })
+}
+
+test "whatever fails, a postponement is never saved without its flags" {
+  set_time_limit(5m)
+  with_server(() => {
+    (eve, ian) = set_up_refinery()
+    _ = report(ian, "E-1", "y2025", usual_walls)
+
+    // Whichever of these comes second finds that the shutdown has already moved.
+    replies =
+      simulate(() => tasks.map_index(2, _ => reschedule(eve, "y2028", "2029-03-01", "2029-03-20")))
+    has_moved = ian.get("/shutdowns").contains("2029-03-01")
+    if replies.any(reply => reply.end is :status(200)) { expect has_moved }
+    expect ian.get("/flags").int_at("items.size") == Int(has_moved)
   })
 }

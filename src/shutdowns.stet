@@ -3,13 +3,19 @@ import error
 import json { Json }
 import server/http { Created, Reply, Request, Response }
 import server/verbs { Verbs }
-import ./calendar { Shutdown }
+import ./calendar { Period, Shutdown }
+import ./days { day_of }
+import ./names { Name }
+import ./postponement { Postponement }
 import ./roles { Engineer, Inspector }
-import ./state { database }
+import ./state { database, Flagged }
 
 pub fn add_routes(edit router: http.Router<Text>) {
   router.write("POST /shutdowns", create)
   router.read("GET /shutdowns", list)
+
+  // allow(mass-assignment): a Period is just the two dates that an engineer sets.
+  router.write("PUT /shutdowns/:name", reschedule)
 }
 
 data Shutdowns is Json { shutdowns: List<Shutdown> }
@@ -29,5 +35,29 @@ fn create(engineer: Engineer, request: Request, shutdown: Shutdown) -> Response 
 
     state.shutdowns.insert(shutdown.name, shutdown.period())
     Created(shutdown).respond()
+  })
+}
+
+// With ?preview=true, the reply is the same but nothing is saved.
+data Trial is http.Query { preview: Bool = false }
+
+data Rescheduled is Json { flagged: List<Flagged> }
+
+// The flags are saved in the same change as the dates, so no report can slip in between.
+fn reschedule(
+  engineer: Engineer,
+  request: Request,
+  name: Name,
+  trial: Trial,
+  period: Period,
+) -> Response {
+  database.write(request, engineer.caller, (state, tx) => {
+    shutdown = state.shutdown(name)
+    move = Postponement { shutdown, to: period.starts_on, calendar: state.calendar(day_of(tx.now)) }
+    state.shutdowns.put(name, period)
+    is_later = period.starts_on > shutdown.starts_on
+    flagged = if is_later { state.raise_flags(move, tx.new_id()) } else { List<Flagged>() }
+    if trial.preview { tx.dry_run() }
+    http.json_of(200, Rescheduled { flagged })
   })
 }

@@ -1,5 +1,6 @@
 // The stored data, and the rules that every change to it has to follow.
 import error
+import json { Json }
 import server/saved_state { Tx }
 import server/store
 import ./bundles { Bundle, Limits }
@@ -9,6 +10,7 @@ import ./inspections { Inspection }
 import ./jobs { Job, jobs_for }
 import ./names { Name }
 import ./outlook { Outlook, outlook_for }
+import ./postponement { Passed, Postponement }
 import ./roles
 
 pub data Exchanger { bundle: Bundle, limits: Limits }
@@ -23,10 +25,23 @@ pub data Report {
   withdrawn_because: Reason? = none,
 }
 
+pub data ReportIndexes { shutdown: store.Index<Name> }
+
+pub ReportIndexes is store.Indexes<(Name, Text), Report> {
+  fn add_keys(edit self, _key: (Name, Text), report: Report) {
+    if report.withdrawn_because is none { @shutdown.add(report.shutdown) }
+  }
+}
+
+pub data Flag { shutdown: Name, postponed_from: Day, postponed_to: Day?, passed: List<Passed> }
+
 pub type State {
   pub shutdowns: store.Table<Name, Period> = store.Table(),
   pub exchangers: store.Table<Name, Exchanger> = store.Table(),
-  pub reports: store.Table<(Name, Text), Report> = store.Table(),  // by exchanger and id
+
+  // These two are keyed by exchanger and id.
+  pub reports: store.Table<(Name, Text), Report, store.InMemory, ReportIndexes> = store.Table(),
+  pub flags: store.Table<(Name, Text), Flag> = store.Table(),
 
   // Each exchanger's deadlines are saved, so that a work list or a postponement doesn't have to go
   // through every tube in the refinery.
@@ -47,6 +62,10 @@ pub fn State.all_shutdowns(self) -> List<Shutdown> {
 }
 
 pub fn State.calendar(self, today: Day) -> Calendar { Calendar(@all_shutdowns(), today) }
+
+pub fn State.has_reports_from(self, shutdown: Name) -> Bool {
+  @reports.count_by(it => it.shutdown, shutdown) > 0
+}
 
 // Fails with 404 if there's no such exchanger.
 pub fn State.exchanger(self, tag: Name) -> Exchanger { error.found(@exchangers.get(tag)) }
@@ -87,12 +106,48 @@ fn State.current_outlook(self, tag: Name) -> Outlook? {
 
 fn State.is_up_to_date(self, tag: Name) -> Bool { @outlooks.get(tag) == @current_outlook(tag) }
 
+pub data Flagged is Json { exchanger: Name, passed: List<Passed> }
+
+// Saves a flag with this id on each exchanger that has a deadline passed, and returns those.
+pub fn State.raise_flags(edit self, move: Postponement, id: Str) -> List<Flagged> {
+  claim every tag: Name {
+    if (old self).outlooks.row(tag) is some(outlook) and move.must_flag(outlook) {
+      @flags.row((tag, id)) is not none
+    }
+  }
+
+  var flagged = List<Flagged>()
+  tags = @outlooks.all().keys()
+  for at, tag in tags {
+    invariant every done in tags[..at] {
+      if @outlooks.row(done) is some(outlook) and move.must_flag(outlook) {
+        @flags.row((done, id)) is not none
+      }
+    }
+
+    outlook = @outlooks.get(tag) else panic("the key is from this table")
+    passed = move.passed_deadlines(outlook)
+    if passed.is_empty() { continue }
+    flag = Flag {
+      shutdown: move.shutdown.name,
+      postponed_from: move.shutdown.starts_on,
+      postponed_to: move.to,
+      passed,
+    }
+
+    @flags.put((tag, id), flag)
+    flagged.push(Flagged { exchanger: tag, passed })
+  }
+
+  flagged
+}
+
 pub State is saved_state.Stored {
   keeps_members = true
 
   fn rules(before: State, after: State, edit tx: Tx) {
     // A new table won't compile until it's listed here.
-    State { shutdowns, exchangers, reports, outlooks: _ } = after
+    State { shutdowns, exchangers, reports, flags, outlooks: _ } = after
 
     is_engineer = tx.role >= roles.engineer_rank
     same_calendar = shutdowns.all_changes(before.shutdowns, (_, _, _) => false)
@@ -100,6 +155,19 @@ pub State is saved_state.Stored {
 
     same_exchangers = exchangers.all_changes(before.exchangers, (_, _, _) => false)
     tx.guard_rule("only an engineer changes an exchanger", is_engineer or same_exchangers)
+
+    same_flags = flags.all_old_rows(before.flags, _ => false)
+    tx.guard_rule("only an engineer clears a flag", is_engineer or same_flags)
+
+    dates_hold = shutdowns.all_changes(before.shutdowns, (name, was, now) => {
+      was?.starts_on == now?.starts_on or not before.has_reports_from(name)
+    })
+
+    tx.guard_rule(
+      "a shutdown that has reports keeps its first day",
+      dates_hold,
+      message: "That shutdown has reports, so only its end can change.",
+    )
 
     only_withdrawn = reports.all_changes(before.reports, (_, old_report, new_report) => {
       was = old_report else return true

@@ -107,3 +107,16 @@ test "an exchanger has at most 2,000 reports" {
     state => put_report(edit state, "new", report),
   )
 }
+
+test "only an engineer clears a flag" {
+  var before = with_reports(0)
+  before.flags.put(("E-1", "0"), Flag {
+    shutdown: "s10",
+    postponed_from: Day(5),
+    postponed_to: Day(10),
+    passed: [],
+  })
+
+  expect is_allowed(:engineer, before, state => state.flags.remove(("E-1", "0")))
+  expect not is_allowed(:inspector, before, state => state.flags.remove(("E-1", "0")))
+}
