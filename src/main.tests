@@ -394,6 +394,29 @@ test "a preview or a refused postponement saves nothing" {
   })
 }
 
+test "canceling a shutdown flags the work that can't wait for the next" {
+  with_server(() => {
+    (eve, ian) = set_up_refinery()
+    _ = report(ian, "E-1", "y2025", usual_walls)
+    expect eve.delete("/shutdowns/y2025").status() == 409
+    expect eve.delete("/shutdowns/y2028?preview=true").int_at("flagged.0.passed.size") == 2
+    expect eve.delete("/shutdowns/y2034").json_at("flagged") == "[]"
+    expect eve.delete("/shutdowns/y2031").json_at("flagged.0.passed")
+      == `[{"work":"replace","due_by":"2033-11-08"}]`
+    expect ian.get("/flags").json_at("items.0.postponed_to") == "null"
+    expect work_in(ian, "y2028").contains("E-1 replace provisional")
+  })
+}
+
+test "a removed exchanger's flags go with it" {
+  with_server(() => {
+    (eve, _) = set_up_refinery()
+    expect eve.delete("/shutdowns/y2028").int_at("flagged.size") == 1
+    expect eve.delete("/exchangers/E-1").status() == 204
+    expect eve.get("/flags").int_at("items.size") == 0
+  })
+}
+
 test "whatever fails, a postponement is never saved without its flags" {
   set_time_limit(5m)
   with_server(() => {

@@ -13,6 +13,7 @@ import ./state { database, Flagged }
 pub fn add_routes(edit router: http.Router<Text>) {
   router.write("POST /shutdowns", create)
   router.read("GET /shutdowns", list)
+  router.write("DELETE /shutdowns/:name", cancel)
 
   // allow(mass-assignment): a Period is just the two dates that an engineer sets.
   router.write("PUT /shutdowns/:name", reschedule)
@@ -57,6 +58,20 @@ fn reschedule(
     state.shutdowns.put(name, period)
     is_later = period.starts_on > shutdown.starts_on
     flagged = if is_later { state.raise_flags(move, tx.new_id()) } else { List<Flagged>() }
+    if trial.preview { tx.dry_run() }
+    http.json_of(200, Rescheduled { flagged })
+  })
+}
+
+// Its work has to wait for the next shutdown, so this flags what a postponement to then would.
+fn cancel(engineer: Engineer, request: Request, name: Name, trial: Trial) -> Response {
+  database.write(request, engineer.caller, (state, tx) => {
+    shutdown = state.shutdown(name)
+    calendar = state.calendar(day_of(tx.now))
+    next = calendar.open.first_where(other => other.starts_on > shutdown.starts_on)
+    state.shutdowns.remove(name)
+    flagged =
+      state.raise_flags(Postponement { shutdown, to: next?.starts_on, calendar }, tx.new_id())
     if trial.preview { tx.dry_run() }
     http.json_of(200, Rescheduled { flagged })
   })
