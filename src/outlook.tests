@@ -62,3 +62,122 @@ test "a tube that's found worn out is due at once" {
   outlook = after([found(1_000, [(1, 0.9), (2, 1.9)])])
   expect outlook.inspect_by == Day(1_000) and outlook.to_plug[0].worn_out_on == Day(1_000)
 }
+
+// ## A plain model
+// It steps through the days one at a time, and calls none of the code that it checks. The bundle is
+// one row of six tubes, which were 40 microns thick on day 0 and are worn out at 20.
+
+type Column = Int where 1 <= it <= 6
+type Visit = Int where 1 <= it <= 4  // Shutdowns are five days apart.
+type Microns = Int where 15 <= it <= 44
+type Event = measure(Visit, Column, Microns) | plug(Visit, Column)
+
+// Any tube that's thinning at all wears out before this.
+const far_off = 500
+
+// A tube's thinnest reading at each visit, as (day, microns).
+fn model_readings(events: [Event], column: Int) -> List<(Int, Int)> {
+  var readings = List<(Int, Int)>()
+  for visit in 1..=4 {
+    seen = events.filter_map(event => match event {
+      :measure(when, which, microns) if when == visit and which == column => some(Int(microns))
+      else => none
+    })
+
+    if seen.min() is some(thinnest) { readings.push((5 * visit, thinnest)) }
+  }
+
+  readings
+}
+
+fn model_own_end(readings: [(Int, Int)]) -> Int {
+  original = max(40, readings[0].1)
+  var then = 0, was = original, now = 0, thinnest = original
+  for (day, microns) in readings {
+    (then, was) = (now, thinnest)
+    (now, thinnest) = (day, min(thinnest, microns))
+  }
+
+  spare = min(thinnest, 40) - 20
+  if spare <= 0 { return now }
+  for day in now..far_off {
+    ahead = day + 1 - now
+    if (original - thinnest) * ahead > spare * now { return day }
+    if (was - thinnest) * ahead > spare * (now - then) { return day }
+  }
+
+  far_off
+}
+
+fn model_end(events: [Event], column: Int) -> Int {
+  own = model_readings(events, column)
+  var ends = List<Int>()
+  if not own.is_empty() { ends.push(model_own_end(own)) }
+  for distance in 1..6 {
+    for other in [column - distance, column + distance] {
+      theirs = model_readings(events, other)
+      if (theirs.last()?.0 else 0) > (own.last()?.0 else 0) { ends.push(model_own_end(theirs)) }
+    }
+
+    if ends.min() is some(end) { return end }
+  }
+
+  far_off
+}
+
+type SmallLimit = Int where 0 <= it <= 5
+
+test "the deadlines agree with a day-by-day model" (
+  events: List<Event>,
+  limit: SmallLimit,
+  fraction: Fraction,
+) {
+  var history = List<Inspection>(), plugged_on = Map<Int, Int>(), since = 0
+  for event in events {
+    match event {
+      :measure(visit, column, microns) => {
+        history.push(found(5 * visit, [(column, thinning.Millimeters.units(microns))]))
+        since = max(since, 5 * visit)
+      }
+      :plug(visit, column) => {
+        history.push(found(5 * visit, [], [column]))
+        plugged_on[column] = min(plugged_on.get(column) else far_off, 5 * visit)
+      }
+    }
+  }
+
+  outlook = outlook_for(
+    Bundle { installed_on: Day(0), nominal_wall_mm: 0.04, rows: [6] },
+    Limits {
+      ..limits,
+      minimum_wall_mm: 0.02,
+      max_plugged_tubes: limit,
+      inspection_fraction: fraction,
+      max_interval_days: 30,
+    },
+    history,
+  )
+
+  ends = [1, 2, 3, 4, 5, 6]
+    .filter(column => not plugged_on.has(column))
+    .map(column => model_end(events, column))
+  all_days = List.filled_by(far_off, day => day)
+  replace_by = all_days.first_where(day => if plugged_on.size > limit {
+    plugged_on.count((_, on) => on <= day) > limit
+  } else {
+    plugged_on.size + ends.count(end => end <= day) > limit
+  })
+
+  inspect_by = all_days.last_where(
+    day => day <= since + 30 and ends.all(end => {
+      end == far_off
+        or (day <= end and 100 * (day - since) <= max(fraction.units * (end - since), 0))
+    })
+  )
+  to_plug = ends.filter(end => plugged_on.size <= limit and end < (replace_by else far_off))
+
+  expect outlook.plugged_tubes == plugged_on.size
+  expect outlook.replace_by.map(day => Int(day)) == replace_by
+  expect outlook.inspect_by.map(day => Int(day)) == inspect_by
+  expect outlook.to_plug.map(wear => Int(wear.worn_out_on)) == to_plug.sorted()
+}
