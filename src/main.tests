@@ -1,6 +1,8 @@
 // These tests run the real server on a simulated network, disk and clock, from 2027-03-01.
 import json
 import tasks
+import server/access_test { Customer }
+import server/request_search
 import server/scenarios {
   Reply, TestClient, anonymous, as_user, day, kill, power_loss, start, wait,
 }
@@ -430,4 +432,36 @@ test "whatever fails, a postponement is never saved without its flags" {
     if replies.any(reply => reply.end is :status(200)) { expect has_moved }
     expect ian.get("/flags").int_at("items.size") == Int(has_moved)
   })
+}
+
+// ## Every route
+// These two find the routes by themselves, including any that are added later.
+
+// They ask for several customers, and here those are crews at the same refinery.
+fn set_up_crew(name: Str) -> Customer {
+  (engineer, inspector) =
+    (hire("{name}-engineer", "engineer"), hire("{name}-inspector", "inspector"))
+  year = 2021 + engineer.get("/shutdowns").int_at("shutdowns.size")
+  add_exchanger(engineer, name)
+  _ = add_shutdown(engineer, "{name}-past", "{year}-03-01", "{year}-03-20")
+  _ = add_shutdown(engineer, "{name}-next", "{year + 8}-03-01", "{year + 8}-03-20")
+  _ = report(inspector, name, "{name}-past", usual_walls, [4])
+  _ = reschedule(engineer, "{name}-next", "{year + 20}-03-01", "{year + 20}-03-20")
+  Customer {
+    people: [engineer, inspector],
+    staff: [log_in("ada")],
+    staff_only: ["/accounts/*"],
+    refused: [
+      (inspector, "POST PUT DELETE /* except /exchangers/:tag/reports /login /logout /password"),
+    ],
+  }
+}
+
+test "a stranger can do nothing, and an inspector can only read and report" {
+  set_time_limit(5m)
+  access_test.run(with_server, set_up_crew, [:shared("/*")])
+}
+
+test "no sequence of requests breaks a rule, panics or gets a 500" (seed: request_search.Seed) {
+  request_search.run(with_server, seed, set_up_crew)
 }
