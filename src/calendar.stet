@@ -66,13 +66,20 @@ pub fn Calendar.slot_for(self, deadline: Day, after: Day? = none) -> Slot {
       }
   }
 
-  first = if after is some(day) { @count_starting_by(day) } else { 0 }
+  first = @first_usable(after)
   in_time = @count_starting_by(deadline)
   if in_time <= first { return Slot { timing: :late, shutdown: @open.get(first) } }
 
   last = @open[in_time - 1]
   calendar_ends_first = in_time == @open.size and last.ends_on < deadline
   Slot { timing: if calendar_ends_first { :provisional } else { :on_time }, shutdown: last }
+}
+
+// The start of the shutdown that late work waits for.
+pub fn Calendar.next_start(self, after: Day?) -> Day? { @open.get(@first_usable(after))?.starts_on }
+
+fn Calendar.first_usable(self, after: Day?) -> Size {
+  if after is some(day) { @count_starting_by(day) } else { 0 }
 }
 
 spec fn may_use(shutdown: Shutdown, after: Day?) -> Bool {

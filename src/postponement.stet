@@ -35,11 +35,10 @@ pub fn Postponement.passed_deadlines(self, outlook: Outlook) -> List<Passed> {
   passed
 }
 
-// Work that was already late, and was waiting for this shutdown, counts too, since it gets later.
+// If this is the next shutdown, work that's already late is waiting for it, and gets later still.
 fn Postponement.passes(self, deadline: Day, after: Day? = none) -> Bool {
   is_sooner(deadline, @to)
-    and (deadline >= @shutdown.starts_on
-      or @calendar.slot_for(deadline, after).shutdown == @shutdown)
+    and (deadline >= @shutdown.starts_on or @calendar.next_start(after) == @shutdown.starts_on)
 }
 
 // Whether the old start was in time for one of the deadlines, and the new start isn't.
