@@ -1,4 +1,5 @@
-// Runs the built server, with real sockets and files. PROGRAM is its path, and URL its address.
+// Runs the built server at its limits, with real sockets and files.
+// PROGRAM is its path, and URL its address.
 import exec
 import json { Json }
 import settings
@@ -28,20 +29,93 @@ fn start() -> exec.Child {
   server
 }
 
+fn post(api: web.Client, path: Url, body: Str) -> u16? {
+  api.send(path, web.Request { method: "POST", body: :json(body) }).status()
+}
+
+fn check(holds: Bool, what: Str) {
+  if not holds { panic("expected that {what}") }
+}
+
+fn add_shutdown(api: web.Client, year: Int) {
+  body = json.object()
+    .put("name", "y{year}")
+    .put("starts_on", "{year}-03-01")
+    .put("ends_on", "{year}-03-20")
+  check(post(api, "/shutdowns", body.finish()) == 201, "a shutdown is added")
+}
+
+// Its next inspection is due by 2099 at the latest.
+fn add_exchanger(api: web.Client, tag: Str) -> u16? {
+  bundle = json.object()
+    .put("installed_on", "1999-01-01")
+    .put("nominal_wall_mm", 3)
+    .put("rows", List.filled(100, 100))
+  limits = json.object()
+    .put("minimum_wall_mm", 1)
+    .put("max_plugged_tubes", 9_999)
+    .put("inspection_fraction", 1)
+    .put("max_interval_days", 36_500)
+    .put("lead_time_days", 200)
+  post(
+    api,
+    "/exchangers",
+    json.object().put("tag", tag).object("bundle", bundle).object("limits", limits).finish(),
+  )
+}
+
+type Millimeters = Decimal(3)
+data Reading is Json { row: Int, column: Int, wall_mm: Millimeters }
+data Report is Json { shutdown: Text, readings: List<Reading> }
+
+// Measures all 10,000 tubes, each a little thinner than the year before.
+fn report_every_tube(api: web.Client, year: Int) -> u16? {
+  readings = List.filled_by(10_000, i => Reading {
+    row: i / 100 + 1,
+    column: i % 100 + 1,
+    wall_mm: Millimeters.units(2_900 - 40 * (year - 2000) - i % 37),
+  })
+
+  post(api, "/exchangers/E-0/reports", json.encode(Report { shutdown: "y{year}", readings }))
+}
+
 fn main() {
   url = settings.url("URL") else panic("URL isn't set")
   var api = web.Client { site: web.site(url) }, server = start()
   token = api.post_json<Session>("/login", json.encode(admin)).token
   api.auth = web.bearer_from_secret(copy token, url)
-  shutdown = `{"name":"spring","starts_on":"2030-03-01","ends_on":"2030-03-20"}`
-  request = web.Request { method: "POST", body: :json(shutdown) }
-  _ = api.request("/shutdowns", request)
 
-  // The shutdown is really on the disk, so its name is still taken.
+  for year in 2000..=2020 { add_shutdown(api, year) }
+  for year in 3000..3979 { add_shutdown(api, year) }
+  for i in 0..5_000 {
+    check(add_exchanger(api, "E-{i}") == 201, "an exchanger is added")
+  }
+
+  check(add_exchanger(api, "one-more") == 409, "there's a limit on exchangers")
+  for year in 2000..2020 {
+    check(report_every_tube(api, year) == 201, "a full report is taken")
+  }
+
+  check(report_every_tube(api, 2020) == 409, "there's a limit on readings")
+
+  tubes = api.get("/exchangers/E-0/tubes").json()
+  check(tubes.at("tubes").item(9_999).at("row").int() == 100, "every tube is shown")
+  work = api.get("/shutdowns/y3000/work").json()
+  check(
+    work.at("items").item(0).at("jobs").items().count() == 3,
+    "the worn bundle has all three jobs",
+  )
+  check(api.get("/orders").json().at("orders").items().count() == 1, "one bundle is to be ordered")
+
+  // Every exchanger is waiting for this shutdown.
+  later = `{"starts_on":"3000-06-01","ends_on":"3000-06-20"}`
+  moved = api.request("/shutdowns/y3000", web.Request { method: "PUT", body: :json(later) }).json()
+  check(moved.at("flagged").items().count() == 5_000, "every exchanger is flagged")
+
+  before = api.get("/exchangers/E-0").body
   _ = exec.stop(server, :kill, 0s)
   server = start()
-
-  if api.send("/shutdowns", request).status() != 409 { panic("the shutdown is lost") }
+  check(api.get("/exchangers/E-0").body == before, "nothing is lost in a crash")
 
   // On Windows, :term is a kill.
   stopped = exec.stop(server, :term, 10s)
