@@ -17,7 +17,7 @@ SPEC.md is a brief, so each of these was decided here. An inspection engineer sh
 ## Rules that must always hold
 1. The faster of a tube's recent and lifetime thinning rates governs its life.
 2. A thicker reading never means that metal grew back.
-3. A tube that nobody measured is never given longer than a measured tube beside it.
+3. A tube that nobody measured is never given longer than the readings beside it allow.
 4. Each plugged tube counts exactly once toward the limit, however often it's reported.
 5. Work is planned for the last shutdown that starts by its deadline. If none does, it's shown as
    late, and never dropped.
@@ -49,3 +49,6 @@ SPEC.md is a brief, so each of these was decided here. An inspection engineer sh
 - If a replacement is late, its order deadline is counted back from the bundle's own deadline.
 - A postponement also flags work that was already late and was waiting for that shutdown.
 - A flag stays until an engineer clears it, even if the shutdown is moved back.
+- Canceling a shutdown flags what postponing it to the next one would.
+- A shutdown that has reports keeps its first day, and can't be canceled.
+- Accounts come from an admin, who can't remove another admin.
