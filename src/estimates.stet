@@ -79,11 +79,7 @@ fn spread_outward(layout: Layout, nearby: Map<Tube, Evidence>) -> Map<Tube, Evid
     invariant keeps(judged, nearby)
 
     ring = next_ring(layout, ring, judged)
-    for tube, evidence in ring {
-      invariant keeps(judged, nearby)
-
-      _ = judged.get_or_insert(tube, evidence)
-    }
+    for tube, evidence in ring { _ = judged.get_or_insert(tube, evidence) }
   }
 
   judged

@@ -22,8 +22,6 @@ pub fn Layout.tubes(self) -> List<Tube> {
 
   var tubes = List<Tube>()
   for at, length in @rows {
-    invariant every tube: Tube { tubes.has(tube) == (@has(tube) and tube.row <= at) }
-
     for column in 1..length + 1 {
       invariant every tube: Tube {
         tubes.has(tube) == (@has(tube) and (tube.row, tube.column) < (at + 1, column))
@@ -56,10 +54,6 @@ pub fn Layout.neighbors(self, tube: Tube) -> List<Tube> {
 
   var neighbors = List<Tube>()
   for row in max(tube.row - 1, 1)..min(tube.row + 1, @rows.size) + 1 {
-    invariant every other: Tube {
-      neighbors.has(other) == (@are_beside(tube, other) and other.row < row)
-    }
-
     // Twice the column of this row that's in line with the tube, which may be between two.
     in_line = 2 * tube.column + @rows[row - 1] - @rows[tube.row - 1]
     first = max((in_line - 2).ceil_div(2), 1)

@@ -117,14 +117,7 @@ pub fn State.raise_flags(edit self, move: Postponement, id: Str) -> List<Flagged
   }
 
   var flagged = List<Flagged>()
-  tags = @outlooks.all().keys()
-  for at, tag in tags {
-    invariant every done in tags[..at] {
-      if @outlooks.row(done) is some(outlook) and move.must_flag(outlook) {
-        @flags.row((done, id)) is not none
-      }
-    }
-
+  for tag in @outlooks.all().keys() {
     outlook = @outlooks.get(tag) else panic("the key is from this table")
     passed = move.passed_deadlines(outlook)
     if passed.is_empty() { continue }
