@@ -463,5 +463,6 @@ test "a stranger can do nothing, and an inspector can only read and report" {
 }
 
 test "no sequence of requests breaks a rule, panics or gets a 500" (seed: request_search.Seed) {
+  set_time_limit(120s)
   request_search.run(with_server, seed, set_up_crew)
 }
