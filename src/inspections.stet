@@ -16,9 +16,26 @@ pub fn Inspection.size(self) -> Int { @readings.size + @plugged.size }
 
 // Returns each measured tube's thinnest reading at each shutdown, oldest first.
 pub fn samples_by_tube(inspections: [Inspection]) -> Map<Tube, List<Sample>> {
+  claim every _, samples in result { not samples.is_empty() and is_oldest_first(samples) }
+
+  // No sample is made up, or given to the wrong tube or day.
+  claim were_all_read(result, inspections)
+
+  // No reading is left out, unless its tube has one at least as thin on the same day.
+  claim every inspection in inspections { covers(result, inspection.on, inspection.readings) }
+
   var by_tube = Map<Tube, List<Sample>>()
-  for inspection in inspections.sorted_by(each => each.on) {
-    for reading in inspection.readings {
+  in_order = inspections.sorted_by(each => each.on)
+  for at, inspection in in_order {
+    invariant were_all_read(by_tube, inspections)
+    invariant by_tube.is_empty() or at > 0 and are_in_order_until(by_tube, in_order[at - 1].on)
+    invariant every done in in_order[..at] { covers(by_tube, done.on, done.readings) }
+
+    for next, reading in inspection.readings {
+      invariant were_all_read(by_tube, inspections) and are_in_order_until(by_tube, inspection.on)
+      invariant every done in in_order[..at] { covers(by_tube, done.on, done.readings) }
+      invariant covers(by_tube, inspection.on, inspection.readings[..next])
+
       edit samples = by_tube.get_or_insert(reading.tube(), [])
       if edit samples.last() is some(latest) and latest.on == inspection.on {
         latest.wall = min(latest.wall, reading.wall_mm)
@@ -31,11 +48,54 @@ pub fn samples_by_tube(inspections: [Inspection]) -> Map<Tube, List<Sample>> {
   by_tube
 }
 
+spec fn is_oldest_first(samples: [Sample]) -> Bool {
+  every i in 0..samples.size {
+    every j in i + 1..samples.size { samples[i].on < samples[j].on }
+  }
+}
+
+spec fn are_in_order_until(by_tube: Map<Tube, List<Sample>>, day: Day) -> Bool {
+  every _, samples in by_tube {
+    not samples.is_empty()
+      and is_oldest_first(samples)
+      and every sample in samples { sample.on <= day }
+  }
+}
+
+spec fn were_all_read(by_tube: Map<Tube, List<Sample>>, inspections: [Inspection]) -> Bool {
+  every tube, samples in by_tube {
+    every sample in samples { was_read(inspections, tube, sample) }
+  }
+}
+
+pub spec fn was_read(inspections: [Inspection], tube: Tube, sample: Sample) -> Bool {
+  reading = Reading { row: tube.row, column: tube.column, wall_mm: sample.wall }
+  any inspection in inspections {
+    inspection.on == sample.on and inspection.readings.has(reading)
+  }
+}
+
+spec fn covers(by_tube: Map<Tube, List<Sample>>, day: Day, readings: [Reading]) -> Bool {
+  every reading in readings {
+    by_tube.get(Tube { row: reading.row, column: reading.column }) is some(samples)
+      and any sample in samples { sample.on == day and sample.wall <= reading.wall_mm }
+  }
+}
+
 // Returns the day that each plugged tube was first reported.
 pub fn plugged_tubes(inspections: [Inspection]) -> Map<Tube, Day> {
   // A Map has each key once, so its size counts each plugged tube exactly once.
   claim every tube: Tube {
     result.has(tube) == any inspection in inspections { inspection.plugged.has(tube) }
+  }
+
+  // Its day is that of a report that names it, and no such report is earlier.
+  claim every tube, day in result {
+    any inspection in inspections { inspection.on == day and inspection.plugged.has(tube) }
+  }
+
+  claim every inspection in inspections {
+    every tube in inspection.plugged { result.get(tube) is some(day) and day <= inspection.on }
   }
 
   var plugged = Map<Tube, Day>()
