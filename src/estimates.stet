@@ -1,6 +1,8 @@
 // Only a sample of tubes is measured, so each tube is judged by the worst evidence near it.
+part proofs/estimates
+
 import ./days { Day, is_sooner }
-import ./layout { Layout, Tube }
+import ./layout { Layout, Tube, is_connected }
 import ./thinning { Trend }
 
 // What the readings of one tube show.
@@ -13,15 +15,35 @@ pub fn judge_tubes(layout: Layout, measured: Map<Tube, Evidence>) -> Map<Tube, E
     if layout.has(tube) { is_cautious(layout, measured, tube, result.get(tube)) }
   }
 
+  // One reading is enough to give every tube an estimate.
+  claim every tube: Tube {
+    result.has(tube) == (layout.has(tube) and any source, _ in measured { layout.has(source) })
+  }
+
+  // A measured tube is judged by its own readings, or by newer ones beside it.
+  claim every tube, _ in measured {
+    if layout.has(tube) { is_from_nearby(layout, measured, tube, result.get(tube)) }
+  }
+
+  // Any other is as bad as the worst of the measured tubes nearest to it, however far off they are.
+  claim every tube: Tube {
+    every steps: Int {
+      is_worst_of_nearest(layout, measured, tube, steps, result.get(tube))
+    }
+  }
+
   var judged = Map<Tube, Evidence>()
   tubes = layout.tubes()
   for at, tube in tubes {
     invariant every done in tubes[..at] { is_cautious(layout, measured, done, judged.get(done)) }
+    invariant every done in tubes[..at] { is_from_nearby(layout, measured, done, judged.get(done)) }
+    invariant every done, _ in judged { tubes[..at].has(done) }
 
     if worst_nearby(layout, measured, tube) is some(evidence) { judged[tube] = evidence }
   }
 
-  spread_outward(layout, judged)
+  proof starts_settled(layout, measured, judged)
+  spread_outward(layout, judged, proof_only(measured))
 }
 
 // A tube never outlasts its own readings, nor those of a neighbor that has been measured since.
@@ -38,6 +60,50 @@ spec fn is_cautious(
   }
 }
 
+// It's none only if neither the tube nor a neighbor was measured.
+spec fn is_from_nearby(
+  layout: Layout,
+  measured: Map<Tube, Evidence>,
+  tube: Tube,
+  judged: Evidence?,
+) -> Bool {
+  if judged is none {
+    not measured.has(tube) and every other: Tube {
+      if layout.are_beside(tube, other) { not measured.has(other) }
+    }
+  } else {
+    judged == measured.get(tube) or any other: Tube {
+      layout.are_beside(tube, other)
+        and is_newer(measured.get(other), measured.get(tube))
+        and judged == measured.get(other)
+    }
+  }
+}
+
+// This says nothing unless the tube is unmeasured, and `steps` is how far off the nearest ones are.
+spec fn is_worst_of_nearest(
+  layout: Layout,
+  measured: Map<Tube, Evidence>,
+  tube: Tube,
+  steps: Int,
+  judged: Evidence?,
+) -> Bool {
+  if steps >= 1
+      and is_near(layout, measured, tube, steps)
+      and not is_near(layout, measured, tube, steps - 1) {
+    (any source, evidence in measured {
+      layout.is_within(source, tube, steps) and judged == evidence
+    })
+      and every source, evidence in measured {
+        if layout.is_within(source, tube, steps) { heeds(judged, evidence) }
+      }
+  }
+}
+
+spec fn is_near(layout: Layout, measured: Map<Tube, Evidence>, tube: Tube, steps: Int) -> Bool {
+  any source, _ in measured { layout.is_within(source, tube, steps) }
+}
+
 spec fn heeds(judged: Evidence?, evidence: Evidence?) -> Bool {
   if evidence?.worn_out_on is some(limit) { judged?.worn_out_on is some(day) and day <= limit }
 }
@@ -51,12 +117,19 @@ spec fn is_newer(a: Evidence?, b: Evidence?) -> Bool {
 fn worst_nearby(layout: Layout, measured: Map<Tube, Evidence>, tube: Tube) -> Evidence? {
   require layout.has(tube)
   claim is_cautious(layout, measured, tube, result)
+  claim is_from_nearby(layout, measured, tube, result)
 
   own = measured.get(tube)
   var worst = own
   neighbors = layout.neighbors(tube)
   for at, neighbor in neighbors {
     invariant heeds(worst, own)
+    invariant if worst is none {
+      own is none and every done in neighbors[..at] { not measured.has(done) }
+    } else {
+      is_from_nearby(layout, measured, tube, worst)
+    }
+
     invariant every done in neighbors[..at] {
       if is_newer(measured.get(done), own) { heeds(worst, measured.get(done)) }
     }
@@ -71,17 +144,39 @@ fn worst_nearby(layout: Layout, measured: Map<Tube, Evidence>, tube: Tube) -> Ev
 
 // Gives each tube that's left the worst evidence among the measured tubes nearest to it, by working
 // outward a ring of neighbors at a time.
-fn spread_outward(layout: Layout, nearby: Map<Tube, Evidence>) -> Map<Tube, Evidence> {
+fn spread_outward(
+  layout: Layout,
+  nearby: Map<Tube, Evidence>,
+  measured: ProofOnly<Map<Tube, Evidence>>,
+) -> Map<Tube, Evidence> {
+  proved require is_settled(layout, measured, nearby, 1)
   claim keeps(result, nearby)
+  claim is_finished(layout, measured, result)
 
   var judged = copy nearby, ring = copy nearby
+  spec var steps = 1
   while not ring.is_empty() {
     invariant keeps(judged, nearby)
+    invariant steps >= 1 and is_settled(layout, measured, judged, steps)
+    invariant is_edge(layout, measured, judged, ring, steps)
 
+    spec inner = judged
+    spec last_ring = ring
     ring = next_ring(layout, ring, judged)
-    for tube, evidence in ring { _ = judged.get_or_insert(tube, evidence) }
+    for tube, evidence in ring {
+      invariant every each: Tube {
+        judged.get(each)
+          == if ring.has(each) and not _rest.has(each) { ring.get(each) } else { inner.get(each) }
+      }
+
+      _ = judged.get_or_insert(tube, evidence)
+    }
+
+    proof settles_next_ring(layout, measured, inner, last_ring, judged, ring, steps)
+    spec steps += 1
   }
 
+  proof ends_finished(layout, measured, judged, ring, steps)
   judged
 }
 
@@ -96,9 +191,24 @@ fn next_ring(
   ring: Map<Tube, Evidence>,
   judged: Map<Tube, Evidence>,
 ) -> Map<Tube, Evidence> {
+  claim is_next_ring(layout, ring, judged, result)
+
   var next = Map<Tube, Evidence>()
   for tube, evidence in ring {
-    for neighbor in layout.neighbors(tube) {
+    invariant comes_from_ring(layout, ring, judged, next)
+    invariant every done, found in ring {
+      _rest.has(done) or has_spread(layout, done, found, judged, next)
+    }
+
+    spec so_far = next
+    neighbors = layout.neighbors(tube)
+    for at, neighbor in neighbors {
+      invariant comes_from_ring(layout, ring, judged, next)
+      invariant every done, found in so_far { next.has(done) and heeds(next.get(done), found) }
+      invariant every done in neighbors[..at] {
+        judged.has(done) or next.has(done) and heeds(next.get(done), evidence)
+      }
+
       if not judged.has(neighbor) { next[neighbor] = worse_of(next.get(neighbor), evidence) }
     }
   }

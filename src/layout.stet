@@ -44,6 +44,21 @@ pub spec fn Layout.are_beside(self, a: Tube, b: Tube) -> Bool {
     and -2 <= @half_pitches_across(a) - @half_pitches_across(b) <= 2
 }
 
+// Whether it takes at most this many steps from neighbor to neighbor to get from `a` to `b`.
+pub spec fn Layout.is_within(self, a: Tube, b: Tube, steps: Int) -> Bool {
+  claim if result { steps >= 0 and @has(a) and @has(b) }
+  decreases steps
+
+  if steps <= 0 { return steps == 0 and a == b and @has(a) }
+  @is_within(a, b, steps - 1)
+    or any last: Tube { @is_within(a, last, steps - 1) and @are_beside(last, b) }
+}
+
+pub proof fn more_steps_reach_it(layout: Layout, a: Tube, b: Tube, fewer: Int, more: Int) {
+  about layout.is_within(a, b, fewer), layout.is_within(a, b, more)
+  claim if fewer <= more and layout.is_within(a, b, fewer) { layout.is_within(a, b, more) }
+}
+
 spec fn Layout.half_pitches_across(self, tube: Tube) -> Int {
   2 * tube.column - (@rows.get(tube.row - 1) else 0) - 1
 }
@@ -69,6 +84,56 @@ pub fn Layout.neighbors(self, tube: Tube) -> List<Tube> {
   }
 
   neighbors
+}
+
+// No layout has an island, so whatever spreads from a tube to its neighbors reaches every tube.
+pub proof fn is_connected(layout: Layout, is_reached: fn(Tube) -> Bool, start: Tube) {
+  require layout.has(start) and is_reached(start)
+  require every a: Tube {
+    every b: Tube {
+      if layout.are_beside(a, b) { is_reached(a) == is_reached(b) }
+    }
+  }
+
+  claim every tube: Tube {
+    if layout.has(tube) { is_reached(tube) }
+  }
+
+  leads_to_first_tube(layout, is_reached, start)
+  prove every tube: Tube {
+    if layout.has(tube) { is_reached(tube) }
+  } by {
+    leads_to_first_tube(layout, is_reached, tube)
+  }
+}
+
+// The way goes along the tube's row, and crosses to the row above in the middle of both.
+proof fn leads_to_first_tube(layout: Layout, is_reached: fn(Tube) -> Bool, tube: Tube) {
+  require layout.has(tube)
+  require every a: Tube {
+    every b: Tube {
+      if layout.are_beside(a, b) { is_reached(a) == is_reached(b) }
+    }
+  }
+
+  claim is_reached(tube) == is_reached(Tube { row: 1, column: 1 })
+  decreases (tube.row, (tube.column - way_out(layout, tube.row)).abs())
+
+  if tube.row == 1 and tube.column == 1 { return }
+  column = way_out(layout, tube.row)
+  next = if tube.column == column {
+    Tube { row: tube.row - 1, column: (layout.rows[tube.row - 2] + 1) / 2 }
+  } else {
+    Tube { ..tube, column: tube.column + if tube.column < column { 1 } else { -1 } }
+  }
+
+  prove layout.are_beside(tube, next)
+  leads_to_first_tube(layout, is_reached, next)
+}
+
+// The column that the way leaves this row by, or ends at.
+spec fn way_out(layout: Layout, row: Int) -> Int {
+  if row == 1 { 1 } else { ((layout.rows.get(row - 1) else 0) + 1) / 2 }
 }
 
 test "a tube has eight neighbors in a square layout, six in a staggered one, and fewer at the edge" {
