@@ -61,7 +61,15 @@ pub fn State.all_shutdowns(self) -> List<Shutdown> {
   @shutdowns.all().to_list().map(((name, period)) => Shutdown(name, period))
 }
 
-pub fn State.calendar(self, today: Day) -> Calendar { Calendar(@all_shutdowns(), today) }
+pub fn State.calendar(self, today: Day) -> Calendar {
+  // It has each saved shutdown that isn't over, and no other.
+  claim every shutdown: Shutdown {
+    result.open.has(shutdown)
+      == (@shutdowns.row(shutdown.name) == shutdown.period() and shutdown.ends_on >= today)
+  }
+
+  Calendar(@all_shutdowns(), today)
+}
 
 pub fn State.has_reports_from(self, shutdown: Name) -> Bool {
   @reports.count_by(it => it.shutdown, shutdown) > 0
@@ -79,9 +87,24 @@ pub fn State.jobs(self, tag: Name, calendar: Calendar) -> List<Job> {
 // What has been found in the exchanger's current bundle. That leaves out withdrawn reports, and
 // those from before the bundle was installed, which were of an earlier one.
 pub fn State.history(self, tag: Name) -> List<Inspection> {
+  // No report that counts is left out, so none of its readings or plugs can drop out here.
+  claim every (key, report) in @reports.entries() {
+    if key.0 == tag and @counts(tag, report) { result.has(report.inspection) }
+  }
+
+  claim every inspection in result { @has_reported(tag, inspection) }
+
   installed_on = @exchangers.get(tag)?.bundle.installed_on else return []
   var found = List<Inspection>()
   for row in @reports.all().under(tag) {
+    invariant every (key, each) in @reports.entries() {
+      if key.0 == tag and @counts(tag, each) and not _rest.rows_left().has(key) {
+        found.has(each.inspection)
+      }
+    }
+
+    invariant every inspection in found { @has_reported(tag, inspection) }
+
     report = row.value()
     if report.withdrawn_because is none and report.inspection.on > installed_on {
       found.push(report.inspection)
@@ -89,6 +112,18 @@ pub fn State.history(self, tag: Name) -> List<Inspection> {
   }
 
   found
+}
+
+spec fn State.counts(self, tag: Name, report: Report) -> Bool {
+  report.withdrawn_because is none
+    and @exchangers.row(tag) is some(exchanger)
+    and report.inspection.on > exchanger.bundle.installed_on
+}
+
+spec fn State.has_reported(self, tag: Name, inspection: Inspection) -> Bool {
+  any (key, report) in @reports.entries() {
+    key.0 == tag and @counts(tag, report) and report.inspection == inspection
+  }
 }
 
 // Call this after any change to an exchanger or its reports. A change that forgets breaks a rule.
