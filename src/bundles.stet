@@ -11,11 +11,29 @@ pub data Bundle is Json { installed_on: RecordedDay, nominal_wall_mm: Wall, rows
 
 pub fn Bundle.layout(self) -> Layout { Layout { rows: @rows } }
 
+// A rate is a loss divided by the days since installation, so there has to be at least one.
+pub spec fn Bundle.predates(self, history: [Inspection]) -> Bool {
+  every inspection in history { @installed_on < inspection.on }
+}
+
 // So that working out one exchanger's deadlines never holds up other writers for long.
 const max_readings_and_plugs = 200_000
 
 // Fails unless these could all be inspections of this bundle.
 pub fn Bundle.check_history(self, history: [Inspection]) {
+  // What's accepted has no reading or plug that the deadlines would overlook or miscount.
+  claim if succeeds {
+    @predates(history) and every inspection in history { @has_tubes_of(inspection) }
+  }
+
+  // Nothing else is refused, unless there's too much of it.
+  claim if fails {
+    history.sum(each => each.readings.size + each.plugged.size) > max_readings_and_plugs
+      or any inspection in history {
+        inspection.on <= @installed_on or not @has_tubes_of(inspection)
+      }
+  }
+
   if history.sum(inspection => inspection.size()) > max_readings_and_plugs {
     fail error.conflict("this bundle has too many readings", code: "too_many")
   }
@@ -23,7 +41,14 @@ pub fn Bundle.check_history(self, history: [Inspection]) {
   for inspection in history { @check_fits(inspection) }
 }
 
+spec fn Bundle.has_tubes_of(self, inspection: Inspection) -> Bool {
+  (every tube in inspection.plugged { @layout().has(tube) })
+    and every reading in inspection.readings { @layout().has(reading.tube()) }
+}
+
 fn Bundle.check_fits(self, inspection: Inspection) {
+  claim succeeds == (@installed_on < inspection.on and @has_tubes_of(inspection))
+
   if inspection.on <= @installed_on {
     fail error.conflict(
       "a report's shutdown must start after the bundle was installed",

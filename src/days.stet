@@ -27,6 +27,9 @@ pub fn Day.plus_days(self, count: Int) -> Day? { Day.of(try Int(self).checked_ad
 
 // Compares two deadlines, of which none never comes.
 pub fn is_sooner(a: Day?, b: Day?) -> Bool {
+  // The code and other claims both call this, so only this claim would notice a mistake in it.
+  claim result == (a is some(first) and if b is some(second) { first < second })
+
   day = a else return false
   day < (b else return true)
 }

@@ -12,6 +12,48 @@ import ./thinning { Sample }
 pub data Survey { plugged: Map<Tube, Day>, judged: Map<Tube, Evidence>, last_measured_on: Day? }
 
 pub fn survey(bundle: Bundle, limits: Limits, history: [Inspection]) -> Survey {
+  proved require bundle.predates(history)
+
+  claim identical(result.plugged, inspections.plugged_tubes(history))
+  claim identical(
+    result.judged,
+    estimates.judge_tubes(bundle.layout(), measure(bundle, limits, history)),
+  )
+
+  // It's the latest inspection that has a reading.
+  claim if result.last_measured_on is some(day) {
+    any inspection in history { inspection.on == day and not inspection.readings.is_empty() }
+  }
+
+  claim every inspection in history {
+    inspection.readings.is_empty() or result.last_measured_on is some(day) and inspection.on <= day
+  }
+
+  Survey {
+    plugged: inspections.plugged_tubes(history),
+    judged: estimates.judge_tubes(bundle.layout(), measure(bundle, limits, history)),
+    last_measured_on: history
+      .filter_map(each => if each.readings.is_empty() { none } else { some(each.on) })
+      .max(),
+  }
+}
+
+// Returns what each measured tube's own readings show.
+fn measure(bundle: Bundle, limits: Limits, history: [Inspection]) -> Map<Tube, Evidence> {
+  proved require bundle.predates(history)
+
+  spec by_tube = inspections.samples_by_tube(history)
+  claim every tube: Tube { result.has(tube) == by_tube.has(tube) }
+  claim every tube, samples in by_tube {
+    result.get(tube) is some(evidence)
+      and evidence.source == tube
+      and evidence.trend == thinning.trend_of(
+        Sample { on: bundle.installed_on, wall: bundle.nominal_wall_mm },
+        samples,
+      )
+      and evidence.worn_out_on == evidence.trend.worn_out_on(limits.minimum_wall_mm)
+  }
+
   new = Sample { on: bundle.installed_on, wall: bundle.nominal_wall_mm }
   var measured = Map<Tube, Evidence>()
   for source, samples in inspections.samples_by_tube(history) {
@@ -23,11 +65,7 @@ pub fn survey(bundle: Bundle, limits: Limits, history: [Inspection]) -> Survey {
     }
   }
 
-  Survey {
-    plugged: inspections.plugged_tubes(history),
-    judged: estimates.judge_tubes(bundle.layout(), measured),
-    last_measured_on: measured.map((_, evidence) => evidence.trend.as_of).max(),
-  }
+  measured
 }
 
 // An open tube, and the last day that it can run.
@@ -44,11 +82,39 @@ pub data Outlook {
 }
 
 pub fn outlook_for(bundle: Bundle, limits: Limits, history: [Inspection]) -> Outlook {
+  proved require bundle.predates(history)
+
   claim result.plugged_tubes == inspections.plugged_tubes(history).size
 
   // Nobody is told to plug more tubes than the limit allows.
   claim result.to_plug.is_empty()
     or result.plugged_tubes + result.to_plug.size <= limits.max_plugged_tubes
+
+  spec tubes = survey(bundle, limits, history)
+  claim result.last_measured_on == tubes.last_measured_on
+    and result.known_as_of == (tubes.last_measured_on else bundle.installed_on)
+
+  // The inspection is on the last day that it can wait until.
+  claim if result.inspect_by is some(day) {
+    tubes.can_wait(limits, result.known_as_of, Int(day))
+      and not tubes.can_wait(limits, result.known_as_of, Int(day) + 1)
+  } else {
+    tubes.can_wait(limits, result.known_as_of, Int(days.last_day) + 1)
+  }
+
+  // The replacement is on the first day that too many tubes are out of service.
+  claim every day: Day {
+    (result.replace_by is some(end) and end <= day) == tubes.is_used_up(limits, day)
+  }
+
+  // Each open tube that wears out before then is listed, unless there are too many plugs already.
+  claim is_soonest_first(result.to_plug) and has_no_tube_twice(result.to_plug)
+  claim every wear: Wear {
+    result.to_plug.has(wear)
+      == (tubes.has_wear(wear)
+        and is_sooner(wear.worn_out_on, result.replace_by)
+        and tubes.plugged.size <= limits.max_plugged_tubes)
+  }
 
   found = survey(bundle, limits, history)
   wear = found.open_tubes_by_wear()
@@ -60,8 +126,7 @@ pub fn outlook_for(bundle: Bundle, limits: Limits, history: [Inspection]) -> Out
     limits.max_interval_days,
   )
   (replace_by, to_plug) = if found.plugged.size > limits.max_plugged_tubes {
-    // The day that it went over the limit.
-    (some(found.plugged.values().sorted()[limits.max_plugged_tubes]), List<Wear>())
+    (some(went_over_on(found.plugged, limits.max_plugged_tubes)), List<Wear>())
   } else {
     end_of_bundle(wear, limits.max_plugged_tubes - found.plugged.size)
   }
@@ -76,10 +141,57 @@ pub fn outlook_for(bundle: Bundle, limits: Limits, history: [Inspection]) -> Out
   }
 }
 
+// The day that an open tube wears out. It's none for a plugged one.
+spec fn Survey.end_of(self, tube: Tube) -> Day? {
+  if @plugged.has(tube) { none } else { @judged.get(tube)?.worn_out_on }
+}
+
+spec fn Survey.has_wear(self, wear: Wear) -> Bool {
+  @end_of(wear.tube) == wear.worn_out_on
+    and wear.is_estimate == (@judged.get(wear.tube)?.source != wear.tube)
+}
+
+// Whether that day is within the longest interval, and the chosen fraction of each open tube's
+// life.
+spec fn Survey.can_wait(self, limits: Limits, since: Day, day: Int) -> Bool {
+  day - Int(since) <= limits.max_interval_days and every tube: Tube {
+    if @end_of(tube) is some(end) {
+      day <= Int(end)
+        and 100 * (day - Int(since))
+          <= max(limits.inspection_fraction.units * (Int(end) - Int(since)), 0)
+    }
+  }
+}
+
+// A bundle that's over its limit on plugs alone is used up from the day that it went over.
+spec fn Survey.is_used_up(self, limits: Limits, day: Day) -> Bool {
+  if @plugged.size > limits.max_plugged_tubes {
+    @plugged.entry_list().count(plug => plug.value <= day) > limits.max_plugged_tubes
+  } else {
+    @plugged.size + @count_worn_by(day) > limits.max_plugged_tubes
+  }
+}
+
+spec fn Survey.count_worn_by(self, day: Day) -> Int {
+  @judged.entry_list().count(
+    entry => not @plugged.has(entry.key) and entry.value.worn_out_on is some(end) and end <= day
+  )
+}
+
 // A plugged tube is left out, or it would count again when it wore out.
 fn Survey.open_tubes_by_wear(self) -> List<Wear> {
-  claim is_soonest_first(result)
+  claim is_soonest_first(result) and has_no_tube_twice(result)
   claim every wear in result { not @plugged.has(wear.tube) }
+  claim every wear: Wear { result.has(wear) == @has_wear(wear) }
+  claim every tube: Tube {
+    if @end_of(tube) is some(end) {
+      any wear in result { wear.tube == tube and wear.worn_out_on == end }
+    }
+  }
+
+  claim every day: Day {
+    result.count(wear => wear.worn_out_on <= day) == @count_worn_by(day)
+  }
 
   open = @judged.filter_map((tube, evidence) => {
     if @plugged.has(tube) { return none }
@@ -92,6 +204,12 @@ fn Survey.open_tubes_by_wear(self) -> List<Wear> {
 spec fn is_soonest_first(wear: [Wear]) -> Bool {
   every i in 0..wear.size {
     every j in i..wear.size { wear[i].worn_out_on <= wear[j].worn_out_on }
+  }
+}
+
+spec fn has_no_tube_twice(wear: [Wear]) -> Bool {
+  every i in 0..wear.size {
+    every j in i + 1..wear.size { wear[i].tube != wear[j].tube }
   }
 }
 
@@ -113,6 +231,9 @@ fn inspection_deadline(
     100 * waited <= share and (100 * (waited + 1) > share or waited == max_interval)
   }
 
+  claim if first_worn is some(worn) and worn <= since { result == worn }
+  claim if first_worn is none { result == since.plus_days(max_interval) }
+
   worn = first_worn else return since.plus_days(max_interval)
   if worn <= since { return worn }
   since.plus_days(min(Int(worn - since) * fraction.units / 100, max_interval))
@@ -121,10 +242,18 @@ fn inspection_deadline(
 // Each tube that wears out uses a spare plug, and the bundle is finished by the first that finds
 // none left. Returns that day, and the tubes to plug before it.
 fn end_of_bundle(wear: [Wear], spare_plugs: PlugLimit) -> (Day?, List<Wear>) {
-  proved require is_soonest_first(wear)
+  proved require is_soonest_first(wear) and has_no_tube_twice(wear)
 
   claim result.1.size <= spare_plugs
-  claim if result.0 is some(end) { wear.count(tube => tube.worn_out_on <= end) > spare_plugs }
+  claim every day: Day {
+    (result.0 is some(end) and end <= day)
+      == (wear.count(tube => tube.worn_out_on <= day) > spare_plugs)
+  }
+
+  claim is_soonest_first(result.1) and has_no_tube_twice(result.1)
+  claim every tube: Wear {
+    result.1.has(tube) == (wear.has(tube) and is_sooner(tube.worn_out_on, result.0))
+  }
 
   // No tube runs past its day: it's either plugged, or gone with the bundle.
   claim every tube in wear {
@@ -133,4 +262,26 @@ fn end_of_bundle(wear: [Wear], spare_plugs: PlugLimit) -> (Day?, List<Wear>) {
 
   end = wear.get(spare_plugs)?.worn_out_on
   (end, wear.first_items(spare_plugs).filter(tube => is_sooner(tube.worn_out_on, end)))
+}
+
+fn went_over_on(plugged: Map<Tube, Day>, limit: PlugLimit) -> Day {
+  require plugged.size > limit
+  claim every day: Day {
+    (result <= day) == (plugged.entry_list().count(plug => plug.value <= day) > limit)
+  }
+
+  in_order = plugged.values().sorted()
+  prove every day: Day {
+    in_order.count(on => on <= day) == plugged.entry_list().count(plug => plug.value <= day)
+  }
+
+  prove every day: Day {
+    (in_order[limit] <= day) == (in_order.count(on => on <= day) > limit)
+  } by {
+    count_join(in_order[..limit + 1], in_order[limit + 1..], on => on <= day)
+    count_join(in_order[..limit], in_order[limit..], on => on <= day)
+    prove if in_order[limit] <= day { in_order[..limit + 1].count(on => on <= day) == limit + 1 }
+  }
+
+  in_order[limit]
 }
