@@ -1,12 +1,14 @@
 // An exchanger's deadlines. They follow from its bundle, limits and inspections alone, and not from
 // the calendar or today's date.
+part proofs/outlook
+
 import json { Json }
 import ./bundles { Bundle, Fraction, Interval, Limits, PlugLimit }
 import ./days { Day, is_sooner }
 import ./estimates { Evidence }
-import ./inspections { Inspection }
+import ./inspections { Inspection, was_read }
 import ./layout { Tube }
-import ./thinning { Sample }
+import ./thinning { Rate, Sample, Trend, Wall }
 
 // What's known about each of a bundle's tubes.
 pub data Survey { plugged: Map<Tube, Day>, judged: Map<Tube, Evidence>, last_measured_on: Day? }

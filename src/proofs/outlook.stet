@@ -1,0 +1,148 @@
+// Joins the claims of each step, from the inspectors' readings to an exchanger's deadlines.
+part of outlook
+
+// The harm that the deadlines are there to prevent, from the inspectors' own figures. Take the last
+// reading of a tube, and carry on the line to it from when it was new, or from its thinnest reading
+// before. If that's below the minimum after `day`, then neither it nor an unmeasured neighbor is
+// left to run past that day.
+pub proof fn no_tube_runs_until_it_leaks(
+  bundle: Bundle,
+  limits: Limits,
+  history: [Inspection],
+  source: Tube,
+  earlier: Sample,
+  latest: Sample,
+  tube: Tube,
+  day: Day,
+) {
+  require bundle.predates(history) and bundle.layout().has(source)
+  require is_line_of_readings(bundle, history, source, earlier, latest)
+  require day >= latest.on and is_below(earlier, latest, limits.minimum_wall_mm, Int(day) + 1)
+  require tube == source
+    or bundle.layout().are_beside(tube, source) and is_unmeasured(history, tube)
+  require every inspection in history { not inspection.plugged.has(tube) }
+  require inspections.samples_by_tube(history) returns _
+
+  spec outlook = outlook_for(bundle, limits, history)
+  claim outlook.inspect_by is some(due) and due <= day
+  claim (any wear in outlook.to_plug { wear.tube == tube and wear.worn_out_on <= day })
+    or outlook.replace_by is some(due)
+      and (due <= day or outlook.plugged_tubes > limits.max_plugged_tubes)
+
+  samples = inspections.samples_by_tube(history)[source]
+  new = Sample { on: bundle.installed_on, wall: bundle.nominal_wall_mm }
+  trend = thinning.trend_of(new, samples)
+  follows_the_line(bundle, history, source, earlier, latest, samples)
+  wears_out_by_the_line(trend, earlier, latest, limits.minimum_wall_mm, day)
+  measured = measure(bundle, limits, history)
+  prove measured.get(source)?.worn_out_on is some(end) and end <= day
+  prove every sample in inspections.samples_by_tube(history).get(tube) else [] {
+    was_read(history, tube, sample)
+  }
+
+  prove tube == source or not measured.has(tube)
+  found = survey(bundle, limits, history)
+  prove found.end_of(tube) is some(end) and end <= day
+  if found.end_of(tube) is some(end) {
+    prove found.has_wear(Wear {
+      tube,
+      worn_out_on: end,
+      is_estimate: found.judged.get(tube)?.source != tube,
+    })
+
+    prove if found.plugged.size > limits.max_plugged_tubes {
+      found.is_used_up(limits, days.last_day)
+    }
+  }
+}
+
+spec fn is_line_of_readings(
+  bundle: Bundle,
+  history: [Inspection],
+  tube: Tube,
+  earlier: Sample,
+  latest: Sample,
+) -> Bool {
+  new = Sample { on: bundle.installed_on, wall: bundle.nominal_wall_mm }
+  earlier.on < latest.on
+    and was_read(history, tube, latest)
+    and (earlier == new or was_read(history, tube, earlier))
+    and every other: Sample {
+      if was_read(history, tube, other) {
+        other.on <= latest.on
+          and (earlier == new or other.on == latest.on or other.wall >= earlier.wall)
+      }
+    }
+}
+
+// Whether the wall is already down to `minimum`, or the line through the samples is below it then.
+spec fn is_below(a: Sample, b: Sample, minimum: Wall, day: Int) -> Bool {
+  b.wall <= minimum
+    or (a.wall.units - b.wall.units) * (day - Int(b.on))
+      > (b.wall.units - minimum.units) * (Int(b.on) - Int(a.on))
+}
+
+spec fn is_unmeasured(history: [Inspection], tube: Tube) -> Bool {
+  every sample: Sample { not was_read(history, tube, sample) }
+}
+
+spec fn is_as_steep(rate: Rate, earlier: Sample, latest: Sample) -> Bool {
+  rate.loss.units >= earlier.wall.units - latest.wall.units
+    and rate.days <= Int(latest.on) - Int(earlier.on)
+}
+
+spec fn is_as_bad(trend: Trend, earlier: Sample, latest: Sample) -> Bool {
+  trend.as_of == latest.on
+    and trend.wall <= latest.wall
+    and (is_as_steep(trend.lifetime, earlier, latest) or is_as_steep(trend.recent, earlier, latest))
+}
+
+proof fn follows_the_line(
+  bundle: Bundle,
+  history: [Inspection],
+  tube: Tube,
+  earlier: Sample,
+  latest: Sample,
+  samples: [Sample],
+) {
+  require bundle.predates(history) and is_line_of_readings(bundle, history, tube, earlier, latest)
+  require inspections.samples_by_tube(history).get(tube) == samples
+
+  spec new = Sample { on: bundle.installed_on, wall: bundle.nominal_wall_mm }
+  claim is_as_bad(thinning.trend_of(new, samples), earlier, latest)
+
+  prove every sample in samples { was_read(history, tube, sample) }
+  prove any sample in samples { sample.on == latest.on and sample.wall <= latest.wall }
+  prove samples[samples.size - 1].on == latest.on and samples[samples.size - 1].wall <= latest.wall
+  if earlier != new {
+    prove any sample in samples { sample.on == earlier.on }
+    prove samples.size > 1 and samples[samples.size - 2].on >= earlier.on
+    prove every sample in samples[..samples.size - 1] { sample.wall >= earlier.wall }
+  }
+}
+
+proof fn wears_out_by_the_line(
+  trend: Trend,
+  earlier: Sample,
+  latest: Sample,
+  minimum: Wall,
+  day: Day,
+) {
+  require is_as_bad(trend, earlier, latest) and earlier.on < latest.on
+  require day >= latest.on and is_below(earlier, latest, minimum, Int(day) + 1)
+
+  claim trend.worn_out_on(minimum) is some(end) and end <= day
+
+  if trend.wall > minimum {
+    rate = if is_as_steep(trend.lifetime, earlier, latest) { trend.lifetime } else { trend.recent }
+    ahead = Int(day) + 1 - Int(latest.on)
+    spare = trend.wall.units - minimum.units
+    prove rate.loss.units * ahead >= (earlier.wall.units - latest.wall.units) * ahead
+    prove (latest.wall.units - minimum.units) * (Int(latest.on) - Int(earlier.on))
+      >= spare * rate.days
+    prove rate.loss.units * ahead > spare * rate.days
+    last = trend.worn_out_on(minimum).map(end => Int(end)) else Int(days.last_day) + 1
+    prove rate.loss.units * (last - Int(latest.on)) <= spare * rate.days
+    prove last - Int(latest.on) < ahead
+  }
+}
