@@ -66,6 +66,12 @@ pub fn Calendar.slot_for(self, deadline: Day, after: Day? = none) -> Slot {
       }
   }
 
+  claim (result.timing == :provisional)
+    == (result.timing != :late
+      and result.shutdown is some(chosen)
+      and chosen.ends_on < deadline
+      and every each in @open { each.starts_on <= deadline })
+
   first = @first_usable(after)
   in_time = @count_starting_by(deadline)
   if in_time <= first { return Slot { timing: :late, shutdown: @open.get(first) } }

@@ -4,7 +4,7 @@ import ./bundles { LeadTime }
 import ./calendar { Calendar, Slot, Timing }
 import ./days { Day }
 import ./names { Name }
-import ./outlook { Outlook, Wear }
+import ./outlook { Outlook, Wear, is_soonest_first }
 
 pub type Work = inspect | plug | replace
 pub Work is Json
@@ -35,6 +35,20 @@ pub fn jobs_for(outlook: Outlook, lead_time: LeadTime, calendar: Calendar) -> Li
     any job in result { job.work == :replace and job.due_by == day }
   }
 
+  // Nor is a tube: it has a job, or its bundle is sure to come out in time.
+  claim every wear in outlook.to_plug { is_seen_to(result, outlook, calendar, wear) }
+
+  // Each job is one that's due, in the shutdown that's chosen for its deadline.
+  claim every job in result {
+    match job.work {
+      :inspect => outlook.inspect_by == job.due_by
+        and job.is_in(calendar.slot_for(job.due_by, after: outlook.known_as_of))
+      :plug => job.plugs_tubes_of(outlook, calendar)
+      :replace =>
+        outlook.replace_by == job.due_by and job == replacement(job.due_by, lead_time, calendar)
+    }
+  }
+
   var jobs = List<Job>()
   if outlook.inspect_by is some(day) {
     // Measuring it again in the same shutdown would show nothing new.
@@ -46,10 +60,55 @@ pub fn jobs_for(outlook: Outlook, lead_time: LeadTime, calendar: Calendar) -> Li
   jobs
 }
 
+spec fn Job.is_in(self, slot: Slot) -> Bool {
+  @timing == slot.timing and @shutdown == slot.shutdown?.name
+}
+
+spec fn Job.plugs(self, wear: Wear) -> Bool {
+  @work == :plug and @tubes is some(tubes) and tubes.has(wear)
+}
+
+spec fn is_seen_to(jobs: [Job], outlook: Outlook, calendar: Calendar, wear: Wear) -> Bool {
+  (any job in jobs { job.plugs(wear) }) or leaves_with_bundle(outlook, calendar, wear)
+}
+
+spec fn leaves_with_bundle(outlook: Outlook, calendar: Calendar, wear: Wear) -> Bool {
+  slot = calendar.slot_for(wear.worn_out_on)
+  slot.timing == :on_time and outlook.replace_by is some(day) and calendar.slot_for(day) == slot
+}
+
+// The job is in the right shutdown for every one of its tubes, and is due with the first.
+spec fn Job.plugs_tubes_of(self, outlook: Outlook, calendar: Calendar) -> Bool {
+  @tubes is some(tubes) and tubes.first()?.worn_out_on == @due_by and every wear in tubes {
+    outlook.to_plug.has(wear)
+      and @is_in(calendar.slot_for(wear.worn_out_on))
+      and not leaves_with_bundle(outlook, calendar, wear)
+      and if is_soonest_first(outlook.to_plug) { @due_by <= wear.worn_out_on }
+  }
+}
+
 // One job for each shutdown, apart from the one in which the bundle comes out anyway.
 fn plug_jobs(outlook: Outlook, calendar: Calendar) -> List<Job> {
+  claim every wear in outlook.to_plug { is_seen_to(result, outlook, calendar, wear) }
+  claim every job in result { job.work == :plug and job.plugs_tubes_of(outlook, calendar) }
+
   replaced_in = outlook.replace_by.map(day => calendar.slot_for(day))
-  outlook.to_plug.chunks_by(wear => calendar.slot_for(wear.worn_out_on)).filter_map(tubes => {
+  groups = outlook.to_plug.chunks_by(wear => calendar.slot_for(wear.worn_out_on))
+  prove every wear in outlook.to_plug {
+    any tubes in groups { tubes.has(wear) }
+  }
+
+  prove every tubes in groups {
+    every wear in tubes {
+      calendar.slot_for(wear.worn_out_on) == calendar.slot_for(tubes[0].worn_out_on)
+    }
+  }
+
+  prove if is_soonest_first(outlook.to_plug) {
+    every tubes in groups { is_soonest_first(tubes) }
+  }
+
+  groups.filter_map(tubes => {
     due_by = tubes[0].worn_out_on
     slot = calendar.slot_for(due_by)
     if slot.timing == :on_time and replaced_in == slot { return none }
@@ -63,7 +122,7 @@ pub fn replacement(deadline: Day, lead_time: LeadTime, calendar: Calendar) -> Jo
   // A bundle that's ordered by then arrives by its deadline and by the start of its shutdown, and
   // one that's ordered a day later doesn't.
   spec shutdown = calendar.slot_for(deadline).shutdown
-  claim result.shutdown == shutdown?.name
+  claim result.is_in(calendar.slot_for(deadline))
   claim result.order_by is some(day)
     and Int(day) + lead_time == Int(min(deadline, shutdown?.starts_on else deadline))
 
@@ -71,4 +130,36 @@ pub fn replacement(deadline: Day, lead_time: LeadTime, calendar: Calendar) -> Jo
   needed_on: Day = min(slot.shutdown?.starts_on else deadline, deadline)
   order_by = needed_on.plus_days(-lead_time) else panic("recorded days are in 1900 or later")
   Job { ..Job(:replace, deadline, slot), order_by }
+}
+
+// The harm that planning is there to prevent: a tube wears out in service, with no warning. Some
+// job plugs it or replaces its bundle in a shutdown that starts in time, or is shown as late
+// because none does.
+pub proof fn no_tube_wears_out_unannounced(
+  outlook: Outlook,
+  lead_time: LeadTime,
+  calendar: Calendar,
+  wear: Wear,
+) {
+  require outlook.to_plug.has(wear) and jobs_for(outlook, lead_time, calendar) returns _
+
+  claim any job in jobs_for(outlook, lead_time, calendar) {
+    (job.plugs(wear) or job.work == :replace)
+      and if job.timing == :late {
+        job.plugs(wear) and every each in calendar.open { each.starts_on > wear.worn_out_on }
+      } else {
+        any each in calendar.open {
+          job.shutdown == each.name and each.starts_on <= wear.worn_out_on
+        }
+      }
+  }
+
+  jobs = jobs_for(outlook, lead_time, calendar)
+  slot = calendar.slot_for(wear.worn_out_on)
+  prove is_seen_to(jobs, outlook, calendar, wear)
+  prove any job in jobs {
+    job.is_in(slot) and (job.plugs(wear) or job.work == :replace and slot.timing == :on_time)
+  } by {
+    cases leaves_with_bundle(outlook, calendar, wear)
+  }
 }

@@ -203,7 +203,7 @@ fn Survey.open_tubes_by_wear(self) -> List<Wear> {
   open.sorted_by(wear => (wear.worn_out_on, wear.tube.row, wear.tube.column))
 }
 
-spec fn is_soonest_first(wear: [Wear]) -> Bool {
+pub spec fn is_soonest_first(wear: [Wear]) -> Bool {
   every i in 0..wear.size {
     every j in i..wear.size { wear[i].worn_out_on <= wear[j].worn_out_on }
   }
