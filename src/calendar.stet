@@ -82,7 +82,17 @@ pub fn Calendar.slot_for(self, deadline: Day, after: Day? = none) -> Slot {
 }
 
 // The start of the shutdown that late work waits for.
-pub fn Calendar.next_start(self, after: Day?) -> Day? { @open.get(@first_usable(after))?.starts_on }
+pub fn Calendar.next_start(self, after: Day?) -> Day? {
+  claim if result is some(day) {
+    any each in @open { may_use(each, after) and each.starts_on == day }
+  }
+
+  claim every each in @open {
+    if may_use(each, after) { result is some(day) and day <= each.starts_on }
+  }
+
+  @open.get(@first_usable(after))?.starts_on
+}
 
 fn Calendar.first_usable(self, after: Day?) -> Size {
   if after is some(day) { @count_starting_by(day) } else { 0 }

@@ -1,9 +1,10 @@
 // Which of an exchanger's deadlines a shutdown passes when it's put off.
 import json { Json }
+import ./bundles { LeadTime }
 import ./calendar { Calendar, Shutdown }
 import ./days { Day, is_sooner }
-import ./jobs { Work }
-import ./outlook { Outlook }
+import ./jobs { Job, Work, jobs_for }
+import ./outlook { Outlook, is_soonest_first }
 
 // `to` is none if the shutdown is canceled and none follows it. `calendar` is as it was before.
 pub data Postponement { shutdown: Shutdown, to: Day?, calendar: Calendar }
@@ -14,10 +15,19 @@ pub data Passed is Json { work: Work, due_by: Day }
 pub fn Postponement.passed_deadlines(self, outlook: Outlook) -> List<Passed> {
   claim if @must_flag(outlook) { not result.is_empty() }
 
-  // Nothing is flagged that the shutdown is still in time for.
-  claim every passed in result {
-    has_deadline(outlook, passed.due_by) and if @to is some(start) { passed.due_by < start }
+  // Each kind of work that's passed is named, by its first deadline that is.
+  claim every work: Work {
+    every day: Day {
+      if @delays(outlook, work, day) {
+        any passed in result {
+          passed.work == work and if is_soonest_first(outlook.to_plug) { passed.due_by <= day }
+        }
+      }
+    }
   }
+
+  // Nothing is flagged that the shutdown is still in time for, or that an earlier one deals with.
+  claim every passed in result { @delays(outlook, passed.work, passed.due_by) }
 
   var passed = List<Passed>()
   if outlook.inspect_by is some(due_by) and @passes(due_by, after: outlook.known_as_of) {
@@ -50,10 +60,25 @@ pub spec fn Postponement.must_flag(self, outlook: Outlook) -> Bool {
   }
 }
 
+// The new start is too late for the work, and the old one was in time for it or was its next
+// chance.
+spec fn Postponement.delays(self, outlook: Outlook, work: Work, day: Day) -> Bool {
+  after = if work == :inspect { some(outlook.known_as_of) } else { none }
+  is_due(outlook, work, day)
+    and (if @to is some(start) { day < start })
+    and (@shutdown.starts_on <= day or @calendar.next_start(after) == @shutdown.starts_on)
+}
+
 spec fn has_deadline(outlook: Outlook, day: Day) -> Bool {
-  outlook.inspect_by == day
-    or outlook.replace_by == day
-    or any wear in outlook.to_plug { wear.worn_out_on == day }
+  is_due(outlook, :inspect, day) or is_due(outlook, :plug, day) or is_due(outlook, :replace, day)
+}
+
+spec fn is_due(outlook: Outlook, work: Work, day: Day) -> Bool {
+  match work {
+    :inspect => outlook.inspect_by == day
+    :plug => any wear in outlook.to_plug { wear.worn_out_on == day }
+    :replace => outlook.replace_by == day
+  }
 }
 
 // The harm that a flag is there to prevent: work that had a shutdown in time loses it unnoticed.
@@ -73,4 +98,25 @@ pub proof fn no_work_becomes_late_unflagged(
       and after.slot_for(deadline).timing == :late {
     not move.passed_deadlines(outlook).is_empty()
   }
+}
+
+// The same harm, as a planner would see it: a job on the shutdown's work list, even one that's
+// already late, is put off past its deadline with no flag.
+pub proof fn no_listed_job_slips_unflagged(
+  move: Postponement,
+  outlook: Outlook,
+  lead_time: LeadTime,
+  job: Job,
+) {
+  require every each in move.calendar.open {
+    if each.name == move.shutdown.name { each == move.shutdown }
+  }
+
+  require jobs_for(outlook, lead_time, move.calendar).has(job)
+    and job.shutdown == move.shutdown.name
+  require if move.to is some(start) { job.due_by < start }
+
+  claim any passed in move.passed_deadlines(outlook) { passed.work == job.work }
+
+  prove move.delays(outlook, job.work, job.due_by) by { cases job.work }
 }
