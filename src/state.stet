@@ -147,8 +147,29 @@ pub data Flagged is Json { exchanger: Name, passed: List<Passed> }
 pub fn State.raise_flags(edit self, move: Postponement, id: Str) -> List<Flagged> {
   claim every tag: Name {
     if (old self).outlooks.row(tag) is some(outlook) and move.must_flag(outlook) {
-      @flags.row((tag, id)) is not none
+      @flags.row((tag, id)) is some(flag) and flag.records(move) and not flag.passed.is_empty()
     }
+  }
+
+  // The result lists just the flags that were saved, and each has its own exchanger's deadlines.
+  claim every each in result {
+    @outlooks.row(each.exchanger) is some(outlook)
+      and each.passed == move.passed_deadlines(outlook)
+      and not each.passed.is_empty()
+      and @flags.row((each.exchanger, id)) is some(flag)
+      and flag.records(move)
+      and flag.passed == each.passed
+  }
+
+  claim every tag: Name {
+    if @outlooks.row(tag) is some(outlook) and not move.passed_deadlines(outlook).is_empty() {
+      any each in result { each.exchanger == tag }
+    }
+  }
+
+  claim every key: (Name, Text) {
+    @flags.row(key) == (old self).flags.row(key)
+      or key.1 == id and any each in result { each.exchanger == key.0 }
   }
 
   var flagged = List<Flagged>()
@@ -168,6 +189,12 @@ pub fn State.raise_flags(edit self, move: Postponement, id: Str) -> List<Flagged
   }
 
   flagged
+}
+
+spec fn Flag.records(self, move: Postponement) -> Bool {
+  @shutdown == move.shutdown.name
+    and @postponed_from == move.shutdown.starts_on
+    and @postponed_to == move.to
 }
 
 pub State is saved_state.Stored {
