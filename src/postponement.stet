@@ -53,12 +53,25 @@ fn Postponement.passes(self, deadline: Day, after: Day? = none) -> Bool {
 
 // Whether the old start was in time for one of the deadlines, and the new start isn't.
 pub spec fn Postponement.must_flag(self, outlook: Outlook) -> Bool {
+  has_deadline_in(outlook, @shutdown.starts_on, @to)
+}
+
+pub spec fn has_deadline_in(outlook: Outlook, from: Day, to: Day?) -> Bool {
   any day: Day {
-    has_deadline(outlook, day)
-      and @shutdown.starts_on <= day
-      and if @to is some(start) { day < start }
+    has_deadline(outlook, day) and from <= day and if to is some(start) { day < start }
   }
 }
+
+// This is for the rule that checks the saved flags, so it doesn't use the code that raises them.
+pub fn is_due_in(outlook: Outlook, from: Day, to: Day?) -> Bool {
+  claim result == has_deadline_in(outlook, from, to)
+
+  (outlook.inspect_by is some(day) and is_in(day, from, to))
+    or (outlook.replace_by is some(day) and is_in(day, from, to))
+    or outlook.to_plug.any(wear => is_in(wear.worn_out_on, from, to))
+}
+
+fn is_in(day: Day, from: Day, to: Day?) -> Bool { from <= day and is_sooner(day, to) }
 
 // The new start is too late for the work, and the old one was in time for it or was its next
 // chance.

@@ -5,12 +5,12 @@ import server/saved_state { Tx }
 import server/store
 import ./bundles { Bundle, Limits }
 import ./calendar { Calendar, Period, Shutdown }
-import ./days { Day }
+import ./days { Day, is_sooner }
 import ./inspections { Inspection }
 import ./jobs { Job, jobs_for }
 import ./names { Name }
 import ./outlook { Outlook, outlook_for }
-import ./postponement { Passed, Postponement }
+import ./postponement { Passed, Postponement, has_deadline_in, is_due_in }
 import ./roles
 
 pub data Exchanger { bundle: Bundle, limits: Limits }
@@ -197,6 +197,58 @@ spec fn Flag.records(self, move: Postponement) -> Bool {
     and @postponed_to == move.to
 }
 
+// Whether each exchanger with a deadline from `from` to the day before `to` has a flag that says
+// so.
+fn State.has_flagged_all(self, shutdown: Name, from: Day, to: Day?) -> Bool {
+  claim result == every (tag, outlook) in @outlooks.entries() {
+    if has_deadline_in(outlook, from, to) {
+      any (key, flag) in @flags.entries() { key.0 == tag and flag.warns_of(shutdown, from, to) }
+    }
+  }
+
+  for row in @outlooks.all() {
+    if is_due_in(row.value(), from, to) and not @has_flag(row.key(), shutdown, from, to) {
+      return false
+    }
+  }
+
+  true
+}
+
+// The newest come first, so this seldom looks at more than one.
+fn State.has_flag(self, tag: Name, shutdown: Name, from: Day, to: Day?) -> Bool {
+  claim result
+    == any (key, flag) in @flags.entries() { key.0 == tag and flag.warns_of(shutdown, from, to) }
+
+  for row in @flags.all().under(tag).reversed() {
+    if row.value().warns_of(shutdown, from, to) { return true }
+  }
+
+  false
+}
+
+fn Flag.warns_of(self, shutdown: Name, from: Day, to: Day?) -> Bool {
+  @shutdown == shutdown
+    and @postponed_from == from
+    and not is_sooner(@postponed_to, to)
+    and not @passed.is_empty()
+}
+
+fn State.first_start_after(self, day: Day) -> Day? {
+  claim if result is some(first) {
+    first > day and any (_, period) in @shutdowns.entries() { period.starts_on == first }
+  }
+
+  claim every (_, period) in @shutdowns.entries() {
+    if period.starts_on > day { result is some(first) and first <= period.starts_on }
+  }
+
+  @shutdowns.all()
+    .values()
+    .filter_map(period => if period.starts_on > day { some(Day(period.starts_on)) } else { none })
+    .min()
+}
+
 pub State is saved_state.Stored {
   keeps_members = true
 
@@ -223,6 +275,20 @@ pub State is saved_state.Stored {
       dates_hold,
       message: "That shutdown has reports, so only its end can change.",
     )
+
+    // The work of a shutdown that's canceled waits for the next one.
+    are_flagged = shutdowns.all_changes(before.shutdowns, (name, old_period, new_period) => {
+      from = old_period?.starts_on else return true
+      if new_period is some(period) {
+        period.starts_on <= from or after.has_flagged_all(name, from, period.starts_on)
+      } else {
+        after.has_flagged_all(name, from, after.first_start_after(from))
+      }
+    })
+
+    kept_flagged =
+      tx.keeps_rule("a postponement flags every exchanger whose deadline it passes", are_flagged)
+    proved require kept_flagged
 
     only_withdrawn = reports.all_changes(before.reports, (_, old_report, new_report) => {
       was = old_report else return true

@@ -120,3 +120,68 @@ test "only an engineer clears a flag" {
   expect is_allowed(:engineer, before, state => state.flags.remove(("E-1", "0")))
   expect not is_allowed(:inspector, before, state => state.flags.remove(("E-1", "0")))
 }
+
+// Neither exchanger has been measured, so each is due for inspection on day 3,650.
+fn with_two_due(starts: [Int]) -> State {
+  var state = State {}
+  for day in starts { add_shutdown(edit state, day) }
+  for tag in ["E-1", "E-2"] { add_exchanger(edit state, tag) }
+  state
+}
+
+fn move_s100(edit state: State, day: Int) {
+  state.shutdowns.put("s100", Period { starts_on: Day(day), ends_on: Day(day) })
+}
+
+const flag = Flag {
+  shutdown: "s100",
+  postponed_from: Day(100),
+  postponed_to: Day(4_000),
+  passed: [Passed { work: :inspect, due_by: Day(3_650) }],
+}
+
+test "a shutdown only moves past a deadline with a flag on every exchanger that's due" {
+  before = with_two_due([100])
+  expect is_allowed(:engineer, before, state => move_s100(edit state, 50))
+  expect is_allowed(:engineer, before, state => move_s100(edit state, 3_650))
+  expect not is_allowed(:engineer, before, state => move_s100(edit state, 3_651))
+  for flagged in [["E-1"], ["E-2"], ["E-1", "E-2"]] {
+    expect (flagged.size == 2) == is_allowed(:engineer, before, state => {
+      move_s100(edit state, 4_000)
+      for tag in flagged { state.flags.put((tag, "0"), flag) }
+    })
+  }
+}
+
+test "a flag that's about something else doesn't let a shutdown move" {
+  others = [
+    Flag { ..flag, shutdown: "s99" },
+    Flag { ..flag, postponed_from: Day(99) },
+    Flag { ..flag, postponed_to: Day(3_999) },
+    Flag { ..flag, passed: [] },
+  ]
+
+  for other in others {
+    expect not is_allowed(:engineer, with_two_due([100]), state => {
+      move_s100(edit state, 4_000)
+      state.flags.put(("E-1", "0"), flag)
+      state.flags.put(("E-2", "0"), other)
+    })
+  }
+}
+
+test "a shutdown is only canceled without flags if the next one is in time" {
+  expect is_allowed(
+    :engineer,
+    with_two_due([100, 3_650, 4_000]),
+    state => state.shutdowns.remove("s100"),
+  )
+  for starts in [[100], [50, 100], [100, 3_651]] {
+    expect not is_allowed(:engineer, with_two_due(starts), state => state.shutdowns.remove("s100"))
+  }
+
+  expect is_allowed(:engineer, with_two_due([100, 4_000]), state => {
+    state.shutdowns.remove("s100")
+    for tag in ["E-1", "E-2"] { state.flags.put((tag, "0"), flag) }
+  })
+}
