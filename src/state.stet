@@ -254,7 +254,7 @@ pub State is saved_state.Stored {
 
   fn rules(before: State, after: State, edit tx: Tx) {
     // A new table won't compile until it's listed here.
-    State { shutdowns, exchangers, reports, flags, outlooks: _ } = after
+    State { shutdowns, exchangers, reports, flags, outlooks } = after
 
     is_engineer = tx.role >= roles.engineer_rank
     same_calendar = shutdowns.all_changes(before.shutdowns, (_, _, _) => false)
@@ -293,17 +293,34 @@ pub State is saved_state.Stored {
     only_withdrawn = reports.all_changes(before.reports, (_, old_report, new_report) => {
       was = old_report else return true
       now = new_report else return false
-      is_engineer and Report { ..now, withdrawn_because: none } == was
+      Report { ..now, withdrawn_because: none } == was
     })
 
-    tx.guard_rule(
-      "a report stays as it was written, and only an engineer withdraws it",
-      only_withdrawn,
-    )
+    kept_reports = tx.keeps_rule("a report stays as it was written", only_withdrawn)
+    proved require kept_reports
+
+    same_reports = reports.all_old_rows(before.reports, _ => false)
+    tx.guard_rule("only an engineer withdraws a report", is_engineer or same_reports)
+
+    are_dated = reports.all_changes(before.reports, (_, old_report, new_report) => {
+      report = new_report else return true
+      old_report is not none or shutdowns.get(report.shutdown)?.starts_on == report.inspection.on
+    })
+
+    kept_dated = tx.keeps_rule("a new report is dated by its shutdown's first day", are_dated)
+    proved require kept_dated
 
     is_fresh = exchangers.all_changes(before.exchangers, (tag, _, _) => after.is_up_to_date(tag))
       and reports.all_changes(before.reports, ((tag, _), _, _) => after.is_up_to_date(tag))
-    tx.guard_rule("saved deadlines are never out of date", is_fresh)
+      and outlooks.all_changes(before.outlooks, (tag, _, _) => {
+        // The first two skip a tag that was tested above, since a large bundle takes a while.
+        exchangers.get(tag) != before.exchangers.get(tag)
+          or reports.count_under(tag) != before.reports.count_under(tag)
+          or after.is_up_to_date(tag)
+      })
+
+    kept_fresh = tx.keeps_rule("saved deadlines are never out of date", is_fresh)
+    proved require kept_fresh
 
     are_apart = shutdowns.all_changes(before.shutdowns, (name, _, changed) => {
       period = changed else return true

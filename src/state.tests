@@ -88,6 +88,12 @@ test "a report is never rewritten or removed, and only an engineer withdraws it"
   }))
 
   expect not is_allowed(:admin, before, state => state.reports.remove(("E-1", "0")))
+
+  // With its deadlines refreshed, only this rule stands in the way.
+  expect not is_allowed(:admin, before, state => {
+    state.reports.remove(("E-1", "0"))
+    state.refresh_outlook("E-1")
+  })
 }
 
 test "deadlines have to follow a report" {
@@ -97,6 +103,21 @@ test "deadlines have to follow a report" {
     with_reports(0),
     state => state.reports.put(("E-1", "0"), report),
   )
+}
+
+test "deadlines don't change by themselves" {
+  before = with_reports(1)
+  other = with_reports(0).outlook("E-1")
+  expect is_allowed(:inspector, before, state => state.refresh_outlook("E-1"))
+  expect not is_allowed(:admin, before, state => state.outlooks.put("E-1", other))
+  expect not is_allowed(:admin, before, state => state.outlooks.remove("E-1"))
+}
+
+test "a new report is dated by the first day of a shutdown in the calendar" {
+  misdated = Report { ..report, inspection: Inspection { ..report.inspection, on: Day(11) } }
+  for bad in [misdated, Report { ..report, shutdown: "s11" }] {
+    expect not is_allowed(:admin, with_reports(0), state => put_report(edit state, "0", bad))
+  }
 }
 
 test "an exchanger has at most 2,000 reports" {
