@@ -1,4 +1,5 @@
 import ./inspections { Reading }
+import ./layout { Position, Rows }
 import ./thinning { Wall }
 
 // One row of four tubes, which were 2 mm thick on day 0.
@@ -64,23 +65,48 @@ test "a tube that's found worn out is due at once" {
 }
 
 // ## A plain model
-// It steps through the days one at a time, and calls none of the code that it checks. The bundle is
-// one row of six tubes, which were 40 microns thick on day 0 and are worn out at 20.
+// It steps through the days one at a time, and calls none of the code that it checks. The tubes
+// were 40 microns thick on day 0, and are worn out at 20.
 
-type Column = Int where 1 <= it <= 6
+type Place = Int where 0 <= it < 30  // It counts tubes row by row, and starts again after the last.
 type Visit = Int where 1 <= it <= 4  // Shutdowns are five days apart.
 type Microns = Int where 15 <= it <= 44
-type Event = measure(Visit, Column, Microns) | plug(Visit, Column)
+type Event = measure(Visit, Place, Microns) | plug(Visit, Place)
 
 // Any tube that's thinning at all wears out before this.
 const far_off = 500
 
-// A tube's thinnest reading at each visit, as (day, microns).
-fn model_readings(events: [Event], column: Int) -> List<(Int, Int)> {
+// `across` is in half pitches from the middle of the tubesheet, and a reading is (day, microns).
+data ModelTube { tube: Tube, across: Int, readings: List<(Int, Int)>, plugged_on: Int? }
+
+fn model_tubes(rows: [Position], events: [Event]) -> List<ModelTube> {
+  var tubes = List<ModelTube>()
+  for at, length in rows {
+    for column in 1..=length {
+      own = events.filter(event => match event {
+        :measure(_, place, _) | :plug(_, place) => place % rows.sum() == tubes.size
+      })
+
+      tubes.push(ModelTube {
+        tube: Tube { row: at + 1, column },
+        across: (column - 1) - (length - column),
+        readings: model_readings(own),
+        plugged_on: own
+          .filter_map(event => if event is :plug(visit, _) { some(5 * visit) } else { none })
+          .min(),
+      })
+    }
+  }
+
+  tubes
+}
+
+// The thinnest reading at each visit.
+fn model_readings(events: [Event]) -> List<(Int, Int)> {
   var readings = List<(Int, Int)>()
   for visit in 1..=4 {
     seen = events.filter_map(event => match event {
-      :measure(when, which, microns) if when == visit and which == column => some(Int(microns))
+      :measure(when, _, microns) if when == visit => some(Int(microns))
       else => none
     })
 
@@ -88,6 +114,12 @@ fn model_readings(events: [Event], column: Int) -> List<(Int, Int)> {
   }
 
   readings
+}
+
+fn ModelTube.last_read(self) -> Int { @readings.last()?.0 else 0 }
+
+fn ModelTube.touches(self, other: ModelTube) -> Bool {
+  (@tube.row - other.tube.row).abs() <= 1 and (@across - other.across).abs() <= 2
 }
 
 fn model_own_end(readings: [(Int, Int)]) -> Int {
@@ -109,20 +141,77 @@ fn model_own_end(readings: [(Int, Int)]) -> Int {
   far_off
 }
 
-fn model_end(events: [Event], column: Int) -> Int {
-  own = model_readings(events, column)
-  var ends = List<Int>()
-  if not own.is_empty() { ends.push(model_own_end(own)) }
-  for distance in 1..6 {
-    for other in [column - distance, column + distance] {
-      theirs = model_readings(events, other)
-      if (theirs.last()?.0 else 0) > (own.last()?.0 else 0) { ends.push(model_own_end(theirs)) }
-    }
-
-    if ends.min() is some(end) { return end }
+// Widens a circle around the tube until it has some readings to go by.
+fn model_end(tubes: [ModelTube], center: ModelTube) -> Int {
+  var circle: List<ModelTube> = [center]
+  for _ in tubes {
+    circle = tubes.filter(tube => circle.any(inside => inside.touches(tube)))
+    heeded = circle.filter(
+      tube => tube.last_read() > center.last_read() or tube == center and tube.last_read() > 0
+    )
+    if heeded.map(tube => model_own_end(tube.readings)).min() is some(end) { return end }
   }
 
   far_off
+}
+
+fn as_inspection(tubes: [ModelTube], event: Event) -> Inspection {
+  match event {
+    :measure(visit, place, microns) => {
+      Tube { row, column } = tubes[place % tubes.size].tube
+      reading = Reading { row, column, wall_mm: thinning.Millimeters.units(microns) }
+      Inspection { on: Day(5 * visit), readings: [reading], plugged: [] }
+    }
+    :plug(visit, place) => Inspection {
+      on: Day(5 * visit),
+      readings: [],
+      plugged: [tubes[place % tubes.size].tube],
+    }
+  }
+}
+
+fn expect_model_agrees(rows: Rows, events: [Event], limit: PlugLimit, fraction: Fraction) {
+  tubes = model_tubes(rows, events)
+  outlook = outlook_for(
+    Bundle { installed_on: Day(0), nominal_wall_mm: 0.04, rows },
+    Limits {
+      ..limits,
+      minimum_wall_mm: 0.02,
+      max_plugged_tubes: limit,
+      inspection_fraction: fraction,
+      max_interval_days: 30,
+    },
+    events.map(event => as_inspection(tubes, event)),
+  )
+
+  since = tubes.map(tube => tube.last_read()).max() else 0
+  plugs = tubes.filter_map(tube => tube.plugged_on)
+  open = tubes
+    .filter(tube => tube.plugged_on is none)
+    .map(tube => (model_end(tubes, tube), Int(tube.tube.row), Int(tube.tube.column)))
+  ends = open.map(tube => tube.0)
+  all_days = List.filled_by(far_off, day => day)
+  replace_by = all_days.first_where(day => if plugs.size > limit {
+    plugs.count(on => on <= day) > limit
+  } else {
+    plugs.size + ends.count(end => end <= day) > limit
+  })
+
+  // A tube that isn't thinning has no life to take a fraction of.
+  inspect_by = all_days.last_where(
+    day => day <= since + 30 and ends.all(end => {
+      end == far_off
+        or (day <= end and 100 * (day - since) <= max(fraction.units * (end - since), 0))
+    })
+  )
+  to_plug = open.filter(tube => plugs.size <= limit and tube.0 < (replace_by else far_off))
+
+  expect outlook.plugged_tubes == plugs.size
+  expect outlook.replace_by.map(day => Int(day)) == replace_by
+  expect outlook.inspect_by.map(day => Int(day)) == inspect_by
+  expect outlook.to_plug.map(
+    wear => (Int(wear.worn_out_on), Int(wear.tube.row), Int(wear.tube.column))
+  ) == to_plug.sorted()
 }
 
 type SmallLimit = Int where 0 <= it <= 5
@@ -132,52 +221,18 @@ test "the deadlines agree with a day-by-day model" (
   limit: SmallLimit,
   fraction: Fraction,
 ) {
-  var history = List<Inspection>(), plugged_on = Map<Int, Int>(), since = 0
-  for event in events {
-    match event {
-      :measure(visit, column, microns) => {
-        history.push(found(5 * visit, [(column, thinning.Millimeters.units(microns))]))
-        since = max(since, 5 * visit)
-      }
-      :plug(visit, column) => {
-        history.push(found(5 * visit, [], [column]))
-        plugged_on[column] = min(plugged_on.get(column) else far_off, 5 * visit)
-      }
-    }
-  }
+  expect_model_agrees([6], events, limit, fraction)
+}
 
-  outlook = outlook_for(
-    Bundle { installed_on: Day(0), nominal_wall_mm: 0.04, rows: [6] },
-    Limits {
-      ..limits,
-      minimum_wall_mm: 0.02,
-      max_plugged_tubes: limit,
-      inspection_fraction: fraction,
-      max_interval_days: 30,
-    },
-    history,
-  )
+type RowLength = Int where 1 <= it <= 7
 
-  ends = [1, 2, 3, 4, 5, 6]
-    .filter(column => not plugged_on.has(column))
-    .map(column => model_end(events, column))
-  all_days = List.filled_by(far_off, day => day)
-  replace_by = all_days.first_where(day => if plugged_on.size > limit {
-    plugged_on.count((_, on) => on <= day) > limit
-  } else {
-    plugged_on.size + ends.count(end => end <= day) > limit
-  })
-
-  inspect_by = all_days.last_where(
-    day => day <= since + 30 and ends.all(end => {
-      end == far_off
-        or (day <= end and 100 * (day - since) <= max(fraction.units * (end - since), 0))
-    })
-  )
-  to_plug = ends.filter(end => plugged_on.size <= limit and end < (replace_by else far_off))
-
-  expect outlook.plugged_tubes == plugged_on.size
-  expect outlook.replace_by.map(day => Int(day)) == replace_by
-  expect outlook.inspect_by.map(day => Int(day)) == inspect_by
-  expect outlook.to_plug.map(wear => Int(wear.worn_out_on)) == to_plug.sorted()
+// Rows line up if their lengths are both odd or both even, and are staggered if not.
+test "they also agree for rows that line up, are staggered or overhang" (
+  lengths: [RowLength; 4],
+  events: List<Event>,
+  limit: PlugLimit,
+  fraction: Fraction,
+) {
+  rows = lengths.map(length => Position(length))
+  expect_model_agrees(rows, events, limit % rows.sum(), fraction)
 }
