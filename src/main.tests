@@ -6,6 +6,14 @@ import server/request_search
 import server/scenarios {
   Reply, TestClient, anonymous, as_user, day, kill, power_loss, start, wait,
 }
+import ./bundles { Bundle, Limits }
+import ./calendar { Calendar, Shutdown }
+import ./days { Day }
+import ./inspections { Inspection, Reading }
+import ./jobs { Job, jobs_for }
+import ./layout { Tube }
+import ./outlook { Outlook, outlook_for }
+import ./thinning { Millimeters }
 
 with scenarios
 
@@ -431,6 +439,223 @@ test "whatever fails, a postponement is never saved without its flags" {
     has_moved = ian.get("/shutdowns").contains("2029-03-01")
     if replies.any(reply => reply.end is :status(200)) { expect has_moved }
     expect ian.get("/flags").int_at("items.size") == Int(has_moved)
+  })
+}
+
+// ## A plain model
+// The deadlines and jobs are proved, but not that a route passes on the right ones. So this keeps
+// the refinery in plain lists, and works everything out afresh after each step.
+
+type Which = Int where 0 <= it <= 2
+type Column = Int where 1 <= it <= 4
+type Tenths = Int where 9 <= it <= 21
+type Nudge = Int where -1 <= it <= 1
+
+type Step =
+  | inspect(exchanger: Which, past: Which, walls: [Tenths; 4], measured: Column)
+  | plug(exchanger: Which, past: Which, column: Column)
+  | withdraw(exchanger: Which)
+  | set_limits(exchanger: Which, spare_plugs: Which)
+  | install(exchanger: Which, age: Which)
+  | move(planned: Which, deadline: u8, nudge: Nudge)
+  | cancel(planned: Which)
+
+const today = Day(20_878)
+const past_days = [Day(19_000), Day(19_700), Day(20_400)]
+const install_days = [Day(18_322), Day(18_999), Day(19_000)]
+
+data Unit {
+  tag: Text,
+  bundle: Bundle,
+  limits: Limits,
+  reports: List<(Text, Inspection)> = [],
+  flags: List<Text> = [],
+}
+
+data Refinery { units: List<Unit>, shutdowns: List<Shutdown> }
+
+fn Unit.outlook(self) -> Outlook {
+  history = @reports.map(report => report.1).filter(found => found.on > @bundle.installed_on)
+  outlook_for(@bundle, @limits, history)
+}
+
+fn Unit.deadlines(self) -> List<Day> {
+  due = @outlook()
+  due.to_plug.map(wear => wear.worn_out_on)
+    + [due.inspect_by, due.replace_by].filter_map(date => date)
+}
+
+fn Unit.jobs(self, shutdowns: [Shutdown]) -> List<Job> {
+  jobs_for(@outlook(), @limits.lead_time_days, Calendar(shutdowns, today))
+}
+
+fn one_day(name: Str, on: Day) -> Shutdown { Shutdown { name, starts_on: on, ends_on: on } }
+
+fn Refinery.new(eve: TestClient) -> Refinery {
+  shutdowns = List.filled_by(3, i => one_day("past-{i}", past_days[i]))
+    + List.filled_by(3, i => one_day("planned-{i}", Day(20_878 + 900 * i * i)))
+  for each in shutdowns {
+    expect eve.post("/shutdowns", json.encode(each)).status() == 201
+  }
+
+  units = List.filled_by(3, i => Unit {
+    tag: "E-{i}",
+    bundle: json.decode<Bundle>(bundle),
+    limits: json.decode<Limits>(limits),
+  })
+
+  for unit in units { add_exchanger(eve, unit.tag) }
+  Refinery { units, shutdowns }
+}
+
+fn Unit.send(edit self, eve: TestClient, past: Which, readings: [Reading], plugged: [Tube]) {
+  body =
+    json.object().put("shutdown", "past-{past}").put("readings", readings).put("plugged", plugged)
+  reply = eve.post("/exchangers/{@tag}/reports", body.finish())
+  on = past_days[past]
+  expect reply.status() == if on > @bundle.installed_on { 201 } else { 409 }
+  if reply.status() == 201 {
+    @reports.push((reply.text_at("id"), Inspection { on, readings, plugged }))
+  }
+}
+
+// Returns the tags that are flagged. `to` is none if no shutdown is left for the work.
+fn Refinery.put_off(edit self, shutdown: Shutdown, to: Day?) -> List<Text> {
+  var flagged = List<Text>()
+  for edit unit in @units {
+    is_passed = unit.deadlines().any(
+      date => date >= shutdown.starts_on and (to is none or to is some(start) and date < start)
+    )
+    is_waiting =
+      unit.jobs(@shutdowns).any(job => job.timing == :late and job.shutdown == shutdown.name)
+    if is_passed or is_waiting {
+      unit.flags.push("{unit.tag} {shutdown.name} {shutdown.starts_on} {json.encode(to)}")
+      flagged.push(unit.tag)
+    }
+  }
+
+  flagged
+}
+
+fn flagged_in(reply: Reply) -> List<Text> {
+  List.filled_by(reply.int_at("flagged.size"), i => reply.text_at("flagged.{i}.exchanger"))
+}
+
+fn Refinery.take_step(edit self, eve: TestClient, step: Step) {
+  match step {
+    :inspect(at, past, walls, measured) => {
+      readings = List.filled_by(measured, i => Reading {
+        row: 1,
+        column: i + 1,
+        wall_mm: Millimeters.units(100 * walls[i]),
+      })
+
+      @units[at].send(eve, past, readings, [])
+    }
+    :plug(at, past, column) => @units[at].send(eve, past, [], [Tube { row: 1, column }])
+    :withdraw(at) => {
+      (id, _) = @units[at].reports.pop() else return
+      expect eve.post("/exchangers/E-{at}/reports/{id}/withdrawal", `{"reason":"typo"}`).status()
+        == 200
+    }
+    :set_limits(at, spare_plugs) => {
+      @units[at].limits.max_plugged_tubes = spare_plugs + 1
+      @units[at].limits.lead_time_days = 400 * spare_plugs
+      expect eve.put("/exchangers/E-{at}/limits", json.encode(@units[at].limits)).status() == 200
+    }
+    :install(at, age) => {
+      @units[at].bundle.installed_on = install_days[age]
+      expect eve.put("/exchangers/E-{at}/bundle", json.encode(@units[at].bundle)).status() == 200
+    }
+    :move(planned, deadline, nudge) => {
+      at = @shutdowns.find_where(each => each.name == "planned-{planned}") else return
+      shutdown = @shutdowns[at]
+      deadlines = @units.flat_map(unit => unit.deadlines())
+      to = Day(Int(deadlines[Int(deadline) % deadlines.size]) + nudge)
+      reply = reschedule(eve, shutdown.name, "{to}", "{to}")
+      is_taken = @shutdowns.any(other => other != shutdown and other.starts_on == to)
+      expect reply.status() == if is_taken { 409 } else { 200 }
+      if is_taken { return }
+      expect flagged_in(reply) == if to > shutdown.starts_on { @put_off(shutdown, to) } else { [] }
+      @shutdowns[at] = one_day(shutdown.name, to)
+    }
+    :cancel(planned) => {
+      shutdown = @shutdowns.first_where(each => each.name == "planned-{planned}") else return
+      starts = @shutdowns.map(each => Day(each.starts_on))
+      next = starts.filter(date => date > shutdown.starts_on and date >= today).min()
+      expect flagged_in(eve.delete("/shutdowns/{shutdown.name}")) == @put_off(shutdown, next)
+      @shutdowns.retain(each => each != shutdown)
+    }
+  }
+}
+
+// Reads a list one item at a time, and returns what `show` makes of each page that has one.
+fn read_pages(client: TestClient, path: Str, show: fn(Reply) -> Text) -> List<Text> {
+  var shown = List<Text>(), page = client.get("{path}?limit=1")
+  loop {
+    if page.int_at("items.size") > 0 { shown.push(show(page)) }
+    if page.json_at("next") == "null" { return shown }
+    page = client.get("{path}?limit=1&from={page.text_at("next")}")
+  }
+}
+
+fn Refinery.expect_exchangers(self, eve: TestClient) {
+  listed = eve.get("/exchangers")
+  for at, unit in @units {
+    due = unit.outlook()
+    expect listed.json_at("items.{at}.inspect_by") == json.encode(due.inspect_by)
+    expect listed.json_at("items.{at}.replace_by") == json.encode(due.replace_by)
+    expect listed.int_at("items.{at}.plugged_tubes") == due.plugged_tubes
+    expect listed.json_at("items.{at}.jobs") == json.encode(unit.jobs(@shutdowns))
+    expect listed.json_at("items.{at}.is_flagged") == json.encode(not unit.flags.is_empty())
+  }
+}
+
+fn Refinery.expect_lists(self, eve: TestClient) {
+  for shutdown in @shutdowns.filter(each => each.ends_on >= today) {
+    work = read_pages(
+      eve,
+      "/shutdowns/{shutdown.name}/work",
+      page => "{page.text_at("items.0.exchanger")} {page.json_at("items.0.jobs")}",
+    )
+    expect work == @units.filter_map(unit => {
+      due = unit.jobs(@shutdowns).filter(job => job.shutdown == shutdown.name)
+      if due.is_empty() { none } else { some("{unit.tag} {json.encode(due)}") }
+    })
+  }
+
+  orders = eve.get("/orders")
+  ordered = List.filled_by(
+    orders.int_at("orders.size"),
+    i => (orders.text_at("orders.{i}.order_by"), orders.text_at("orders.{i}.exchanger")),
+  )
+  expect ordered
+    == @units
+      .flat_map(
+        unit => unit.jobs(@shutdowns)
+          .filter_map(job => job.order_by.map(date => ("{date}", unit.tag)))
+      )
+      .sorted()
+
+  flags = read_pages(eve, "/flags", page => {
+    about =
+      ["exchanger", "shutdown", "postponed_from"].map(field => page.text_at("items.0.{field}"))
+    "{about.join(" ")} {page.json_at("items.0.postponed_to")}"
+  })
+
+  expect flags == @units.flat_map(unit => unit.flags)
+}
+
+test "deadlines, work lists, orders and flags agree with a plain model" (steps: [Step; 40]) {
+  set_time_limit(5m)
+  with_server(() => {
+    eve = log_in("ada")
+    var refinery = Refinery(eve)
+    for step in steps {
+      refinery.take_step(eve, step)
+      refinery.expect_exchangers(eve)
+      refinery.expect_lists(eve)
+    }
   })
 }
 
