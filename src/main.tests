@@ -442,6 +442,35 @@ test "whatever fails, a postponement is never saved without its flags" {
   })
 }
 
+test "a report that races a postponement is flagged just when it's saved first" {
+  set_time_limit(5m)
+  with_server(() => {
+    (eve, ian) = set_up_refinery()
+    add_exchanger(eve, "E-2")
+    _ = report(ian, "E-2", "y2025", usual_walls)
+    _ = simulate(() => tasks.map_index(2, i => {
+      if i == 0 {
+        report(ian, "E-1", "y2025", usual_walls)
+      } else {
+        reschedule(eve, "y2028", "2029-03-01", "2029-03-20")
+      }
+    }))
+
+    (reports, listed) = (ian.get("/exchangers/E-1/reports"), ian.get("/flags"))
+    flagged =
+      List.filled_by(listed.int_at("items.size"), i => listed.text_at("items.{i}.exchanger"))
+    if not ian.get("/shutdowns").contains("2029-03-01") {
+      expect flagged.is_empty()
+      return
+    }
+
+    // E-2 is flagged either way, and ids are in the order that they were made.
+    came_first = reports.int_at("items.size") == 1
+      and reports.text_at("items.0.id") < listed.text_at("items.0.id")
+    expect flagged == if came_first { ["E-1", "E-2"] } else { ["E-2"] }
+  })
+}
+
 // ## A plain model
 // The deadlines and jobs are proved, but not that a route passes on the right ones. So this keeps
 // the refinery in plain lists, and works everything out afresh after each step.
