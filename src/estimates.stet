@@ -156,7 +156,6 @@ fn spread_outward(
   var judged = copy nearby, ring = copy nearby
   spec var steps = 1
   while not ring.is_empty() {
-    invariant keeps(judged, nearby)
     invariant steps >= 1 and is_settled(layout, measured, judged, steps)
     invariant is_edge(layout, measured, judged, ring, steps)
 

@@ -154,12 +154,5 @@ pub proof fn no_tube_wears_out_unannounced(
       }
   }
 
-  jobs = jobs_for(outlook, lead_time, calendar)
-  slot = calendar.slot_for(wear.worn_out_on)
-  prove is_seen_to(jobs, outlook, calendar, wear)
-  prove any job in jobs {
-    job.is_in(slot) and (job.plugs(wear) or job.work == :replace and slot.timing == :on_time)
-  } by {
-    cases leaves_with_bundle(outlook, calendar, wear)
-  }
+  prove is_seen_to(jobs_for(outlook, lead_time, calendar), outlook, calendar, wear)
 }

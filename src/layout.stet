@@ -127,7 +127,6 @@ proof fn leads_to_first_tube(layout: Layout, is_reached: fn(Tube) -> Bool, tube:
     Tube { ..tube, column: tube.column + if tube.column < column { 1 } else { -1 } }
   }
 
-  prove layout.are_beside(tube, next)
   leads_to_first_tube(layout, is_reached, next)
 }
 

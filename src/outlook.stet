@@ -281,7 +281,6 @@ fn went_over_on(plugged: Map<Tube, Day>, limit: PlugLimit) -> Day {
     (in_order[limit] <= day) == (in_order.count(on => on <= day) > limit)
   } by {
     count_join(in_order[..limit + 1], in_order[limit + 1..], on => on <= day)
-    count_join(in_order[..limit], in_order[limit..], on => on <= day)
     prove if in_order[limit] <= day { in_order[..limit + 1].count(on => on <= day) == limit + 1 }
   }
 

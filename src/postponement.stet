@@ -131,5 +131,5 @@ pub proof fn no_listed_job_slips_unflagged(
 
   claim any passed in move.passed_deadlines(outlook) { passed.work == job.work }
 
-  prove move.delays(outlook, job.work, job.due_by) by { cases job.work }
+  prove move.delays(outlook, job.work, job.due_by)
 }

@@ -167,11 +167,11 @@ proof fn takes_worst_of_ring(
 
   claim is_worst_of_nearest(layout, measured, tube, steps + 1, next.get(tube))
 
-  prove not is_near(layout, measured, tube, steps)
   prove every last: Tube {
     if layout.are_beside(last, tube) { not is_near(layout, measured, last, steps - 1) }
   }
 
+  // Every way here from a nearest source comes through the ring, which has heeded that source.
   prove every last: Tube {
     if layout.are_beside(last, tube) and is_near(layout, measured, last, steps) {
       ring.has(last)
@@ -182,19 +182,6 @@ proof fn takes_worst_of_ring(
 
   prove every source, evidence in measured {
     if layout.is_within(source, tube, steps + 1) { heeds(next.get(tube), evidence) }
-  } by {
-    prove any last: Tube {
-      layout.is_within(source, last, steps) and layout.are_beside(last, tube)
-    }
-
-    prove every last: Tube {
-      if layout.is_within(source, last, steps) and layout.are_beside(last, tube) {
-        heeds(next.get(tube), evidence)
-      }
-    } by {
-      prove is_near(layout, measured, last, steps)
-      prove heeds(ring.get(last), evidence)
-    }
   }
 
   prove every last: Tube {
@@ -202,11 +189,6 @@ proof fn takes_worst_of_ring(
       any source, evidence in measured {
         layout.is_within(source, tube, steps + 1) and ring.get(last) == evidence
       }
-    }
-  } by {
-    prove is_near(layout, measured, last, steps)
-    prove any source, evidence in measured {
-      layout.is_within(source, last, steps) and ring.get(last) == evidence
     }
   }
 }
@@ -223,6 +205,7 @@ proof fn ends_finished(
 
   claim is_finished(layout, measured, judged)
 
+  // With the ring empty, no judged tube has a neighbor that isn't.
   prove every a: Tube {
     every b: Tube {
       if layout.are_beside(a, b) and judged.has(a) { judged.has(b) }
@@ -239,7 +222,6 @@ proof fn ends_finished(
     }
   } by {
     prove layout.is_within(source, source, 0)
-    prove layout.is_within(source, source, steps)
     is_connected(layout, each => judged.has(each), source)
   }
 }

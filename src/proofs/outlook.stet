@@ -111,13 +111,9 @@ proof fn follows_the_line(
   spec new = Sample { on: bundle.installed_on, wall: bundle.nominal_wall_mm }
   claim is_as_bad(thinning.trend_of(new, samples), earlier, latest)
 
-  prove every sample in samples { was_read(history, tube, sample) }
-  prove any sample in samples { sample.on == latest.on and sample.wall <= latest.wall }
   prove samples[samples.size - 1].on == latest.on and samples[samples.size - 1].wall <= latest.wall
   if earlier != new {
-    prove any sample in samples { sample.on == earlier.on }
     prove samples.size > 1 and samples[samples.size - 2].on >= earlier.on
-    prove every sample in samples[..samples.size - 1] { sample.wall >= earlier.wall }
   }
 }
 
@@ -140,9 +136,8 @@ proof fn wears_out_by_the_line(
     prove rate.loss.units * ahead >= (earlier.wall.units - latest.wall.units) * ahead
     prove (latest.wall.units - minimum.units) * (Int(latest.on) - Int(earlier.on))
       >= spare * rate.days
+
+    // So by the day after, that rate has lost more than the tube has to spare.
     prove rate.loss.units * ahead > spare * rate.days
-    last = trend.worn_out_on(minimum).map(end => Int(end)) else Int(days.last_day) + 1
-    prove rate.loss.units * (last - Int(latest.on)) <= spare * rate.days
-    prove last - Int(latest.on) < ahead
   }
 }
