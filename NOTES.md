@@ -12,6 +12,8 @@ SPEC.md is a brief, so each of these was decided here. An inspection engineer sh
   fraction of. So each exchanger also has a longest interval between inspections.
 - **What if the calendar ends before a deadline?** The work goes on the last shutdown's list, marked
   provisional, since a later shutdown may never be added.
+- **Should moving a shutdown earlier flag anything?** It doesn't, since it's no postponement. But one
+  that's moved into the past takes no more work, so its jobs can become late with no flag.
 - **Who uses one server?** One refinery, with one calendar. Everyone who has an account sees it all.
 
 ## Rules that must always hold
@@ -36,7 +38,8 @@ SPEC.md is a brief, so each of these was decided here. An inspection engineer sh
   in a shutdown, the thinnest reading counts.
 - The remaining life that sets an inspection is that of the worst open tube, counted from the
   exchanger's latest readings. A report that only has plugs doesn't restart it.
-- Plugs are recorded even past the limit. The bundle is then due from the day that it went over.
+- Plugs are recorded even past the limit. The bundle is then due from the day that it went over, and
+  no more of its tubes are listed for plugging.
 - A report needs a shutdown that has started, and that started after the bundle was installed. So
   baseline readings of a new bundle aren't taken, and its nominal wall stands in for them.
 - "Today" is the date in UTC.
