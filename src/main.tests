@@ -252,6 +252,20 @@ test "a new bundle starts with no readings or plugs, and the old one's reports s
   })
 }
 
+test "an inspector can send thousands of readings one at a time, and then go on to a new bundle" {
+  set_time_limit(5m)
+  with_server(() => {
+    (eve, ian) = set_up_refinery()
+    _ = add_shutdown(eve, "y2022", "2022-11-26", "2022-12-10")
+    for _ in 0..2_001 { expect report(ian, "E-1", "y2022", ["1.9"]).status() == 201 }
+
+    new_bundle = bundle.replace("2020-03-01", "2022-12-01")
+    expect eve.put("/exchangers/E-1/bundle", new_bundle).status() == 200
+    expect report(ian, "E-1", "y2025", ["0.9"]).status() == 201
+    expect ian.get("/exchangers/E-1").text_at("replace_by") == "2025-08-22"
+  })
+}
+
 test "an exchanger can be removed only while it has no reports" {
   with_server(() => {
     (eve, ian) = set_up_refinery()
