@@ -129,6 +129,18 @@ test "an exchanger has at most 2,000 reports" {
   )
 }
 
+test "reports that no longer count never keep a new one out" {
+  spent = each(
+    Report { ..report, withdrawn_because: "typo" },
+    Report { ..report, inspection: Inspection { ..report.inspection, on: Day(-10) } },
+  )
+
+  var before = with_reports(0)
+  for id in 0..each(1, 100, 10_000, 250_000) { before.reports.put(("E-1", "{id}"), spent) }
+  exchanger.bundle.check_history(before.history("E-1") + [report.inspection])
+  expect is_allowed(:inspector, before, state => put_report(edit state, "new", report))
+}
+
 test "only an engineer clears a flag" {
   var before = with_reports(0)
   before.flags.put(("E-1", "0"), Flag {
