@@ -16,7 +16,10 @@ pub spec fn Bundle.predates(self, history: [Inspection]) -> Bool {
   every inspection in history { @installed_on < inspection.on }
 }
 
-// So that working out one exchanger's deadlines never holds up other writers for long.
+// So that working out one exchanger's deadlines never holds up other writers for long. Withdrawn
+// reports and an earlier bundle's don't count. They're never removed, so a limit on them would
+// shut an exchanger's inspectors out for good.
+const max_reports = 20_000
 const max_readings_and_plugs = 200_000
 
 // Fails unless these could all be inspections of this bundle.
@@ -28,10 +31,15 @@ pub fn Bundle.check_history(self, history: [Inspection]) {
 
   // Nothing else is refused, unless there's too much of it.
   claim if fails {
-    history.sum(each => each.readings.size + each.plugged.size) > max_readings_and_plugs
+    history.size > max_reports
+      or history.sum(each => each.readings.size + each.plugged.size) > max_readings_and_plugs
       or any inspection in history {
         inspection.on <= @installed_on or not @has_tubes_of(inspection)
       }
+  }
+
+  if history.size > max_reports {
+    fail error.conflict("this bundle has too many reports", code: "too_many")
   }
 
   if history.sum(inspection => inspection.size()) > max_readings_and_plugs {

@@ -330,11 +330,6 @@ pub State is saved_state.Stored {
     tx.guard_rule("shutdowns don't overlap", are_apart, message: "That overlaps another shutdown.")
 
     tx.guard_rule(
-      "at most 2,000 reports on an exchanger",
-      reports.all_changes(before.reports, ((tag, _), _, _) => reports.count_under(tag) <= 2_000),
-      message: "This exchanger has too many reports.",
-    )
-    tx.guard_rule(
       "at most 1,000 shutdowns",
       shutdowns.size() <= 1_000,
       message: "There are too many shutdowns.",

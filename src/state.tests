@@ -120,11 +120,17 @@ test "a new report is dated by the first day of a shutdown in the calendar" {
   }
 }
 
-test "an exchanger has at most 2,000 reports" {
-  expect is_allowed(:inspector, with_reports(1_999), state => put_report(edit state, "new", report))
-  expect not is_allowed(
+test "a bundle has at most 20,000 reports" {
+  history = with_reports(20_000).history("E-1")
+  exchanger.bundle.check_history(history)
+  expect exchanger.bundle.check_history(history + [report.inspection]) fails error.Error {
+    status: 409,
+    ..,
+  }
+
+  expect is_allowed(
     :inspector,
-    with_reports(2_000),
+    with_reports(19_999),
     state => put_report(edit state, "new", report),
   )
 }
