@@ -141,6 +141,11 @@ fn State.current_outlook(self, tag: Name) -> Outlook? {
 
 fn State.is_up_to_date(self, tag: Name) -> Bool { @outlooks.get(tag) == @current_outlook(tag) }
 
+// The exchangers whose deadlines were saved by a release that worked them out another way.
+pub fn State.out_of_date(self) -> List<Name> {
+  @exchangers.all().keys().filter(tag => not @is_up_to_date(tag))
+}
+
 pub data Flagged is Json { exchanger: Name, passed: List<Passed> }
 
 // Saves a flag with this id on each exchanger that has a deadline passed, and returns those.

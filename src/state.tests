@@ -113,6 +113,16 @@ test "deadlines don't change by themselves" {
   expect not is_allowed(:admin, before, state => state.outlooks.remove("E-1"))
 }
 
+test "deadlines that another release saved are found, and need no engineer to refresh them" {
+  var before = with_reports(1)
+  add_exchanger(edit before, "E-2")
+  expect before.out_of_date().is_empty()
+
+  before.outlooks.put("E-1", with_reports(0).outlook("E-1"))
+  expect before.out_of_date() == ["E-1"]
+  expect is_allowed(:inspector, before, state => state.refresh_outlook("E-1"))
+}
+
 test "a new report is dated by the first day of a shutdown in the calendar" {
   misdated = Report { ..report, inspection: Inspection { ..report.inspection, on: Day(11) } }
   for bad in [misdated, Report { ..report, shutdown: "s11" }] {
