@@ -64,6 +64,15 @@ test "a tube that's found worn out is due at once" {
   expect outlook.inspect_by == Day(1_000) and outlook.to_plug[0].worn_out_on == Day(1_000)
 }
 
+test "a tube that was found worn out stays due from then, however thick it reads later" {
+  worn = found(1_000, [(1, 0.9), (2, 1), (3, 1.9)])
+  later_walls: List<Wall> = [1.95, 0.9, 0.8]
+  for wall in later_walls {
+    outlook = after([worn, found(2_000, [(1, wall), (2, wall), (3, 1.9)])])
+    expect outlook.replace_by == Day(1_000) and outlook.inspect_by == Day(1_000)
+  }
+}
+
 // ## A plain model
 // It steps through the days one at a time, and calls none of the code that it checks. The tubes
 // were 40 microns thick on day 0, and are worn out at 20.
