@@ -22,6 +22,17 @@ pub fn survey(bundle: Bundle, limits: Limits, history: [Inspection]) -> Survey {
     estimates.judge_tubes(bundle.layout(), measure(bundle, limits, history)),
   )
 
+  // A tube that's found worn out is so from that day at the latest, whatever is read afterward.
+  claim every tube: Tube {
+    every sample: Sample {
+      if bundle.layout().has(tube)
+          and was_read(history, tube, sample)
+          and sample.wall <= limits.minimum_wall_mm {
+        result.judged.get(tube)?.worn_out_on is some(end) and end <= sample.on
+      }
+    }
+  }
+
   // It's the latest inspection that has a reading.
   claim if result.last_measured_on is some(day) {
     any inspection in history { inspection.on == day and not inspection.readings.is_empty() }
