@@ -30,7 +30,8 @@ SPEC.md is a brief, so each of these was decided here. An inspection engineer sh
 ## Other rules
 - A tube that first reads thicker than nominal is given no more wall than nominal, but its losses
   count from that first reading.
-- A tube whose wall is exactly at the minimum is worn out.
+- A tube whose wall is exactly at the minimum is worn out. One that's found so is due from the
+  first day of that shutdown, whatever it reads later.
 - A plugged tube's readings still count as evidence about its neighbors.
 - A tube that was measured before is judged by a neighbor if that neighbor was measured more
   recently and wears out sooner.

@@ -2,7 +2,7 @@
 import json { Json }
 import ./days { Day }
 import ./layout { Position, Tube }
-import ./thinning { Sample, Wall }
+import ./thinning { Sample, Wall, is_oldest_first }
 
 pub data Reading is Json { row: Position, column: Position, wall_mm: Wall }
 
@@ -46,12 +46,6 @@ pub fn samples_by_tube(inspections: [Inspection]) -> Map<Tube, List<Sample>> {
   }
 
   by_tube
-}
-
-spec fn is_oldest_first(samples: [Sample]) -> Bool {
-  every i in 0..samples.size {
-    every j in i + 1..samples.size { samples[i].on < samples[j].on }
-  }
 }
 
 spec fn are_in_order_until(by_tube: Map<Tube, List<Sample>>, day: Day) -> Bool {

@@ -8,7 +8,7 @@ import ./days { Day, is_sooner }
 import ./estimates { Evidence }
 import ./inspections { Inspection, was_read }
 import ./layout { Tube }
-import ./thinning { Rate, Sample, Trend, Wall }
+import ./thinning { Rate, Sample, Trend, Wall, found_worn_on }
 
 // What's known about each of a bundle's tubes.
 pub data Survey { plugged: Map<Tube, Day>, judged: Map<Tube, Evidence>, last_measured_on: Day? }
@@ -31,6 +31,8 @@ pub fn survey(bundle: Bundle, limits: Limits, history: [Inspection]) -> Survey {
         result.judged.get(tube)?.worn_out_on is some(end) and end <= sample.on
       }
     }
+  } by {
+    stays_worn_out(bundle, limits, history, tube, sample)
   }
 
   // It's the latest inspection that has a reading.
@@ -64,17 +66,20 @@ fn measure(bundle: Bundle, limits: Limits, history: [Inspection]) -> Map<Tube, E
         Sample { on: bundle.installed_on, wall: bundle.nominal_wall_mm },
         samples,
       )
-      and evidence.worn_out_on == evidence.trend.worn_out_on(limits.minimum_wall_mm)
+      and evidence.worn_out_on
+        == (found_worn_on(samples, limits.minimum_wall_mm)
+          else evidence.trend.worn_out_on(limits.minimum_wall_mm))
   }
 
   new = Sample { on: bundle.installed_on, wall: bundle.nominal_wall_mm }
+  minimum = limits.minimum_wall_mm
   var measured = Map<Tube, Evidence>()
   for source, samples in inspections.samples_by_tube(history) {
     trend = thinning.trend_of(new, samples)
     measured[source] = Evidence {
       source,
       trend,
-      worn_out_on: trend.worn_out_on(limits.minimum_wall_mm),
+      worn_out_on: found_worn_on(samples, minimum) else trend.worn_out_on(minimum),
     }
   }
 

@@ -135,12 +135,12 @@ fn model_own_end(readings: [(Int, Int)]) -> Int {
   original = max(40, readings[0].1)
   var then = 0, was = original, now = 0, thinnest = original
   for (day, microns) in readings {
+    if microns <= 20 { return day }
     (then, was) = (now, thinnest)
     (now, thinnest) = (day, min(thinnest, microns))
   }
 
   spare = min(thinnest, 40) - 20
-  if spare <= 0 { return now }
   for day in now..far_off {
     ahead = day + 1 - now
     if (original - thinnest) * ahead > spare * now { return day }

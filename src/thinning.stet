@@ -8,6 +8,12 @@ pub type Wall = Millimeters where 0 <= it <= 100, "must be from 0 to 100 mm"
 // A tube's wall on one day.
 pub data Sample { on: Day, wall: Wall }
 
+pub spec fn is_oldest_first(samples: [Sample]) -> Bool {
+  every i in 0..samples.size {
+    every j in i + 1..samples.size { samples[i].on < samples[j].on }
+  }
+}
+
 // A loss can't be negative, so no rate says that metal grows back.
 pub data Rate { loss: Wall, days: Span }
 
@@ -78,6 +84,21 @@ fn thinnest(readings: [Sample]) -> Wall {
 // Whether the latest reading is thicker than an earlier one, which means that one of them is off.
 pub fn reads_thicker(readings: [Sample]) -> Bool {
   readings.last() is some(latest) and latest.wall > thinnest(readings)
+}
+
+// The day of the first reading that's down to `minimum`.
+pub fn found_worn_on(readings: [Sample], minimum: Wall) -> Day? {
+  proved require is_oldest_first(readings)
+
+  claim every reading in readings {
+    if reading.wall <= minimum { result is some(day) and day <= reading.on }
+  }
+
+  claim if result is some(day) {
+    any reading in readings { reading.on == day and reading.wall <= minimum }
+  }
+
+  readings.first_where(reading => reading.wall <= minimum)?.on
 }
 
 pub fn Trend.governing_rate(self) -> Rate {

@@ -141,3 +141,20 @@ proof fn wears_out_by_the_line(
     prove rate.loss.units * ahead > spare * rate.days
   }
 }
+
+proof fn stays_worn_out(
+  bundle: Bundle,
+  limits: Limits,
+  history: [Inspection],
+  tube: Tube,
+  sample: Sample,
+) {
+  require bundle.predates(history) and was_read(history, tube, sample)
+  require sample.wall <= limits.minimum_wall_mm
+  require inspections.samples_by_tube(history) returns _
+
+  claim measure(bundle, limits, history).get(tube)?.worn_out_on is some(end) and end <= sample.on
+
+  samples = inspections.samples_by_tube(history)[tube]
+  prove found_worn_on(samples, limits.minimum_wall_mm) is some(end) and end <= sample.on
+}
