@@ -48,6 +48,13 @@ test "a bundle is due from the day that it goes over its limit" {
   expect outlook.replace_by == Day(1_100) and outlook.to_plug.is_empty()
 }
 
+test "plugging an overdue bundle past its limit doesn't put off its replacement" {
+  worn = found(1_000, [(1, 0.9), (2, 0.9), (3, 1.9), (4, 1.9)])
+  expect after([worn]).replace_by == Day(1_000)
+  expect after([worn, found(2_000, [], [1, 2])]).replace_by == Day(1_000)
+  expect after([worn, found(2_000, [], [3, 4])]).replace_by == Day(1_000)
+}
+
 test "an unmeasured neighbor of a thin tube counts against the bundle" {
   outlook = after([found(1_000, [(1, 1.5), (3, 1.9)])])
   expect outlook.replace_by == Day(2_000) and outlook.to_plug.is_empty()
