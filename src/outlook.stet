@@ -125,6 +125,13 @@ pub fn outlook_for(bundle: Bundle, limits: Limits, history: [Inspection]) -> Out
     (result.replace_by is some(end) and end <= day) == tubes.is_used_up(limits, day)
   }
 
+  // However many plugs follow, it never runs on with too many tubes that are plugged or worn out.
+  claim every day: Day {
+    if tubes.count_plugged_out_by(day) + tubes.count_worn_by(day) > limits.max_plugged_tubes {
+      result.replace_by is some(end) and end <= day
+    }
+  }
+
   // Each open tube that wears out before then is listed, unless there are too many plugs already.
   claim is_soonest_first(result.to_plug) and has_no_tube_twice(result.to_plug)
   claim every wear: Wear {
@@ -188,6 +195,13 @@ spec fn Survey.is_used_up(self, limits: Limits, day: Day) -> Bool {
   } else {
     @plugged.size + @count_worn_by(day) > limits.max_plugged_tubes
   }
+}
+
+// How many of the plugged tubes were already plugged or worn out by that day.
+spec fn Survey.count_plugged_out_by(self, day: Day) -> Int {
+  @plugged.entry_list().count(
+    plug => plug.value <= day or @judged.get(plug.key)?.worn_out_on is some(end) and end <= day
+  )
 }
 
 spec fn Survey.count_worn_by(self, day: Day) -> Int {

@@ -26,8 +26,7 @@ pub proof fn no_tube_runs_until_it_leaks(
   spec outlook = outlook_for(bundle, limits, history)
   claim outlook.inspect_by is some(due) and due <= day
   claim (any wear in outlook.to_plug { wear.tube == tube and wear.worn_out_on <= day })
-    or outlook.replace_by is some(due)
-      and (due <= day or outlook.plugged_tubes > limits.max_plugged_tubes)
+    or outlook.replace_by is some(due) and due <= day
 
   samples = inspections.samples_by_tube(history)[source]
   new = Sample { on: bundle.installed_on, wall: bundle.nominal_wall_mm }
