@@ -40,7 +40,8 @@ SPEC.md is a brief, so each of these was decided here. An inspection engineer sh
 - The remaining life that sets an inspection is that of the worst open tube, counted from the
   exchanger's latest readings. A report that only has plugs doesn't restart it.
 - Plugs are recorded even past the limit. The bundle is then due from the day that it went over, and
-  no more of its tubes are listed for plugging.
+  no more of its tubes are listed for plugging. A plugged tube counts from the day that it wore out,
+  if that came first, and an open tube that wore out sooner still makes it due then.
 - A report needs a shutdown that has started, and that started after the bundle was installed. So
   baseline readings of a new bundle aren't taken, and its nominal wall stands in for them.
 - "Today" is the date in UTC.

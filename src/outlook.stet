@@ -150,10 +150,13 @@ pub fn outlook_for(bundle: Bundle, limits: Limits, history: [Inspection]) -> Out
     limits.inspection_fraction,
     limits.max_interval_days,
   )
-  (replace_by, to_plug) = if found.plugged.size > limits.max_plugged_tubes {
-    (some(went_over_on(found.plugged, limits.max_plugged_tubes)), List<Wear>())
+  spare_plugs = limits.max_plugged_tubes - found.plugged.size
+  (runs_out_on, to_plug) = end_of_bundle(wear, max(spare_plugs, 0))
+  replace_by = if spare_plugs < 0 {
+    over_on = found.went_over_on(limits.max_plugged_tubes)
+    some(min(over_on, runs_out_on else over_on))
   } else {
-    end_of_bundle(wear, limits.max_plugged_tubes - found.plugged.size)
+    runs_out_on
   }
 
   Outlook {
@@ -188,13 +191,10 @@ spec fn Survey.can_wait(self, limits: Limits, since: Day, day: Int) -> Bool {
   }
 }
 
-// A bundle that's over its limit on plugs alone is used up from the day that it went over.
+// An open tube has worn out with no plug left for it, or the plugged ones alone are too many.
 spec fn Survey.is_used_up(self, limits: Limits, day: Day) -> Bool {
-  if @plugged.size > limits.max_plugged_tubes {
-    @plugged.entry_list().count(plug => plug.value <= day) > limits.max_plugged_tubes
-  } else {
-    @plugged.size + @count_worn_by(day) > limits.max_plugged_tubes
-  }
+  @count_worn_by(day) > max(limits.max_plugged_tubes - @plugged.size, 0)
+    or @count_plugged_out_by(day) > limits.max_plugged_tubes
 }
 
 // How many of the plugged tubes were already plugged or worn out by that day.
@@ -296,15 +296,26 @@ fn end_of_bundle(wear: [Wear], spare_plugs: PlugLimit) -> (Day?, List<Wear>) {
   (end, wear.first_items(spare_plugs).filter(tube => is_sooner(tube.worn_out_on, end)))
 }
 
-fn went_over_on(plugged: Map<Tube, Day>, limit: PlugLimit) -> Day {
-  require plugged.size > limit
-  claim every day: Day {
-    (result <= day) == (plugged.entry_list().count(plug => plug.value <= day) > limit)
-  }
+// A tube that wore out before it was plugged counts from then, so plugging it puts nothing off.
+fn Survey.went_over_on(self, limit: PlugLimit) -> Day {
+  require @plugged.size > limit
+  claim every day: Day { (result <= day) == (@count_plugged_out_by(day) > limit) }
 
-  in_order = plugged.values().sorted()
+  out_on: List<Day> = @plugged.entry_list()
+    .map(plug => min(plug.value, @judged.get(plug.key)?.worn_out_on else plug.value))
+  prove every day: Day { out_on.count(on => on <= day) == @count_plugged_out_by(day) }
+
+  first_day_over(out_on, limit)
+}
+
+// The first day by which more than `limit` of these have come.
+fn first_day_over(dates: [Day], limit: PlugLimit) -> Day {
+  require dates.size > limit
+  claim every day: Day { (result <= day) == (dates.count(on => on <= day) > limit) }
+
+  in_order = dates.sorted()
   prove every day: Day {
-    in_order.count(on => on <= day) == plugged.entry_list().count(plug => plug.value <= day)
+    in_order.count(on => on <= day) == dates.count(on => on <= day)
   }
 
   prove every day: Day {

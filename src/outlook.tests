@@ -201,14 +201,14 @@ fn expect_model_agrees(rows: Rows, events: [Event], limit: PlugLimit, fraction: 
   )
 
   since = tubes.map(tube => tube.last_read()).max() else 0
-  plugs = tubes.filter_map(tube => tube.plugged_on)
+  plugs = tubes.filter_map(tube => tube.plugged_on.map(on => min(on, model_end(tubes, tube))))
   open = tubes
     .filter(tube => tube.plugged_on is none)
     .map(tube => (model_end(tubes, tube), Int(tube.tube.row), Int(tube.tube.column)))
   ends = open.map(tube => tube.0)
   all_days = List.filled_by(far_off, day => day)
   replace_by = all_days.first_where(day => if plugs.size > limit {
-    plugs.count(on => on <= day) > limit
+    plugs.count(on => on <= day) > limit or ends.any(end => end <= day)
   } else {
     plugs.size + ends.count(end => end <= day) > limit
   })
