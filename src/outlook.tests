@@ -60,6 +60,13 @@ test "an unmeasured neighbor of a thin tube counts against the bundle" {
   expect outlook.replace_by == Day(2_000) and outlook.to_plug.is_empty()
 }
 
+test "a reading that's been overruled doesn't vouch for the tubes beyond it" {
+  three_plugs = Limits { ..limits, max_plugged_tubes: 3 }
+  thin = found(1_000, [(1, 1.5)])
+  expect outlook_for(bundle, three_plugs, [thin]).replace_by == Day(2_000)
+  expect outlook_for(bundle, three_plugs, [found(10, [(2, 2)]), thin]).replace_by == Day(2_000)
+}
+
 test "with no readings or no loss, only the longest interval applies" {
   expect after([]).inspect_by == Day(3_650) and after([]).replace_by is none
   expect after([found(1_000, [], [1])]).inspect_by == Day(3_650)
