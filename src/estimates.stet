@@ -32,6 +32,18 @@ pub fn judge_tubes(layout: Layout, measured: Map<Tube, Evidence>) -> Map<Tube, E
     }
   }
 
+  // So no estimate is kinder than the verdict on a measured tube that it could have come from.
+  claim every tube: Tube {
+    every steps: Int {
+      every source, _ in measured {
+        if layout.is_within(source, tube, steps)
+            and not is_near(layout, measured, tube, steps - 1) {
+          heeds(result.get(tube), result.get(source))
+        }
+      }
+    }
+  }
+
   var judged = Map<Tube, Evidence>()
   tubes = layout.tubes()
   for at, tube in tubes {
