@@ -19,7 +19,7 @@ SPEC.md is a brief, so each of these was decided here. An inspection engineer sh
 ## Rules that must always hold
 1. The faster of a tube's recent and lifetime thinning rates governs its life.
 2. A thicker reading never means that metal grew back.
-3. A tube that nobody measured is never given longer than the readings beside it allow.
+3. A tube that nobody measured is never given longer than the measured tubes nearest to it.
 4. Each plugged tube counts exactly once toward the limit, however often it's reported.
 5. Work is planned for the last shutdown that starts by its deadline. If none does, it's shown as
    late, and never dropped.
@@ -34,7 +34,7 @@ SPEC.md is a brief, so each of these was decided here. An inspection engineer sh
   first day of that shutdown, whatever it reads later.
 - A plugged tube's readings still count as evidence about its neighbors.
 - A tube that was measured before is judged by a neighbor if that neighbor was measured more
-  recently and wears out sooner.
+  recently and wears out sooner. So are the unmeasured tubes that would be estimated from it.
 - Readings and plugs are dated by the first day of their shutdown. If a tube is read more than once
   in a shutdown, the thinnest reading counts.
 - The remaining life that sets an inspection is that of the worst open tube, counted from the

@@ -26,9 +26,10 @@ pub fn judge_tubes(layout: Layout, measured: Map<Tube, Evidence>) -> Map<Tube, E
   }
 
   // Any other is as bad as the worst of the measured tubes nearest to it, however far off they are.
+  spec verdicts = judge_measured(layout, measured)
   claim every tube: Tube {
     every steps: Int {
-      is_worst_of_nearest(layout, measured, tube, steps, result.get(tube))
+      is_worst_of_nearest(layout, verdicts, tube, steps, result.get(tube))
     }
   }
 
@@ -44,18 +45,33 @@ pub fn judge_tubes(layout: Layout, measured: Map<Tube, Evidence>) -> Map<Tube, E
     }
   }
 
+  proof first_steps(layout)
+  spread_outward(layout, judge_measured(layout, measured))
+}
+
+// Estimates spread from these, so an old reading that's been overruled vouches for no other tube.
+fn judge_measured(layout: Layout, measured: Map<Tube, Evidence>) -> Map<Tube, Evidence> {
+  claim every tube: Tube {
+    result.has(tube) == (layout.has(tube) and measured.has(tube))
+  }
+
+  claim every tube, _ in result { is_cautious(layout, measured, tube, result.get(tube)) }
+  claim every tube, _ in result { is_from_nearby(layout, measured, tube, result.get(tube)) }
+
   var judged = Map<Tube, Evidence>()
   tubes = layout.tubes()
   for at, tube in tubes {
-    invariant every done in tubes[..at] { is_cautious(layout, measured, done, judged.get(done)) }
-    invariant every done in tubes[..at] { is_from_nearby(layout, measured, done, judged.get(done)) }
-    invariant every done, _ in judged { tubes[..at].has(done) }
+    invariant every done: Tube {
+      judged.has(done) == (tubes[..at].has(done) and measured.has(done))
+    }
 
-    if worst_nearby(layout, measured, tube) is some(evidence) { judged[tube] = evidence }
+    invariant every done, _ in judged { is_cautious(layout, measured, done, judged.get(done)) }
+    invariant every done, _ in judged { is_from_nearby(layout, measured, done, judged.get(done)) }
+
+    if measured.has(tube) { judged[tube] = worst_nearby(layout, measured, tube) }
   }
 
-  proof starts_settled(layout, measured, judged)
-  spread_outward(layout, judged, proof_only(measured))
+  judged
 }
 
 // A tube never outlasts its own readings, nor those of a neighbor that has been measured since.
@@ -72,27 +88,20 @@ spec fn is_cautious(
   }
 }
 
-// It's none only if neither the tube nor a neighbor was measured.
 spec fn is_from_nearby(
   layout: Layout,
   measured: Map<Tube, Evidence>,
   tube: Tube,
   judged: Evidence?,
 ) -> Bool {
-  if judged is none {
-    not measured.has(tube) and every other: Tube {
-      if layout.are_beside(tube, other) { not measured.has(other) }
-    }
-  } else {
-    judged == measured.get(tube) or any other: Tube {
-      layout.are_beside(tube, other)
-        and is_newer(measured.get(other), measured.get(tube))
-        and judged == measured.get(other)
-    }
+  judged == measured.get(tube) or any other: Tube {
+    layout.are_beside(tube, other)
+      and is_newer(measured.get(other), measured.get(tube))
+      and judged == measured.get(other)
   }
 }
 
-// This says nothing unless the tube is unmeasured, and `steps` is how far off the nearest ones are.
+// This says nothing unless `steps` is how far off the nearest measured tubes are.
 spec fn is_worst_of_nearest(
   layout: Layout,
   measured: Map<Tube, Evidence>,
@@ -100,9 +109,7 @@ spec fn is_worst_of_nearest(
   steps: Int,
   judged: Evidence?,
 ) -> Bool {
-  if steps >= 1
-      and is_near(layout, measured, tube, steps)
-      and not is_near(layout, measured, tube, steps - 1) {
+  if is_near(layout, measured, tube, steps) and not is_near(layout, measured, tube, steps - 1) {
     (any source, evidence in measured {
       layout.is_within(source, tube, steps) and judged == evidence
     })
@@ -126,29 +133,22 @@ spec fn is_newer(a: Evidence?, b: Evidence?) -> Bool {
 
 // Returns the worst of a tube's own evidence and its neighbors'. A neighbor only counts if it was
 // measured more recently, so a tube that's measured at every inspection speaks for itself.
-fn worst_nearby(layout: Layout, measured: Map<Tube, Evidence>, tube: Tube) -> Evidence? {
-  require layout.has(tube)
+fn worst_nearby(layout: Layout, measured: Map<Tube, Evidence>, tube: Tube) -> Evidence {
+  require layout.has(tube) and measured.has(tube)
   claim is_cautious(layout, measured, tube, result)
   claim is_from_nearby(layout, measured, tube, result)
 
-  own = measured.get(tube)
+  own = measured[tube]
   var worst = own
   neighbors = layout.neighbors(tube)
   for at, neighbor in neighbors {
-    invariant heeds(worst, own)
-    invariant if worst is none {
-      own is none and every done in neighbors[..at] { not measured.has(done) }
-    } else {
-      is_from_nearby(layout, measured, tube, worst)
-    }
-
+    invariant heeds(worst, own) and is_from_nearby(layout, measured, tube, worst)
     invariant every done in neighbors[..at] {
       if is_newer(measured.get(done), own) { heeds(worst, measured.get(done)) }
     }
 
     evidence = measured.get(neighbor) else continue
-    if own is some(mine) and mine.trend.as_of >= evidence.trend.as_of { continue }
-    worst = worse_of(worst, evidence)
+    if evidence.trend.as_of > own.trend.as_of { worst = worse_of(worst, evidence) }
   }
 
   worst
@@ -156,19 +156,16 @@ fn worst_nearby(layout: Layout, measured: Map<Tube, Evidence>, tube: Tube) -> Ev
 
 // Gives each tube that's left the worst evidence among the measured tubes nearest to it, by working
 // outward a ring of neighbors at a time.
-fn spread_outward(
-  layout: Layout,
-  nearby: Map<Tube, Evidence>,
-  measured: ProofOnly<Map<Tube, Evidence>>,
-) -> Map<Tube, Evidence> {
-  proved require is_settled(layout, measured, nearby, 1)
-  claim keeps(result, nearby)
+fn spread_outward(layout: Layout, measured: Map<Tube, Evidence>) -> Map<Tube, Evidence> {
+  proved require every tube, _ in measured { layout.has(tube) }
+  claim keeps(result, measured)
   claim is_finished(layout, measured, result)
 
-  var judged = copy nearby, ring = copy nearby
-  spec var steps = 1
+  var judged = copy measured, ring = copy measured
+  spec var steps = 0
+  proof starts_settled(layout, measured)
   while not ring.is_empty() {
-    invariant steps >= 1 and is_settled(layout, measured, judged, steps)
+    invariant steps >= 0 and is_settled(layout, measured, judged, steps)
     invariant is_edge(layout, measured, judged, ring, steps)
 
     spec inner = judged

@@ -164,15 +164,22 @@ fn model_own_end(readings: [(Int, Int)]) -> Int {
   far_off
 }
 
-// Widens a circle around the tube until it has some readings to go by.
+// A measured tube heeds newer readings beside it. For any other, this widens a circle until it has
+// some measured tubes to go by.
 fn model_end(tubes: [ModelTube], center: ModelTube) -> Int {
+  if center.last_read() > 0 {
+    newer = tubes.filter(tube => center.touches(tube) and tube.last_read() > center.last_read())
+    return min(
+      model_own_end(center.readings),
+      newer.map(tube => model_own_end(tube.readings)).min() else far_off,
+    )
+  }
+
   var circle: List<ModelTube> = [center]
   for _ in tubes {
     circle = tubes.filter(tube => circle.any(inside => inside.touches(tube)))
-    heeded = circle.filter(
-      tube => tube.last_read() > center.last_read() or tube == center and tube.last_read() > 0
-    )
-    if heeded.map(tube => model_own_end(tube.readings)).min() is some(end) { return end }
+    heeded = circle.filter(tube => tube.last_read() > 0)
+    if heeded.map(tube => model_end(tubes, tube)).min() is some(end) { return end }
   }
 
   far_off

@@ -9,7 +9,7 @@ spec fn is_settled(
   steps: Int,
 ) -> Bool {
   every tube: Tube {
-    judged.has(tube) == is_near(layout, measured, tube, steps) and every fewer in 1..=steps {
+    judged.has(tube) == is_near(layout, measured, tube, steps) and every fewer in 0..=steps {
       is_worst_of_nearest(layout, measured, tube, fewer, judged.get(tube))
     }
   }
@@ -78,27 +78,20 @@ spec fn is_finished(
   }
 }
 
-proof fn starts_settled(
-  layout: Layout,
-  measured: Map<Tube, Evidence>,
-  judged: Map<Tube, Evidence>,
-) {
-  require every tube: Tube {
-    if layout.has(tube) {
-      is_cautious(layout, measured, tube, judged.get(tube))
-        and is_from_nearby(layout, measured, tube, judged.get(tube))
-    } else {
-      not judged.has(tube)
-    }
-  }
+proof fn starts_settled(layout: Layout, measured: Map<Tube, Evidence>) {
+  require every tube, _ in measured { layout.has(tube) }
 
-  claim is_settled(layout, measured, judged, 1)
+  claim is_settled(layout, measured, measured, 0)
 
-  prove every a: Tube {
+  first_steps(layout)
+}
+
+proof fn first_steps(layout: Layout) {
+  claim every a: Tube {
     every b: Tube { layout.is_within(a, b, 0) == (a == b and layout.has(a)) }
   }
 
-  prove every a: Tube {
+  claim every a: Tube {
     every b: Tube {
       layout.is_within(a, b, 1) == (a == b and layout.has(a) or layout.are_beside(b, a))
     }
@@ -116,7 +109,7 @@ proof fn settles_next_ring(
   next: Map<Tube, Evidence>,
   steps: Int,
 ) {
-  require steps >= 1 and is_settled(layout, measured, inner, steps)
+  require steps >= 0 and is_settled(layout, measured, inner, steps)
   require is_edge(layout, measured, inner, ring, steps) and is_next_ring(layout, ring, inner, next)
   require every tube: Tube {
     judged.get(tube) == if next.has(tube) { next.get(tube) } else { inner.get(tube) }
@@ -146,7 +139,7 @@ proof fn settles_next_ring(
   }
 
   prove every tube: Tube {
-    every fewer in 1..=steps {
+    every fewer in 0..=steps {
       is_worst_of_nearest(layout, measured, tube, fewer, judged.get(tube))
     }
   }
@@ -162,7 +155,7 @@ proof fn takes_worst_of_ring(
   steps: Int,
   tube: Tube,
 ) {
-  require steps >= 1 and is_settled(layout, measured, inner, steps) and next.has(tube)
+  require steps >= 0 and is_settled(layout, measured, inner, steps) and next.has(tube)
   require is_edge(layout, measured, inner, ring, steps) and is_next_ring(layout, ring, inner, next)
 
   claim is_worst_of_nearest(layout, measured, tube, steps + 1, next.get(tube))
@@ -200,7 +193,7 @@ proof fn ends_finished(
   ring: Map<Tube, Evidence>,
   steps: Int,
 ) {
-  require steps >= 1 and is_settled(layout, measured, judged, steps)
+  require steps >= 0 and is_settled(layout, measured, judged, steps)
   require ring.is_empty() and is_edge(layout, measured, judged, ring, steps)
 
   claim is_finished(layout, measured, judged)
