@@ -350,6 +350,16 @@ test "each shutdown lists its work, and work that's skipped moves to the next as
   })
 }
 
+test "a tube that's found worn out is listed for plugging when no bundle can be ordered in time" {
+  with_server(() => {
+    (eve, ian) = set_up_refinery()
+    _ = add_shutdown(eve, "y2027", "2027-03-01", "2027-03-20")
+    _ = report(ian, "E-1", "y2027", ["0.9", "1.1", "2", "2"])
+    expect ian.get("/orders").int_at("orders.0.days_left") == -200
+    expect work_in(ian, "y2027") == "E-1 plug on_time, E-1 replace on_time"
+  })
+}
+
 test "bundles to order are listed with the most urgent first" {
   with_server(() => {
     (eve, ian) = set_up_refinery()
