@@ -21,7 +21,7 @@ pub fn Shutdown.new(name: Name, period: Period) -> Shutdown {
 pub fn Shutdown.period(self) -> Period { Period { starts_on: @starts_on, ends_on: @ends_on } }
 
 // The shutdowns that work can still be planned for, in order.
-pub type Calendar { pub readonly open: List<Shutdown> }
+pub type Calendar { pub readonly open: List<Shutdown>, pub readonly today: Day }
   claim is_in_order(@open)
 
 spec fn is_in_order(shutdowns: [Shutdown]) -> Bool {
@@ -32,12 +32,13 @@ spec fn is_in_order(shutdowns: [Shutdown]) -> Bool {
 
 // A shutdown that's under way is still open.
 pub fn Calendar.new(shutdowns: [Shutdown], today: Day) -> Calendar {
+  claim result.today == today
   claim every shutdown: Shutdown {
     result.open.has(shutdown) == (shutdowns.has(shutdown) and shutdown.ends_on >= today)
   }
 
   open = shutdowns.filter(shutdown => shutdown.ends_on >= today)
-  Calendar { open: open.sorted_by(shutdown => shutdown.starts_on) }
+  Calendar { open: open.sorted_by(shutdown => shutdown.starts_on), today }
 }
 
 // - `on_time`: the last shutdown that starts by the deadline.

@@ -134,7 +134,7 @@ pub fn replacement(deadline: Day, lead_time: LeadTime, calendar: Calendar) -> Jo
 
 // The harm that planning is there to prevent: a tube wears out in service, with no warning. Some
 // job plugs it or replaces its bundle in a shutdown that starts in time, or is shown as late
-// because none does.
+// because none does. A replacement only counts while its bundle can still be ordered.
 pub proof fn no_tube_wears_out_unannounced(
   outlook: Outlook,
   lead_time: LeadTime,
@@ -144,7 +144,8 @@ pub proof fn no_tube_wears_out_unannounced(
   require outlook.to_plug.has(wear) and jobs_for(outlook, lead_time, calendar) returns _
 
   claim any job in jobs_for(outlook, lead_time, calendar) {
-    (job.plugs(wear) or job.work == :replace)
+    (job.plugs(wear)
+        or job.work == :replace and job.order_by is some(day) and day >= calendar.today)
       and if job.timing == :late {
         job.plugs(wear) and every each in calendar.open { each.starts_on > wear.worn_out_on }
       } else {
