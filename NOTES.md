@@ -50,7 +50,7 @@ SPEC.md is a brief, so each of these was decided here. An inspection engineer sh
 - A shutdown takes work until its last day. An exchanger that has any readings in a shutdown counts
   as inspected in it.
 - Tubes aren't listed for plugging in the shutdown that their bundle comes out in, unless they're
-  late or the replacement is provisional.
+  late, the replacement is provisional, or its order deadline has passed.
 - If a replacement is late, its order deadline is counted back from the bundle's own deadline.
 - A postponement also flags work that was already late and was waiting for that shutdown.
 - A flag stays until an engineer clears it, even if the shutdown is moved back.

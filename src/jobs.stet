@@ -35,15 +35,15 @@ pub fn jobs_for(outlook: Outlook, lead_time: LeadTime, calendar: Calendar) -> Li
     any job in result { job.work == :replace and job.due_by == day }
   }
 
-  // Nor is a tube: it has a job, or its bundle is sure to come out in time.
-  claim every wear in outlook.to_plug { is_seen_to(result, outlook, calendar, wear) }
+  // Nor is a tube: it has a job, or its bundle can still be ordered and replaced in time.
+  claim every wear in outlook.to_plug { is_seen_to(result, outlook, lead_time, calendar, wear) }
 
   // Each job is one that's due, in the shutdown that's chosen for its deadline.
   claim every job in result {
     match job.work {
       :inspect => outlook.inspect_by == job.due_by
         and job.is_in(calendar.slot_for(job.due_by, after: outlook.known_as_of))
-      :plug => job.plugs_tubes_of(outlook, calendar)
+      :plug => job.plugs_tubes_of(outlook, lead_time, calendar)
       :replace =>
         outlook.replace_by == job.due_by and job == replacement(job.due_by, lead_time, calendar)
     }
@@ -55,7 +55,7 @@ pub fn jobs_for(outlook: Outlook, lead_time: LeadTime, calendar: Calendar) -> Li
     jobs.push(Job(:inspect, day, calendar.slot_for(day, after: outlook.known_as_of)))
   }
 
-  jobs.append(plug_jobs(outlook, calendar))
+  jobs.append(plug_jobs(outlook, lead_time, calendar))
   if outlook.replace_by is some(day) { jobs.push(replacement(day, lead_time, calendar)) }
   jobs
 }
@@ -68,31 +68,56 @@ spec fn Job.plugs(self, wear: Wear) -> Bool {
   @work == :plug and @tubes is some(tubes) and tubes.has(wear)
 }
 
-spec fn is_seen_to(jobs: [Job], outlook: Outlook, calendar: Calendar, wear: Wear) -> Bool {
-  (any job in jobs { job.plugs(wear) }) or leaves_with_bundle(outlook, calendar, wear)
+spec fn is_seen_to(
+  jobs: [Job],
+  outlook: Outlook,
+  lead_time: LeadTime,
+  calendar: Calendar,
+  wear: Wear,
+) -> Bool {
+  (any job in jobs { job.plugs(wear) }) or leaves_with_bundle(outlook, lead_time, calendar, wear)
 }
 
-spec fn leaves_with_bundle(outlook: Outlook, calendar: Calendar, wear: Wear) -> Bool {
+spec fn leaves_with_bundle(
+  outlook: Outlook,
+  lead_time: LeadTime,
+  calendar: Calendar,
+  wear: Wear,
+) -> Bool {
   slot = calendar.slot_for(wear.worn_out_on)
-  slot.timing == :on_time and outlook.replace_by is some(day) and calendar.slot_for(day) == slot
+  slot.timing == :on_time
+    and outlook.replace_by is some(day)
+    and calendar.slot_for(day) == slot
+    and slot.shutdown is some(shutdown)
+    and Int(calendar.today) + lead_time <= Int(shutdown.starts_on)
 }
 
 // The job is in the right shutdown for every one of its tubes, and is due with the first.
-spec fn Job.plugs_tubes_of(self, outlook: Outlook, calendar: Calendar) -> Bool {
+spec fn Job.plugs_tubes_of(
+  self,
+  outlook: Outlook,
+  lead_time: LeadTime,
+  calendar: Calendar,
+) -> Bool {
   @tubes is some(tubes) and tubes.first()?.worn_out_on == @due_by and every wear in tubes {
     outlook.to_plug.has(wear)
       and @is_in(calendar.slot_for(wear.worn_out_on))
-      and not leaves_with_bundle(outlook, calendar, wear)
+      and not leaves_with_bundle(outlook, lead_time, calendar, wear)
       and if is_soonest_first(outlook.to_plug) { @due_by <= wear.worn_out_on }
   }
 }
 
-// One job for each shutdown, apart from the one in which the bundle comes out anyway.
-fn plug_jobs(outlook: Outlook, calendar: Calendar) -> List<Job> {
-  claim every wear in outlook.to_plug { is_seen_to(result, outlook, calendar, wear) }
-  claim every job in result { job.work == :plug and job.plugs_tubes_of(outlook, calendar) }
+// One job for each shutdown, apart from the one in which the bundle comes out anyway. Nothing
+// records whether a bundle was ordered, so that's only relied on until its order deadline.
+fn plug_jobs(outlook: Outlook, lead_time: LeadTime, calendar: Calendar) -> List<Job> {
+  claim every wear in outlook.to_plug { is_seen_to(result, outlook, lead_time, calendar, wear) }
+  claim every job in result {
+    job.work == :plug and job.plugs_tubes_of(outlook, lead_time, calendar)
+  }
 
   replaced_in = outlook.replace_by.map(day => calendar.slot_for(day))
+  can_order = replaced_in?.shutdown is some(shutdown)
+    and Int(shutdown.starts_on - calendar.today) >= lead_time
   groups = outlook.to_plug.chunks_by(wear => calendar.slot_for(wear.worn_out_on))
   prove every wear in outlook.to_plug {
     any tubes in groups { tubes.has(wear) }
@@ -111,7 +136,7 @@ fn plug_jobs(outlook: Outlook, calendar: Calendar) -> List<Job> {
   groups.filter_map(tubes => {
     due_by = tubes[0].worn_out_on
     slot = calendar.slot_for(due_by)
-    if slot.timing == :on_time and replaced_in == slot { return none }
+    if slot.timing == :on_time and replaced_in == slot and can_order { return none }
     Job { ..Job(:plug, due_by, slot), tubes: copy tubes }
   })
 }
@@ -155,5 +180,5 @@ pub proof fn no_tube_wears_out_unannounced(
       }
   }
 
-  prove is_seen_to(jobs_for(outlook, lead_time, calendar), outlook, calendar, wear)
+  prove is_seen_to(jobs_for(outlook, lead_time, calendar), outlook, lead_time, calendar, wear)
 }

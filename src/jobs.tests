@@ -41,6 +41,12 @@ test "a provisional replacement doesn't excuse the plugs" {
     == "inspect provisional s150, plug 4 provisional s150, replace provisional s150"
 }
 
+test "nor does one whose order deadline has passed" {
+  expect plan(370, [400, 500]) == "inspect late s400, plug 3 late s400, replace on_time s400"
+  expect plan(371, [400, 500])
+    == "inspect late s400, plug 3 late s400, plug 1 on_time s400, replace on_time s400"
+}
+
 test "a tube that wears out before the next shutdown is late, even if the bundle comes out then" {
   expect plan(120, [400, 500]) == "inspect late s400, plug 3 late s400, replace on_time s400"
   expect plan(120, []) == "inspect late -, plug 4 late -, replace late -"
