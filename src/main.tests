@@ -442,6 +442,15 @@ test "canceling a shutdown flags the work that can't wait for the next" {
   })
 }
 
+test "removing an old shutdown flags nothing that a later one was in time for" {
+  with_server(() => {
+    (eve, ian) = set_up_refinery()
+    _ = add_shutdown(eve, "y2010", "2010-03-01", "2010-03-20")
+    _ = report(ian, "E-1", "y2025", ["1.2"])
+    expect eve.delete("/shutdowns/y2010").json_at("flagged") == "[]"
+  })
+}
+
 test "a removed exchanger's flags go with it" {
   with_server(() => {
     (eve, _) = set_up_refinery()
