@@ -644,7 +644,7 @@ fn Refinery.take_step(edit self, eve: TestClient, step: Step) {
     :cancel(planned) => {
       shutdown = @shutdowns.first_where(each => each.name == "planned-{planned}") else return
       starts = @shutdowns.map(each => Day(each.starts_on))
-      next = starts.filter(date => date > shutdown.starts_on and date >= today).min()
+      next = starts.filter(date => date > shutdown.starts_on).min()
       expect flagged_in(eve.delete("/shutdowns/{shutdown.name}")) == @put_off(shutdown, next)
       @shutdowns.retain(each => each != shutdown)
     }
