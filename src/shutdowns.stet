@@ -68,10 +68,9 @@ fn cancel(engineer: Engineer, request: Request, name: Name, trial: Trial) -> Res
   database.write(request, engineer.caller, (state, tx) => {
     shutdown = state.shutdown(name)
     calendar = state.calendar(day_of(tx.now))
-    next = calendar.open.first_where(other => other.starts_on > shutdown.starts_on)
     state.shutdowns.remove(name)
-    flagged =
-      state.raise_flags(Postponement { shutdown, to: next?.starts_on, calendar }, tx.new_id())
+    next = state.first_start_after(shutdown.starts_on)
+    flagged = state.raise_flags(Postponement { shutdown, to: next, calendar }, tx.new_id())
     if trial.preview { tx.dry_run() }
     http.json_of(200, Rescheduled { flagged })
   })

@@ -239,7 +239,7 @@ fn Flag.warns_of(self, shutdown: Name, from: Day, to: Day?) -> Bool {
     and not @passed.is_empty()
 }
 
-fn State.first_start_after(self, day: Day) -> Day? {
+pub fn State.first_start_after(self, day: Day) -> Day? {
   claim if result is some(first) {
     first > day and any (_, period) in @shutdowns.entries() { period.starts_on == first }
   }
