@@ -3,17 +3,37 @@
 ## Open questions
 SPEC.md is a brief, so each of these was decided here. An inspection engineer should confirm them.
 
-- **Should a thicker reading count as an inspection?** It does, as one that found no loss. The wall
-  stays at its thinnest reading, the recent rate is zero, and the lifetime rate governs. So it can
-  move a deadline later, just as an unchanged reading would. The tube is marked for the engineer.
-- **How cautious is an estimate?** An unmeasured tube is taken to be as bad as the worst of the
-  measured tubes nearest to it, with no further margin.
+- **May a thicker reading put a deadline off?** It counts as one that found no loss, so the recent
+  rate is zero and the lifetime rate governs. A tube from 2016 that read 1.95 mm in 2019 and 1.6 in
+  2022 wears out in 2027, but in 2038 once it reads 1.95 in 2025. It's marked for the engineer, but
+  only in the list of tubes. Ignoring such readings is safer, though a micron of gauge noise would
+  then discard an inspection.
+- **How much has to be measured to count as an inspection?** Any one reading does, even of a plugged
+  tube or one far from the worst. It takes the inspection off that shutdown's list and restarts the
+  interval. The alternative is a smallest sample, or counting from each tube's own last reading.
+- **Is a replacement on time if its order deadline has passed?** It's shown so, since nothing records
+  orders or spares, and its tubes are listed for plugging in case no bundle comes. Worn tubes beyond
+  the plug limit aren't. If orders were recorded, the list could say which of the two to do.
+- **How cautious is an estimate?** An unmeasured tube is as bad as the worst of the measured tubes
+  nearest to it, with no further margin. An old reading stands until a newer one right beside it is
+  worse. And rates come from one tube's readings, so if each shutdown samples different tubes, a
+  recent speed-up isn't seen. The alternative is to let old readings expire, and to compare neighbors.
+- **Should a reading far over nominal be refused?** It isn't. A first reading of 13 mm, typed for 1.3
+  on a 2 mm tube, shows no loss in it or the tubes estimated from it, and isn't marked. Refusing it
+  needs a tolerance.
 - **What if a bundle has no readings, or shows no loss?** It has no remaining life to take a
   fraction of. So each exchanger also has a longest interval between inspections.
 - **What if the calendar ends before a deadline?** The work goes on the last shutdown's list, marked
-  provisional, since a later shutdown may never be added.
+  provisional, since a later shutdown may never be added. So a bundle that's good for centuries can
+  show as overdue to order. The alternative is to count its order back from its own deadline.
 - **Should moving a shutdown earlier flag anything?** It doesn't, since it's no postponement. But one
-  that's moved into the past takes no more work, so its jobs can become late with no flag.
+  that's moved into the past takes no more work, so its jobs can become late with no flag. Any move
+  earlier also brings its order deadlines forward, perhaps into the past.
+- **Can a new bundle have plugs from the shutdown that installed it?** They're refused, as its
+  baseline readings are, so they don't count until the next shutdown. To take them, a report would
+  have to say which bundle it's of.
+- **How does an admin lose access?** They can't, since no admin can remove another, and one who
+  leaves keeps their account. The alternative is that admins can remove each other.
 - **Who uses one server?** One refinery, with one calendar. Everyone who has an account sees it all.
 
 ## Rules that must always hold
@@ -39,6 +59,8 @@ SPEC.md is a brief, so each of these was decided here. An inspection engineer sh
   in a shutdown, the thinnest reading counts.
 - The remaining life that sets an inspection is that of the worst open tube, counted from the
   exchanger's latest readings. A report that only has plugs doesn't restart it.
+- While a bundle is within its limit, all its plugs count against any day. So plugging a sound tube
+  can make the replacement due from an earlier day, when an open tube wore out.
 - Plugs are recorded even past the limit. The bundle is then due from the day that it went over, and
   no more of its tubes are listed for plugging. A plugged tube counts from the day that it wore out,
   if that came first, and an open tube that wore out sooner still makes it due then.
@@ -53,7 +75,8 @@ SPEC.md is a brief, so each of these was decided here. An inspection engineer sh
   late, the replacement is provisional, or its order deadline has passed.
 - If a replacement is late, its order deadline is counted back from the bundle's own deadline.
 - A postponement also flags work that was already late and was waiting for that shutdown.
-- A flag stays until an engineer clears it, even if the shutdown is moved back.
+- A flag stays until an engineer clears it, even if the shutdown is moved back. There's no limit on
+  how many there are.
 - Canceling a shutdown flags what postponing it to the next one would.
-- A shutdown that has reports keeps its first day, and can't be canceled.
-- Accounts come from an admin, who can't remove another admin.
+- A shutdown that has reports keeps its first day and can't be canceled, unless all are withdrawn.
+- Accounts come from an admin.

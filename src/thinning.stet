@@ -131,7 +131,8 @@ spec fn lasts(trend: Trend, minimum: Wall, day: Int) -> Bool {
     and trend.recent.loss.units * elapsed <= spare * trend.recent.days
 }
 
-// However much thicker than an earlier one a reading is, it changes nothing, then or later.
+// However much thicker than an earlier one a reading is, it's the same as an unchanged one, then
+// and later. Like that one, it can still slow the rates and put a deadline off.
 pub proof fn thicker_reading_gains_nothing(new: Sample, a: [Sample], b: [Sample], at: Int) {
   require a.size == b.size and 1 <= at < a.size and new.on < a[0].on
   require every i in 1..a.size { a[i - 1].on < a[i].on }
