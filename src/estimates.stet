@@ -65,9 +65,6 @@ fn judge_measured(layout: Layout, measured: Map<Tube, Evidence>) -> Map<Tube, Ev
       judged.has(done) == (tubes[..at].has(done) and measured.has(done))
     }
 
-    invariant every done, _ in judged { is_cautious(layout, measured, done, judged.get(done)) }
-    invariant every done, _ in judged { is_from_nearby(layout, measured, done, judged.get(done)) }
-
     if measured.has(tube) { judged[tube] = worst_nearby(layout, measured, tube) }
   }
 

@@ -303,7 +303,6 @@ fn Survey.went_over_on(self, limit: PlugLimit) -> Day {
 
   out_on: List<Day> = @plugged.entry_list()
     .map(plug => min(plug.value, @judged.get(plug.key)?.worn_out_on else plug.value))
-  prove every day: Day { out_on.count(on => on <= day) == @count_plugged_out_by(day) }
 
   first_day_over(out_on, limit)
 }

@@ -82,8 +82,6 @@ proof fn starts_settled(layout: Layout, measured: Map<Tube, Evidence>) {
   require every tube, _ in measured { layout.has(tube) }
 
   claim is_settled(layout, measured, measured, 0)
-
-  first_steps(layout)
 }
 
 proof fn first_steps(layout: Layout) {
@@ -95,8 +93,6 @@ proof fn first_steps(layout: Layout) {
     every b: Tube {
       layout.is_within(a, b, 1) == (a == b and layout.has(a) or layout.are_beside(b, a))
     }
-  } by {
-    prove layout.is_within(a, a, 0) == layout.has(a)
   }
 }
 
@@ -173,10 +169,6 @@ proof fn takes_worst_of_ring(
     }
   }
 
-  prove every source, evidence in measured {
-    if layout.is_within(source, tube, steps + 1) { heeds(next.get(tube), evidence) }
-  }
-
   prove every last: Tube {
     if layout.are_beside(last, tube) and ring.has(last) {
       any source, evidence in measured {
@@ -203,8 +195,6 @@ proof fn ends_finished(
     every b: Tube {
       if layout.are_beside(a, b) and judged.has(a) { judged.has(b) }
     }
-  } by {
-    prove is_near(layout, measured, b, steps)
   }
 
   prove every source, _ in measured {

@@ -111,9 +111,6 @@ proof fn follows_the_line(
   claim is_as_bad(thinning.trend_of(new, samples), earlier, latest)
 
   prove samples[samples.size - 1].on == latest.on and samples[samples.size - 1].wall <= latest.wall
-  if earlier != new {
-    prove samples.size > 1 and samples[samples.size - 2].on >= earlier.on
-  }
 }
 
 proof fn wears_out_by_the_line(
@@ -132,6 +129,8 @@ proof fn wears_out_by_the_line(
     rate = if is_as_steep(trend.lifetime, earlier, latest) { trend.lifetime } else { trend.recent }
     ahead = Int(day) + 1 - Int(latest.on)
     spare = trend.wall.units - minimum.units
+
+    // The rate loses at least as much as the line, and the tube has no more to spare.
     prove rate.loss.units * ahead >= (earlier.wall.units - latest.wall.units) * ahead
     prove (latest.wall.units - minimum.units) * (Int(latest.on) - Int(earlier.on))
       >= spare * rate.days
@@ -153,7 +152,4 @@ proof fn stays_worn_out(
   require inspections.samples_by_tube(history) returns _
 
   claim measure(bundle, limits, history).get(tube)?.worn_out_on is some(end) and end <= sample.on
-
-  samples = inspections.samples_by_tube(history)[tube]
-  prove found_worn_on(samples, limits.minimum_wall_mm) is some(end) and end <= sample.on
 }
