@@ -375,6 +375,77 @@ test "bundles to order are listed with the most urgent first" {
   })
 }
 
+// ## Weak readings
+
+// Returns an engineer, at a refinery with a shutdown every third March from 2019 to 2031.
+fn set_up_calendar() -> TestClient {
+  eve = hire("eve", "engineer")
+  for year in 2019..=2031 by 3 {
+    expect add_shutdown(eve, "y{year}", "{year}-03-01", "{year}-03-20").status() == 201
+  }
+
+  eve
+}
+
+// Adds an exchanger from 2016 that has one row of tubes.
+fn add_row_of(client: TestClient, tag: Str, tubes: Int, max_plugged: Int = 0) {
+  body = exchanger_json(tag)
+    .replace("2020-03-01", "2016-03-01")
+    .replace("[4]", "[{tubes}]")
+    .replace(`"max_plugged_tubes":1`, "\"max_plugged_tubes\":{max_plugged}")
+  expect client.post("/exchangers", body).status() == 201
+}
+
+// Adds E-1, whose one tube thins fast and then reads `wall`. Returns the id of its thinnest report.
+fn add_tube_that_thickens(eve: TestClient, wall: Str) -> Text {
+  add_row_of(eve, "E-1", 1)
+  expect report(eve, "E-1", "y2019", ["1.95"]).status() == 201
+  thinnest = report(eve, "E-1", "y2022", ["1.6"]).text_at("id")
+  expect report(eve, "E-1", "y2025", [wall]).status() == 201
+  thinnest
+}
+
+fn deadlines_in(shown: Reply) -> Text {
+  "inspect {shown.text_at("inspect_by")}, replace {shown.text_at("replace_by")}"
+}
+
+test "a reading that's too much thicker is set aside, until what it contradicts is withdrawn" {
+  wall = each("1.95", "1.701")
+  with_server(() => {
+    eve = set_up_calendar()
+    thinnest = add_tube_that_thickens(eve, wall)
+    shown = eve.get("/exchangers/E-1")
+    expect deadlines_in(shown) == "inspect 2024-09-25, replace 2027-04-22"
+    expect work_in(eve, "y2028") == "E-1 inspect late, E-1 replace late"
+    expect shown.text_at("last_measured_on") == "2022-03-01"
+    expect shown.int_at("disputed_tubes") == 1
+    expect eve.get("/exchangers/E-1/reports").int_at("items.size") == 3
+
+    listed = eve.get("/exchangers/E-1/tubes")
+    expect listed.json_at("tubes.0.read_thicker") == "true"
+    expect listed.text_at("tubes.0.condition.measured_on") == "2022-03-01"
+
+    path = "/exchangers/E-1/reports/{thinnest}/withdrawal"
+    expect eve.post(path, `{"reason":"typo"}`).status() == 200
+    restored = eve.get("/exchangers/E-1")
+    expect restored.text_at("last_measured_on") == "2025-03-01"
+    expect restored.int_at("disputed_tubes") == 0
+    if wall == "1.95" {
+      expect deadlines_in(restored) == "inspect 2035-02-27, replace 2196-02-26"
+    }
+  })
+}
+
+test "a reading that's thicker by no more than gauge noise counts as unchanged" {
+  with_server(() => {
+    eve = set_up_calendar()
+    _ = add_tube_that_thickens(eve, "1.7")
+    shown = eve.get("/exchangers/E-1")
+    expect deadlines_in(shown) == "inspect 2031-11-30, replace 2038-08-30"
+    expect shown.int_at("disputed_tubes") == 0
+  })
+}
+
 // ## Postponing
 
 fn reschedule(client: TestClient, shutdown: Str, starts_on: Str, ends_on: Str) -> Reply {
