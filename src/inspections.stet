@@ -69,6 +69,20 @@ pub spec fn was_read(inspections: [Inspection], tube: Tube, sample: Sample) -> B
   }
 }
 
+// Metal doesn't grow back, so a reading is set aside if it's more than gauge noise over one from an
+// earlier shutdown.
+pub spec fn is_set_aside(inspections: [Inspection], tube: Tube, sample: Sample) -> Bool {
+  any earlier: Sample {
+    was_read(inspections, tube, earlier)
+      and earlier.on < sample.on
+      and sample.wall.units - earlier.wall.units > 100
+  }
+}
+
+pub spec fn is_evidence(inspections: [Inspection], tube: Tube, sample: Sample) -> Bool {
+  was_read(inspections, tube, sample) and not is_set_aside(inspections, tube, sample)
+}
+
 spec fn covers(by_tube: Map<Tube, List<Sample>>, day: Day, readings: [Reading]) -> Bool {
   every reading in readings {
     by_tube.get(Tube { row: reading.row, column: reading.column }) is some(samples)

@@ -6,7 +6,7 @@ import json { Json }
 import ./bundles { Bundle, Fraction, Interval, Limits, PlugLimit }
 import ./days { Day, is_sooner }
 import ./estimates { Evidence }
-import ./inspections { Inspection, was_read }
+import ./inspections { Inspection, is_evidence, was_read }
 import ./layout { Tube }
 import ./thinning { Rate, Sample, Trend, Wall, found_worn_on }
 

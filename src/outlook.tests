@@ -1,6 +1,6 @@
 import ./inspections { Reading }
 import ./layout { Position, Rows }
-import ./thinning { Wall }
+import ./thinning { Millimeters, Wall }
 
 // One row of four tubes, which were 2 mm thick on day 0.
 const bundle = Bundle { installed_on: Day(0), nominal_wall_mm: 2, rows: [4] }
@@ -87,19 +87,39 @@ test "a tube that was found worn out stays due from then, however thick it reads
   }
 }
 
+type Column = Int where 1 <= it <= 4
+type Tenths = Int where 8 <= it <= 22
+type Excess = Int where 101 <= it <= 800  // in microns
+
+test "a reading that's set aside changes no wall, rate, estimate or date" (
+  first: (Visit, Column, Tenths),
+  others: List<(Visit, Column, Tenths)>,
+  visits_later: Visit,
+  excess: Excess,
+) {
+  history = ([first] + others).map(((visit, column, wall)) => found(1_000 * visit, [
+    (column, Millimeters.units(100 * wall)),
+  ]))
+  thicker =
+    found(1_000 * (first.0 + visits_later), [(first.1, Millimeters.units(100 * first.2 + excess))])
+  expect survey(bundle, limits, [thicker] + history).judged
+    == survey(bundle, limits, history).judged
+  expect after([thicker] + history) == after(history)
+}
+
 // ## A plain model
-// It steps through the days one at a time, and calls none of the code that it checks. The tubes
-// were 40 microns thick on day 0, and are worn out at 20.
+// It steps through the days one at a time, and calls none of the code that it checks. Walls are in
+// hundredths of a millimeter. The tubes were 40 thick on day 0, and are worn out at 20.
 
 type Place = Int where 0 <= it < 30  // It counts tubes row by row, and starts again after the last.
 type Visit = Int where 1 <= it <= 4  // Shutdowns are five days apart.
-type Microns = Int where 15 <= it <= 44
-type Event = measure(Visit, Place, Microns) | plug(Visit, Place)
+type Thickness = Int where 15 <= it <= 44
+type Event = measure(Visit, Place, Thickness) | plug(Visit, Place)
 
 // Any tube that's thinning at all wears out before this.
 const far_off = 500
 
-// `across` is in half pitches from the middle of the tubesheet, and a reading is (day, microns).
+// `across` is in half pitches from the middle of the tubesheet, and a reading is (day, wall).
 data ModelTube { tube: Tube, across: Int, readings: List<(Int, Int)>, plugged_on: Int? }
 
 fn model_tubes(rows: [Position], events: [Event]) -> List<ModelTube> {
@@ -124,16 +144,17 @@ fn model_tubes(rows: [Position], events: [Event]) -> List<ModelTube> {
   tubes
 }
 
-// The thinnest reading at each visit.
+// The thinnest reading at each visit, unless that's more than 0.1 mm over an earlier one.
 fn model_readings(events: [Event]) -> List<(Int, Int)> {
   var readings = List<(Int, Int)>()
   for visit in 1..=4 {
     seen = events.filter_map(event => match event {
-      :measure(when, _, microns) if when == visit => some(Int(microns))
+      :measure(when, _, wall) if when == visit => some(Int(wall))
       else => none
     })
 
-    if seen.min() is some(thinnest) { readings.push((5 * visit, thinnest)) }
+    thinnest = seen.min() else continue
+    if readings.all(earlier => thinnest <= earlier.1 + 10) { readings.push((5 * visit, thinnest)) }
   }
 
   readings
@@ -148,10 +169,10 @@ fn ModelTube.touches(self, other: ModelTube) -> Bool {
 fn model_own_end(readings: [(Int, Int)]) -> Int {
   original = max(40, readings[0].1)
   var then = 0, was = original, now = 0, thinnest = original
-  for (day, microns) in readings {
-    if microns <= 20 { return day }
+  for (day, wall) in readings {
+    if wall <= 20 { return day }
     (then, was) = (now, thinnest)
-    (now, thinnest) = (day, min(thinnest, microns))
+    (now, thinnest) = (day, min(thinnest, wall))
   }
 
   spare = min(thinnest, 40) - 20
@@ -187,9 +208,9 @@ fn model_end(tubes: [ModelTube], center: ModelTube) -> Int {
 
 fn as_inspection(tubes: [ModelTube], event: Event) -> Inspection {
   match event {
-    :measure(visit, place, microns) => {
+    :measure(visit, place, wall) => {
       Tube { row, column } = tubes[place % tubes.size].tube
-      reading = Reading { row, column, wall_mm: thinning.Millimeters.units(microns) }
+      reading = Reading { row, column, wall_mm: Millimeters.units(10 * wall) }
       Inspection { on: Day(5 * visit), readings: [reading], plugged: [] }
     }
     :plug(visit, place) => Inspection {
@@ -203,10 +224,10 @@ fn as_inspection(tubes: [ModelTube], event: Event) -> Inspection {
 fn expect_model_agrees(rows: Rows, events: [Event], limit: PlugLimit, fraction: Fraction) {
   tubes = model_tubes(rows, events)
   outlook = outlook_for(
-    Bundle { installed_on: Day(0), nominal_wall_mm: 0.04, rows },
+    Bundle { installed_on: Day(0), nominal_wall_mm: 0.4, rows },
     Limits {
       ..limits,
-      minimum_wall_mm: 0.02,
+      minimum_wall_mm: 0.2,
       max_plugged_tubes: limit,
       inspection_fraction: fraction,
       max_interval_days: 30,

@@ -2,9 +2,9 @@
 part of outlook
 
 // The harm that the deadlines are there to prevent, from the inspectors' own figures. Take the last
-// reading of a tube, and carry on the line to it from when it was new, or from its thinnest reading
-// before. If that's below the minimum after `day`, then neither it nor an unmeasured neighbor is
-// left to run past that day.
+// reading of a tube that isn't set aside, and carry on the line to it from when it was new, or from
+// its thinnest reading before. If that's below the minimum after `day`, then neither it nor an
+// unmeasured neighbor is left to run past that day.
 pub proof fn no_tube_runs_until_it_leaks(
   bundle: Bundle,
   limits: Limits,
@@ -64,10 +64,10 @@ spec fn is_line_of_readings(
 ) -> Bool {
   new = Sample { on: bundle.installed_on, wall: bundle.nominal_wall_mm }
   earlier.on < latest.on
-    and was_read(history, tube, latest)
-    and (earlier == new or was_read(history, tube, earlier))
+    and is_evidence(history, tube, latest)
+    and (earlier == new or is_evidence(history, tube, earlier))
     and every other: Sample {
-      if was_read(history, tube, other) {
+      if is_evidence(history, tube, other) {
         other.on <= latest.on
           and (earlier == new or other.on == latest.on or other.wall >= earlier.wall)
       }
