@@ -3,11 +3,6 @@
 ## Open questions
 SPEC.md is a brief, so each of these was decided here. An inspection engineer should confirm them.
 
-- **May a thicker reading put a deadline off?** It counts as one that found no loss, so the recent
-  rate is zero and the lifetime rate governs. A tube from 2016 that read 1.95 mm in 2019 and 1.6 in
-  2022 wears out in 2027, but in 2038 once it reads 1.95 in 2025. It's marked for the engineer, but
-  only in the list of tubes. Ignoring such readings is safer, though a micron of gauge noise would
-  then discard an inspection.
 - **How much has to be measured to count as an inspection?** Any one reading does, even of a plugged
   tube or one far from the worst. It takes the inspection off that shutdown's list and restarts the
   interval. The alternative is a smallest sample, or counting from each tube's own last reading.
@@ -46,10 +41,13 @@ SPEC.md is a brief, so each of these was decided here. An inspection engineer sh
 6. Postponing a shutdown flags every exchanger whose deadline it would pass.
 7. Only an engineer sets limits and shutdown dates, and an inspector's report is never lost or
    rewritten.
+8. A reading that's set aside changes no deadline, and withdrawing the report that it contradicts
+   makes it count again.
 
 ## Other rules
 - A tube that first reads thicker than nominal is given no more wall than nominal, but its losses
   count from that first reading.
+- A tube shows `read_thicker` while its latest reading is over an earlier one, even by gauge noise.
 - A tube whose wall is exactly at the minimum is worn out. One that's found so is due from the
   first day of that shutdown, whatever it reads later.
 - A plugged tube's readings still count as evidence about its neighbors.

@@ -27,6 +27,7 @@ data ExchangerView {
   limits: Limits,
   tubes: Int,
   plugged_tubes: Int,
+  disputed_tubes: Int,
   last_measured_on: Day?,
   inspect_by: Day?,
   replace_by: Day?,
@@ -45,6 +46,7 @@ fn view(state: State, tag: Name, calendar: Calendar) -> ExchangerView {
     limits,
     tubes: bundle.layout().tube_count(),
     plugged_tubes: outlook.plugged_tubes,
+    disputed_tubes: outlook.disputed_tubes,
     last_measured_on: outlook.last_measured_on,
     inspect_by: outlook.inspect_by,
     replace_by: outlook.replace_by,

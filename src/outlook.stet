@@ -6,12 +6,17 @@ import json { Json }
 import ./bundles { Bundle, Fraction, Interval, Limits, PlugLimit }
 import ./days { Day, is_sooner }
 import ./estimates { Evidence }
-import ./inspections { Inspection, is_evidence, was_read }
+import ./inspections { Inspection, is_evidence, sift, was_read }
 import ./layout { Tube }
-import ./thinning { Rate, Sample, Trend, Wall, found_worn_on }
+import ./thinning { Rate, Sample, Trend, Wall, found_worn_on, is_oldest_first }
 
 // What's known about each of a bundle's tubes.
-pub data Survey { plugged: Map<Tube, Day>, judged: Map<Tube, Evidence>, last_measured_on: Day? }
+pub data Survey {
+  plugged: Map<Tube, Day>,
+  judged: Map<Tube, Evidence>,
+  disputed: Set<Tube>,
+  last_measured_on: Day?,
+}
 
 pub fn survey(bundle: Bundle, limits: Limits, history: [Inspection]) -> Survey {
   proved require bundle.predates(history)
@@ -19,8 +24,9 @@ pub fn survey(bundle: Bundle, limits: Limits, history: [Inspection]) -> Survey {
   claim identical(result.plugged, inspections.plugged_tubes(history))
   claim identical(
     result.judged,
-    estimates.judge_tubes(bundle.layout(), measure(bundle, limits, history)),
+    estimates.judge_tubes(bundle.layout(), measure(bundle, limits, sift(history).samples)),
   )
+  claim identical(result.disputed, sift(history).disputed)
 
   // A tube that's found worn out is so from that day at the latest, whatever is read afterward.
   claim every tube: Tube {
@@ -35,29 +41,40 @@ pub fn survey(bundle: Bundle, limits: Limits, history: [Inspection]) -> Survey {
     stays_worn_out(bundle, limits, history, tube, sample)
   }
 
-  // It's the latest inspection that has a reading.
+  // It's the day of the latest reading that isn't set aside.
   claim if result.last_measured_on is some(day) {
-    any inspection in history { inspection.on == day and not inspection.readings.is_empty() }
+    any tube: Tube {
+      any sample: Sample { is_evidence(history, tube, sample) and sample.on == day }
+    }
   }
 
-  claim every inspection in history {
-    inspection.readings.is_empty() or result.last_measured_on is some(day) and inspection.on <= day
+  claim every tube: Tube {
+    every sample: Sample {
+      if is_evidence(history, tube, sample) {
+        result.last_measured_on is some(day) and sample.on <= day
+      }
+    }
   }
 
+  sifted = sift(history)
   Survey {
     plugged: inspections.plugged_tubes(history),
-    judged: estimates.judge_tubes(bundle.layout(), measure(bundle, limits, history)),
-    last_measured_on: history
-      .filter_map(each => if each.readings.is_empty() { none } else { some(each.on) })
-      .max(),
+    judged: estimates.judge_tubes(bundle.layout(), measure(bundle, limits, sifted.samples)),
+    disputed: sifted.disputed,
+    last_measured_on: sifted.samples.filter_map((_, samples) => samples.last()?.on).max(),
   }
 }
 
 // Returns what each measured tube's own readings show.
-fn measure(bundle: Bundle, limits: Limits, history: [Inspection]) -> Map<Tube, Evidence> {
-  proved require bundle.predates(history)
+fn measure(
+  bundle: Bundle,
+  limits: Limits,
+  by_tube: Map<Tube, List<Sample>>,
+) -> Map<Tube, Evidence> {
+  proved require every _, samples in by_tube {
+    not samples.is_empty() and is_oldest_first(samples) and bundle.installed_on < samples[0].on
+  }
 
-  spec by_tube = inspections.samples_by_tube(history)
   claim every tube: Tube { result.has(tube) == by_tube.has(tube) }
   claim every tube, samples in by_tube {
     result.get(tube) is some(evidence)
@@ -74,7 +91,7 @@ fn measure(bundle: Bundle, limits: Limits, history: [Inspection]) -> Map<Tube, E
   new = Sample { on: bundle.installed_on, wall: bundle.nominal_wall_mm }
   minimum = limits.minimum_wall_mm
   var measured = Map<Tube, Evidence>()
-  for source, samples in inspections.samples_by_tube(history) {
+  for source, samples in by_tube {
     trend = thinning.trend_of(new, samples)
     measured[source] = Evidence {
       source,
@@ -96,7 +113,8 @@ pub data Outlook {
   plugged_tubes: Int,
   inspect_by: Day?,
   replace_by: Day?,
-  to_plug: List<Wear>,  // the tubes that wear out before the bundle does, soonest first
+  to_plug: List<Wear>,      // the tubes that wear out before the bundle does, soonest first
+  disputed_tubes: Int = 0,  // the open tubes whose latest readings are set aside
 }
 
 pub fn outlook_for(bundle: Bundle, limits: Limits, history: [Inspection]) -> Outlook {
@@ -111,6 +129,8 @@ pub fn outlook_for(bundle: Bundle, limits: Limits, history: [Inspection]) -> Out
   spec tubes = survey(bundle, limits, history)
   claim result.last_measured_on == tubes.last_measured_on
     and result.known_as_of == (tubes.last_measured_on else bundle.installed_on)
+
+  claim result.disputed_tubes == tubes.disputed.keys().count(tube => not tubes.plugged.has(tube))
 
   // The inspection is on the last day that it can wait until.
   claim if result.inspect_by is some(day) {
@@ -166,6 +186,7 @@ pub fn outlook_for(bundle: Bundle, limits: Limits, history: [Inspection]) -> Out
     inspect_by,
     replace_by,
     to_plug,
+    disputed_tubes: found.disputed.keys().count(tube => not found.plugged.has(tube)),
   }
 }
 

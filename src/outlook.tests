@@ -87,6 +87,19 @@ test "a tube that was found worn out stays due from then, however thick it reads
   }
 }
 
+test "a tube is disputed while it's open and its latest reading is set aside" {
+  (thin, thick) = (found(1_000, [(1, 1.5), (2, 1.5)]), found(2_000, [(1, 1.9), (2, 1.9)]))
+  expect after([thin, thick]).disputed_tubes == 2
+  expect after([thin, thick, found(2_000, [], [1])]).disputed_tubes == 1
+  expect after([thin, thick, found(2_000, [(1, 1.6)])]).disputed_tubes == 1
+  expect after([thin, thick, found(3_000, [(1, 1.4)])]).disputed_tubes == 1
+}
+
+test "readings can't creep up by gauge noise at a time" {
+  history = [found(1_000, [(1, 1.5)]), found(2_000, [(1, 1.6)]), found(3_000, [(1, 1.7)])]
+  expect after(history).last_measured_on == Day(2_000)
+}
+
 type Column = Int where 1 <= it <= 4
 type Tenths = Int where 8 <= it <= 22
 type Excess = Int where 101 <= it <= 800  // in microns
@@ -104,7 +117,8 @@ test "a reading that's set aside changes no wall, rate, estimate or date" (
     found(1_000 * (first.0 + visits_later), [(first.1, Millimeters.units(100 * first.2 + excess))])
   expect survey(bundle, limits, [thicker] + history).judged
     == survey(bundle, limits, history).judged
-  expect after([thicker] + history) == after(history)
+  expect Outlook { ..after([thicker] + history), disputed_tubes: 0 }
+    == Outlook { ..after(history), disputed_tubes: 0 }
 }
 
 // ## A plain model

@@ -81,6 +81,52 @@ fn thinnest(readings: [Sample]) -> Wall {
   wall
 }
 
+const gauge_noise: Wall = 0.1
+
+// Leaves out each reading that's more than gauge noise over an earlier one.
+pub fn without_contradictions(readings: [Sample]) -> List<Sample> {
+  proved require not readings.is_empty() and is_oldest_first(readings)
+
+  claim not result.is_empty() and is_oldest_first(result)
+  claim every sample: Sample {
+    result.has(sample) == (readings.has(sample) and not is_contradicted(readings, sample))
+  }
+
+  claim every reading in readings {
+    any sample in result { sample.on <= reading.on and sample.wall <= reading.wall }
+  }
+
+  var kept = List<Sample>(), wall = readings[0].wall
+  for at, reading in readings {
+    invariant is_oldest_first(kept) and (at == 0 or not kept.is_empty())
+    invariant every done in readings[..at] { wall <= done.wall }
+    invariant if at == 0 {
+      wall == readings[0].wall
+    } else {
+      any done in kept { wall == done.wall }
+    }
+
+    invariant every done in readings[..at] {
+      any sample in kept { sample.on <= done.on and sample.wall <= done.wall }
+    }
+
+    invariant every sample: Sample {
+      kept.has(sample) == (readings[..at].has(sample) and not is_contradicted(readings, sample))
+    }
+
+    if reading.wall - wall <= gauge_noise { kept.push(reading) }
+    wall = min(wall, reading.wall)
+  }
+
+  kept
+}
+
+pub spec fn is_contradicted(readings: [Sample], sample: Sample) -> Bool {
+  any earlier in readings {
+    earlier.on < sample.on and sample.wall - earlier.wall > gauge_noise
+  }
+}
+
 // Whether the latest reading is thicker than an earlier one, which means that one of them is off.
 pub fn reads_thicker(readings: [Sample]) -> Bool {
   readings.last() is some(latest) and latest.wall > thinnest(readings)
@@ -131,8 +177,8 @@ spec fn lasts(trend: Trend, minimum: Wall, day: Int) -> Bool {
     and trend.recent.loss.units * elapsed <= spare * trend.recent.days
 }
 
-// However much thicker than an earlier one a reading is, it's the same as an unchanged one, then
-// and later. Like that one, it can still slow the rates and put a deadline off.
+// A thicker reading that isn't set aside is the same as an unchanged one, then and later. Like that
+// one, it can still slow the rates and put a deadline off.
 pub proof fn thicker_reading_gains_nothing(new: Sample, a: [Sample], b: [Sample], at: Int) {
   require a.size == b.size and 1 <= at < a.size and new.on < a[0].on
   require every i in 1..a.size { a[i - 1].on < a[i].on }

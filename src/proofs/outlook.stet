@@ -21,23 +21,21 @@ pub proof fn no_tube_runs_until_it_leaks(
   require tube == source
     or bundle.layout().are_beside(tube, source) and is_unmeasured(history, tube)
   require every inspection in history { not inspection.plugged.has(tube) }
-  require inspections.samples_by_tube(history) returns _
+  require sift(history) returns _
 
   spec outlook = outlook_for(bundle, limits, history)
   claim outlook.inspect_by is some(due) and due <= day
   claim (any wear in outlook.to_plug { wear.tube == tube and wear.worn_out_on <= day })
     or outlook.replace_by is some(due) and due <= day
 
-  samples = inspections.samples_by_tube(history)[source]
+  samples = sift(history).samples[source]
   new = Sample { on: bundle.installed_on, wall: bundle.nominal_wall_mm }
   trend = thinning.trend_of(new, samples)
   follows_the_line(bundle, history, source, earlier, latest, samples)
   wears_out_by_the_line(trend, earlier, latest, limits.minimum_wall_mm, day)
-  measured = measure(bundle, limits, history)
+  measured = measure(bundle, limits, sift(history).samples)
   prove measured.get(source)?.worn_out_on is some(end) and end <= day
-  prove every sample in inspections.samples_by_tube(history).get(tube) else [] {
-    was_read(history, tube, sample)
-  }
+  prove every sample in sift(history).samples.get(tube) else [] { was_read(history, tube, sample) }
 
   prove tube == source or not measured.has(tube)
   found = survey(bundle, limits, history)
@@ -105,7 +103,7 @@ proof fn follows_the_line(
   samples: [Sample],
 ) {
   require bundle.predates(history) and is_line_of_readings(bundle, history, tube, earlier, latest)
-  require inspections.samples_by_tube(history).get(tube) == samples
+  require sift(history).samples.get(tube) == samples
 
   spec new = Sample { on: bundle.installed_on, wall: bundle.nominal_wall_mm }
   claim is_as_bad(thinning.trend_of(new, samples), earlier, latest)
@@ -149,7 +147,8 @@ proof fn stays_worn_out(
 ) {
   require bundle.predates(history) and was_read(history, tube, sample)
   require sample.wall <= limits.minimum_wall_mm
-  require inspections.samples_by_tube(history) returns _
+  require sift(history) returns _
 
-  claim measure(bundle, limits, history).get(tube)?.worn_out_on is some(end) and end <= sample.on
+  claim measure(bundle, limits, sift(history).samples).get(tube)?.worn_out_on is some(end)
+    and end <= sample.on
 }
