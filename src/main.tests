@@ -149,9 +149,19 @@ test "an exchanger that makes no sense is refused" {
 
 // `walls` has the readings of the first tubes in the row.
 fn report(client: TestClient, tag: Str, shutdown: Str, walls: [Str], plugged: [Int] = []) -> Reply {
-  readings = List
-    .filled_by(walls.size, i => "\{\"row\":1,\"column\":{i + 1},\"wall_mm\":{walls[i]}}")
-    .join(",")
+  readings = List.filled_by(walls.size, i => (i + 1, walls[i]))
+  report_columns(client, tag, shutdown, readings, plugged)
+}
+
+fn report_columns(
+  client: TestClient,
+  tag: Str,
+  shutdown: Str,
+  walls: [(Int, Str)],
+  plugged: [Int] = [],
+) -> Reply {
+  readings =
+    walls.map(((column, wall)) => "\{\"row\":1,\"column\":{column},\"wall_mm\":{wall}}").join(",")
   plugs = plugged.map(column => "\{\"row\":1,\"column\":{column}}").join(",")
   client.post(
     "/exchangers/{tag}/reports",
@@ -418,6 +428,7 @@ test "a reading that's too much thicker is set aside, until what it contradicts 
     expect deadlines_in(shown) == "inspect 2024-09-25, replace 2027-04-22"
     expect work_in(eve, "y2028") == "E-1 inspect late, E-1 replace late"
     expect shown.text_at("last_measured_on") == "2022-03-01"
+    expect shown.text_at("last_inspected_on") == "2022-03-01"
     expect shown.int_at("disputed_tubes") == 1
     expect eve.get("/exchangers/E-1/reports").int_at("items.size") == 3
 
@@ -442,7 +453,50 @@ test "a reading that's thicker by no more than gauge noise counts as unchanged" 
     _ = add_tube_that_thickens(eve, "1.7")
     shown = eve.get("/exchangers/E-1")
     expect deadlines_in(shown) == "inspect 2031-11-30, replace 2038-08-30"
+    expect shown.text_at("last_inspected_on") == "2025-03-01"
     expect shown.int_at("disputed_tubes") == 0
+  })
+}
+
+test "a shutdown only counts as an inspection once one open tube in twenty has been read" {
+  with_server(() => {
+    eve = set_up_calendar()
+    add_row_of(eve, "E-1", 42, max_plugged: 4)
+    expect report(eve, "E-1", "y2019", List.filled(42, "1.8"), [42]).status() == 201
+    expect eve.get("/exchangers/E-1").text_at("inspect_by") == "2025-02-27"
+
+    expect report_columns(eve, "E-1", "y2025", [(42, "1.8")]).status() == 201
+    shown = eve.get("/exchangers/E-1")
+    expect shown.text_at("inspect_by") == "2025-02-27"
+    expect shown.text_at("last_inspected_on") == "2019-03-01"
+    expect shown.text_at("last_measured_on") == "2025-03-01"
+
+    // 41 tubes are open, so three are needed.
+    expect report(eve, "E-1", "y2025", ["1.8", "1.8"]).status() == 201
+    expect report(eve, "E-1", "y2025", ["1.8"]).status() == 201
+    expect eve.get("/exchangers/E-1").text_at("inspect_by") == "2025-02-27"
+
+    expect report_columns(eve, "E-1", "y2025", [(3, "1.8")], [3]).status() == 201
+    inspected = eve.get("/exchangers/E-1")
+    expect inspected.text_at("last_inspected_on") == "2025-03-01"
+    expect inspected.text_at("inspect_by") == "2028-02-28"
+  })
+}
+
+test "too small a sample leaves the inspection on its shutdown's list, and a postponement flags it" {
+  with_server(() => {
+    eve = set_up_calendar()
+    _ = add_shutdown(eve, "y2027", "2027-03-01", "2027-03-20")
+    add_row_of(eve, "E-1", 21)
+    expect report(eve, "E-1", "y2027", ["2"]).status() == 201
+    expect work_in(eve, "y2027") == "E-1 inspect late"
+    expect eve.get("/exchangers/E-1").json_at("last_inspected_on") == "null"
+
+    // It's due after 4,400 days, in March 2028.
+    longer = limits.replace("3650", "4400")
+    expect eve.put("/exchangers/E-1/limits", longer).text_at("inspect_by") == "2028-03-18"
+    expect reschedule(eve, "y2028", "2028-03-19", "2028-04-01").json_at("flagged")
+      == `[{"exchanger":"E-1","passed":[{"work":"inspect","due_by":"2028-03-18"}]}]`
   })
 }
 
