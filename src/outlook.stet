@@ -4,6 +4,7 @@ part proofs/outlook
 
 import json { Json }
 import ./bundles { Bundle, Fraction, Interval, Limits, PlugLimit }
+import ./coverage { is_inspected_on }
 import ./days { Day, is_sooner }
 import ./estimates { Evidence }
 import ./inspections { Inspection, is_evidence, sift, was_read }
@@ -126,9 +127,16 @@ pub fn outlook_for(bundle: Bundle, limits: Limits, history: [Inspection]) -> Out
   claim result.to_plug.is_empty()
     or result.plugged_tubes + result.to_plug.size <= limits.max_plugged_tubes
 
+  // Only a large enough sample restarts the inspection clock, and the latest one always does.
+  spec every_tube = bundle.layout().tubes()
+  claim result.known_as_of == bundle.installed_on
+    or is_inspected_on(every_tube, history, result.known_as_of)
+  claim every day: Day {
+    if is_inspected_on(every_tube, history, day) { day <= result.known_as_of }
+  }
+
   spec tubes = survey(bundle, limits, history)
   claim result.last_measured_on == tubes.last_measured_on
-    and result.known_as_of == (tubes.last_measured_on else bundle.installed_on)
 
   claim result.disputed_tubes == tubes.disputed.keys().count(tube => not tubes.plugged.has(tube))
 

@@ -220,6 +220,17 @@ fn model_end(tubes: [ModelTube], center: ModelTube) -> Int {
   far_off
 }
 
+// The last visit that read enough of the tubes that were open until then, or else day 0.
+fn model_last_inspected(tubes: [ModelTube]) -> Int {
+  for day in [20, 15, 10, 5] {
+    open = tubes.filter(tube => (tube.plugged_on else day) >= day)
+    measured = open.count(tube => tube.readings.any(reading => reading.0 == day))
+    if measured >= max(open.size.ceil_div(20), 1) { return day }
+  }
+
+  0
+}
+
 fn as_inspection(tubes: [ModelTube], event: Event) -> Inspection {
   match event {
     :measure(visit, place, wall) => {
@@ -249,7 +260,7 @@ fn expect_model_agrees(rows: Rows, events: [Event], limit: PlugLimit, fraction: 
     events.map(event => as_inspection(tubes, event)),
   )
 
-  since = tubes.map(tube => tube.last_read()).max() else 0
+  since = model_last_inspected(tubes)
   plugs = tubes.filter_map(tube => tube.plugged_on.map(on => min(on, model_end(tubes, tube))))
   open = tubes
     .filter(tube => tube.plugged_on is none)
@@ -271,6 +282,7 @@ fn expect_model_agrees(rows: Rows, events: [Event], limit: PlugLimit, fraction: 
   )
   to_plug = open.filter(tube => plugs.size <= limit and tube.0 < (replace_by else far_off))
 
+  expect Int(outlook.known_as_of) == since
   expect outlook.plugged_tubes == plugs.size
   expect outlook.replace_by.map(day => Int(day)) == replace_by
   expect outlook.inspect_by.map(day => Int(day)) == inspect_by
@@ -300,4 +312,17 @@ test "they also agree for rows that line up, are staggered or overhang" (
 ) {
   rows = lengths.map(length => Position(length))
   expect_model_agrees(rows, events, limit % rows.sum(), fraction)
+}
+
+type Extra = Int where 0 <= it <= 3
+
+// A plug or two decides how many of these have to be read.
+test "they also agree for bundles of just over 20 and 40 tubes" (
+  extra: Extra,
+  is_double: Bool,
+  events: List<Event>,
+  limit: SmallLimit,
+) {
+  rows: Rows = if is_double { [20, 20 + extra] } else { [20 + extra] }
+  expect_model_agrees(rows, events, limit, 0.5)
 }
