@@ -3,9 +3,6 @@
 ## Open questions
 SPEC.md is a brief, so each of these was decided here. An inspection engineer should confirm them.
 
-- **How much has to be measured to count as an inspection?** Any one reading does, even of a plugged
-  tube or one far from the worst. It takes the inspection off that shutdown's list and restarts the
-  interval. The alternative is a smallest sample, or counting from each tube's own last reading.
 - **Is a replacement on time if its order deadline has passed?** It's shown so, since nothing records
   orders or spares, and its tubes are listed for plugging in case no bundle comes. Worn tubes beyond
   the plug limit aren't. If orders were recorded, the list could say which of the two to do.
@@ -43,6 +40,7 @@ SPEC.md is a brief, so each of these was decided here. An inspection engineer sh
    rewritten.
 8. A reading that's set aside changes no deadline, and withdrawing the report that it contradicts
    makes it count again.
+9. Too small a sample never restarts the inspection clock.
 
 ## Other rules
 - A tube that first reads thicker than nominal is given no more wall than nominal, but its losses
@@ -56,7 +54,7 @@ SPEC.md is a brief, so each of these was decided here. An inspection engineer sh
 - Readings and plugs are dated by the first day of their shutdown. If a tube is read more than once
   in a shutdown, the thinnest reading counts.
 - The remaining life that sets an inspection is that of the worst open tube, counted from the
-  exchanger's latest readings. A report that only has plugs doesn't restart it.
+  last shutdown that counts as one. A bundle whose tubes are all plugged can't have another.
 - While a bundle is within its limit, all its plugs count against any day. So plugging a sound tube
   can make the replacement due from an earlier day, when an open tube wore out.
 - Plugs are recorded even past the limit. The bundle is then due from the day that it went over, and
@@ -67,8 +65,8 @@ SPEC.md is a brief, so each of these was decided here. An inspection engineer sh
 - "Today" is the date in UTC.
 - A report belongs to the current bundle if its shutdown started after `installed_on`. So enter an
   old bundle's last reports before recording its replacement.
-- A shutdown takes work until its last day. An exchanger that has any readings in a shutdown counts
-  as inspected in it.
+- A shutdown takes work until its last day. An inspection stays on its list until enough tubes have
+  been read.
 - Tubes aren't listed for plugging in the shutdown that their bundle comes out in, unless they're
   late, the replacement is provisional, or its order deadline has passed.
 - If a replacement is late, its order deadline is counted back from the bundle's own deadline.

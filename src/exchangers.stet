@@ -29,6 +29,7 @@ data ExchangerView {
   plugged_tubes: Int,
   disputed_tubes: Int,
   last_measured_on: Day?,
+  last_inspected_on: Day?,
   inspect_by: Day?,
   replace_by: Day?,
   jobs: List<Job>,
@@ -48,6 +49,7 @@ fn view(state: State, tag: Name, calendar: Calendar) -> ExchangerView {
     plugged_tubes: outlook.plugged_tubes,
     disputed_tubes: outlook.disputed_tubes,
     last_measured_on: outlook.last_measured_on,
+    last_inspected_on: outlook.last_inspected_on,
     inspect_by: outlook.inspect_by,
     replace_by: outlook.replace_by,
     jobs: state.jobs(tag, calendar),

@@ -51,7 +51,7 @@ pub fn jobs_for(outlook: Outlook, lead_time: LeadTime, calendar: Calendar) -> Li
 
   var jobs = List<Job>()
   if outlook.inspect_by is some(day) {
-    // Measuring it again in the same shutdown would show nothing new.
+    // Inspecting it again in the same shutdown would show nothing new.
     jobs.push(Job(:inspect, day, calendar.slot_for(day, after: outlook.known_as_of)))
   }
 

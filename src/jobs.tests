@@ -7,7 +7,7 @@ fn calendar_on(today: Int, starts: [Int]) -> Calendar {
   Calendar(shutdowns, Day(today))
 }
 
-// It was measured on day 100.
+// It was inspected on day 100.
 const worn = Outlook {
   known_as_of: Day(100),
   last_measured_on: Day(100),

@@ -19,6 +19,7 @@ pub fn Layout.has(self, tube: Tube) -> Bool {
 // Every tube, row by row.
 pub fn Layout.tubes(self) -> List<Tube> {
   claim every tube: Tube { result.has(tube) == @has(tube) }
+  claim every tube: Tube { result.count(each => each == tube) <= 1 }
 
   var tubes = List<Tube>()
   for at, length in @rows {

@@ -794,6 +794,7 @@ fn Refinery.expect_exchangers(self, eve: TestClient) {
     expect listed.json_at("items.{at}.replace_by") == json.encode(due.replace_by)
     expect listed.int_at("items.{at}.plugged_tubes") == due.plugged_tubes
     expect listed.int_at("items.{at}.disputed_tubes") == due.disputed_tubes
+    expect listed.json_at("items.{at}.last_inspected_on") == json.encode(due.last_inspected_on)
     expect listed.json_at("items.{at}.jobs") == json.encode(unit.jobs(@shutdowns))
     expect listed.json_at("items.{at}.is_flagged") == json.encode(not unit.flags.is_empty())
   }

@@ -17,6 +17,7 @@ pub data Survey {
   judged: Map<Tube, Evidence>,
   disputed: Set<Tube>,
   last_measured_on: Day?,
+  last_inspected_on: Day?,
 }
 
 pub fn survey(bundle: Bundle, limits: Limits, history: [Inspection]) -> Survey {
@@ -57,12 +58,25 @@ pub fn survey(bundle: Bundle, limits: Limits, history: [Inspection]) -> Survey {
     }
   }
 
+  spec every_tube = bundle.layout().tubes()
+  claim if result.last_inspected_on is some(day) { is_inspected_on(every_tube, history, day) }
+  claim every day: Day {
+    if is_inspected_on(every_tube, history, day) {
+      result.last_inspected_on is some(last) and day <= last
+    }
+  }
+
   sifted = sift(history)
+  plugged = inspections.plugged_tubes(history)
+  tubes = bundle.layout().tubes()
+  last_inspected_on = coverage.last_inspected_on(tubes, sifted.samples, plugged)
+  proof coverage.follows_the_reports(tubes, history)
   Survey {
-    plugged: inspections.plugged_tubes(history),
+    plugged,
     judged: estimates.judge_tubes(bundle.layout(), measure(bundle, limits, sifted.samples)),
     disputed: sifted.disputed,
     last_measured_on: sifted.samples.filter_map((_, samples) => samples.last()?.on).max(),
+    last_inspected_on,
   }
 }
 
@@ -109,13 +123,14 @@ pub data Wear is Json { tube: Tube, worn_out_on: Day, is_estimate: Bool }
 
 // A deadline is none if it never comes.
 pub data Outlook {
-  known_as_of: Day,  // its latest readings, or else its installation
+  known_as_of: Day,  // its last inspection, or else its installation
   last_measured_on: Day?,
   plugged_tubes: Int,
   inspect_by: Day?,
   replace_by: Day?,
   to_plug: List<Wear>,      // the tubes that wear out before the bundle does, soonest first
   disputed_tubes: Int = 0,  // the open tubes whose latest readings are set aside
+  last_inspected_on: Day? = none,
 }
 
 pub fn outlook_for(bundle: Bundle, limits: Limits, history: [Inspection]) -> Outlook {
@@ -137,6 +152,8 @@ pub fn outlook_for(bundle: Bundle, limits: Limits, history: [Inspection]) -> Out
 
   spec tubes = survey(bundle, limits, history)
   claim result.last_measured_on == tubes.last_measured_on
+    and result.last_inspected_on == tubes.last_inspected_on
+    and result.known_as_of == (tubes.last_inspected_on else bundle.installed_on)
 
   claim result.disputed_tubes == tubes.disputed.keys().count(tube => not tubes.plugged.has(tube))
 
@@ -171,7 +188,7 @@ pub fn outlook_for(bundle: Bundle, limits: Limits, history: [Inspection]) -> Out
 
   found = survey(bundle, limits, history)
   wear = found.open_tubes_by_wear()
-  since = found.last_measured_on else bundle.installed_on
+  since = found.last_inspected_on else bundle.installed_on
   inspect_by = inspection_deadline(
     since,
     wear.first()?.worn_out_on,
@@ -195,6 +212,7 @@ pub fn outlook_for(bundle: Bundle, limits: Limits, history: [Inspection]) -> Out
     replace_by,
     to_plug,
     disputed_tubes: found.disputed.keys().count(tube => not found.plugged.has(tube)),
+    last_inspected_on: found.last_inspected_on,
   }
 }
 
@@ -274,7 +292,7 @@ spec fn has_no_tube_twice(wear: [Wear]) -> Bool {
   }
 }
 
-// `since` is the latest measurement, and `first_worn` is when the first open tube wears out.
+// `since` is the last inspection, and `first_worn` is when the first open tube wears out.
 fn inspection_deadline(
   since: Day,
   first_worn: Day?,

@@ -100,6 +100,17 @@ test "readings can't creep up by gauge noise at a time" {
   expect after(history).last_measured_on == Day(2_000)
 }
 
+test "a reading that's set aside is no part of an inspection's sample" {
+  history = [found(1_000, [(1, 1.5)]), found(2_000, [(1, 1.9), (2, 1.9)]), found(1_000, [], [2])]
+  expect after(history).last_measured_on == Day(2_000)
+  expect after(history).last_inspected_on == Day(1_000)
+}
+
+test "a bundle whose tubes are all plugged can't be inspected" {
+  outlook = after([found(1_000, [], [1, 2, 3, 4]), found(2_000, walls)])
+  expect outlook.last_inspected_on is none and outlook.inspect_by == Day(3_650)
+}
+
 type Column = Int where 1 <= it <= 4
 type Tenths = Int where 8 <= it <= 22
 type Excess = Int where 101 <= it <= 800  // in microns
