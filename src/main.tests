@@ -500,6 +500,32 @@ test "too small a sample leaves the inspection on its shutdown's list, and a pos
   })
 }
 
+test "a report is refused if a reading is over one and a half times nominal, but only as it arrives" {
+  with_server(() => {
+    eve = set_up_calendar()
+    add_row_of(eve, "E-1", 1)
+    add_row_of(eve, "E-2", 3)
+    before = eve.get("/exchangers").body
+    for wall in ["13", "3.001"] { expect report(eve, "E-1", "y2025", [wall]).status() == 400 }
+
+    refused = report(eve, "E-2", "y2025", ["1.3", "13", "1.3"], [1])
+    expect refused.status() == 400 and refused.text_at("message").contains("row 1, column 2")
+    expect eve.get("/exchangers").body == before
+    for tag in ["E-1", "E-2"] {
+      expect eve.get("/exchangers/{tag}/reports").int_at("items.size") == 0
+    }
+
+    saved = report(eve, "E-1", "y2025", ["3"])
+    expect saved.status() == 201
+    thinner = `{"installed_on":"2016-03-01","nominal_wall_mm":1.9,"rows":[1]}`
+    expect eve.put("/exchangers/E-1/bundle", thinner).text_at("last_measured_on") == "2025-03-01"
+    expect report(eve, "E-1", "y2025", ["3"]).status() == 400
+    expect report(eve, "E-1", "y2025", ["1.8"]).status() == 201
+    path = "/exchangers/E-1/reports/{saved.text_at("id")}/withdrawal"
+    expect eve.post(path, `{"reason":"typo"}`).status() == 200
+  })
+}
+
 // ## Postponing
 
 fn reschedule(client: TestClient, shutdown: Str, starts_on: Str, ends_on: Str) -> Reply {
