@@ -315,6 +315,16 @@ pub State is saved_state.Stored {
     kept_dated = tx.keeps_rule("a new report is dated by its shutdown's first day", are_dated)
     proved require kept_dated
 
+    are_plausible = reports.all_changes(before.reports, ((tag, _), old_report, new_report) => {
+      if old_report is not none { return true }
+      report = new_report else return true
+      nominal = exchangers.get(tag)?.bundle.nominal_wall_mm else return false
+      report.inspection.readings.all(reading => 2 * reading.wall_mm.units <= 3 * nominal.units)
+    })
+
+    kept_plausible = tx.keeps_rule("no new reading is over 1.5 times nominal", are_plausible)
+    proved require kept_plausible
+
     is_fresh = exchangers.all_changes(before.exchangers, (tag, _, _) => after.is_up_to_date(tag))
       and reports.all_changes(before.reports, ((tag, _), _, _) => after.is_up_to_date(tag))
       and outlooks.all_changes(before.outlooks, (tag, _, _) => {

@@ -1,8 +1,10 @@
 // These tests break the rules in `State.rules` on purpose. The routes never do, so nothing else
 // would notice if one were weakened.
 import ./days { Day }
+import ./inspections { Reading }
 import ./layout { Tube }
 import ./roles { Role }
+import ./thinning { Wall }
 
 fn is_allowed(role: Role, before: State, make_edit: fn(edit State)) -> Bool {
   var after = copy before, tx = saved_state.fake_tx("ann", Moment.epoch(), Int(role))
@@ -128,6 +130,21 @@ test "a new report is dated by the first day of a shutdown in the calendar" {
   for bad in [misdated, Report { ..report, shutdown: "s11" }] {
     expect not is_allowed(:admin, with_reports(0), state => put_report(edit state, "0", bad))
   }
+}
+
+fn reading(wall_mm: Wall) -> Report {
+  readings: List<Reading> = [Reading { row: 1, column: 1, wall_mm }]
+  Report { ..report, inspection: Inspection { ..report.inspection, readings } }
+}
+
+test "a new reading is at most one and a half times nominal, and a saved one blocks nothing" {
+  var before = with_reports(0)
+  put_report(edit before, "0", reading(13))
+  expect is_allowed(:inspector, before, state => put_report(edit state, "1", reading(3)))
+  expect not is_allowed(:admin, before, state => put_report(edit state, "1", reading(3.001)))
+
+  withdrawn = Report { ..reading(13), withdrawn_because: "typo" }
+  expect is_allowed(:engineer, before, state => put_report(edit state, "0", withdrawn))
 }
 
 test "a bundle has at most 20,000 reports" {
