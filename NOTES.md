@@ -10,9 +10,6 @@ SPEC.md is a brief, so each of these was decided here. An inspection engineer sh
   nearest to it, with no further margin. An old reading stands until a newer one right beside it is
   worse. And rates come from one tube's readings, so if each shutdown samples different tubes, a
   recent speed-up isn't seen. The alternative is to let old readings expire, and to compare neighbors.
-- **Should a reading far over nominal be refused?** It isn't. A first reading of 13 mm, typed for 1.3
-  on a 2 mm tube, shows no loss in it or the tubes estimated from it, and isn't marked. Refusing it
-  needs a tolerance.
 - **What if a bundle has no readings, or shows no loss?** It has no remaining life to take a
   fraction of. So each exchanger also has a longest interval between inspections.
 - **What if the calendar ends before a deadline?** The work goes on the last shutdown's list, marked
@@ -62,6 +59,7 @@ SPEC.md is a brief, so each of these was decided here. An inspection engineer sh
   if that came first, and an open tube that wore out sooner still makes it due then.
 - A report needs a shutdown that has started, and that started after the bundle was installed. So
   baseline readings of a new bundle aren't taken, and its nominal wall stands in for them.
+- A report that doesn't fit the bundle or its shutdown gets that 409, even if a reading is too thick.
 - "Today" is the date in UTC.
 - A report belongs to the current bundle if its shutdown started after `installed_on`. So enter an
   old bundle's last reports before recording its replacement.

@@ -3,7 +3,7 @@
 import error
 import json { Json }
 import ./days { RecordedDay }
-import ./inspections { Inspection }
+import ./inspections { Inspection, Reading }
 import ./layout { Layout, Rows }
 import ./thinning { Wall }
 
@@ -70,6 +70,21 @@ fn Bundle.check_fits(self, inspection: Inspection) {
       fail error.conflict(
         "a report names row {tube.row}, column {tube.column}, which isn't in the bundle",
         code: "no_such_tube",
+      )
+    }
+  }
+}
+
+// Catches a slipped decimal point as a report arrives. It's no part of `check_history`, since a
+// saved report has to go on counting if the nominal wall is corrected.
+pub fn Bundle.check_walls(self, readings: [Reading]) {
+  claim succeeds
+    == every reading in readings { 2 * reading.wall_mm.units <= 3 * @nominal_wall_mm.units }
+
+  for reading in readings {
+    if reading.wall_mm * 2 > @nominal_wall_mm * 3 {
+      fail error.bad_request(
+        "row {reading.row}, column {reading.column} reads over 1.5 times the nominal wall"
       )
     }
   }

@@ -67,6 +67,7 @@ fn submit(inspector: Inspector, request: Request, tag: Name, new: NewReport) -> 
 
     inspection = Inspection { on: period.starts_on, readings: new.readings, plugged: new.plugged }
     exchanger.bundle.check_history(state.history(tag) + [inspection])
+    exchanger.bundle.check_walls(inspection.readings)
 
     id = tx.new_id()
     name = tx.members.get(tx.user_id)?.name else panic("the caller is a member")
