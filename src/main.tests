@@ -526,6 +526,40 @@ test "a report is refused if a reading is over one and a half times nominal, but
   })
 }
 
+// ## A short calendar
+
+// Returns the replacement's job, once it has checked that the work list and /orders agree.
+fn replacement_in_y2031(client: TestClient) -> Text {
+  shown = client.get("/exchangers/E-1")
+  expect client.get("/shutdowns/y2031/work").contains(shown.json_at("jobs.1"))
+  expect client.get("/orders").text_at("orders.0.order_by") == shown.text_at("jobs.1.order_by")
+  ["due_by", "timing", "shutdown", "order_by"]
+    .map(field => shown.text_at("jobs.1.{field}"))
+    .join(" ")
+}
+
+test "a bundle that's good for centuries isn't ordered for the last shutdown in the calendar" {
+  with_server(() => {
+    eve = set_up_calendar()
+    add_row_of(eve, "E-1", 1)
+    _ = report(eve, "E-1", "y2025", ["1.97"])
+    expect replacement_in_y2031(eve) == "2316-02-24 provisional y2031 2315-08-08"
+  })
+}
+
+test "a provisional bundle is ordered for its shutdown unless another has to come first" {
+  (interval, order_by) = each(("1096", "2030-08-13"), ("1095", "2033-08-13"))
+  with_server(() => {
+    eve = set_up_calendar()
+    add_row_of(eve, "E-1", 1)
+    _ = report(eve, "E-1", "y2025", ["1.5"])
+    changed =
+      limits.replace("3650", interval).replace(`"max_plugged_tubes":1`, `"max_plugged_tubes":0`)
+    expect eve.put("/exchangers/E-1/limits", changed).status() == 200
+    expect replacement_in_y2031(eve) == "2034-03-01 provisional y2031 {order_by}"
+  })
+}
+
 // ## Postponing
 
 fn reschedule(client: TestClient, shutdown: Str, starts_on: Str, ends_on: Str) -> Reply {
