@@ -1,6 +1,6 @@
 // An exchanger's deadlines, placed in the calendar.
 import json { Json }
-import ./bundles { LeadTime }
+import ./bundles { LeadTime, Limits }
 import ./calendar { Calendar, Slot, Timing }
 import ./days { Day }
 import ./names { Name }
@@ -25,7 +25,7 @@ fn Job.new(work: Work, due_by: Day, slot: Slot) -> Job {
   Job { work, due_by, timing: slot.timing, shutdown: slot.shutdown?.name }
 }
 
-pub fn jobs_for(outlook: Outlook, lead_time: LeadTime, calendar: Calendar) -> List<Job> {
+pub fn jobs_for(outlook: Outlook, limits: Limits, calendar: Calendar) -> List<Job> {
   // No inspection or replacement is dropped, whatever the calendar holds.
   claim if outlook.inspect_by is some(day) {
     any job in result { job.work == :inspect and job.due_by == day }
@@ -36,6 +36,7 @@ pub fn jobs_for(outlook: Outlook, lead_time: LeadTime, calendar: Calendar) -> Li
   }
 
   // Nor is a tube: it has a job, or its bundle can still be ordered and replaced in time.
+  spec lead_time = limits.lead_time_days
   claim every wear in outlook.to_plug { is_seen_to(result, outlook, lead_time, calendar, wear) }
 
   // Each job is one that's due, in the shutdown that's chosen for its deadline.
@@ -45,7 +46,7 @@ pub fn jobs_for(outlook: Outlook, lead_time: LeadTime, calendar: Calendar) -> Li
         and job.is_in(calendar.slot_for(job.due_by, after: outlook.known_as_of))
       :plug => job.plugs_tubes_of(outlook, lead_time, calendar)
       :replace =>
-        outlook.replace_by == job.due_by and job == replacement(job.due_by, lead_time, calendar)
+        outlook.replace_by == job.due_by and job == replacement(job.due_by, limits, calendar)
     }
   }
 
@@ -55,8 +56,8 @@ pub fn jobs_for(outlook: Outlook, lead_time: LeadTime, calendar: Calendar) -> Li
     jobs.push(Job(:inspect, day, calendar.slot_for(day, after: outlook.known_as_of)))
   }
 
-  jobs.append(plug_jobs(outlook, lead_time, calendar))
-  if outlook.replace_by is some(day) { jobs.push(replacement(day, lead_time, calendar)) }
+  jobs.append(plug_jobs(outlook, limits.lead_time_days, calendar))
+  if outlook.replace_by is some(day) { jobs.push(replacement(day, limits, calendar)) }
   jobs
 }
 
@@ -141,19 +142,31 @@ fn plug_jobs(outlook: Outlook, lead_time: LeadTime, calendar: Calendar) -> List<
   })
 }
 
-pub fn replacement(deadline: Day, lead_time: LeadTime, calendar: Calendar) -> Job {
+pub fn replacement(deadline: Day, limits: Limits, calendar: Calendar) -> Job {
   claim result.work == :replace and result.due_by == deadline
+  claim result.is_in(calendar.slot_for(deadline))
 
   // A bundle that's ordered by then arrives by its deadline and by the start of its shutdown, and
-  // one that's ordered a day later doesn't.
-  spec shutdown = calendar.slot_for(deadline).shutdown
-  claim result.is_in(calendar.slot_for(deadline))
+  // one that's ordered a day later doesn't. But it needn't arrive for a provisional shutdown that
+  // another has to follow.
+  spec start = calendar.slot_for(deadline).shutdown?.starts_on else deadline
+  spec is_far_off =
+    result.timing == :provisional and Int(deadline) - Int(start) > limits.max_interval_days
   claim result.order_by is some(day)
-    and Int(day) + lead_time == Int(min(deadline, shutdown?.starts_on else deadline))
+    and Int(day) + limits.lead_time_days
+      == Int(if is_far_off { deadline } else { min(deadline, start) })
+
+  // No order is too late, and a short calendar never has one come more than an interval too soon.
+  claim result.order_by is some(day)
+    and 0 <= Int(deadline) - (Int(day) + limits.lead_time_days)
+    and if result.timing == :provisional {
+      Int(deadline) - (Int(day) + limits.lead_time_days) <= limits.max_interval_days
+    }
 
   slot = calendar.slot_for(deadline)
   needed_on: Day = min(slot.shutdown?.starts_on else deadline, deadline)
-  order_by = needed_on.plus_days(-lead_time) else panic("recorded days are in 1900 or later")
+  order_by =
+    needed_on.plus_days(-limits.lead_time_days) else panic("recorded days are in 1900 or later")
   Job { ..Job(:replace, deadline, slot), order_by }
 }
 
@@ -162,13 +175,13 @@ pub fn replacement(deadline: Day, lead_time: LeadTime, calendar: Calendar) -> Jo
 // because none does. A replacement only counts while its bundle can still be ordered.
 pub proof fn no_tube_wears_out_unannounced(
   outlook: Outlook,
-  lead_time: LeadTime,
+  limits: Limits,
   calendar: Calendar,
   wear: Wear,
 ) {
-  require outlook.to_plug.has(wear) and jobs_for(outlook, lead_time, calendar) returns _
+  require outlook.to_plug.has(wear) and jobs_for(outlook, limits, calendar) returns _
 
-  claim any job in jobs_for(outlook, lead_time, calendar) {
+  claim any job in jobs_for(outlook, limits, calendar) {
     (job.plugs(wear)
         or job.work == :replace and job.order_by is some(day) and day >= calendar.today)
       and if job.timing == :late {
@@ -180,5 +193,11 @@ pub proof fn no_tube_wears_out_unannounced(
       }
   }
 
-  prove is_seen_to(jobs_for(outlook, lead_time, calendar), outlook, lead_time, calendar, wear)
+  prove is_seen_to(
+    jobs_for(outlook, limits, calendar),
+    outlook,
+    limits.lead_time_days,
+    calendar,
+    wear,
+  )
 }

@@ -7,6 +7,14 @@ fn calendar_on(today: Int, starts: [Int]) -> Calendar {
   Calendar(shutdowns, Day(today))
 }
 
+const limits = Limits {
+  minimum_wall_mm: 1,
+  max_plugged_tubes: 4,
+  inspection_fraction: 0.5,
+  max_interval_days: 100,
+  lead_time_days: 30,
+}
+
 // It was inspected on day 100.
 const worn = Outlook {
   known_as_of: Day(100),
@@ -22,7 +30,7 @@ const worn = Outlook {
 }
 
 fn plan(today: Int, starts: [Int]) -> Text {
-  jobs = jobs_for(worn, 30, calendar_on(today, starts))
+  jobs = jobs_for(worn, limits, calendar_on(today, starts))
   jobs
     .map(job => {
       count = job.tubes.map(tubes => " {tubes.size}") else ""
@@ -58,6 +66,12 @@ test "the shutdown that's under way can take plugs, but not a second inspection"
 }
 
 test "a bundle is ordered for its shutdown, or for its deadline if that comes first" {
-  expect replacement(Day(450), 30, calendar_on(0, [400, 500])).order_by == Day(370)
-  expect replacement(Day(450), 30, calendar_on(0, [500])).order_by == Day(420)
+  expect replacement(Day(450), limits, calendar_on(0, [400, 500])).order_by == Day(370)
+  expect replacement(Day(450), limits, calendar_on(0, [500])).order_by == Day(420)
+}
+
+test "only a provisional shutdown is passed over for being too long before the deadline" {
+  expect replacement(Day(450), limits, calendar_on(0, [350])).order_by == Day(320)
+  expect replacement(Day(450), limits, calendar_on(0, [349])).order_by == Day(420)
+  expect replacement(Day(450), limits, calendar_on(0, [349, 500])).order_by == Day(319)
 }

@@ -733,7 +733,7 @@ fn Unit.deadlines(self) -> List<Day> {
 }
 
 fn Unit.jobs(self, shutdowns: [Shutdown]) -> List<Job> {
-  jobs_for(@outlook(), @limits.lead_time_days, Calendar(shutdowns, today))
+  jobs_for(@outlook(), @limits, Calendar(shutdowns, today))
 }
 
 fn one_day(name: Str, on: Day) -> Shutdown { Shutdown { name, starts_on: on, ends_on: on } }
@@ -808,6 +808,7 @@ fn Refinery.take_step(edit self, eve: TestClient, step: Step) {
     :set_limits(at, spare_plugs) => {
       @units[at].limits.max_plugged_tubes = spare_plugs + 1
       @units[at].limits.lead_time_days = 400 * spare_plugs
+      @units[at].limits.max_interval_days = 3_650 - 1_500 * spare_plugs
       expect eve.put("/exchangers/E-{at}/limits", json.encode(@units[at].limits)).status() == 200
     }
     :install(at, age) => {

@@ -1,6 +1,6 @@
 // Which of an exchanger's deadlines a shutdown passes when it's put off.
 import json { Json }
-import ./bundles { LeadTime }
+import ./bundles { Limits }
 import ./calendar { Calendar, Shutdown }
 import ./days { Day, is_sooner }
 import ./jobs { Job, Work, jobs_for }
@@ -118,15 +118,14 @@ pub proof fn no_work_becomes_late_unflagged(
 pub proof fn no_listed_job_slips_unflagged(
   move: Postponement,
   outlook: Outlook,
-  lead_time: LeadTime,
+  limits: Limits,
   job: Job,
 ) {
   require every each in move.calendar.open {
     if each.name == move.shutdown.name { each == move.shutdown }
   }
 
-  require jobs_for(outlook, lead_time, move.calendar).has(job)
-    and job.shutdown == move.shutdown.name
+  require jobs_for(outlook, limits, move.calendar).has(job) and job.shutdown == move.shutdown.name
   require if move.to is some(start) { job.due_by < start }
 
   claim any passed in move.passed_deadlines(outlook) { passed.work == job.work }

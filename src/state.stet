@@ -81,7 +81,7 @@ pub fn State.exchanger(self, tag: Name) -> Exchanger { error.found(@exchangers.g
 pub fn State.outlook(self, tag: Name) -> Outlook { error.found(@outlooks.get(tag)) }
 
 pub fn State.jobs(self, tag: Name, calendar: Calendar) -> List<Job> {
-  jobs_for(@outlook(tag), @exchanger(tag).limits.lead_time_days, calendar)
+  jobs_for(@outlook(tag), @exchanger(tag).limits, calendar)
 }
 
 // What has been found in the exchanger's current bundle. That leaves out withdrawn reports, and

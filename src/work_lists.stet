@@ -56,7 +56,7 @@ fn list_orders(_: Inspector, request: Request) -> Orders {
     calendar = state.calendar(today)
     orders = state.exchangers.all().keys().filter_map(tag => {
       replace_by = try state.outlook(tag).replace_by
-      job = replacement(replace_by, state.exchanger(tag).limits.lead_time_days, calendar)
+      job = replacement(replace_by, state.exchanger(tag).limits, calendar)
       order_by = job.order_by else panic("a replacement has an order deadline")
       Order {
         exchanger: tag,
