@@ -12,9 +12,6 @@ SPEC.md is a brief, so each of these was decided here. An inspection engineer sh
   recent speed-up isn't seen. The alternative is to let old readings expire, and to compare neighbors.
 - **What if a bundle has no readings, or shows no loss?** It has no remaining life to take a
   fraction of. So each exchanger also has a longest interval between inspections.
-- **What if the calendar ends before a deadline?** The work goes on the last shutdown's list, marked
-  provisional, since a later shutdown may never be added. So a bundle that's good for centuries can
-  show as overdue to order. The alternative is to count its order back from its own deadline.
 - **Should moving a shutdown earlier flag anything?** It doesn't, since it's no postponement. But one
   that's moved into the past takes no more work, so its jobs can become late with no flag. Any move
   earlier also brings its order deadlines forward, perhaps into the past.

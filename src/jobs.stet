@@ -164,7 +164,10 @@ pub fn replacement(deadline: Day, limits: Limits, calendar: Calendar) -> Job {
     }
 
   slot = calendar.slot_for(deadline)
-  needed_on: Day = min(slot.shutdown?.starts_on else deadline, deadline)
+  starts_on: Day = slot.shutdown?.starts_on else deadline
+  another_comes_first =
+    slot.timing == :provisional and Int(deadline - starts_on) > limits.max_interval_days
+  needed_on: Day = if another_comes_first { deadline } else { min(starts_on, deadline) }
   order_by =
     needed_on.plus_days(-limits.lead_time_days) else panic("recorded days are in 1900 or later")
   Job { ..Job(:replace, deadline, slot), order_by }
