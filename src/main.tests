@@ -54,6 +54,27 @@ test "only an admin gives out accounts, and removing one ends its sessions" {
   })
 }
 
+test "an admin can remove another admin, but not themselves" {
+  with_server(() => {
+    (ada, bob) = (log_in("ada"), hire("bob", "admin"))
+    expect ada.delete("/accounts/bob").status() == 204
+    expect bob.get("/exchangers").status() == 401
+    expect try_login("bob", "bob password").status() == 401
+
+    refused = ada.delete("/accounts/ada")
+    expect refused.status() == 403 and refused.text_at("error") == "outranked"
+  })
+}
+
+test "the first admin stays removed, though the settings still name them" {
+  with_server(() => {
+    expect hire("bob", "admin").delete("/accounts/ada").status() == 204
+    kill()
+    start([])
+    expect try_login("ada", "ada password").status() == 401
+  })
+}
+
 test "people can change the password that they were given" {
   with_server(() => {
     change = `{"old_password":"ian password","password":"only ian knows"}`
