@@ -75,6 +75,59 @@ test "the first admin stays removed, though the settings still name them" {
   })
 }
 
+type Person = Int where 0 <= it <= 4
+
+test "just an admin removes an account, anyone's but their own, and its access ends" (
+  removals: [(Person, Person); 6],
+) {
+  with_server(() => {
+    names = ["ada", "bob", "cy", "eve", "ian"]
+    clients = [
+      log_in("ada"),
+      hire("bob", "admin"),
+      hire("cy", "admin"),
+      hire("eve", "engineer"),
+      hire("ian", "inspector"),
+    ]
+    var is_gone = [false; 5]
+    for (by, whom) in removals {
+      may_remove = by <= 2 and by != whom
+      expected = if is_gone[by] {
+        401
+      } else if not may_remove {
+        403
+      } else if is_gone[whom] {
+        404
+      } else {
+        204
+      }
+
+      expect clients[by].delete("/accounts/{names[whom]}").status() == expected
+      if expected == 204 { is_gone[whom] = true }
+    }
+
+    for at, client in clients {
+      expect client.get("/exchangers").status() == if is_gone[at] { 401 } else { 200 }
+    }
+  })
+}
+
+test "whatever fails, one admin remains when two remove each other at once" {
+  set_time_limit(5m)
+  with_server(() => {
+    admins = [log_in("ada"), hire("bob", "admin")]
+    paths = ["/accounts/bob", "/accounts/ada"]
+    replies = simulate(() => tasks.map_index(2, i => admins[i].delete(paths[i])))
+    for i, reply in replies {
+      if reply.end is :status(204) { expect admins[1 - i].get("/exchangers").status() == 401 }
+    }
+
+    // A fault may have stopped both, so they try again.
+    _ = tasks.map_index(2, i => admins[i].delete(paths[i]))
+    expect admins.map(admin => admin.get("/exchangers").status()).sorted() == [200, 401]
+  })
+}
+
 test "people can change the password that they were given" {
   with_server(() => {
     change = `{"old_password":"ian password","password":"only ian knows"}`
