@@ -18,8 +18,6 @@ SPEC.md is a brief, so each of these was decided here. An inspection engineer sh
 - **Can a new bundle have plugs from the shutdown that installed it?** They're refused, as its
   baseline readings are, so they don't count until the next shutdown. To take them, a report would
   have to say which bundle it's of.
-- **How does an admin lose access?** They can't, since no admin can remove another, and one who
-  leaves keeps their account. The alternative is that admins can remove each other.
 - **Who uses one server?** One refinery, with one calendar. Everyone who has an account sees it all.
 
 ## Rules that must always hold
@@ -35,6 +33,7 @@ SPEC.md is a brief, so each of these was decided here. An inspection engineer sh
 8. A reading that's set aside changes no deadline, and withdrawing the report that it contradicts
    makes it count again.
 9. Too small a sample never restarts the inspection clock.
+10. One admin always remains.
 
 ## Other rules
 - A tube that first reads thicker than nominal is given no more wall than nominal, but its losses
@@ -70,4 +69,4 @@ SPEC.md is a brief, so each of these was decided here. An inspection engineer sh
   how many there are.
 - Canceling a shutdown flags what postponing it to the next one would.
 - A shutdown that has reports keeps its first day and can't be canceled, unless all are withdrawn.
-- Accounts come from an admin.
+- Accounts come from an admin. One that the `ADMIN_` settings made stays removed at the next start.

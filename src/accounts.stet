@@ -50,10 +50,13 @@ fn create(admin: Admin, request: Request, new: NewAccount) -> Response {
   })
 }
 
+// The store checks inside the change that the caller is still an admin. So one always remains, even
+// if two remove each other at once.
 fn remove(admin: Admin, request: Request, name: Str) -> Response {
   database.write(request, admin, (_, tx) => {
     member = error.found(tx.members.by_name(name))
-    members.remove_account(edit tx, member.id, members.as_staff(admin), database)
+    if member.id == tx.user_id { fail error.forbidden(code: "outranked") }
+    members.remove_account(edit tx, member.id, members.allowed_by_app(), database)
     http.empty(204)
   })
 }
