@@ -67,6 +67,15 @@ pub fn survey(bundle: Bundle, limits: Limits, history: [Inspection]) -> Survey {
   }
 
   sifted = sift(history)
+  last_measured_on = sifted.samples.filter_map((_, samples) => samples.last()?.on).max()
+
+  // This names the reading that the claim asks for, which saves a long search.
+  prove if last_measured_on is some(day) {
+    any tube, samples in sifted.samples {
+      samples[samples.size - 1].on == day and is_evidence(history, tube, samples[samples.size - 1])
+    }
+  }
+
   plugged = inspections.plugged_tubes(history)
   tubes = bundle.layout().tubes()
   last_inspected_on = coverage.last_inspected_on(tubes, sifted.samples, plugged)
@@ -75,7 +84,7 @@ pub fn survey(bundle: Bundle, limits: Limits, history: [Inspection]) -> Survey {
     plugged,
     judged: estimates.judge_tubes(bundle.layout(), measure(bundle, limits, sifted.samples)),
     disputed: sifted.disputed,
-    last_measured_on: sifted.samples.filter_map((_, samples) => samples.last()?.on).max(),
+    last_measured_on,
     last_inspected_on,
   }
 }

@@ -98,7 +98,6 @@ pub fn without_contradictions(readings: [Sample]) -> List<Sample> {
 
   var kept = List<Sample>(), wall = readings[0].wall
   for at, reading in readings {
-    invariant is_oldest_first(kept) and (at == 0 or not kept.is_empty())
     invariant every done in readings[..at] { wall <= done.wall }
     invariant if at == 0 {
       wall == readings[0].wall

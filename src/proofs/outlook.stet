@@ -128,8 +128,10 @@ proof fn wears_out_by_the_line(
     ahead = Int(day) + 1 - Int(latest.on)
     spare = trend.wall.units - minimum.units
 
-    // The rate loses at least as much as the line, and the tube has no more to spare.
+    // The rate loses at least as much as the line.
     prove rate.loss.units * ahead >= (earlier.wall.units - latest.wall.units) * ahead
+
+    // And the tube has no more to spare than the line does.
     prove (latest.wall.units - minimum.units) * (Int(latest.on) - Int(earlier.on))
       >= spare * rate.days
 
