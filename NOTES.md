@@ -1,7 +1,11 @@
 # Notes
 
 ## Open questions
-None.
+- Should a replacement be flagged when it turns late without losing a shutdown? A provisional one
+  whose bundle misses the last shutdown has none. It turns late if its order then slips past the
+  deadline, or if a shutdown is postponed to span the deadline and still starts before the bundle is
+  ready. The ticket's list of flags has neither, but rule 13 asks for both, so both are flagged. The
+  order's flag names the shutdown that was missed.
 
 ## Rules that must always hold
 1. The faster of a tube's recent and lifetime thinning rates governs its life.
@@ -9,7 +13,7 @@ None.
 3. A tube that nobody measured is never given longer than the measured tubes nearest to it.
 4. Each plugged tube counts exactly once toward the limit, however often it's reported.
 5. Work is planned for the last shutdown that starts by its deadline. If none does, it's shown as
-   late, and never dropped.
+   late, and never dropped. Only a replacement goes elsewhere, and only because of rule 11.
 6. Postponing a shutdown flags every exchanger whose deadline it would pass.
 7. Only an engineer sets limits and shutdown dates, and an inspector's report is never lost or
    rewritten.
@@ -17,6 +21,9 @@ None.
    makes it count again.
 9. Too small a sample never restarts the inspection clock.
 10. One admin always remains.
+11. No replacement is planned in a shutdown that can't take its bundle, and none is dropped.
+12. No tube is left off a plug list for a bundle that can't be there.
+13. No postponement or changed order puts a replacement off past its deadline without a flag.
 
 ## Other rules
 - A tube that first reads thicker than nominal is given no more wall than nominal, but its losses
@@ -49,13 +56,19 @@ None.
   old bundle's last reports before recording its replacement.
 - A shutdown takes work until its last day. An inspection stays on its list until enough tubes have
   been read.
-- For now, orders aren't recorded. So a replacement can show as on time after its order deadline.
-  Worn tubes beyond the plug limit aren't listed for plugging.
-- Tubes aren't listed for plugging in the shutdown that their bundle comes out in, unless they're
-  late, the replacement is provisional, or its order deadline has passed.
-- If a replacement is late, its order deadline is counted back from the bundle's own deadline.
-- A postponement also flags work that was already late and was waiting for that shutdown.
-- Moving a shutdown earlier flags nothing, even if that leaves work late or an order overdue.
+- Worn tubes beyond the plug limit aren't listed for plugging, even if the replacement is late. Only
+  run-to lists them.
+- Tubes are left off a shutdown's plug list just when their plugging and the replacement are both on
+  time in it, even once the order deadline has passed.
+- An order deadline takes no account of when the bundle is ready, so one that's missed stays overdue.
+  If no shutdown starts by the bundle's own deadline, it's counted back from that.
+- Recording a bundle uses its order up if `installed_on` gets later and is on or after `ordered_on`.
+  That flags nothing, and putting the old date back doesn't bring the order back.
+- An order's dates, like all that are entered, are in 1900 or later.
+- A postponement also flags work that was already late and was waiting for that shutdown. A
+  replacement waits for the one that it's planned in, and other work for the next.
+- New limits, passing days and moving a shutdown earlier flag nothing, even if that leaves work late
+  or an order overdue. Nor does adding a shutdown, or changing just its last day.
 - A flag stays until an engineer clears it, even if the shutdown is moved back. There's no limit on
   how many there are.
 - Canceling a shutdown flags what postponing it to the next one would.
