@@ -1,4 +1,4 @@
-// The routes for exchangers, their bundles and their limits.
+// The routes for exchangers, and their bundles, limits and orders.
 import error
 import json { Json }
 import server/http { Created, Reply, Request, Response }
@@ -8,6 +8,7 @@ import ./calendar { Calendar }
 import ./days { Day, day_of }
 import ./jobs { Job }
 import ./names { Name }
+import ./orders { Order }
 import ./paging { Page, Wanted }
 import ./roles { Engineer, Inspector }
 import ./state { database, Exchanger, State }
@@ -19,6 +20,8 @@ pub fn add_routes(edit router: http.Router<Text>) {
   router.write("PUT /exchangers/:tag/limits", set_limits)
   router.write("PUT /exchangers/:tag/bundle", set_bundle)
   router.write("DELETE /exchangers/:tag", remove)
+  router.write("PUT /exchangers/:tag/order", set_order)
+  router.write("DELETE /exchangers/:tag/order", cancel_order)
 }
 
 data ExchangerView {
@@ -32,6 +35,8 @@ data ExchangerView {
   last_inspected_on: Day?,
   inspect_by: Day?,
   replace_by: Day?,
+  order: Order?,
+  bundle_ready_on: Day,
   jobs: List<Job>,
   is_flagged: Bool,
 }
@@ -39,7 +44,8 @@ data ExchangerView {
 ExchangerView is Json { writes_null = true }
 
 fn view(state: State, tag: Name, calendar: Calendar) -> ExchangerView {
-  Exchanger { bundle, limits } = state.exchanger(tag)
+  exchanger = state.exchanger(tag)
+  Exchanger { bundle, limits, order } = exchanger
   outlook = state.outlook(tag)
   ExchangerView {
     tag,
@@ -52,6 +58,8 @@ fn view(state: State, tag: Name, calendar: Calendar) -> ExchangerView {
     last_inspected_on: outlook.last_inspected_on,
     inspect_by: outlook.inspect_by,
     replace_by: outlook.replace_by,
+    order,
+    bundle_ready_on: exchanger.bundle_ready_on(calendar.today),
     jobs: state.jobs(tag, calendar),
     is_flagged: state.flags.count_under(tag) > 0,
   }
@@ -93,12 +101,38 @@ fn set_limits(engineer: Engineer, request: Request, tag: Name, limits: Limits) -
 }
 
 // This records a replacement, or corrects a mistake. The date of installation decides which reports
-// are of this bundle, so putting the old one back undoes it.
+// are of this bundle, so putting the old one back undoes it, apart from an order that was used up.
 fn set_bundle(engineer: Engineer, request: Request, tag: Name, bundle: Bundle) -> Response {
   database.write(request, engineer.caller, (state, tx) => {
-    exchanger = Exchanger { ..state.exchanger(tag), bundle }
+    was = state.exchanger(tag)
+    is_used_up = was.order is some(order) and order.is_used_up(was.bundle, bundle)
+    exchanger = Exchanger { ..was, bundle, order: if is_used_up { none } else { was.order } }
     check_installed(bundle, day_of(tx.now))
     save(edit state, tag, exchanger)
+    http.json_of(200, view(state, tag, state.calendar(day_of(tx.now))))
+  })
+}
+
+fn set_order(engineer: Engineer, request: Request, tag: Name, order: Order) -> Response {
+  database.write(request, engineer.caller, (state, tx) => {
+    exchanger = state.exchanger(tag)
+    today = day_of(tx.now)
+    error.check(order.ordered_on <= today, "ordered_on can't be in the future")
+    error.check(
+      not order.received or order.arrives_on <= today,
+      "arrives_on can't be in the future once it's received",
+    )
+
+    save(edit state, tag, Exchanger { ..exchanger, order })
+    http.json_of(200, view(state, tag, state.calendar(today)))
+  })
+}
+
+fn cancel_order(engineer: Engineer, request: Request, tag: Name) -> Response {
+  database.write(request, engineer.caller, (state, tx) => {
+    exchanger = state.exchanger(tag)
+    _ = error.found(exchanger.order)
+    save(edit state, tag, Exchanger { ..exchanger, order: none })
     http.json_of(200, view(state, tag, state.calendar(day_of(tx.now))))
   })
 }

@@ -4,7 +4,7 @@ import tasks
 import server/access_test { Customer }
 import server/request_search
 import server/scenarios {
-  Reply, TestClient, anonymous, as_user, day, kill, power_loss, start, wait,
+  Reply, TestClient, anonymous, as_user, day, kill, move_clock, power_loss, start, wait,
 }
 import ./bundles { Bundle, Limits }
 import ./calendar { Calendar, Shutdown }
@@ -763,6 +763,127 @@ test "a report that races a postponement is flagged just when it's saved first" 
   })
 }
 
+// ## Orders
+
+// Runs a scene on 2027-01-08, and gives it an engineer. E's tubes read `walls` in y2025.
+fn with_e_reading(walls: [Str], scene: fn(TestClient)) {
+  with_server(() => {
+    move_clock(-52 * day)
+    eve = hire("eve", "engineer")
+    for year in [2025, 2027, 2030, 2033] {
+      expect add_shutdown(eve, "y{year}", "{year}-03-01", "{year}-03-20").status() == 201
+    }
+
+    add_row_of(eve, "E", 4, max_plugged: 1)
+    expect report(eve, "E", "y2025", walls).status() == 201
+    scene(eve)
+  })
+}
+
+// The first three tubes wear out on 2028-02-29, 2029-01-07 and 2029-10-19.
+fn with_worn_e(scene: fn(TestClient)) { with_e_reading(["1.25", "1.3", "1.34", "1.8"], scene) }
+
+fn order_json(arrives_on: Str, ordered_on: Str = "2026-08-01", reference: Str = "PO-1") -> Text {
+  json.object()
+    .put("reference", reference)
+    .put("ordered_on", ordered_on)
+    .put("arrives_on", arrives_on)
+    .finish()
+}
+
+fn received_json(arrives_on: Str) -> Text {
+  order_json(arrives_on).replace("}", `,"received":true}`)
+}
+
+fn put_order(client: TestClient, body: Str, tag: Str = "E") -> Reply {
+  reply = client.put("/exchangers/{tag}/order", body)
+  expect reply.status() == 200
+  reply
+}
+
+fn install_on(client: TestClient, date: Str) -> Reply {
+  client.put("/exchangers/E/bundle", bundle.replace("2020-03-01", date))
+}
+
+test "an order says when the bundle is ready, until it's overwritten or canceled" {
+  with_worn_e(eve => {
+    before = eve.get("/exchangers/E")
+    expect before.json_at("order") == "null" and before.text_at("bundle_ready_on") == "2027-07-27"
+    expect eve.delete("/exchangers/E/order").status() == 404
+
+    ordered = put_order(eve, order_json("2027-03-01"))
+    expect ordered.text_at("bundle_ready_on") == "2027-03-01"
+    expect ordered.json_at("order")
+      == `{"reference":"PO-1","ordered_on":"2026-08-01","arrives_on":"2027-03-01","received":false}`
+    expect eve.get("/exchangers").json_at("items.0") == ordered.body
+    expect eve.put("/exchangers/E/limits", limits).body == ordered.body
+
+    expect put_order(eve, order_json("2027-01-08")).text_at("bundle_ready_on") == "2027-01-09"
+    expect put_order(eve, received_json("2027-01-08")).text_at("bundle_ready_on") == "2027-01-08"
+
+    canceled = eve.delete("/exchangers/E/order")
+    expect canceled.status() == 200 and canceled.json_at("order") == "null"
+    expect canceled.text_at("bundle_ready_on") == "2027-07-27"
+  })
+}
+
+test "an order is refused if it makes no sense, or isn't an engineer's" {
+  with_worn_e(eve => {
+    saved = put_order(eve, order_json("2027-01-08", "2027-01-08", "é".repeat(50)))
+    ian = hire("ian", "inspector")
+    expect ian.put("/exchangers/E/order", order_json("2027-03-01")).status() == 403
+    expect ian.delete("/exchangers/E/order").status() == 403
+    expect eve.put("/exchangers/F/order", order_json("2027-03-01")).status() == 404
+    expect eve.delete("/exchangers/F/order").status() == 404
+
+    mistakes = [
+      order_json("2027-03-01", ordered_on: "2027-01-09"),
+      order_json("2027-03-01", ordered_on: "0226-08-01"),
+      order_json("2026-07-31"),
+      received_json("2027-01-09"),
+      order_json("2027-03-01", reference: ""),
+      order_json("2027-03-01", reference: " \t"),
+      order_json("2027-03-01", reference: "é".repeat(50) + "x"),
+    ]
+    for body in mistakes { expect eve.put("/exchangers/E/order", body).status() == 400 }
+    expect ian.get("/exchangers/E").body == saved.body
+  })
+}
+
+test "a bundle uses an order up for good, if it goes in later and not before it was ordered" {
+  installed_on = each("2026-08-01", "2027-01-08")
+  with_worn_e(eve => {
+    order = put_order(eve, received_json("2027-01-06")).json_at("order")
+    for date in ["2016-03-02", "2026-07-31"] {
+      expect install_on(eve, date).json_at("order") == order
+    }
+
+    expect install_on(eve, "2027-01-09").status() == 400
+    expect eve.get("/exchangers/E").json_at("order") == order
+    expect install_on(eve, installed_on).json_at("order") == "null"
+    expect install_on(eve, "2016-03-01").json_at("order") == "null"
+  })
+}
+
+test "a bundle whose date gets no later leaves an order alone" {
+  with_worn_e(eve => {
+    expect install_on(eve, "2027-01-08").status() == 200
+    order = put_order(eve, order_json("2027-03-01")).json_at("order")
+    for date in ["2027-01-08", "2027-01-07"] {
+      expect install_on(eve, date).json_at("order") == order
+    }
+  })
+}
+
+test "a removed exchanger's order goes with it" {
+  with_worn_e(eve => {
+    add_exchanger(eve, "F")
+    _ = put_order(eve, order_json("2027-03-01"), "F")
+    expect eve.delete("/exchangers/F").status() == 204
+    expect eve.post("/exchangers", exchanger_json("F")).json_at("order") == "null"
+  })
+}
+
 // ## A plain model
 // The deadlines and jobs are proved, but not that a route passes on the right ones. So this keeps
 // the refinery in plain lists, and works everything out afresh after each step.
@@ -996,6 +1117,7 @@ fn set_up_crew(name: Str) -> Customer {
   _ = add_shutdown(engineer, "{name}-next", "{year + 8}-03-01", "{year + 8}-03-20")
   _ = report(inspector, name, "{name}-past", usual_walls, [4])
   _ = reschedule(engineer, "{name}-next", "{year + 20}-03-01", "{year + 20}-03-20")
+  _ = put_order(engineer, received_json("2027-01-06"), name)
   Customer {
     people: [engineer, inspector],
     staff: [log_in("ada")],

@@ -9,11 +9,16 @@ import ./days { Day, is_sooner }
 import ./inspections { Inspection }
 import ./jobs { Job, jobs_for }
 import ./names { Name }
+import ./orders { Order }
 import ./outlook { Outlook, outlook_for }
 import ./postponement { Passed, Postponement, has_deadline_in, is_due_in }
 import ./roles
 
-pub data Exchanger { bundle: Bundle, limits: Limits }
+pub data Exchanger { bundle: Bundle, limits: Limits, order: Order? = none }
+
+pub fn Exchanger.bundle_ready_on(self, today: Day) -> Day {
+  orders.ready_on(@order, @limits.lead_time_days, today)
+}
 
 pub type Reason = Text where not it.is_blank() and it.size <= 1_000, "must have 1 to 1,000 bytes"
 
