@@ -43,14 +43,17 @@ pub fn Calendar.new(shutdowns: [Shutdown], today: Day) -> Calendar {
 
 // - `on_time`: the last shutdown that starts by the deadline.
 // - `provisional`: the same, but the calendar ends first, so one that's added later may do.
-// - `late`: no shutdown starts by the deadline, so the work waits for the next one, if any.
+// - `late`: no shutdown starts by the deadline, so the work waits for the next one, if any. Or none
+//   that does can take the bundle, so a replacement waits for the first that can.
 pub type Timing = on_time | provisional | late
 pub Timing is Json
 
-pub data Slot { timing: Timing, shutdown: Shutdown? }
+// `missed` is where a replacement would have gone, if its bundle could be there.
+pub data Slot { timing: Timing, shutdown: Shutdown?, missed: Shutdown? = none }
 
 // Chooses the shutdown for some work. If `after` is given, only one that starts later will do.
 pub fn Calendar.slot_for(self, deadline: Day, after: Day? = none) -> Slot {
+  claim result.missed is none
   claim (result.timing == :late)
     == not any each in @open { may_use(each, after) and each.starts_on <= deadline }
   claim (result.shutdown is none) == not any each in @open { may_use(each, after) }
@@ -80,6 +83,49 @@ pub fn Calendar.slot_for(self, deadline: Day, after: Day? = none) -> Slot {
   last = @open[in_time - 1]
   calendar_ends_first = in_time == @open.size and last.ends_on < deadline
   Slot { timing: if calendar_ends_first { :provisional } else { :on_time }, shutdown: last }
+}
+
+// Chooses the shutdown for a replacement, whose bundle can't be there before `ready_on`.
+pub fn Calendar.slot_for_bundle(self, deadline: Day, ready_on: Day) -> Slot {
+  claim if result.shutdown is some(chosen) { @open.has(chosen) and @can_take(chosen, ready_on) }
+
+  // It goes where other work would, or else in the first shutdown that can take the bundle.
+  spec usual = @slot_for(deadline)
+  claim if usual.shutdown is some(wanted) and not @can_take(wanted, ready_on) {
+    result.missed == wanted
+      and if usual.timing == :provisional and ready_on <= deadline {
+        result.timing == :provisional and result.shutdown is none
+      } else {
+        result.timing == :late
+      }
+  } else {
+    result == usual
+  }
+
+  // It's never called late if a shutdown could take it in time, or kept waiting past one that can.
+  claim if result.timing == :late or result.shutdown is none {
+    every each in @open {
+      if @can_take(each, ready_on) {
+        result.shutdown is some(chosen) and deadline < chosen.starts_on <= each.starts_on
+      }
+    }
+  }
+
+  slot = @slot_for(deadline)
+  missed = slot.shutdown else return slot
+  if ready_on <= missed.starts_on or ready_on <= @today { return slot }
+
+  // A shutdown that's added later may yet be in time.
+  if slot.timing == :provisional and ready_on <= deadline {
+    return Slot { timing: :provisional, shutdown: none, missed }
+  }
+
+  too_soon = @open.partition_point(shutdown => shutdown.starts_on < ready_on)
+  Slot { timing: :late, shutdown: @open.get(too_soon), missed }
+}
+
+pub spec fn Calendar.can_take(self, shutdown: Shutdown, ready_on: Day) -> Bool {
+  Int(ready_on) <= max(Int(shutdown.starts_on), Int(@today))
 }
 
 // The start of the shutdown that late work waits for.

@@ -1,6 +1,6 @@
 // An exchanger's deadlines, placed in the calendar.
 import json { Json }
-import ./bundles { LeadTime, Limits }
+import ./bundles { Limits }
 import ./calendar { Calendar, Slot, Timing }
 import ./days { Day }
 import ./names { Name }
@@ -9,23 +9,31 @@ import ./outlook { Outlook, Wear, is_soonest_first }
 pub type Work = inspect | plug | replace
 pub Work is Json
 
-// `shutdown` is none if the calendar has none left.
+// `shutdown` is none if the calendar has none left, or none that can take the bundle.
 pub data Job {
   work: Work,
   due_by: Day,
   timing: Timing,
   shutdown: Name?,
-  tubes: List<Wear>? = none,  // to plug
-  order_by: Day? = none,      // for a replacement
+  tubes: List<Wear>? = none,      // to plug
+  order_by: Day? = none,          // for a replacement
+  missed_shutdown: Name? = none,  // the one that a replacement's bundle can't be there for
 }
 
 pub Job is Json
 
 fn Job.new(work: Work, due_by: Day, slot: Slot) -> Job {
-  Job { work, due_by, timing: slot.timing, shutdown: slot.shutdown?.name }
+  Job {
+    work,
+    due_by,
+    timing: slot.timing,
+    shutdown: slot.shutdown?.name,
+    missed_shutdown: slot.missed?.name,
+  }
 }
 
-pub fn jobs_for(outlook: Outlook, limits: Limits, calendar: Calendar) -> List<Job> {
+// `ready_on` is the first day that a new bundle can be there.
+pub fn jobs_for(outlook: Outlook, limits: Limits, ready_on: Day, calendar: Calendar) -> List<Job> {
   // No inspection or replacement is dropped, whatever the calendar holds.
   claim if outlook.inspect_by is some(day) {
     any job in result { job.work == :inspect and job.due_by == day }
@@ -35,18 +43,17 @@ pub fn jobs_for(outlook: Outlook, limits: Limits, calendar: Calendar) -> List<Jo
     any job in result { job.work == :replace and job.due_by == day }
   }
 
-  // Nor is a tube: it has a job, or its bundle can still be ordered and replaced in time.
-  spec lead_time = limits.lead_time_days
-  claim every wear in outlook.to_plug { is_seen_to(result, outlook, lead_time, calendar, wear) }
+  // Nor is a tube: it has a job, or its bundle is replaced in time.
+  claim every wear in outlook.to_plug { is_seen_to(result, outlook, ready_on, calendar, wear) }
 
   // Each job is one that's due, in the shutdown that's chosen for its deadline.
   claim every job in result {
     match job.work {
       :inspect => outlook.inspect_by == job.due_by
         and job.is_in(calendar.slot_for(job.due_by, after: outlook.known_as_of))
-      :plug => job.plugs_tubes_of(outlook, lead_time, calendar)
-      :replace =>
-        outlook.replace_by == job.due_by and job == replacement(job.due_by, limits, calendar)
+      :plug => job.plugs_tubes_of(outlook, ready_on, calendar)
+      :replace => outlook.replace_by == job.due_by
+        and job == replacement(job.due_by, limits, ready_on, calendar)
     }
   }
 
@@ -56,13 +63,15 @@ pub fn jobs_for(outlook: Outlook, limits: Limits, calendar: Calendar) -> List<Jo
     jobs.push(Job(:inspect, day, calendar.slot_for(day, after: outlook.known_as_of)))
   }
 
-  jobs.append(plug_jobs(outlook, limits.lead_time_days, calendar))
-  if outlook.replace_by is some(day) { jobs.push(replacement(day, limits, calendar)) }
+  jobs.append(plug_jobs(outlook, ready_on, calendar))
+  if outlook.replace_by is some(day) { jobs.push(replacement(day, limits, ready_on, calendar)) }
   jobs
 }
 
 spec fn Job.is_in(self, slot: Slot) -> Bool {
-  @timing == slot.timing and @shutdown == slot.shutdown?.name
+  @timing == slot.timing
+    and @shutdown == slot.shutdown?.name
+    and @missed_shutdown == slot.missed?.name
 }
 
 spec fn Job.plugs(self, wear: Wear) -> Bool {
@@ -72,16 +81,16 @@ spec fn Job.plugs(self, wear: Wear) -> Bool {
 spec fn is_seen_to(
   jobs: [Job],
   outlook: Outlook,
-  lead_time: LeadTime,
+  ready_on: Day,
   calendar: Calendar,
   wear: Wear,
 ) -> Bool {
-  (any job in jobs { job.plugs(wear) }) or leaves_with_bundle(outlook, lead_time, calendar, wear)
+  (any job in jobs { job.plugs(wear) }) or leaves_with_bundle(outlook, ready_on, calendar, wear)
 }
 
 spec fn leaves_with_bundle(
   outlook: Outlook,
-  lead_time: LeadTime,
+  ready_on: Day,
   calendar: Calendar,
   wear: Wear,
 ) -> Bool {
@@ -90,35 +99,27 @@ spec fn leaves_with_bundle(
     and outlook.replace_by is some(day)
     and calendar.slot_for(day) == slot
     and slot.shutdown is some(shutdown)
-    and Int(calendar.today) + lead_time <= Int(shutdown.starts_on)
+    and calendar.can_take(shutdown, ready_on)
 }
 
 // The job is in the right shutdown for every one of its tubes, and is due with the first.
-spec fn Job.plugs_tubes_of(
-  self,
-  outlook: Outlook,
-  lead_time: LeadTime,
-  calendar: Calendar,
-) -> Bool {
+spec fn Job.plugs_tubes_of(self, outlook: Outlook, ready_on: Day, calendar: Calendar) -> Bool {
   @tubes is some(tubes) and tubes.first()?.worn_out_on == @due_by and every wear in tubes {
     outlook.to_plug.has(wear)
       and @is_in(calendar.slot_for(wear.worn_out_on))
-      and not leaves_with_bundle(outlook, lead_time, calendar, wear)
+      and not leaves_with_bundle(outlook, ready_on, calendar, wear)
       and if is_soonest_first(outlook.to_plug) { @due_by <= wear.worn_out_on }
   }
 }
 
-// One job for each shutdown, apart from the one in which the bundle comes out anyway. Nothing
-// records whether a bundle was ordered, so that's only relied on until its order deadline.
-fn plug_jobs(outlook: Outlook, lead_time: LeadTime, calendar: Calendar) -> List<Job> {
-  claim every wear in outlook.to_plug { is_seen_to(result, outlook, lead_time, calendar, wear) }
+// One job for each shutdown, apart from the one in which the bundle comes out anyway.
+fn plug_jobs(outlook: Outlook, ready_on: Day, calendar: Calendar) -> List<Job> {
+  claim every wear in outlook.to_plug { is_seen_to(result, outlook, ready_on, calendar, wear) }
   claim every job in result {
-    job.work == :plug and job.plugs_tubes_of(outlook, lead_time, calendar)
+    job.work == :plug and job.plugs_tubes_of(outlook, ready_on, calendar)
   }
 
-  replaced_in = outlook.replace_by.map(day => calendar.slot_for(day))
-  can_order = replaced_in?.shutdown is some(shutdown)
-    and Int(shutdown.starts_on - calendar.today) >= lead_time
+  replaced_in = outlook.replace_by.map(day => calendar.slot_for_bundle(day, ready_on))
   groups = outlook.to_plug.chunks_by(wear => calendar.slot_for(wear.worn_out_on))
   prove every wear in outlook.to_plug {
     any tubes in groups { tubes.has(wear) }
@@ -137,21 +138,22 @@ fn plug_jobs(outlook: Outlook, lead_time: LeadTime, calendar: Calendar) -> List<
   groups.filter_map(tubes => {
     due_by = tubes[0].worn_out_on
     slot = calendar.slot_for(due_by)
-    if slot.timing == :on_time and replaced_in == slot and can_order { return none }
+    if slot.timing == :on_time and replaced_in == slot { return none }
     Job { ..Job(:plug, due_by, slot), tubes: copy tubes }
   })
 }
 
-pub fn replacement(deadline: Day, limits: Limits, calendar: Calendar) -> Job {
+pub fn replacement(deadline: Day, limits: Limits, ready_on: Day, calendar: Calendar) -> Job {
   claim result.work == :replace and result.due_by == deadline
-  claim result.is_in(calendar.slot_for(deadline))
+  claim result.is_in(calendar.slot_for_bundle(deadline, ready_on))
 
-  // A bundle that's ordered by then arrives by its deadline and by the start of its shutdown, and
-  // one that's ordered a day later doesn't. But it needn't arrive for a provisional shutdown that
-  // another has to follow.
-  spec start = calendar.slot_for(deadline).shutdown?.starts_on else deadline
+  // A bundle that's ordered by then arrives by its deadline and by the start of the shutdown that
+  // it's wanted for, and one that's ordered a day later doesn't. But it needn't arrive for a
+  // provisional shutdown that another has to follow.
+  spec usual = calendar.slot_for(deadline)
+  spec start = usual.shutdown?.starts_on else deadline
   spec is_far_off =
-    result.timing == :provisional and Int(deadline) - Int(start) > limits.max_interval_days
+    usual.timing == :provisional and Int(deadline) - Int(start) > limits.max_interval_days
   claim result.order_by is some(day)
     and Int(day) + limits.lead_time_days
       == Int(if is_far_off { deadline } else { min(deadline, start) })
@@ -159,48 +161,45 @@ pub fn replacement(deadline: Day, limits: Limits, calendar: Calendar) -> Job {
   // No order is too late, and a short calendar never has one come more than an interval too soon.
   claim result.order_by is some(day)
     and 0 <= Int(deadline) - (Int(day) + limits.lead_time_days)
-    and if result.timing == :provisional {
+    and if usual.timing == :provisional {
       Int(deadline) - (Int(day) + limits.lead_time_days) <= limits.max_interval_days
     }
 
-  slot = calendar.slot_for(deadline)
-  starts_on: Day = slot.shutdown?.starts_on else deadline
+  // This leaves `ready_on` out, so that an order deadline that's missed stays overdue.
+  wanted = calendar.slot_for(deadline)
+  starts_on: Day = wanted.shutdown?.starts_on else deadline
   another_comes_first =
-    slot.timing == :provisional and Int(deadline - starts_on) > limits.max_interval_days
+    wanted.timing == :provisional and Int(deadline - starts_on) > limits.max_interval_days
   needed_on: Day = if another_comes_first { deadline } else { min(starts_on, deadline) }
   order_by =
     needed_on.plus_days(-limits.lead_time_days) else panic("recorded days are in 1900 or later")
-  Job { ..Job(:replace, deadline, slot), order_by }
+  Job { ..Job(:replace, deadline, calendar.slot_for_bundle(deadline, ready_on)), order_by }
 }
 
 // The harm that planning is there to prevent: a tube wears out in service, with no warning. Some
 // job plugs it or replaces its bundle in a shutdown that starts in time, or is shown as late
-// because none does. A replacement only counts while its bundle can still be ordered.
+// because none does. A replacement only counts if its bundle can be there.
 pub proof fn no_tube_wears_out_unannounced(
   outlook: Outlook,
   limits: Limits,
+  ready_on: Day,
   calendar: Calendar,
   wear: Wear,
 ) {
-  require outlook.to_plug.has(wear) and jobs_for(outlook, limits, calendar) returns _
+  require outlook.to_plug.has(wear) and jobs_for(outlook, limits, ready_on, calendar) returns _
 
-  claim any job in jobs_for(outlook, limits, calendar) {
-    (job.plugs(wear)
-        or job.work == :replace and job.order_by is some(day) and day >= calendar.today)
+  claim any job in jobs_for(outlook, limits, ready_on, calendar) {
+    (job.plugs(wear) or job.work == :replace)
       and if job.timing == :late {
         job.plugs(wear) and every each in calendar.open { each.starts_on > wear.worn_out_on }
       } else {
         any each in calendar.open {
-          job.shutdown == each.name and each.starts_on <= wear.worn_out_on
+          job.shutdown == each.name
+            and each.starts_on <= wear.worn_out_on
+            and (job.plugs(wear) or calendar.can_take(each, ready_on))
         }
       }
   }
 
-  prove is_seen_to(
-    jobs_for(outlook, limits, calendar),
-    outlook,
-    limits.lead_time_days,
-    calendar,
-    wear,
-  )
+  prove is_seen_to(jobs_for(outlook, limits, ready_on, calendar), outlook, ready_on, calendar, wear)
 }

@@ -29,8 +29,8 @@ const worn = Outlook {
   }),
 }
 
-fn plan(today: Int, starts: [Int]) -> Text {
-  jobs = jobs_for(worn, limits, calendar_on(today, starts))
+fn plan(today: Int, starts: [Int], ready_in: Int = 30) -> Text {
+  jobs = jobs_for(worn, limits, Day(today + ready_in), calendar_on(today, starts))
   jobs
     .map(job => {
       count = job.tubes.map(tubes => " {tubes.size}") else ""
@@ -49,10 +49,17 @@ test "a provisional replacement doesn't excuse the plugs" {
     == "inspect provisional s150, plug 4 provisional s150, replace provisional s150"
 }
 
-test "nor does one whose order deadline has passed" {
+test "nor does one whose bundle can't be there" {
   expect plan(370, [400, 500]) == "inspect late s400, plug 3 late s400, replace on_time s400"
   expect plan(371, [400, 500])
-    == "inspect late s400, plug 3 late s400, plug 1 on_time s400, replace on_time s400"
+    == "inspect late s400, plug 3 late s400, plug 1 on_time s400, replace late s500"
+}
+
+test "a bundle that's on its way excuses them, even once its order deadline has passed" {
+  for (today, ready_in) in [(371, 29), (405, 0)] {
+    expect plan(today, [400, 500], ready_in)
+      == "inspect late s400, plug 3 late s400, replace on_time s400"
+  }
 }
 
 test "a tube that wears out before the next shutdown is late, even if the bundle comes out then" {
@@ -66,12 +73,20 @@ test "the shutdown that's under way can take plugs, but not a second inspection"
 }
 
 test "a bundle is ordered for its shutdown, or for its deadline if that comes first" {
-  expect replacement(Day(450), limits, calendar_on(0, [400, 500])).order_by == Day(370)
-  expect replacement(Day(450), limits, calendar_on(0, [500])).order_by == Day(420)
+  expect replacement(Day(450), limits, Day(30), calendar_on(0, [400, 500])).order_by == Day(370)
+  expect replacement(Day(450), limits, Day(30), calendar_on(0, [500])).order_by == Day(420)
 }
 
 test "only a provisional shutdown is passed over for being too long before the deadline" {
-  expect replacement(Day(450), limits, calendar_on(0, [350])).order_by == Day(320)
-  expect replacement(Day(450), limits, calendar_on(0, [349])).order_by == Day(420)
-  expect replacement(Day(450), limits, calendar_on(0, [349, 500])).order_by == Day(319)
+  expect replacement(Day(450), limits, Day(30), calendar_on(0, [350])).order_by == Day(320)
+  expect replacement(Day(450), limits, Day(30), calendar_on(0, [349])).order_by == Day(420)
+  expect replacement(Day(450), limits, Day(30), calendar_on(0, [349, 500])).order_by == Day(319)
+}
+
+test "an order deadline doesn't depend on when the bundle is ready" (ready_on: Day) {
+  for starts in [[400, 500], [500], [350], [349]] {
+    calendar = calendar_on(0, starts)
+    expect replacement(Day(450), limits, ready_on, calendar).order_by
+      == replacement(Day(450), limits, Day(0), calendar).order_by
+  }
 }

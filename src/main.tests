@@ -440,7 +440,8 @@ test "a tube that's found worn out is listed for plugging when no bundle can be 
     _ = add_shutdown(eve, "y2027", "2027-03-01", "2027-03-20")
     _ = report(ian, "E-1", "y2027", ["0.9", "1.1", "2", "2"])
     expect ian.get("/orders").int_at("orders.0.days_left") == -200
-    expect work_in(ian, "y2027") == "E-1 plug on_time, E-1 replace on_time"
+    expect work_in(ian, "y2027") == "E-1 plug on_time"
+    expect work_in(ian, "y2028") == "E-1 inspect late, E-1 replace late"
   })
 }
 
@@ -454,7 +455,7 @@ test "bundles to order are listed with the most urgent first" {
     expect orders.int_at("orders.size") == 2
     expect orders.json_at("orders.0")
       == `{"exchanger":"E-2","order_by":"2026-06-18","days_left":-256,`
-        + `"replace_by":"2027-01-04","shutdown":"y2028","timing":"late"}`
+        + `"replace_by":"2027-01-04","shutdown":"y2028","timing":"late","missed_shutdown":null}`
     expect orders.text_at("orders.1.order_by") == "2030-08-13"
   })
 }
@@ -884,6 +885,90 @@ test "a removed exchanger's order goes with it" {
   })
 }
 
+// ## Planning for when the bundle can be there
+
+fn columns_in(reply: Reply, path: Str) -> List<Int> {
+  List.filled_by(reply.int_at("{path}.size"), i => reply.int_at("{path}.{i}.tube.column"))
+}
+
+// Returns E's plugging and replacement, once it has checked that the work lists have them.
+fn plan_for_e(client: TestClient) -> Text {
+  jobs = json.decode<List<Job>>(client.get("/exchangers/E").json_at("jobs"))
+  var parts = List<Text>()
+  for job in jobs.filter(job => job.work != :inspect) {
+    if job.shutdown is some(name) {
+      expect client.get("/shutdowns/{name}/work").contains(json.encode(job))
+    }
+
+    columns = job.tubes.map(tubes => " {tubes.map(wear => wear.tube.column)}") else ""
+    parts.push("{job.work}{columns} {job.timing} {job.shutdown else "-"}")
+    if job.missed_shutdown is some(name) { parts.push("missed {name}") }
+    if job.order_by is some(date) { parts.push("order by {date}") }
+  }
+
+  parts.join(", ")
+}
+
+const makes_y2027 = "replace on_time y2027, order by 2026-08-13"
+const misses_y2027 = "plug [1] on_time y2027, replace late y2030, missed y2027, order by 2026-08-13"
+
+test "a bundle that isn't ordered takes its lead time from today" {
+  with_worn_e(eve => {
+    expect plan_for_e(eve) == misses_y2027
+    expect work_in(eve, "y2027") == "E inspect late, E plug on_time"
+    expect eve.get("/orders").json_at("orders")
+      == `[{"exchanger":"E","order_by":"2026-08-13","days_left":-148,"replace_by":"2029-01-07",`
+        + `"shutdown":"y2030","timing":"late","missed_shutdown":"y2027"}]`
+
+    expect eve.put("/exchangers/E/limits", limits.replace("200", "52")).status() == 200
+    expect plan_for_e(eve) == "replace on_time y2027, order by 2027-01-08"
+    expect eve.put("/exchangers/E/limits", limits.replace("200", "53")).status() == 200
+    expect plan_for_e(eve) == misses_y2027.replace("2026-08-13", "2027-01-07")
+    expect eve.get("/flags").int_at("items.size") == 0
+  })
+}
+
+test "a bundle that's ordered is planned by its arrival, and isn't listed to order" {
+  with_worn_e(eve => {
+    for (arrives_on, plan) in [("2027-03-01", makes_y2027), ("2027-03-02", misses_y2027)] {
+      _ = put_order(eve, order_json(arrives_on))
+      expect plan_for_e(eve) == plan
+      expect eve.get("/orders").json_at("orders") == "[]"
+    }
+  })
+}
+
+// Puts a shutdown that's under way in place of y2027.
+fn shut_down_now(eve: TestClient) {
+  expect add_shutdown(eve, "now", "2027-01-04", "2027-01-25").status() == 201
+  expect eve.delete("/shutdowns/y2027").status() == 200
+  id = eve.get("/flags").text_at("items.0.id")
+  expect eve.delete("/exchangers/E/flags/{id}").status() == 204
+}
+
+test "a shutdown that's under way only takes a bundle once it's received" {
+  with_worn_e(eve => {
+    shut_down_now(eve)
+    expect put_order(eve, order_json("2027-01-06")).text_at("bundle_ready_on") == "2027-01-09"
+    expect plan_for_e(eve)
+      == "plug [1] on_time now, replace late y2030, missed now, order by 2026-06-18"
+    expect put_order(eve, received_json("2027-01-06")).text_at("bundle_ready_on") == "2027-01-06"
+    expect plan_for_e(eve) == "replace on_time now, order by 2026-06-18"
+  })
+}
+
+// The bundle is due on 2034-03-01, after the calendar ends.
+fn with_provisional_e(scene: fn(TestClient)) { with_e_reading(["1.5", "1.5", "1.5", "1.5"], scene) }
+
+test "a provisional replacement that misses its shutdown is only late if it misses its deadline" {
+  (arrives_on, timing) = each(("2034-03-01", "provisional"), ("2034-03-02", "late"))
+  with_provisional_e(eve => {
+    expect plan_for_e(eve) == "replace provisional y2033, order by 2032-08-13"
+    expect put_order(eve, order_json(arrives_on)).text_at("replace_by") == "2034-03-01"
+    expect plan_for_e(eve) == "replace {timing} -, missed y2033, order by 2032-08-13"
+  })
+}
+
 // ## A plain model
 // The deadlines and jobs are proved, but not that a route passes on the right ones. So this keeps
 // the refinery in plain lists, and works everything out afresh after each step.
@@ -928,7 +1013,12 @@ fn Unit.deadlines(self) -> List<Day> {
 }
 
 fn Unit.jobs(self, shutdowns: [Shutdown]) -> List<Job> {
-  jobs_for(@outlook(), @limits, Calendar(shutdowns, today))
+  jobs_for(
+    @outlook(),
+    @limits,
+    Day(Int(today) + @limits.lead_time_days),
+    Calendar(shutdowns, today),
+  )
 }
 
 fn one_day(name: Str, on: Day) -> Shutdown { Shutdown { name, starts_on: on, ends_on: on } }

@@ -119,13 +119,15 @@ pub proof fn no_listed_job_slips_unflagged(
   move: Postponement,
   outlook: Outlook,
   limits: Limits,
+  ready_on: Day,
   job: Job,
 ) {
   require every each in move.calendar.open {
     if each.name == move.shutdown.name { each == move.shutdown }
   }
 
-  require jobs_for(outlook, limits, move.calendar).has(job) and job.shutdown == move.shutdown.name
+  require jobs_for(outlook, limits, ready_on, move.calendar).has(job)
+    and job.shutdown == move.shutdown.name
   require if move.to is some(start) { job.due_by < start }
 
   claim any passed in move.passed_deadlines(outlook) { passed.work == job.work }

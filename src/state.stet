@@ -86,7 +86,29 @@ pub fn State.exchanger(self, tag: Name) -> Exchanger { error.found(@exchangers.g
 pub fn State.outlook(self, tag: Name) -> Outlook { error.found(@outlooks.get(tag)) }
 
 pub fn State.jobs(self, tag: Name, calendar: Calendar) -> List<Job> {
-  jobs_for(@outlook(tag), @exchanger(tag).limits, calendar)
+  // No crew is sent to fit a bundle that isn't there.
+  claim if succeeds {
+    every job in result {
+      if job.work == :replace and job.shutdown is some(name) {
+        @exchangers.row(tag) is some(saved) and any each in calendar.open {
+          each.name == name and saved.can_have_bundle_for(each, calendar.today)
+        }
+      }
+    }
+  }
+
+  exchanger = @exchanger(tag)
+  jobs_for(@outlook(tag), exchanger.limits, exchanger.bundle_ready_on(calendar.today), calendar)
+}
+
+// A shutdown that has begun can't count on a delivery that hasn't come.
+spec fn Exchanger.can_have_bundle_for(self, shutdown: Shutdown, today: Day) -> Bool {
+  needed_on = max(Int(shutdown.starts_on), Int(today))
+  match @order {
+    none => Int(today) + @limits.lead_time_days <= needed_on
+    some(order) =>
+      Int(order.arrives_on) <= needed_on and (order.received or shutdown.starts_on > today)
+  }
 }
 
 // What has been found in the exchanger's current bundle. That leaves out withdrawn reports, and

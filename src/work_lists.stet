@@ -36,18 +36,19 @@ fn list_work(_: Inspector, request: Request, name: Name, wanted: Wanted) -> Page
 }
 
 // `days_left` is negative once the order deadline has passed.
-data Order {
+data ToOrder {
   exchanger: Name,
   order_by: Day,
   days_left: Int,
   replace_by: Day,
   shutdown: Name?,
   timing: Timing,
+  missed_shutdown: Name?,
 }
 
-Order is Json { writes_null = true }
+ToOrder is Json { writes_null = true }
 
-data Orders is Json { orders: List<Order> }
+data Orders is Json { orders: List<ToOrder> }
 
 // The most urgent come first.
 fn list_orders(_: Inspector, request: Request) -> Orders {
@@ -56,15 +57,18 @@ fn list_orders(_: Inspector, request: Request) -> Orders {
     calendar = state.calendar(today)
     orders = state.exchangers.all().keys().filter_map(tag => {
       replace_by = try state.outlook(tag).replace_by
-      job = replacement(replace_by, state.exchanger(tag).limits, calendar)
+      exchanger = state.exchanger(tag)
+      if exchanger.order is not none { return none }
+      job = replacement(replace_by, exchanger.limits, exchanger.bundle_ready_on(today), calendar)
       order_by = job.order_by else panic("a replacement has an order deadline")
-      Order {
+      ToOrder {
         exchanger: tag,
         order_by,
         days_left: Int(order_by - today),
         replace_by,
         shutdown: job.shutdown,
         timing: job.timing,
+        missed_shutdown: job.missed_shutdown,
       }
     })
 
