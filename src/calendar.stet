@@ -51,6 +51,15 @@ pub Timing is Json
 // `missed` is where a replacement would have gone, if its bundle could be there.
 pub data Slot { timing: Timing, shutdown: Shutdown?, missed: Shutdown? = none }
 
+// It isn't late, or it already was, and waits no longer than it did.
+pub spec fn Slot.is_no_worse_than(self, was: Slot) -> Bool {
+  @timing != :late
+    or was.timing == :late
+      and if was.shutdown is some(before) {
+        @shutdown is some(after) and after.starts_on <= before.starts_on
+      }
+}
+
 // Chooses the shutdown for some work. If `after` is given, only one that starts later will do.
 pub fn Calendar.slot_for(self, deadline: Day, after: Day? = none) -> Slot {
   claim result.missed is none

@@ -969,6 +969,31 @@ test "a provisional replacement that misses its shutdown is only late if it miss
   })
 }
 
+test "a postponement flags a late replacement just if it's planned in that shutdown" {
+  with_worn_e(eve => {
+    _ = put_order(eve, order_json("2030-03-02"))
+    expect plan_for_e(eve) == misses_y2027.replace("y2030", "y2033")
+    flagged = `[{"exchanger":"E","passed":[{"work":"replace","due_by":"2029-01-07"}]}]`
+    expect reschedule(eve, "y2033?preview=true", "2033-06-01", "2033-06-20").json_at("flagged")
+      == flagged
+    expect eve.delete("/shutdowns/y2033?preview=true").json_at("flagged") == flagged
+    expect reschedule(eve, "y2030?preview=true", "2030-06-01", "2030-06-20").json_at("flagged")
+      == "[]"
+    expect eve.delete("/shutdowns/y2030?preview=true").json_at("flagged") == "[]"
+  })
+}
+
+test "a postponement that leaves no room for a provisional replacement flags it" {
+  with_provisional_e(eve => {
+    _ = put_order(eve, order_json("2034-03-01"))
+    expect reschedule(eve, "y2033", "2034-02-09", "2034-02-28").json_at("flagged") == "[]"
+    expect plan_for_e(eve).starts_with("replace provisional -")
+    expect reschedule(eve, "y2033", "2034-02-10", "2034-03-01").json_at("flagged.0.passed")
+      == `[{"work":"replace","due_by":"2034-03-01"}]`
+    expect plan_for_e(eve).starts_with("replace late -")
+  })
+}
+
 // ## A plain model
 // The deadlines and jobs are proved, but not that a route passes on the right ones. So this keeps
 // the refinery in plain lists, and works everything out afresh after each step.

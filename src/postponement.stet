@@ -7,18 +7,19 @@ import ./jobs { Job, Work, jobs_for }
 import ./outlook { Outlook, is_soonest_first }
 
 // `to` is none if the shutdown is canceled and none follows it. `calendar` is as it was before.
-pub data Postponement { shutdown: Shutdown, to: Day?, calendar: Calendar }
+pub data Postponement { shutdown: Shutdown, to: Day?, calendar: Calendar, new_calendar: Calendar }
 
 pub data Passed is Json { work: Work, due_by: Day }
 
-// Of the tubes to plug, this names just the first that's passed.
-pub fn Postponement.passed_deadlines(self, outlook: Outlook) -> List<Passed> {
+// Of the tubes to plug, this names just the first that's passed. `ready_on` is the first day that
+// a new bundle can be there.
+pub fn Postponement.passed_deadlines(self, outlook: Outlook, ready_on: Day) -> List<Passed> {
   claim if @must_flag(outlook) { not result.is_empty() }
 
   // Each kind of work that's passed is named, by its first deadline that is.
   claim every work: Work {
     every day: Day {
-      if @delays(outlook, work, day) {
+      if @delays(outlook, ready_on, work, day) {
         any passed in result {
           passed.work == work and if is_soonest_first(outlook.to_plug) { passed.due_by <= day }
         }
@@ -27,7 +28,7 @@ pub fn Postponement.passed_deadlines(self, outlook: Outlook) -> List<Passed> {
   }
 
   // Nothing is flagged that the shutdown is still in time for, or that an earlier one deals with.
-  claim every passed in result { @delays(outlook, passed.work, passed.due_by) }
+  claim every passed in result { @delays(outlook, ready_on, passed.work, passed.due_by) }
 
   var passed = List<Passed>()
   if outlook.inspect_by is some(due_by) and @passes(due_by, after: outlook.known_as_of) {
@@ -38,7 +39,7 @@ pub fn Postponement.passed_deadlines(self, outlook: Outlook) -> List<Passed> {
     passed.push(Passed { work: :plug, due_by: wear.worn_out_on })
   }
 
-  if outlook.replace_by is some(due_by) and @passes(due_by) {
+  if outlook.replace_by is some(due_by) and @passes_replacement(due_by, ready_on) {
     passed.push(Passed { work: :replace, due_by })
   }
 
@@ -49,6 +50,18 @@ pub fn Postponement.passed_deadlines(self, outlook: Outlook) -> List<Passed> {
 fn Postponement.passes(self, deadline: Day, after: Day? = none) -> Bool {
   is_sooner(deadline, @to)
     and (deadline >= @shutdown.starts_on or @calendar.next_start(after) == @shutdown.starts_on)
+}
+
+// A late replacement waits for the shutdown that it's planned in, which needn't be the next.
+fn Postponement.passes_replacement(self, deadline: Day, ready_on: Day) -> Bool {
+  was = @calendar.slot_for_bundle(deadline, ready_on)
+  if is_sooner(deadline, @to) and (deadline >= @shutdown.starts_on or was.shutdown == @shutdown) {
+    return true
+  }
+
+  // A provisional one also turns late if the shutdown now spans its deadline, but starts before the
+  // bundle is ready.
+  was.timing != :late and @new_calendar.slot_for_bundle(deadline, ready_on).timing == :late
 }
 
 // Whether the old start was in time for one of the deadlines, and the new start isn't.
@@ -74,12 +87,20 @@ pub fn is_due_in(outlook: Outlook, from: Day, to: Day?) -> Bool {
 fn is_in(day: Day, from: Day, to: Day?) -> Bool { from <= day and is_sooner(day, to) }
 
 // The new start is too late for the work, and the old one was in time for it or was its next
-// chance.
-spec fn Postponement.delays(self, outlook: Outlook, work: Work, day: Day) -> Bool {
-  after = if work == :inspect { some(outlook.known_as_of) } else { none }
-  is_due(outlook, work, day)
-    and (if @to is some(start) { day < start })
-    and (@shutdown.starts_on <= day or @calendar.next_start(after) == @shutdown.starts_on)
+// chance. Or the work is a replacement, and has turned late.
+spec fn Postponement.delays(self, outlook: Outlook, ready_on: Day, work: Work, day: Day) -> Bool {
+  was_next_chance = match work {
+    :inspect => @calendar.next_start(outlook.known_as_of) == @shutdown.starts_on
+    :plug => @calendar.next_start(none) == @shutdown.starts_on
+    :replace => @calendar.slot_for_bundle(day, ready_on).shutdown == @shutdown
+  }
+
+  is_passed =
+    (if @to is some(start) { day < start }) and (@shutdown.starts_on <= day or was_next_chance)
+  turns_late = work == :replace
+    and @calendar.slot_for_bundle(day, ready_on).timing != :late
+    and @new_calendar.slot_for_bundle(day, ready_on).timing == :late
+  is_due(outlook, work, day) and (is_passed or turns_late)
 }
 
 spec fn has_deadline(outlook: Outlook, day: Day) -> Bool {
@@ -99,6 +120,7 @@ pub proof fn no_work_becomes_late_unflagged(
   move: Postponement,
   after: Calendar,
   outlook: Outlook,
+  ready_on: Day,
   deadline: Day,
 ) {
   require has_deadline(outlook, deadline)
@@ -109,7 +131,7 @@ pub proof fn no_work_becomes_late_unflagged(
 
   claim if move.calendar.slot_for(deadline).timing != :late
       and after.slot_for(deadline).timing == :late {
-    not move.passed_deadlines(outlook).is_empty()
+    not move.passed_deadlines(outlook, ready_on).is_empty()
   }
 }
 
@@ -130,7 +152,28 @@ pub proof fn no_listed_job_slips_unflagged(
     and job.shutdown == move.shutdown.name
   require if move.to is some(start) { job.due_by < start }
 
-  claim any passed in move.passed_deadlines(outlook) { passed.work == job.work }
+  claim any passed in move.passed_deadlines(outlook, ready_on) { passed.work == job.work }
 
-  prove move.delays(outlook, job.work, job.due_by)
+  prove move.delays(outlook, ready_on, job.work, job.due_by)
+}
+
+// And for a bundle, whenever it's ready: unless it's flagged, a replacement that's late afterward
+// was late already, and waits no longer than it did.
+pub proof fn no_replacement_slips_unflagged(
+  move: Postponement,
+  outlook: Outlook,
+  ready_on: Day,
+  deadline: Day,
+) {
+  require outlook.replace_by == deadline and move.new_calendar.today == move.calendar.today
+  require every each in move.calendar.open {
+    each == move.shutdown or move.new_calendar.open.has(each)
+  }
+
+  require if move.to is some(start) { start > move.shutdown.starts_on }
+
+  spec was = move.calendar.slot_for_bundle(deadline, ready_on)
+  spec now = move.new_calendar.slot_for_bundle(deadline, ready_on)
+  claim now.is_no_worse_than(was)
+    or move.passed_deadlines(outlook, ready_on).has(Passed { work: :replace, due_by: deadline })
 }

@@ -18,10 +18,14 @@ fn on(day: Int) -> Shutdown {
   Shutdown { name: "s{day}", starts_on: Day(day), ends_on: Day(day) }
 }
 
-fn moving(from: Int, to: Int?, starts: [Int]) -> Text {
+fn moving(from: Int, to: Int?, starts: [Int], ready_on: Int = 120) -> Text {
   calendar = Calendar(starts.map(on), Day(120))
-  move = Postponement { shutdown: on(from), to: to.map(day => Day(day)), calendar }
-  move.passed_deadlines(worn).map(passed => "{passed.work} {Int(passed.due_by)}").join(", ")
+  new_starts = starts.filter_map(day => if day == from { to } else { some(day) })
+  new_calendar = Calendar(new_starts.map(on), Day(120))
+  move = Postponement { shutdown: on(from), to: to.map(day => Day(day)), calendar, new_calendar }
+  move.passed_deadlines(worn, Day(ready_on))
+    .map(passed => "{passed.work} {Int(passed.due_by)}")
+    .join(", ")
 }
 
 test "a shutdown may start on a deadline, but not the day after" {
@@ -43,4 +47,16 @@ test "a tube is flagged if it would wear out while it waits for the new bundle" 
 test "late work is flagged if it was waiting for this shutdown" {
   expect moving(200, 210, [200, 400]) == "inspect 175"
   expect moving(400, 410, [200, 400]) == ""
+}
+
+test "a late replacement waits for the shutdown that it's planned in" {
+  expect moving(600, 610, [150, 500, 600], ready_on: 501) == "replace 450"
+  expect moving(600, none, [150, 500, 600], ready_on: 501) == "replace 450"
+  expect moving(500, 510, [150, 500, 600], ready_on: 520) == ""
+  expect moving(500, 510, [500, 600], ready_on: 520) == "inspect 175, plug 250"
+  expect moving(600, 610, [150, 500, 600], ready_on: 700) == ""
+}
+
+test "a replacement's deadline is flagged when it's passed, even if the bundle couldn't be there" {
+  expect moving(430, 451, [150, 430, 600], ready_on: 500) == "replace 450"
 }

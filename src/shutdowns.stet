@@ -54,8 +54,10 @@ fn reschedule(
 ) -> Response {
   database.write(request, engineer.caller, (state, tx) => {
     shutdown = state.shutdown(name)
-    move = Postponement { shutdown, to: period.starts_on, calendar: state.calendar(day_of(tx.now)) }
+    calendar = state.calendar(day_of(tx.now))
     state.shutdowns.put(name, period)
+    new_calendar = state.calendar(calendar.today)
+    move = Postponement { shutdown, to: period.starts_on, calendar, new_calendar }
     is_later = period.starts_on > shutdown.starts_on
     flagged = if is_later { state.raise_flags(move, tx.new_id()) } else { List<Flagged>() }
     if trial.preview { tx.dry_run() }
@@ -70,7 +72,9 @@ fn cancel(engineer: Engineer, request: Request, name: Name, trial: Trial) -> Res
     calendar = state.calendar(day_of(tx.now))
     state.shutdowns.remove(name)
     next = state.first_start_after(shutdown.starts_on)
-    flagged = state.raise_flags(Postponement { shutdown, to: next, calendar }, tx.new_id())
+    new_calendar = state.calendar(calendar.today)
+    move = Postponement { shutdown, to: next, calendar, new_calendar }
+    flagged = state.raise_flags(move, tx.new_id())
     if trial.preview { tx.dry_run() }
     http.json_of(200, Rescheduled { flagged })
   })

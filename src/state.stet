@@ -186,7 +186,9 @@ pub fn State.raise_flags(edit self, move: Postponement, id: Str) -> List<Flagged
   // The result lists just the flags that were saved, and each has its own exchanger's deadlines.
   claim every each in result {
     @outlooks.row(each.exchanger) is some(outlook)
-      and each.passed == move.passed_deadlines(outlook)
+      and @exchangers.row(each.exchanger) is some(exchanger)
+      and each.passed
+        == move.passed_deadlines(outlook, exchanger.bundle_ready_on(move.calendar.today))
       and not each.passed.is_empty()
       and @flags.row((each.exchanger, id)) is some(flag)
       and flag.records(move)
@@ -194,7 +196,10 @@ pub fn State.raise_flags(edit self, move: Postponement, id: Str) -> List<Flagged
   }
 
   claim every tag: Name {
-    if @outlooks.row(tag) is some(outlook) and not move.passed_deadlines(outlook).is_empty() {
+    if @outlooks.row(tag) is some(outlook)
+        and @exchangers.row(tag) is some(exchanger)
+        and not move.passed_deadlines(outlook, exchanger.bundle_ready_on(move.calendar.today))
+          .is_empty() {
       any each in result { each.exchanger == tag }
     }
   }
@@ -207,7 +212,8 @@ pub fn State.raise_flags(edit self, move: Postponement, id: Str) -> List<Flagged
   var flagged = List<Flagged>()
   for tag in @outlooks.all().keys() {
     outlook = @outlooks.get(tag) else panic("the key is from this table")
-    passed = move.passed_deadlines(outlook)
+    exchanger = @exchangers.get(tag) else panic("only an exchanger has deadlines")
+    passed = move.passed_deadlines(outlook, exchanger.bundle_ready_on(move.calendar.today))
     if passed.is_empty() { continue }
     flag = Flag {
       shutdown: move.shutdown.name,
