@@ -1,6 +1,6 @@
 // The refinery's shutdowns, which are the only times that a tube can be reached.
 import json { Json }
-import ./days { Day, RecordedDay }
+import ./days { Day, RecordedDay, is_sooner }
 import ./names { Name }
 
 // Both days are part of the shutdown.
@@ -51,13 +51,11 @@ pub Timing is Json
 // `missed` is where a replacement would have gone, if its bundle could be there.
 pub data Slot { timing: Timing, shutdown: Shutdown?, missed: Shutdown? = none }
 
-// It isn't late, or it already was, and waits no longer than it did.
-pub spec fn Slot.is_no_worse_than(self, was: Slot) -> Bool {
+// It isn't late, or it already was, and waits no longer than it did. This is for the claims and the
+// rule that check flags, so the code that raises them doesn't use it.
+pub fn Slot.is_no_worse_than(self, was: Slot) -> Bool {
   @timing != :late
-    or was.timing == :late
-      and if was.shutdown is some(before) {
-        @shutdown is some(after) and after.starts_on <= before.starts_on
-      }
+    or was.timing == :late and not is_sooner(was.shutdown?.starts_on, @shutdown?.starts_on)
 }
 
 // Chooses the shutdown for some work. If `after` is given, only one that starts later will do.

@@ -115,7 +115,7 @@ fn set_bundle(engineer: Engineer, request: Request, tag: Name, bundle: Bundle) -
 
 fn set_order(engineer: Engineer, request: Request, tag: Name, order: Order) -> Response {
   database.write(request, engineer.caller, (state, tx) => {
-    exchanger = state.exchanger(tag)
+    _ = state.exchanger(tag)
     today = day_of(tx.now)
     error.check(order.ordered_on <= today, "ordered_on can't be in the future")
     error.check(
@@ -123,16 +123,15 @@ fn set_order(engineer: Engineer, request: Request, tag: Name, order: Order) -> R
       "arrives_on can't be in the future once it's received",
     )
 
-    save(edit state, tag, Exchanger { ..exchanger, order })
+    state.set_order(tag, order, today, tx.new_id())
     http.json_of(200, view(state, tag, state.calendar(today)))
   })
 }
 
 fn cancel_order(engineer: Engineer, request: Request, tag: Name) -> Response {
   database.write(request, engineer.caller, (state, tx) => {
-    exchanger = state.exchanger(tag)
-    _ = error.found(exchanger.order)
-    save(edit state, tag, Exchanger { ..exchanger, order: none })
+    _ = error.found(state.exchanger(tag).order)
+    state.set_order(tag, none, day_of(tx.now), tx.new_id())
     http.json_of(200, view(state, tag, state.calendar(day_of(tx.now))))
   })
 }

@@ -1,4 +1,5 @@
-// The routes for the flags that postponements leave. A flag stays until an engineer clears it.
+// The routes for the flags that postponements and changed orders leave. A flag stays until an
+// engineer clears it.
 import error
 import json { Json }
 import server/http { Request, Response }
@@ -8,7 +9,7 @@ import ./names { Name }
 import ./paging { Page, Wanted }
 import ./postponement { Passed }
 import ./roles { Engineer, Inspector }
-import ./state { database, Flag }
+import ./state { database, Cause, Flag }
 
 pub fn add_routes(edit router: http.Router<Text>) {
   router.read("GET /flags", list)
@@ -18,6 +19,7 @@ pub fn add_routes(edit router: http.Router<Text>) {
 data FlagView {
   exchanger: Name,
   id: Text,
+  cause: Cause,
   shutdown: Name,
   postponed_from: Day,
   postponed_to: Day?,
@@ -27,8 +29,8 @@ data FlagView {
 FlagView is Json { writes_null = true }
 
 fn view(exchanger: Name, id: Str, flag: Flag) -> FlagView {
-  Flag { shutdown, postponed_from, postponed_to, passed } = flag
-  FlagView { exchanger, id, shutdown, postponed_from, postponed_to, passed }
+  Flag { shutdown, postponed_from, postponed_to, passed, cause } = flag
+  FlagView { exchanger, id, cause, shutdown, postponed_from, postponed_to, passed }
 }
 
 fn list(_: Inspector, request: Request, wanted: Wanted) -> Page<FlagView> {

@@ -994,6 +994,109 @@ test "a postponement that leaves no room for a provisional replacement flags it"
   })
 }
 
+// ## Flags from orders
+
+// Each is as in "order y2027 2027-03-01 null".
+fn flags_raised(client: TestClient) -> List<Text> {
+  read_pages(client, "/flags", page => {
+    ["cause", "shutdown", "postponed_from", "postponed_to"]
+      .map(field => page.json_at("items.0.{field}").replace("\"", ""))
+      .join(" ")
+  })
+}
+
+const lost_y2027 = "order y2027 2027-03-01 2030-03-01"
+
+test "an order that slips past its shutdown is flagged once" {
+  with_worn_e(eve => {
+    expect put_order(eve, order_json("2027-03-01")).json_at("is_flagged") == "false"
+    for _ in 0..2 {
+      expect put_order(eve, order_json("2027-03-02")).json_at("is_flagged") == "true"
+      expect flags_raised(eve) == [lost_y2027]
+    }
+
+    expect eve.get("/flags").json_at("items.0.passed")
+      == `[{"work":"replace","due_by":"2029-01-07"}]`
+    expect eve.delete("/exchangers/E/order").status() == 200
+    expect flags_raised(eve) == [lost_y2027]
+  })
+}
+
+test "canceling an order that was in time is flagged" {
+  with_worn_e(eve => {
+    _ = put_order(eve, order_json("2027-03-01"))
+    expect eve.delete("/exchangers/E/order").json_at("is_flagged") == "true"
+    expect flags_raised(eve) == [lost_y2027]
+  })
+}
+
+test "a late replacement is flagged for each shutdown that it loses, but not for one that it gains" {
+  with_worn_e(eve => {
+    for date in ["2030-03-02", "2033-03-02"] { _ = put_order(eve, order_json(date)) }
+    expect plan_for_e(eve) == misses_y2027.replace("y2030", "-")
+    raised = flags_raised(eve)
+    expect raised == ["order y2030 2030-03-01 2033-03-01", "order y2033 2033-03-01 null"]
+
+    for date in ["9999-12-31", "2033-03-01", "2030-03-01"] { _ = put_order(eve, order_json(date)) }
+    expect flags_raised(eve) == raised
+  })
+}
+
+test "a provisional replacement is flagged once its order passes its deadline, in one step or two" {
+  slips_twice = each(false, true)
+  with_provisional_e(eve => {
+    if slips_twice {
+      expect put_order(eve, order_json("2034-03-01")).json_at("is_flagged") == "false"
+    }
+
+    _ = put_order(eve, order_json("2034-03-02"))
+    expect flags_raised(eve) == ["order y2033 2033-03-01 null"]
+  })
+}
+
+test "an order that's used up flags nothing, even if the old bundle is put back" {
+  with_worn_e(eve => {
+    shut_down_now(eve)
+    _ = put_order(eve, received_json("2027-01-06"))
+    for date in ["2016-03-02", "2027-01-08", "2016-03-01"] {
+      expect install_on(eve, date).json_at("is_flagged") == "false"
+    }
+
+    expect plan_for_e(eve).contains("replace late y2030")
+  })
+}
+
+test "neither an earlier shutdown nor a passing day flags the replacement that it makes late" {
+  moves_shutdown = each(true, false)
+  with_worn_e(eve => {
+    _ = put_order(eve, order_json("2027-03-01"))
+    if moves_shutdown {
+      expect reschedule(eve, "y2027", "2027-02-28", "2027-03-20").status() == 200
+    } else {
+      move_clock(52 * day)
+    }
+
+    ada = log_in("ada")
+    expect plan_for_e(ada).starts_with("plug [1] on_time y2027, replace late y2030")
+    expect flags_raised(ada).is_empty()
+  })
+}
+
+test "whatever fails, orders that are changed at once are saved with just one flag" {
+  set_time_limit(5m)
+  with_worn_e(eve => {
+    _ = put_order(eve, order_json("2027-03-01"))
+    path = "/exchangers/E/order"
+    replies = simulate(() => tasks.map_index(2, i => {
+      if i == 0 { eve.put(path, order_json("2027-03-02")) } else { eve.delete(path) }
+    }))
+
+    has_changed = eve.get("/exchangers/E").text_at("bundle_ready_on") != "2027-03-01"
+    if replies.any(reply => reply.end is :status(200)) { expect has_changed }
+    expect flags_raised(eve) == if has_changed { [lost_y2027] } else { [] }
+  })
+}
+
 // ## A plain model
 // The deadlines and jobs are proved, but not that a route passes on the right ones. So this keeps
 // the refinery in plain lists, and works everything out afresh after each step.

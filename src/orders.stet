@@ -1,7 +1,8 @@
 // An order for an exchanger's next bundle, and the day that the bundle can be there.
 import json { Json }
 import ./bundles { Bundle, LeadTime }
-import ./days { Day, RecordedDay }
+import ./calendar { Shutdown, Slot }
+import ./days { Day, RecordedDay, is_sooner }
 
 pub type Reference = Text where not it.is_blank() and it.size <= 100, "must have 1 to 100 bytes"
 
@@ -30,4 +31,14 @@ pub fn ready_on(order: Order?, lead_time: LeadTime, today: Day) -> Day {
 // ordered.
 pub fn Order.is_used_up(self, was: Bundle, now: Bundle) -> Bool {
   now.installed_on > was.installed_on and now.installed_on >= @ordered_on
+}
+
+// The shutdown to flag as lost, when a change to an order moves its replacement from `was` to
+// `now`.
+pub fn lost_shutdown(was: Slot, now: Slot) -> Shutdown? {
+  if now.timing != :late { return none }
+
+  // A provisional one may already have missed its shutdown, which did no harm until now.
+  if was.timing != :late { return was.shutdown else was.missed }
+  if is_sooner(was.shutdown?.starts_on, now.shutdown?.starts_on) { was.shutdown } else { none }
 }

@@ -5,7 +5,7 @@ import server/saved_state { Tx }
 import server/store
 import ./bundles { Bundle, Limits }
 import ./calendar { Calendar, Period, Shutdown }
-import ./days { Day, is_sooner }
+import ./days { Day, day_of, is_sooner }
 import ./inspections { Inspection }
 import ./jobs { Job, jobs_for }
 import ./names { Name }
@@ -38,7 +38,17 @@ pub ReportIndexes is store.Indexes<(Name, Text), Report> {
   }
 }
 
-pub data Flag { shutdown: Name, postponed_from: Day, postponed_to: Day?, passed: List<Passed> }
+// What changed. For an order, a flag's `shutdown` is the one that the replacement lost.
+pub type Cause = shutdown | order
+pub Cause is Json
+
+pub data Flag {
+  shutdown: Name,
+  postponed_from: Day,
+  postponed_to: Day?,
+  passed: List<Passed>,
+  cause: Cause = :shutdown,
+}
 
 pub type State {
   pub shutdowns: store.Table<Name, Period> = store.Table(),
@@ -230,9 +240,45 @@ pub fn State.raise_flags(edit self, move: Postponement, id: Str) -> List<Flagged
 }
 
 spec fn Flag.records(self, move: Postponement) -> Bool {
-  @shutdown == move.shutdown.name
+  @cause == :shutdown
+    and @shutdown == move.shutdown.name
     and @postponed_from == move.shutdown.starts_on
     and @postponed_to == move.to
+}
+
+// Records or cancels an order, and saves a flag with this id if that puts the replacement off.
+// Fails with 404 if there's no such exchanger.
+pub fn State.set_order(edit self, tag: Name, order: Order?, today: Day, id: Str) {
+  before = @exchanger(tag)
+  after = Exchanger { ..before, order }
+  @exchangers.put(tag, after)
+  @refresh_outlook(tag)
+
+  due_by = @outlook(tag).replace_by else return
+  calendar = @calendar(today)
+  was = calendar.slot_for_bundle(due_by, before.bundle_ready_on(today))
+  now = calendar.slot_for_bundle(due_by, after.bundle_ready_on(today))
+  lost = orders.lost_shutdown(was, now) else return
+  @flags.insert((tag, id), Flag {
+    shutdown: lost.name,
+    postponed_from: lost.starts_on,
+    postponed_to: now.shutdown?.starts_on,
+    passed: [Passed { work: :replace, due_by }],
+    cause: :order,
+  })
+}
+
+// Whether the replacement is no worse off than it was with `old_order`, or has a flag that says so.
+fn State.has_flagged_order(self, tag: Name, old_order: Order?, today: Day) -> Bool {
+  exchanger = @exchangers.get(tag) else return true
+  due_by = @outlooks.get(tag)?.replace_by else return true
+  calendar = @calendar(today)
+  earlier = Exchanger { ..exchanger, order: old_order }
+  was = calendar.slot_for_bundle(due_by, earlier.bundle_ready_on(today))
+  now = calendar.slot_for_bundle(due_by, exchanger.bundle_ready_on(today))
+  now.is_no_worse_than(was)
+    or (was.shutdown else was.missed) is some(lost)
+      and @has_flag(tag, :order, lost.name, lost.starts_on, now.shutdown?.starts_on)
 }
 
 // Whether each exchanger with a deadline from `from` to the day before `to` has a flag that says
@@ -240,12 +286,15 @@ spec fn Flag.records(self, move: Postponement) -> Bool {
 fn State.has_flagged_all(self, shutdown: Name, from: Day, to: Day?) -> Bool {
   claim result == every (tag, outlook) in @outlooks.entries() {
     if has_deadline_in(outlook, from, to) {
-      any (key, flag) in @flags.entries() { key.0 == tag and flag.warns_of(shutdown, from, to) }
+      any (key, flag) in @flags.entries() {
+        key.0 == tag and flag.warns_of(:shutdown, shutdown, from, to)
+      }
     }
   }
 
   for row in @outlooks.all() {
-    if is_due_in(row.value(), from, to) and not @has_flag(row.key(), shutdown, from, to) {
+    if is_due_in(row.value(), from, to)
+        and not @has_flag(row.key(), :shutdown, shutdown, from, to) {
       return false
     }
   }
@@ -254,19 +303,21 @@ fn State.has_flagged_all(self, shutdown: Name, from: Day, to: Day?) -> Bool {
 }
 
 // The newest come first, so this seldom looks at more than one.
-fn State.has_flag(self, tag: Name, shutdown: Name, from: Day, to: Day?) -> Bool {
-  claim result
-    == any (key, flag) in @flags.entries() { key.0 == tag and flag.warns_of(shutdown, from, to) }
+fn State.has_flag(self, tag: Name, cause: Cause, shutdown: Name, from: Day, to: Day?) -> Bool {
+  claim result == any (key, flag) in @flags.entries() {
+    key.0 == tag and flag.warns_of(cause, shutdown, from, to)
+  }
 
   for row in @flags.all().under(tag).reversed() {
-    if row.value().warns_of(shutdown, from, to) { return true }
+    if row.value().warns_of(cause, shutdown, from, to) { return true }
   }
 
   false
 }
 
-fn Flag.warns_of(self, shutdown: Name, from: Day, to: Day?) -> Bool {
-  @shutdown == shutdown
+fn Flag.warns_of(self, cause: Cause, shutdown: Name, from: Day, to: Day?) -> Bool {
+  @cause == cause
+    and @shutdown == shutdown
     and @postponed_from == from
     and not is_sooner(@postponed_to, to)
     and not @passed.is_empty()
@@ -327,6 +378,18 @@ pub State is saved_state.Stored {
     kept_flagged =
       tx.keeps_rule("a postponement flags every exchanger whose deadline it passes", are_flagged)
     proved require kept_flagged
+
+    // An order that a new bundle uses up has done its job.
+    orders_are_flagged = exchangers.all_changes(before.exchangers, (tag, old_row, new_row) => {
+      was = old_row else return true
+      now = new_row else return true
+      now.order == was.order
+        or now.order is none and now.bundle.installed_on > was.bundle.installed_on
+        or after.has_flagged_order(tag, was.order, day_of(tx.now))
+    })
+
+    kept_orders = tx.keeps_rule("an order that puts a replacement off flags it", orders_are_flagged)
+    proved require kept_orders
 
     only_withdrawn = reports.all_changes(before.reports, (_, old_report, new_report) => {
       was = old_report else return true

@@ -225,6 +225,7 @@ test "a flag that's about something else doesn't let a shutdown move" {
     Flag { ..flag, postponed_from: Day(99) },
     Flag { ..flag, postponed_to: Day(3_999) },
     Flag { ..flag, passed: [] },
+    Flag { ..flag, cause: :order },
   ]
 
   for other in others {
@@ -250,4 +251,37 @@ test "a shutdown is only canceled without flags if the next one is in time" {
     state.shutdowns.remove("s100")
     for tag in ["E-1", "E-2"] { state.flags.put((tag, "0"), flag) }
   })
+}
+
+fn arriving(day: Int) -> Order {
+  Order { reference: "PO-1", ordered_on: Day(0), arrives_on: Day(day) }
+}
+
+test "an order only puts a replacement off with a flag that says so" {
+  // The bundle is due on day 20, and the new one is there for s15.
+  var before = with_reports(0)
+  for day in [15, 200] { add_shutdown(edit before, day) }
+  put_report(edit before, "0", reading(1.5))
+  before.set_order("E-1", arriving(14), Day(0), "0")
+  in_time = Exchanger { ..exchanger, order: arriving(15) }
+  expect is_allowed(:engineer, before, state => state.exchangers.put("E-1", in_time))
+  expect not is_allowed(:inspector, before, state => state.exchangers.put("E-1", in_time))
+
+  lost = Flag {
+    shutdown: "s15",
+    postponed_from: Day(15),
+    postponed_to: Day(200),
+    passed: [Passed { work: :replace, due_by: Day(20) }],
+    cause: :order,
+  }
+
+  for late in [exchanger, Exchanger { ..exchanger, order: arriving(16) }] {
+    expect not is_allowed(:engineer, before, state => state.exchangers.put("E-1", late))
+    for raised in [lost, Flag { ..lost, cause: :shutdown }, Flag { ..lost, shutdown: "s10" }] {
+      expect (raised == lost) == is_allowed(:engineer, before, state => {
+        state.exchangers.put("E-1", late)
+        state.flags.put(("E-1", "1"), raised)
+      })
+    }
+  }
 }

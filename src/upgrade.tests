@@ -1,7 +1,7 @@
 // These tests start the real server on data that an earlier release saved.
 import server/rules
 import server/saved_state { Tx }
-import server/scenarios { anonymous, as_user, run_command, start }
+import server/scenarios { TestClient, anonymous, as_user, kill, run_command, start }
 import server/store
 import ./bundles { Bundle, Limits }
 import ./calendar { Period }
@@ -10,14 +10,16 @@ import ./inspections { Inspection, Reading }
 import ./main
 import ./names { Name }
 import ./outlook { Wear }
-import ./state { Exchanger, Report }
+import ./postponement { Passed }
+import ./state { Report }
 import ./thinning { Wall }
 
 // Today's rules refuse to save a wrong deadline, so this stands in for that release's State.
 data EarlierState {
   shutdowns: store.Table<Name, Period> = store.Table(),
-  exchangers: store.Table<Name, Exchanger> = store.Table(),
+  exchangers: store.Table<Name, EarlierExchanger> = store.Table(),
   reports: store.Table<(Name, Text), Report> = store.Table(),
+  flags: store.Table<(Name, Text), EarlierFlag> = store.Table(),
   outlooks: store.Table<Name, EarlierOutlook> = store.Table(),
 }
 
@@ -26,6 +28,9 @@ EarlierState is store.Tables
 EarlierState is saved_state.Stored {
   fn rules(_before: EarlierState, _after: EarlierState, edit _tx: Tx) {}
 }
+
+data EarlierExchanger { bundle: Bundle, limits: Limits }
+data EarlierFlag { shutdown: Name, postponed_from: Day, postponed_to: Day?, passed: List<Passed> }
 
 data EarlierOutlook {
   known_as_of: Day,
@@ -40,7 +45,7 @@ fn date(text: Str) -> Day { Day.read(text) else panic("that isn't a date") }
 
 // The tube reads 1.95, 1.6 and then 1.95 mm, and that release took the last reading at its word.
 fn EarlierState.add_exchanger(edit self, tag: Name) {
-  @exchangers.put(tag, Exchanger {
+  @exchangers.put(tag, EarlierExchanger {
     bundle: Bundle { installed_on: date("2016-03-01"), nominal_wall_mm: 2, rows: [1] },
     limits: Limits {
       minimum_wall_mm: 1,
@@ -78,6 +83,12 @@ fn earlier_release() {
       }
 
       for tag in ["E-1", "E-2"] { saved.add_exchanger(tag) }
+      saved.flags.put(("E-1", "0"), EarlierFlag {
+        shutdown: "y2028",
+        postponed_from: date("2027-04-01"),
+        postponed_to: date("2028-03-01"),
+        passed: [Passed { work: :replace, due_by: date("2027-04-22") }],
+      })
     })
   }
 }
@@ -88,13 +99,21 @@ fn either_release() -> u8 {
   0
 }
 
-test "a start corrects the deadlines that an earlier release saved" with scenarios {
+with scenarios
+
+// Gives the scene an admin.
+fn after_upgrade(scene: fn(TestClient)) {
   settings = ["ADMIN_NAME=ada", "ADMIN_PASSWORD=ada password"]
   scenarios.run(either_release, autostart: false, settings, () => {
     expect run_command("earlier").exit_code == 0
     start([])
     login = anonymous().post("/login", `{"name":"ada","password":"ada password"}`)
-    ada = as_user("ada").with_login(login)
+    scene(as_user("ada").with_login(login))
+  })
+}
+
+test "a start corrects the deadlines that an earlier release saved" {
+  after_upgrade(ada => {
     (orders, work) = (ada.get("/orders"), ada.get("/shutdowns/y2028/work"))
     for at, tag in ["E-1", "E-2"] {
       shown = ada.get("/exchangers/{tag}")
@@ -106,5 +125,19 @@ test "a start corrects the deadlines that an earlier release saved" with scenari
         == `{"work":"replace","due_by":"2027-04-22","timing":"late","shutdown":"y2028",`
           + `"order_by":"2026-10-04"}`
     }
+  })
+}
+
+test "an earlier release's flags are from shutdowns, and its exchangers take orders" {
+  after_upgrade(ada => {
+    expect ada.get("/flags").text_at("items.0.cause") == "shutdown"
+    expect ada.get("/exchangers/E-1").json_at("order") == "null"
+
+    order =
+      `{"reference":"PO-1","ordered_on":"2026-08-01","arrives_on":"2027-03-01","received":true}`
+    expect ada.put("/exchangers/E-1/order", order).status() == 200
+    kill()
+    start([])
+    expect ada.get("/exchangers/E-1").json_at("order") == order
   })
 }
