@@ -863,6 +863,7 @@ test "a bundle uses an order up for good, if it goes in later and not before it 
     expect eve.get("/exchangers/E").json_at("order") == order
     expect install_on(eve, installed_on).json_at("order") == "null"
     expect install_on(eve, "2016-03-01").json_at("order") == "null"
+    expect eve.get("/deliveries").json_at("deliveries") == "[]"
   })
 }
 
@@ -882,6 +883,7 @@ test "a removed exchanger's order goes with it" {
     _ = put_order(eve, order_json("2027-03-01"), "F")
     expect eve.delete("/exchangers/F").status() == 204
     expect eve.post("/exchangers", exchanger_json("F")).json_at("order") == "null"
+    expect eve.get("/deliveries").json_at("deliveries") == "[]"
   })
 }
 
@@ -1094,6 +1096,49 @@ test "whatever fails, orders that are changed at once are saved with just one fl
     has_changed = eve.get("/exchangers/E").text_at("bundle_ready_on") != "2027-03-01"
     if replies.any(reply => reply.end is :status(200)) { expect has_changed }
     expect flags_raised(eve) == if has_changed { [lost_y2027] } else { [] }
+  })
+}
+
+// ## Deliveries
+
+test "every order is a delivery, by its arrival and then its tag" {
+  with_worn_e(eve => {
+    for (tag, arrives_on) in [("G", "2027-03-01"), ("F", "2027-03-01"), ("D", "2027-03-03")] {
+      add_exchanger(eve, tag)
+      _ = put_order(eve, order_json(arrives_on), tag)
+    }
+
+    _ = put_order(eve, order_json("2027-03-02"))
+    listed = hire("ian", "inspector").get("/deliveries")
+    tags = List.filled_by(
+      listed.int_at("deliveries.size"),
+      i => listed.text_at("deliveries.{i}.exchanger"),
+    )
+    expect tags == ["F", "G", "E", "D"]
+    expect listed.json_at("deliveries.0")
+      == `{"exchanger":"F","reference":"PO-1","ordered_on":"2026-08-01","arrives_on":"2027-03-01",`
+        + `"received":false,"is_overdue":false,"replace_by":null,"shutdown":null,"timing":null,`
+        + `"missed_shutdown":null}`
+    expect listed.json_at("deliveries.2").ends_with(
+      `"replace_by":"2029-01-07","shutdown":"y2030","timing":"late","missed_shutdown":"y2027"}`
+    )
+  })
+}
+
+test "a delivery is overdue from the day after it's due, until it's received" {
+  with_worn_e(eve => {
+    shut_down_now(eve)
+    for (order, is_overdue, shutdown) in [
+      (order_json("2027-01-08"), "false", "y2030"),
+      (order_json("2027-01-07"), "true", "y2030"),
+      (order_json("2027-01-06"), "true", "y2030"),
+      (received_json("2027-01-06"), "false", "now"),
+    ] {
+      _ = put_order(eve, order)
+      listed = eve.get("/deliveries")
+      expect listed.json_at("deliveries.0.is_overdue") == is_overdue
+      expect listed.text_at("deliveries.0.shutdown") == shutdown
+    }
   })
 }
 

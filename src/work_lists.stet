@@ -1,4 +1,5 @@
-// The routes that planners work from: what to do in a shutdown, and which bundles to order.
+// The routes that planners work from: what to do in a shutdown, which bundles to order, and which
+// are on their way.
 import error
 import json { Json }
 import server/http { Request }
@@ -7,6 +8,7 @@ import ./calendar { Timing }
 import ./days { Day, day_of }
 import ./jobs { Job, replacement }
 import ./names { Name }
+import ./orders { Reference }
 import ./paging { Page, Wanted }
 import ./roles { Inspector }
 import ./state { database }
@@ -14,6 +16,7 @@ import ./state { database }
 pub fn add_routes(edit router: http.Router<Text>) {
   router.read("GET /shutdowns/:name/work", list_work)
   router.read("GET /orders", list_orders)
+  router.read("GET /deliveries", list_deliveries)
 }
 
 data ExchangerWork is Json { exchanger: Name, jobs: List<Job> }
@@ -73,5 +76,51 @@ fn list_orders(_: Inspector, request: Request) -> Orders {
     })
 
     Orders { orders: orders.sorted_by(order => order.order_by) }
+  })
+}
+
+// The last four are the replacement's, and are none if none is due.
+data Delivery {
+  exchanger: Name,
+  reference: Reference,
+  ordered_on: Day,
+  arrives_on: Day,
+  received: Bool,
+  is_overdue: Bool,
+  replace_by: Day?,
+  shutdown: Name?,
+  timing: Timing?,
+  missed_shutdown: Name?,
+}
+
+Delivery is Json { writes_null = true }
+
+data Deliveries is Json { deliveries: List<Delivery> }
+
+// The soonest come first, and those on one day stay in the order of their tags.
+fn list_deliveries(_: Inspector, request: Request) -> Deliveries {
+  today = day_of(Clock.now())
+  database.read(request, state => {
+    calendar = state.calendar(today)
+    deliveries = state.exchangers.all().keys().filter_map(tag => {
+      exchanger = state.exchanger(tag)
+      order = try exchanger.order
+      replace_by = state.outlook(tag).replace_by
+      slot = replace_by.map(day => calendar.slot_for_bundle(day, exchanger.bundle_ready_on(today)))
+      Delivery {
+        exchanger: tag,
+        reference: order.reference,
+        ordered_on: order.ordered_on,
+        arrives_on: order.arrives_on,
+        received: order.received,
+        is_overdue: not order.received and order.arrives_on < today,
+        replace_by,
+        shutdown: slot?.shutdown?.name,
+        timing: slot?.timing,
+        missed_shutdown: slot?.missed?.name,
+      }
+    })
+
+    Deliveries { deliveries: deliveries.sorted_by(delivery => delivery.arrives_on) }
   })
 }
