@@ -51,7 +51,7 @@ fn main() {
   http_config = http.Config {
     max_body: 65_536,
     staff_role: roles.admin_rank,
-    logged_params: ["name", "tag", "id"],
+    logged_params: ["name", "tag", "id", "shutdown"],
   }
 
   // Check the settings first, since opening the data may upgrade it, and that can't be undone.

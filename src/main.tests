@@ -1142,6 +1142,45 @@ test "a delivery is overdue from the day after it's due, until it's received" {
   })
 }
 
+// ## Getting by
+
+fn run_e_to(client: TestClient, shutdown: Str) -> Text {
+  reply = client.get("/exchangers/E/run-to/{shutdown}")
+  "{columns_in(reply, "tubes")}, {reply.int_at("plugs_needed")} needed, {reply.int_at("over_limit_by")} over"
+}
+
+test "running to a shutdown takes a plug for each tube that wouldn't last, whatever the limit" {
+  with_worn_e(_ => {
+    ian = hire("ian", "inspector")
+    expect run_e_to(ian, "y2030") == "[1, 2, 3], 3 needed, 2 over"
+    expect run_e_to(ian, "y2027") == "[], 0 needed, 0 over"
+    expect ian.get("/exchangers/E/run-to/y2030").json_at("tubes.0")
+      == ian.get("/exchangers/E").json_at("jobs.1.tubes.0")
+
+    for _ in 0..2 { expect report(ian, "E", "y2025", [], [1, 4]).status() == 201 }
+    expect run_e_to(ian, "y2030") == "[2, 3], 4 needed, 3 over"
+  })
+}
+
+test "the worst tubes come first, estimates count, and one that lasts to the first day doesn't" {
+  with_e_reading(["1.34", "1.3", "1.25"], eve => {
+    expect add_shutdown(eve, "y2029", "2029-10-19", "2029-10-30").status() == 201
+    expect run_e_to(eve, "y2029") == "[3, 4, 2], 3 needed, 2 over"
+    expect run_e_to(eve, "y2030") == "[3, 4, 2, 1], 4 needed, 3 over"
+  })
+}
+
+test "a bundle can only be run to a known shutdown that isn't over" {
+  with_worn_e(eve => {
+    expect add_shutdown(eve, "ending", "2027-01-04", "2027-01-08").status() == 201
+    expect eve.get("/exchangers/E/run-to/ending").status() == 200
+    expect eve.get("/exchangers/E/run-to/y2025").status() == 409
+    for path in ["E/run-to/y2099", "F/run-to/y2030", "F/run-to/y2025"] {
+      expect eve.get("/exchangers/{path}").status() == 404
+    }
+  })
+}
+
 // ## A plain model
 // The deadlines and jobs are proved, but not that a route passes on the right ones. So this keeps
 // the refinery in plain lists, and works everything out afresh after each step.

@@ -225,6 +225,24 @@ pub fn outlook_for(bundle: Bundle, limits: Limits, history: [Inspection]) -> Out
   }
 }
 
+// What it takes to keep a bundle in service.
+pub data RunTo is Json { tubes: List<Wear>, plugs_needed: Int, over_limit_by: Int }
+
+pub fn Survey.run_to(self, day: Day, limit: PlugLimit) -> RunTo {
+  // It lists each open tube that wouldn't last, whatever the limit, and counts no tube twice.
+  claim every wear: Wear {
+    result.tubes.has(wear) == (@has_wear(wear) and wear.worn_out_on < day)
+  }
+
+  claim is_soonest_first(result.tubes) and has_no_tube_twice(result.tubes)
+  claim result.plugs_needed == @plugged.size + result.tubes.size
+  claim result.over_limit_by == max(result.plugs_needed - limit, 0)
+
+  tubes = @open_tubes_by_wear().filter(wear => wear.worn_out_on < day)
+  plugs_needed = @plugged.size + tubes.size
+  RunTo { tubes, plugs_needed, over_limit_by: max(plugs_needed - limit, 0) }
+}
+
 // The day that an open tube wears out. It's none for a plugged one.
 spec fn Survey.end_of(self, tube: Tube) -> Day? {
   if @plugged.has(tube) { none } else { @judged.get(tube)?.worn_out_on }

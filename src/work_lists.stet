@@ -1,22 +1,31 @@
-// The routes that planners work from: what to do in a shutdown, which bundles to order, and which
-// are on their way.
+// The routes that planners work from: what to do in a shutdown, which bundles to order, which
+// are on their way, and how to get by until they come.
 import error
 import json { Json }
 import server/http { Request }
 import server/verbs { Verbs }
-import ./calendar { Timing }
+import ./calendar { Shutdown, Timing }
 import ./days { Day, day_of }
 import ./jobs { Job, replacement }
 import ./names { Name }
 import ./orders { Reference }
+import ./outlook { RunTo, survey }
 import ./paging { Page, Wanted }
 import ./roles { Inspector }
-import ./state { database }
+import ./state { database, Exchanger, State }
 
 pub fn add_routes(edit router: http.Router<Text>) {
   router.read("GET /shutdowns/:name/work", list_work)
   router.read("GET /orders", list_orders)
   router.read("GET /deliveries", list_deliveries)
+  router.read("GET /exchangers/:tag/run-to/:shutdown", show_run_to)
+}
+
+// Fails with 404 if there's no such shutdown, and with 409 if it's over.
+fn open_shutdown(state: State, name: Name, today: Day) -> Shutdown {
+  shutdown = state.shutdown(name)
+  if shutdown.ends_on < today { fail error.conflict("that shutdown is over", code: "over") }
+  shutdown
 }
 
 data ExchangerWork is Json { exchanger: Name, jobs: List<Job> }
@@ -24,10 +33,7 @@ data ExchangerWork is Json { exchanger: Name, jobs: List<Job> }
 fn list_work(_: Inspector, request: Request, name: Name, wanted: Wanted) -> Page<ExchangerWork> {
   today = day_of(Clock.now())
   database.read(request, state => {
-    if state.shutdown(name).ends_on < today {
-      fail error.conflict("that shutdown is over", code: "over")
-    }
-
+    _ = open_shutdown(state, name, today)
     calendar = state.calendar(today)
     page = state.exchangers.all().page(wanted.from, wanted.limit, (tag, _) => {
       due = state.jobs(tag, calendar).filter(job => job.shutdown == name)
@@ -122,5 +128,15 @@ fn list_deliveries(_: Inspector, request: Request) -> Deliveries {
     })
 
     Deliveries { deliveries: deliveries.sorted_by(delivery => delivery.arrives_on) }
+  })
+}
+
+// The saved deadlines stop at the plug limit, so this goes back to the reports.
+fn show_run_to(_: Inspector, request: Request, tag: Name, shutdown: Name) -> RunTo {
+  today = day_of(Clock.now())
+  database.read(request, state => {
+    Exchanger { bundle, limits, .. } = state.exchanger(tag)
+    starts_on = open_shutdown(state, shutdown, today).starts_on
+    survey(bundle, limits, state.history(tag)).run_to(starts_on, limits.max_plugged_tubes)
   })
 }
