@@ -7,11 +7,12 @@ import server/scenarios {
   Reply, TestClient, anonymous, as_user, day, kill, move_clock, power_loss, start, wait,
 }
 import ./bundles { Bundle, Limits }
-import ./calendar { Calendar, Shutdown }
+import ./calendar { Calendar, Shutdown, Slot }
 import ./days { Day }
 import ./inspections { Inspection, Reading }
 import ./jobs { Job, jobs_for }
 import ./layout { Tube }
+import ./orders { Order }
 import ./outlook { Outlook, outlook_for }
 import ./thinning { Millimeters }
 
@@ -1198,15 +1199,19 @@ type Step =
   | install(exchanger: Which, age: Which)
   | move(planned: Which, deadline: u8, nudge: Nudge)
   | cancel(planned: Which)
+  | order(exchanger: Which, arrival: u8, nudge: Nudge, received: Bool)
+  | cancel_order(exchanger: Which)
 
 const today = Day(20_878)
 const past_days = [Day(19_000), Day(19_700), Day(20_400)]
 const install_days = [Day(18_322), Day(18_999), Day(19_000)]
+const order_day = Day(19_000)
 
 data Unit {
   tag: Text,
   bundle: Bundle,
   limits: Limits,
+  order: Order? = none,
   reports: List<(Text, Inspection)> = [],
   flags: List<Text> = [],
 }
@@ -1224,13 +1229,42 @@ fn Unit.deadlines(self) -> List<Day> {
     + [due.inspect_by, due.replace_by].filter_map(date => date)
 }
 
-fn Unit.jobs(self, shutdowns: [Shutdown]) -> List<Job> {
-  jobs_for(
-    @outlook(),
-    @limits,
-    Day(Int(today) + @limits.lead_time_days),
-    Calendar(shutdowns, today),
+fn Unit.ready_on(self) -> Day {
+  order = @order else return Day(Int(today) + @limits.lead_time_days)
+  if order.received { order.arrives_on } else { Day(max(Int(order.arrives_on), Int(today) + 1)) }
+}
+
+fn Unit.replaced_in(self, shutdowns: [Shutdown]) -> Slot? {
+  deadline = try @outlook().replace_by
+  usual = Calendar(shutdowns, today).slot_for(deadline)
+  missed = usual.shutdown else return usual
+  able = shutdowns.filter(
+    each => each.ends_on >= today and (@ready_on() <= each.starts_on or @ready_on() <= today)
   )
+  if able.has(missed) {
+    usual
+  } else if usual.timing == :provisional and @ready_on() <= deadline {
+    Slot { timing: :provisional, shutdown: none, missed }
+  } else {
+    Slot { timing: :late, shutdown: able.min_by(each => each.starts_on), missed }
+  }
+}
+
+fn Unit.set_order(edit self, order: Order?, shutdowns: [Shutdown]) {
+  before = @replaced_in(shutdowns)
+  @order = order
+  was = before else return
+  now = @replaced_in(shutdowns) else panic("an order changes no deadline")
+  (from, to) = (was.shutdown?.starts_on, now.shutdown?.starts_on)
+  moves_later = from is some(start) and (to is none or to is some(new_start) and new_start > start)
+  if now.timing == :late and (moves_later or was.timing == :provisional) {
+    lost = was.shutdown else was.missed else panic("the calendar has a shutdown")
+    @flags.push("{@tag} order {lost.name} {lost.starts_on} {json.encode(to)}")
+  }
+}
+
+fn Unit.jobs(self, shutdowns: [Shutdown]) -> List<Job> {
+  jobs_for(@outlook(), @limits, @ready_on(), Calendar(shutdowns, today))
 }
 
 fn one_day(name: Str, on: Day) -> Shutdown { Shutdown { name, starts_on: on, ends_on: on } }
@@ -1273,7 +1307,7 @@ fn Refinery.put_off(edit self, shutdown: Shutdown, to: Day?) -> List<Text> {
     is_waiting =
       unit.jobs(@shutdowns).any(job => job.timing == :late and job.shutdown == shutdown.name)
     if is_passed or is_waiting {
-      unit.flags.push("{unit.tag} {shutdown.name} {shutdown.starts_on} {json.encode(to)}")
+      unit.flags.push("{unit.tag} shutdown {shutdown.name} {shutdown.starts_on} {json.encode(to)}")
       flagged.push(unit.tag)
     }
   }
@@ -1309,6 +1343,10 @@ fn Refinery.take_step(edit self, eve: TestClient, step: Step) {
       expect eve.put("/exchangers/E-{at}/limits", json.encode(@units[at].limits)).status() == 200
     }
     :install(at, age) => {
+      if install_days[age] == order_day and @units[at].bundle.installed_on < order_day {
+        @units[at].order = none
+      }
+
       @units[at].bundle.installed_on = install_days[age]
       expect eve.put("/exchangers/E-{at}/bundle", json.encode(@units[at].bundle)).status() == 200
     }
@@ -1330,6 +1368,20 @@ fn Refinery.take_step(edit self, eve: TestClient, step: Step) {
       next = starts.filter(date => date > shutdown.starts_on).min()
       expect flagged_in(eve.delete("/shutdowns/{shutdown.name}")) == @put_off(shutdown, next)
       @shutdowns.retain(each => each != shutdown)
+    }
+    :order(at, arrival, nudge, received) => {
+      starts = @shutdowns.map(each => Day(each.starts_on)).filter(date => date >= today)
+      dates = starts + @units[at].deadlines()
+      arrives_on = Day(max(Int(dates[Int(arrival) % dates.size]) + nudge, Int(order_day)))
+      order = Order { reference: "PO-1", ordered_on: order_day, arrives_on, received }
+      status = eve.put("/exchangers/E-{at}/order", json.encode(order)).status()
+      expect status == if received and arrives_on > today { 400 } else { 200 }
+      if status == 200 { @units[at].set_order(order, @shutdowns) }
+    }
+    :cancel_order(at) => {
+      expect eve.delete("/exchangers/E-{at}/order").status()
+        == if @units[at].order is none { 404 } else { 200 }
+      @units[at].set_order(none, @shutdowns)
     }
   }
 }
@@ -1353,6 +1405,8 @@ fn Refinery.expect_exchangers(self, eve: TestClient) {
     expect listed.int_at("items.{at}.plugged_tubes") == due.plugged_tubes
     expect listed.int_at("items.{at}.disputed_tubes") == due.disputed_tubes
     expect listed.json_at("items.{at}.last_inspected_on") == json.encode(due.last_inspected_on)
+    expect listed.json_at("items.{at}.order") == json.encode(unit.order)
+    expect listed.json_at("items.{at}.bundle_ready_on") == json.encode(unit.ready_on())
     expect listed.json_at("items.{at}.jobs") == json.encode(unit.jobs(@shutdowns))
     expect listed.json_at("items.{at}.is_flagged") == json.encode(not unit.flags.is_empty())
   }
@@ -1378,6 +1432,7 @@ fn Refinery.expect_lists(self, eve: TestClient) {
   )
   expect ordered
     == @units
+      .filter(unit => unit.order is none)
       .flat_map(
         unit => unit.jobs(@shutdowns)
           .filter_map(job => job.order_by.map(date => ("{date}", unit.tag)))
@@ -1385,12 +1440,29 @@ fn Refinery.expect_lists(self, eve: TestClient) {
       .sorted()
 
   flags = read_pages(eve, "/flags", page => {
-    about =
-      ["exchanger", "shutdown", "postponed_from"].map(field => page.text_at("items.0.{field}"))
+    about = ["exchanger", "cause", "shutdown", "postponed_from"].map(
+      field => page.text_at("items.0.{field}")
+    )
     "{about.join(" ")} {page.json_at("items.0.postponed_to")}"
   })
 
   expect flags == @units.flat_map(unit => unit.flags)
+}
+
+fn Refinery.expect_deliveries(self, eve: TestClient) {
+  expected = @units.filter_map(unit => {
+    order = try unit.order
+    slot = unit.replaced_in(@shutdowns)
+    json.encode(
+      (order.arrives_on, unit.tag, slot?.timing, slot?.shutdown?.name, slot?.missed?.name)
+    )
+  })
+
+  listed = eve.get("/deliveries")
+  fields = ["arrives_on", "exchanger", "timing", "shutdown", "missed_shutdown"]
+  expect expected.sorted() == List.filled_by(listed.int_at("deliveries.size"), i => {
+    "[{fields.map(field => listed.json_at("deliveries.{i}.{field}")).join(",")}]"
+  })
 }
 
 test "deadlines, work lists, orders and flags agree with a plain model" (steps: [Step; 40]) {
@@ -1402,6 +1474,7 @@ test "deadlines, work lists, orders and flags agree with a plain model" (steps: 
       refinery.take_step(eve, step)
       refinery.expect_exchangers(eve)
       refinery.expect_lists(eve)
+      refinery.expect_deliveries(eve)
     }
   })
 }

@@ -79,6 +79,18 @@ fn report_every_tube(api: web.Client, year: Int) -> u16? {
   post(api, "/exchangers/E-0/reports", json.encode(Report { shutdown: "y{year}", readings }))
 }
 
+// The bundle misses the shutdown of that year.
+fn order_bundle(api: web.Client, tag: Str, year: Int) {
+  body = json.object()
+    .put("reference", "P".repeat(100))
+    .put("ordered_on", "2020-01-01")
+    .put("arrives_on", "{year}-12-01")
+  _ = api.request("/exchangers/{tag}/order", web.Request {
+    method: "PUT",
+    body: :json(body.finish()),
+  })
+}
+
 fn main() {
   url = settings.url("URL") else panic("URL isn't set")
   var api = web.Client { site: web.site(url) }, server = start()
@@ -111,6 +123,17 @@ fn main() {
   later = `{"starts_on":"3000-06-01","ends_on":"3000-06-20"}`
   moved = api.request("/shutdowns/y3000", web.Request { method: "PUT", body: :json(later) }).json()
   check(moved.at("flagged").items().count() == 5_000, "every exchanger is flagged")
+
+  for i in 0..5_000 { order_bundle(api, "E-{i}", 3977 - i % 900) }
+  deliveries = api.get("/deliveries").json()
+  check(deliveries.at("deliveries").items().count() == 5_000, "every order is listed")
+  shown = api.get("/exchangers/E-0").json()
+  check(
+    shown.at("jobs").item(2).at("shutdown").text() == "y3978",
+    "the replacement waits for its bundle",
+  )
+  run_to = api.get("/exchangers/E-0/run-to/y3978").json()
+  check(run_to.at("plugs_needed").int() == 10_000, "no tube lasts until then")
 
   before = api.get("/exchangers/E-0").body
   _ = exec.stop(server, :kill, 0s)
