@@ -1,11 +1,9 @@
 # Notes
 
 ## Open questions
-- Should a replacement be flagged when it turns late without losing a shutdown? A provisional one
-  whose bundle misses the last shutdown has none. It turns late if its order then slips past the
-  deadline, or if a shutdown is postponed to span the deadline and still starts before the bundle is
-  ready. The ticket's list of flags has neither, but rule 13 asks for both, so both are flagged. The
-  order's flag names the shutdown that was missed.
+- Should a reading of a tube that was plugged at installation count as evidence about its neighbors?
+  It does, as any plugged tube's does. But that tube was never in service and may read as new, so the
+  unmeasured tubes that are nearest to it alone would be estimated not to wear.
 
 ## Rules that must always hold
 1. The faster of a tube's recent and lifetime thinning rates governs its life.
@@ -24,6 +22,8 @@
 11. No replacement is planned in a shutdown that can't take its bundle, and none is dropped.
 12. No tube is left off a plug list for a bundle that can't be there.
 13. No postponement or changed order puts a replacement off past its deadline without a flag.
+14. A tube that was plugged at installation is never listed for plugging.
+15. An empty `plugged_at_installation` changes no deadline or job.
 
 ## Other rules
 - A tube that first reads thicker than nominal is given no more wall than nominal, but its losses
@@ -48,8 +48,12 @@
   no more of its tubes are listed for plugging. A plugged tube counts from the day that it wore out,
   if that came first, and an open tube that wore out sooner still makes it due then.
 - A report needs a shutdown that has started, and that started after the bundle was installed. So
-  baseline readings of a new bundle aren't taken, and its nominal wall stands in for them. For now,
-  nor are its plugs from the shutdown that installed it.
+  baseline readings of a new bundle aren't taken, and its nominal wall stands in for them. Its plugs
+  from the shutdown that installed it go in `plugged_at_installation`.
+- A tube that's in `plugged_at_installation` twice is saved once. A report may still plug it, and it
+  stays plugged from `installed_on`.
+- A bundle whose list has a tube outside its rows gets that 400, even if its reports don't fit either.
+- Changing just that list raises no flag and uses up no order, even if it leaves work late.
 - A report that doesn't fit the bundle or its shutdown gets that 409, even if a reading is too thick.
 - "Today" is the date in UTC.
 - A report belongs to the current bundle if its shutdown started after `installed_on`. So enter an
@@ -67,6 +71,10 @@
 - An order's dates, like all that are entered, are in 1900 or later.
 - A postponement also flags work that was already late and was waiting for that shutdown. A
   replacement waits for the one that it's planned in, and other work for the next.
+- A provisional replacement whose bundle misses the last shutdown has none to lose, but is still
+  flagged when it turns late. That's when its order slips past the deadline, and the flag names the
+  shutdown that was missed. It's also when a shutdown is postponed to span the deadline, and still
+  starts before the bundle is ready.
 - New limits, passing days and moving a shutdown earlier flag nothing, even if that leaves work late
   or an order overdue. Nor does adding a shutdown, or changing just its last day.
 - A flag stays until an engineer clears it, even if the shutdown is moved back. There's no limit on
