@@ -4,12 +4,48 @@ import error
 import json { Json }
 import ./days { RecordedDay }
 import ./inspections { Inspection, Reading }
-import ./layout { Layout, Rows }
+import ./layout { Layout, Rows, Tube }
 import ./thinning { Wall }
 
-pub data Bundle is Json { installed_on: RecordedDay, nominal_wall_mm: Wall, rows: Rows }
+pub data Bundle is Json {
+  installed_on: RecordedDay,
+  nominal_wall_mm: Wall,
+  rows: Rows,
+  plugged_at_installation: List<Tube> = [],
+}
 
 pub fn Bundle.layout(self) -> Layout { Layout { rows: @rows } }
+
+// Unlike a Tube, this takes any numbers, so that a refusal can name row 0 or column 101.
+pub data GivenTube is Json { row: Int, column: Int }
+
+// A bundle as a request gives it.
+pub data GivenBundle is Json {
+  installed_on: RecordedDay,
+  nominal_wall_mm: Wall,
+  rows: Rows,
+  plugged_at_installation: List<GivenTube> = [],
+}
+
+// Fails with 400 if it lists a tube that isn't in its rows.
+pub fn Bundle.new(given: GivenBundle) -> Bundle {
+  GivenBundle { installed_on, nominal_wall_mm, rows, plugged_at_installation } = given
+  var plugged = List<Tube>()
+  for tube in plugged_at_installation {
+    GivenTube { row, column } = tube
+    if not (1 <= row <= rows.size and 1 <= column <= rows[row - 1]) {
+      fail error.bad_request(
+        "plugged_at_installation names row {row}, column {column}, which isn't in the bundle"
+      )
+    }
+
+    plugged.push(Tube { row, column })
+  }
+
+  plugged.sort_by(tube => (tube.row, tube.column))
+  plugged.dedup()
+  Bundle { installed_on, nominal_wall_mm, rows, plugged_at_installation: plugged }
+}
 
 // A rate is a loss divided by the days since installation, so there has to be at least one.
 pub spec fn Bundle.predates(self, history: [Inspection]) -> Bool {

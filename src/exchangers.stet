@@ -3,7 +3,7 @@ import error
 import json { Json }
 import server/http { Created, Reply, Request, Response }
 import server/verbs { Verbs }
-import ./bundles { Bundle, Limits }
+import ./bundles { Bundle, GivenBundle, Limits }
 import ./calendar { Calendar }
 import ./days { Day, day_of }
 import ./jobs { Job }
@@ -79,7 +79,7 @@ fn show(_: Inspector, request: Request, tag: Name) -> ExchangerView {
   database.read(request, state => view(state, tag, state.calendar(today)))
 }
 
-data NewExchanger is Json { tag: Name, bundle: Bundle, limits: Limits }
+data NewExchanger is Json { tag: Name, bundle: GivenBundle, limits: Limits }
 
 fn create(engineer: Engineer, request: Request, new: NewExchanger) -> Response {
   database.write(request, engineer.caller, (state, tx) => {
@@ -87,8 +87,9 @@ fn create(engineer: Engineer, request: Request, new: NewExchanger) -> Response {
       fail error.conflict("an exchanger already has that tag", code: "taken")
     }
 
-    check_installed(new.bundle, day_of(tx.now))
-    save(edit state, new.tag, Exchanger { bundle: new.bundle, limits: new.limits })
+    bundle = Bundle(new.bundle)
+    check_installed(bundle, day_of(tx.now))
+    save(edit state, new.tag, Exchanger { bundle, limits: new.limits })
     Created(view(state, new.tag, state.calendar(day_of(tx.now)))).respond()
   })
 }
@@ -102,9 +103,10 @@ fn set_limits(engineer: Engineer, request: Request, tag: Name, limits: Limits) -
 
 // This records a replacement, or corrects a mistake. The date of installation decides which reports
 // are of this bundle, so putting the old one back undoes it, apart from an order that was used up.
-fn set_bundle(engineer: Engineer, request: Request, tag: Name, bundle: Bundle) -> Response {
+fn set_bundle(engineer: Engineer, request: Request, tag: Name, given: GivenBundle) -> Response {
   database.write(request, engineer.caller, (state, tx) => {
     was = state.exchanger(tag)
+    bundle = Bundle(given)
     is_used_up = was.order is some(order) and order.is_used_up(was.bundle, bundle)
     exchanger = Exchanger { ..was, bundle, order: if is_used_up { none } else { was.order } }
     check_installed(bundle, day_of(tx.now))

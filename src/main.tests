@@ -767,8 +767,8 @@ test "a report that races a postponement is flagged just when it's saved first" 
 
 // ## Orders
 
-// Runs a scene on 2027-01-08, and gives it an engineer. E's tubes read `walls` in y2025.
-fn with_e_reading(walls: [Str], scene: fn(TestClient)) {
+// Runs a scene on 2027-01-08, and gives it an engineer.
+fn in_january(scene: fn(TestClient)) {
   with_server(() => {
     move_clock(-52 * day)
     eve = hire("eve", "engineer")
@@ -776,6 +776,13 @@ fn with_e_reading(walls: [Str], scene: fn(TestClient)) {
       expect add_shutdown(eve, "y{year}", "{year}-03-01", "{year}-03-20").status() == 201
     }
 
+    scene(eve)
+  })
+}
+
+// E's tubes read `walls` in y2025.
+fn with_e_reading(walls: [Str], scene: fn(TestClient)) {
+  in_january(eve => {
     add_row_of(eve, "E", 4, max_plugged: 1)
     expect report(eve, "E", "y2025", walls).status() == 201
     scene(eve)
@@ -1179,6 +1186,79 @@ test "a bundle can only be run to a known shutdown that isn't over" {
     for path in ["E/run-to/y2099", "F/run-to/y2030", "F/run-to/y2025"] {
       expect eve.get("/exchangers/{path}").status() == 404
     }
+  })
+}
+
+// ## Tubes plugged at installation
+
+fn tubes_json(tubes: [(Int, Int)]) -> Text {
+  "[{tubes.map(((row, column)) => "\{\"row\":{row},\"column\":{column}}").join(",")}]"
+}
+
+// A bundle from 2016. Each of `plugged` is a row and a column.
+fn bundle_with(plugged: [(Int, Int)], rows: Str = "[5]") -> Text {
+  bundle
+    .replace("2020-03-01", "2016-03-01")
+    .replace("[4]", "{rows},\"plugged_at_installation\":{tubes_json(plugged)}")
+}
+
+const without_list = `{"installed_on":"2016-03-01","nominal_wall_mm":2,"rows":[5]}`
+
+fn add_with_bundle(client: TestClient, tag: Str, body: Str) -> Reply {
+  client.post("/exchangers", exchanger_json(tag).replace(bundle, body))
+}
+
+// As `with_worn_e`, but E has a fifth tube, which was plugged at installation.
+fn with_plugged_e(scene: fn(TestClient)) {
+  in_january(eve => {
+    expect add_with_bundle(eve, "E", bundle_with([(1, 5)])).status() == 201
+    expect report(eve, "E", "y2025", ["1.25", "1.3", "1.34", "1.8"]).status() == 201
+    scene(eve)
+  })
+}
+
+test "a bundle shows the tubes that were plugged at installation once each, by row and then column" {
+  in_january(eve => {
+    added = add_with_bundle(eve, "F", bundle_with([(2, 1), (1, 5), (1, 4), (2, 1)], "[5,2]"))
+    expect added.json_at("bundle.plugged_at_installation") == tubes_json([(1, 4), (1, 5), (2, 1)])
+    expect eve.get("/exchangers/F").body == added.body
+    expect eve.get("/exchangers").json_at("items.0") == added.body
+  })
+}
+
+test "each request gives the whole list, and leaving it out means none" {
+  with_plugged_e(eve => {
+    (path, list) = ("/exchangers/E/bundle", "bundle.plugged_at_installation")
+    expect eve.put("/exchangers/E/limits", limits).json_at(list) == tubes_json([(1, 5)])
+    expect eve.put(path, bundle_with([(1, 2)])).json_at(list) == tubes_json([(1, 2)])
+    expect eve.put(path, without_list).json_at(list) == "[]"
+  })
+}
+
+test "a list is refused if it has a tube outside its request's rows, or isn't an engineer's" {
+  with_plugged_e(eve => {
+    before = eve.get("/exchangers").body
+    mistakes = [
+      ("[5]", 1, 6),
+      ("[4]", 1, 5),
+      ("[3]", 1, 5),  // E's report doesn't fit this either.
+      ("[5]", 2, 1),
+      ("[5,2]", 2, 3),
+      ("[5]", 0, 1),
+      ("[5]", 1, -1),
+      ("[100]", 1, 101),
+    ]
+    for (rows, row, column) in mistakes {
+      body = bundle_with([(1, 1), (row, column)], rows)
+      for refused in [eve.put("/exchangers/E/bundle", body), add_with_bundle(eve, "F", body)] {
+        expect refused.status() == 400
+        expect refused.text_at("message").contains("row {row}, column {column},")
+      }
+    }
+
+    ian = hire("ian", "inspector")
+    expect ian.put("/exchangers/E/bundle", bundle_with([(1, 4)])).status() == 403
+    expect eve.get("/exchangers").body == before
   })
 }
 

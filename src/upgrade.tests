@@ -3,10 +3,11 @@ import server/rules
 import server/saved_state { Tx }
 import server/scenarios { TestClient, anonymous, as_user, kill, run_command, start }
 import server/store
-import ./bundles { Bundle, Limits }
+import ./bundles { Limits }
 import ./calendar { Period }
-import ./days { Day }
+import ./days { Day, RecordedDay }
 import ./inspections { Inspection, Reading }
+import ./layout { Rows }
 import ./main
 import ./names { Name }
 import ./outlook { Wear }
@@ -29,7 +30,8 @@ EarlierState is saved_state.Stored {
   fn rules(_before: EarlierState, _after: EarlierState, edit _tx: Tx) {}
 }
 
-data EarlierExchanger { bundle: Bundle, limits: Limits }
+data EarlierBundle { installed_on: RecordedDay, nominal_wall_mm: Wall, rows: Rows }
+data EarlierExchanger { bundle: EarlierBundle, limits: Limits }
 data EarlierFlag { shutdown: Name, postponed_from: Day, postponed_to: Day?, passed: List<Passed> }
 
 data EarlierOutlook {
@@ -46,7 +48,7 @@ fn date(text: Str) -> Day { Day.read(text) else panic("that isn't a date") }
 // The tube reads 1.95, 1.6 and then 1.95 mm, and that release took the last reading at its word.
 fn EarlierState.add_exchanger(edit self, tag: Name) {
   @exchangers.put(tag, EarlierExchanger {
-    bundle: Bundle { installed_on: date("2016-03-01"), nominal_wall_mm: 2, rows: [1] },
+    bundle: EarlierBundle { installed_on: date("2016-03-01"), nominal_wall_mm: 2, rows: [1] },
     limits: Limits {
       minimum_wall_mm: 1,
       max_plugged_tubes: 0,
