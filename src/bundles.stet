@@ -2,7 +2,7 @@
 // to.
 import error
 import json { Json }
-import ./days { RecordedDay }
+import ./days { Day, RecordedDay }
 import ./inspections { Inspection, Reading }
 import ./layout { Layout, Rows, Tube }
 import ./thinning { Wall }
@@ -50,6 +50,26 @@ pub fn Bundle.new(given: GivenBundle) -> Bundle {
 // A rate is a loss divided by the days since installation, so there has to be at least one.
 pub spec fn Bundle.predates(self, history: [Inspection]) -> Bool {
   every inspection in history { @installed_on < inspection.on }
+}
+
+// Returns the day that each plugged tube counts from.
+pub fn Bundle.plugged_tubes(self, history: [Inspection]) -> Map<Tube, Day> {
+  // A tube that was plugged at installation counts once and from then, whatever the reports say.
+  claim every tube: Tube {
+    if @plugged_at_installation.has(tube) {
+      result.get(tube) == @installed_on
+    } else {
+      result.get(tube) == inspections.plugged_tubes(history).get(tube)
+    }
+  }
+
+  claim if @plugged_at_installation.is_empty() {
+    identical(result, inspections.plugged_tubes(history))
+  }
+
+  var plugged = inspections.plugged_tubes(history)
+  for tube in @plugged_at_installation { plugged[tube] = @installed_on }
+  plugged
 }
 
 // So that working out one exchanger's deadlines never holds up other writers for long. Withdrawn

@@ -1,18 +1,22 @@
 // Which shutdowns read enough of a bundle to count as its inspection.
+import ./bundles { Bundle }
 import ./days { Day, is_sooner }
-import ./inspections { Inspection, is_evidence, plugged_tubes, sift }
+import ./inspections { Inspection, is_evidence, sift }
 import ./layout { Tube }
 import ./thinning { Sample, is_oldest_first }
 
 // The reports of that day read at least one in twenty of the tubes that were open until then.
-pub spec fn is_inspected_on(tubes: [Tube], history: [Inspection], day: Day) -> Bool {
-  open = tubes.count(tube => was_open(history, tube, day))
-  read = tubes.count(tube => was_open(history, tube, day) and was_measured(history, tube, day))
+pub spec fn is_inspected_on(bundle: Bundle, history: [Inspection], day: Day) -> Bool {
+  tubes = bundle.layout().tubes()
+  open = tubes.count(tube => was_open(bundle, history, tube, day))
+  read =
+    tubes.count(tube => was_open(bundle, history, tube, day) and was_measured(history, tube, day))
   read >= 1 and 20 * read >= open
 }
 
-spec fn was_open(history: [Inspection], tube: Tube, day: Day) -> Bool {
-  every inspection in history { inspection.on >= day or not inspection.plugged.has(tube) }
+spec fn was_open(bundle: Bundle, history: [Inspection], tube: Tube, day: Day) -> Bool {
+  (bundle.installed_on >= day or not bundle.plugged_at_installation.has(tube))
+    and every inspection in history { inspection.on >= day or not inspection.plugged.has(tube) }
 }
 
 spec fn was_measured(history: [Inspection], tube: Tube, day: Day) -> Bool {
@@ -106,16 +110,20 @@ spec fn counts(
 }
 
 // Counting what's been gathered by tube is the same as counting from the reports.
-pub proof fn follows_the_reports(tubes: [Tube], history: [Inspection]) {
+pub proof fn follows_the_reports(bundle: Bundle, history: [Inspection]) {
+  spec tubes = bundle.layout().tubes()
   spec samples = sift(history).samples
-  spec plugged = plugged_tubes(history)
+  spec plugged = bundle.plugged_tubes(history)
   claim every day: Day {
-    is_enough(tubes, samples, plugged, day) == is_inspected_on(tubes, history, day)
+    is_enough(tubes, samples, plugged, day) == is_inspected_on(bundle, history, day)
   } by {
-    prove every tube: Tube { is_open(plugged, tube, day) == was_open(history, tube, day) }
+    prove every tube: Tube {
+      is_open(plugged, tube, day) == was_open(bundle, history, tube, day)
+    }
+
     prove every tube: Tube {
       counts(samples, plugged, tube, day)
-        == (was_open(history, tube, day) and was_measured(history, tube, day))
+        == (was_open(bundle, history, tube, day) and was_measured(history, tube, day))
     }
   }
 }

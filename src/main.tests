@@ -1259,6 +1259,95 @@ test "a list is refused if it has a tube outside its request's rows, or isn't an
     ian = hire("ian", "inspector")
     expect ian.put("/exchangers/E/bundle", bundle_with([(1, 4)])).status() == 403
     expect eve.get("/exchangers").body == before
+    expect_fifth_tube_counts(eve)
+  })
+}
+
+// E has used its one plug, so it's finished when its first tube wears out.
+fn expect_fifth_tube_counts(client: TestClient) {
+  shown = client.get("/exchangers/E")
+  expect shown.int_at("plugged_tubes") == 1 and shown.text_at("replace_by") == "2028-02-29"
+  expect client.get("/exchangers/E/tubes").text_at("tubes.4.plugged_on") == "2016-03-01"
+  expect plan_for_e(client) == "replace late y2030, missed y2027, order by 2026-08-13"
+  expect run_e_to(client, "y2030") == "[1, 2, 3], 4 needed, 3 over"
+}
+
+test "a tube that was plugged at installation counts once and from then, even if it's reported" {
+  with_plugged_e(eve => {
+    expect_fifth_tube_counts(eve)
+    expect report(eve, "E", "y2025", [], [5]).status() == 201
+    expect_fifth_tube_counts(eve)
+  })
+}
+
+test "changing the list updates the plan at once, but flags nothing and keeps the order" {
+  with_plugged_e(eve => {
+    order = put_order(eve, order_json("2027-06-01")).json_at("order")
+    emptied = eve.put("/exchangers/E/bundle", without_list)
+    expect emptied.int_at("plugged_tubes") == 0 and emptied.text_at("replace_by") == "2029-01-07"
+    expect eve.get("/deliveries").text_at("deliveries.0.replace_by") == "2029-01-07"
+    expect plan_for_e(eve) == misses_y2027
+
+    restored = eve.put("/exchangers/E/bundle", bundle_with([(1, 5)]))
+    expect_fifth_tube_counts(eve)
+    expect emptied.json_at("order") == order and restored.json_at("order") == order
+    expect flags_raised(eve).is_empty()
+  })
+}
+
+test "a list that makes a replacement late flags nothing" {
+  with_plugged_e(eve => {
+    _ = put_order(eve, order_json("2027-03-01"))
+    expect plan_for_e(eve) == makes_y2027
+    expect eve.put("/exchangers/E/bundle", bundle_with([(1, 4), (1, 5)])).status() == 200
+    expect plan_for_e(eve) == "replace late y2027, order by 2015-08-14"
+    expect flags_raised(eve).is_empty()
+  })
+}
+
+test "a reported plug adds to those from installation, until it's withdrawn" {
+  with_plugged_e(eve => {
+    id = report(eve, "E", "y2025", [], [1]).text_at("id")
+    shown = eve.get("/exchangers/E")
+    expect shown.int_at("plugged_tubes") == 2 and shown.text_at("replace_by") == "2025-03-01"
+    expect eve.post("/exchangers/E/reports/{id}/withdrawal", `{"reason":"typo"}`).status() == 200
+    expect_fifth_tube_counts(eve)
+  })
+}
+
+test "a new bundle has just its own plugs, and takes no report from the shutdown that installed it" {
+  with_plugged_e(eve => {
+    expect add_shutdown(eve, "now", "2027-01-04", "2027-01-25").status() == 201
+    new_bundle = bundle_with([(1, 2)]).replace("2016-03-01", "2027-01-08")
+    replaced = eve.put("/exchangers/E/bundle", new_bundle)
+    expect replaced.int_at("plugged_tubes") == 1 and replaced.json_at("replace_by") == "null"
+
+    listed = eve.get("/exchangers/E/tubes")
+    expect listed.text_at("tubes.1.plugged_on") == "2027-01-08"
+    expect listed.json_at("tubes.4.plugged_on") == "null"
+    expect report(eve, "E", "now", ["2"]).status() == 409
+  })
+}
+
+test "a list that's over the limit is accepted, and doesn't stop its exchanger being removed" {
+  in_january(eve => {
+    added = add_with_bundle(eve, "F", bundle_with([(1, 5), (1, 4)]))
+    expect added.json_at("bundle.plugged_at_installation") == tubes_json([(1, 4), (1, 5)])
+    expect added.int_at("plugged_tubes") == 2 and added.text_at("replace_by") == "2016-03-01"
+    expect eve.delete("/exchangers/F").status() == 204
+  })
+}
+
+test "a tube that was plugged at installation is no part of a sample, or of how large it has to be" {
+  in_january(eve => {
+    add_row_of(eve, "G", 21, max_plugged: 1)
+    expect report(eve, "G", "y2025", ["1.8"]).status() == 201
+    expect eve.get("/exchangers/G").json_at("last_inspected_on") == "null"
+
+    path = "/exchangers/G/bundle"
+    expect eve.put(path, bundle_with([(1, 21)], "[21]")).text_at("last_inspected_on")
+      == "2025-03-01"
+    expect eve.put(path, bundle_with([(1, 1)], "[21]")).json_at("last_inspected_on") == "null"
   })
 }
 

@@ -23,7 +23,7 @@ pub data Survey {
 pub fn survey(bundle: Bundle, limits: Limits, history: [Inspection]) -> Survey {
   proved require bundle.predates(history)
 
-  claim identical(result.plugged, inspections.plugged_tubes(history))
+  claim identical(result.plugged, bundle.plugged_tubes(history))
   claim identical(
     result.judged,
     estimates.judge_tubes(bundle.layout(), measure(bundle, limits, sift(history).samples)),
@@ -58,10 +58,9 @@ pub fn survey(bundle: Bundle, limits: Limits, history: [Inspection]) -> Survey {
     }
   }
 
-  spec every_tube = bundle.layout().tubes()
-  claim if result.last_inspected_on is some(day) { is_inspected_on(every_tube, history, day) }
+  claim if result.last_inspected_on is some(day) { is_inspected_on(bundle, history, day) }
   claim every day: Day {
-    if is_inspected_on(every_tube, history, day) {
+    if is_inspected_on(bundle, history, day) {
       result.last_inspected_on is some(last) and day <= last
     }
   }
@@ -76,10 +75,10 @@ pub fn survey(bundle: Bundle, limits: Limits, history: [Inspection]) -> Survey {
     }
   }
 
-  plugged = inspections.plugged_tubes(history)
+  plugged = bundle.plugged_tubes(history)
   tubes = bundle.layout().tubes()
   last_inspected_on = coverage.last_inspected_on(tubes, sifted.samples, plugged)
-  proof coverage.follows_the_reports(tubes, history)
+  proof coverage.follows_the_reports(bundle, history)
   Survey {
     plugged,
     judged: estimates.judge_tubes(bundle.layout(), measure(bundle, limits, sifted.samples)),
@@ -145,18 +144,17 @@ pub data Outlook {
 pub fn outlook_for(bundle: Bundle, limits: Limits, history: [Inspection]) -> Outlook {
   proved require bundle.predates(history)
 
-  claim result.plugged_tubes == inspections.plugged_tubes(history).size
+  claim result.plugged_tubes == bundle.plugged_tubes(history).size
 
   // Nobody is told to plug more tubes than the limit allows.
   claim result.to_plug.is_empty()
     or result.plugged_tubes + result.to_plug.size <= limits.max_plugged_tubes
 
   // Only a large enough sample restarts the inspection clock, and the latest one always does.
-  spec every_tube = bundle.layout().tubes()
   claim result.known_as_of == bundle.installed_on
-    or is_inspected_on(every_tube, history, result.known_as_of)
+    or is_inspected_on(bundle, history, result.known_as_of)
   claim every day: Day {
-    if is_inspected_on(every_tube, history, day) { day <= result.known_as_of }
+    if is_inspected_on(bundle, history, day) { day <= result.known_as_of }
   }
 
   spec tubes = survey(bundle, limits, history)

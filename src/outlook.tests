@@ -111,6 +111,22 @@ test "a bundle whose tubes are all plugged can't be inspected" {
   expect outlook.last_inspected_on is none and outlook.inspect_by == Day(3_650)
 }
 
+fn installed_with(plugged: [Int]) -> Bundle {
+  Bundle { ..bundle, plugged_at_installation: plugged.map(column => Tube { row: 1, column }) }
+}
+
+test "a tube that was plugged at installation isn't listed for plugging, however thin it reads" {
+  three_plugs = Limits { ..limits, max_plugged_tubes: 3 }
+  outlook = outlook_for(installed_with([1]), three_plugs, [found(1_000, walls + [(1, 0.9)])])
+  expect outlook.to_plug.map(wear => wear.tube.column) == [2, 3]
+  expect outlook.inspect_by == Day(2_500) and outlook.replace_by == Day(10_000)
+}
+
+test "a bundle that goes in over its limit is due from then, whatever is found later" {
+  outlook = outlook_for(installed_with([3, 4]), limits, [found(1_000, walls, [2, 3])])
+  expect outlook.plugged_tubes == 3 and outlook.replace_by == Day(0) and outlook.to_plug.is_empty()
+}
+
 type Column = Int where 1 <= it <= 4
 type Tenths = Int where 8 <= it <= 22
 type Excess = Int where 101 <= it <= 800  // in microns
@@ -139,7 +155,7 @@ test "a reading that's set aside changes no wall, rate, estimate or date" (
 type Place = Int where 0 <= it < 30  // It counts tubes row by row, and starts again after the last.
 type Visit = Int where 1 <= it <= 4  // Shutdowns are five days apart.
 type Thickness = Int where 15 <= it <= 44
-type Event = measure(Visit, Place, Thickness) | plug(Visit, Place)
+type Event = measure(Visit, Place, Thickness) | plug(Visit, Place) | install_plugged(Place)
 
 // Any tube that's thinning at all wears out before this.
 const far_off = 500
@@ -147,21 +163,28 @@ const far_off = 500
 // `across` is in half pitches from the middle of the tubesheet, and a reading is (day, wall).
 data ModelTube { tube: Tube, across: Int, readings: List<(Int, Int)>, plugged_on: Int? }
 
+fn Event.plugs_on(self) -> Int? {
+  match self {
+    :measure(_, _, _) => none
+    :plug(visit, _) => 5 * visit
+    :install_plugged(_) => 0
+  }
+}
+
 fn model_tubes(rows: [Position], events: [Event]) -> List<ModelTube> {
   var tubes = List<ModelTube>()
   for at, length in rows {
     for column in 1..=length {
       own = events.filter(event => match event {
-        :measure(_, place, _) | :plug(_, place) => place % rows.sum() == tubes.size
+        :measure(_, place, _) | :plug(_, place) | :install_plugged(place) =>
+          place % rows.sum() == tubes.size
       })
 
       tubes.push(ModelTube {
         tube: Tube { row: at + 1, column },
         across: (column - 1) - (length - column),
         readings: model_readings(own),
-        plugged_on: own
-          .filter_map(event => if event is :plug(visit, _) { some(5 * visit) } else { none })
-          .min(),
+        plugged_on: own.filter_map(event => event.plugs_on()).min(),
       })
     }
   }
@@ -242,7 +265,7 @@ fn model_last_inspected(tubes: [ModelTube]) -> Int {
   0
 }
 
-fn as_inspection(tubes: [ModelTube], event: Event) -> Inspection {
+fn as_inspection(tubes: [ModelTube], event: Event) -> Inspection? {
   match event {
     :measure(visit, place, wall) => {
       Tube { row, column } = tubes[place % tubes.size].tube
@@ -254,13 +277,15 @@ fn as_inspection(tubes: [ModelTube], event: Event) -> Inspection {
       readings: [],
       plugged: [tubes[place % tubes.size].tube],
     }
+    :install_plugged(_) => none
   }
 }
 
 fn expect_model_agrees(rows: Rows, events: [Event], limit: PlugLimit, fraction: Fraction) {
   tubes = model_tubes(rows, events)
+  plugged_at_installation = tubes.filter(each => each.plugged_on == 0).map(each => each.tube)
   outlook = outlook_for(
-    Bundle { installed_on: Day(0), nominal_wall_mm: 0.4, rows },
+    Bundle { installed_on: Day(0), nominal_wall_mm: 0.4, rows, plugged_at_installation },
     Limits {
       ..limits,
       minimum_wall_mm: 0.2,
@@ -268,7 +293,7 @@ fn expect_model_agrees(rows: Rows, events: [Event], limit: PlugLimit, fraction: 
       inspection_fraction: fraction,
       max_interval_days: 30,
     },
-    events.map(event => as_inspection(tubes, event)),
+    events.filter_map(event => as_inspection(tubes, event)),
   )
 
   since = model_last_inspected(tubes)

@@ -1,4 +1,5 @@
 // These tests start the real server on data that an earlier release saved.
+import json
 import server/rules
 import server/saved_state { Tx }
 import server/scenarios { TestClient, anonymous, as_user, kill, run_command, start }
@@ -10,7 +11,7 @@ import ./inspections { Inspection, Reading }
 import ./layout { Rows }
 import ./main
 import ./names { Name }
-import ./outlook { Wear }
+import ./outlook { RunTo, Wear }
 import ./postponement { Passed }
 import ./state { Report }
 import ./thinning { Wall }
@@ -45,17 +46,19 @@ data EarlierOutlook {
 
 fn date(text: Str) -> Day { Day.read(text) else panic("that isn't a date") }
 
+const limits = Limits {
+  minimum_wall_mm: 1,
+  max_plugged_tubes: 0,
+  inspection_fraction: 0.5,
+  max_interval_days: 3_650,
+  lead_time_days: 200,
+}
+
 // The tube reads 1.95, 1.6 and then 1.95 mm, and that release took the last reading at its word.
 fn EarlierState.add_exchanger(edit self, tag: Name) {
   @exchangers.put(tag, EarlierExchanger {
     bundle: EarlierBundle { installed_on: date("2016-03-01"), nominal_wall_mm: 2, rows: [1] },
-    limits: Limits {
-      minimum_wall_mm: 1,
-      max_plugged_tubes: 0,
-      inspection_fraction: 0.5,
-      max_interval_days: 3_650,
-      lead_time_days: 200,
-    },
+    limits,
   })
 
   walls: List<(Int, Wall)> = [(2019, 1.95), (2022, 1.6), (2025, 1.95)]
@@ -75,39 +78,72 @@ fn EarlierState.add_exchanger(edit self, tag: Name) {
   })
 }
 
-fn earlier_release() {
+fn EarlierState.add_shutdown(edit self, year: Int) {
+  period = Period { starts_on: date("{year}-03-01"), ends_on: date("{year}-03-20") }
+  @shutdowns.put("y{year}", period)
+}
+
+fn EarlierState.set_up_misjudged(edit self) {
+  for year in 2019..=2031 by 3 { @add_shutdown(year) }
+  for tag in ["E-1", "E-2"] { @add_exchanger(tag) }
+  @flags.put(("E-1", "0"), EarlierFlag {
+    shutdown: "y2028",
+    postponed_from: date("2027-04-01"),
+    postponed_to: date("2028-03-01"),
+    passed: [Passed { work: :replace, due_by: date("2027-04-22") }],
+  })
+}
+
+// E's fifth tube was plugged at installation, which that release couldn't record.
+fn EarlierState.set_up_plugged(edit self) {
+  for year in [2025, 2027, 2030, 2033] { @add_shutdown(year) }
+  @exchangers.put("E", EarlierExchanger {
+    bundle: EarlierBundle { installed_on: date("2016-03-01"), nominal_wall_mm: 2, rows: [5] },
+    limits: Limits { ..limits, max_plugged_tubes: 1 },
+  })
+
+  walls: List<Wall> = [1.25, 1.3, 1.34, 1.8]
+  readings = List.filled_by(4, i => Reading { row: 1, column: i + 1, wall_mm: walls[i] })
+  inspection = Inspection { on: date("2025-03-01"), readings, plugged: [] }
+  @reports.put(("E", "2025"), Report { shutdown: "y2025", inspector: "ian", inspection })
+  @outlooks.put("E", EarlierOutlook {
+    known_as_of: date("2025-03-01"),
+    last_measured_on: date("2025-03-01"),
+    plugged_tubes: 0,
+    inspect_by: date("2026-08-30"),
+    replace_by: date("2029-01-07"),
+    to_plug: [
+      Wear { tube: readings[0].tube(), worn_out_on: date("2028-02-29"), is_estimate: false },
+    ],
+  })
+}
+
+type Refinery = misjudged | plugged
+
+fn earlier_release(refinery: Refinery) {
   database = saved_state.Database<EarlierState>.new()
   with saved_state.Store = database.open() {
-    database.change(rules.no_caller(), (saved, _) => {
-      for year in 2019..=2031 by 3 {
-        period = Period { starts_on: date("{year}-03-01"), ends_on: date("{year}-03-20") }
-        saved.shutdowns.put("y{year}", period)
-      }
-
-      for tag in ["E-1", "E-2"] { saved.add_exchanger(tag) }
-      saved.flags.put(("E-1", "0"), EarlierFlag {
-        shutdown: "y2028",
-        postponed_from: date("2027-04-01"),
-        postponed_to: date("2028-03-01"),
-        passed: [Passed { work: :replace, due_by: date("2027-04-22") }],
-      })
+    database.change(rules.no_caller(), (saved, _) => match refinery {
+      :misjudged => saved.set_up_misjudged()
+      :plugged => saved.set_up_plugged()
     })
   }
 }
 
 fn either_release() -> u8 {
-  if Env.args().is_empty() { return main.main() }
-  earlier_release() catch _ { return 1 }
+  [name] = Env.args() else return main.main()
+  refinery = Refinery.all.first_where(each => name == each.name) else return 2
+  earlier_release(refinery) catch _ { return 1 }
   0
 }
 
 with scenarios
 
 // Gives the scene an admin.
-fn after_upgrade(scene: fn(TestClient)) {
+fn after_upgrade(refinery: Refinery, scene: fn(TestClient)) {
   settings = ["ADMIN_NAME=ada", "ADMIN_PASSWORD=ada password"]
   scenarios.run(either_release, autostart: false, settings, () => {
-    expect run_command("earlier").exit_code == 0
+    expect run_command(refinery.name).exit_code == 0
     start([])
     login = anonymous().post("/login", `{"name":"ada","password":"ada password"}`)
     scene(as_user("ada").with_login(login))
@@ -115,7 +151,7 @@ fn after_upgrade(scene: fn(TestClient)) {
 }
 
 test "a start corrects the deadlines that an earlier release saved" {
-  after_upgrade(ada => {
+  after_upgrade(:misjudged, ada => {
     (orders, work) = (ada.get("/orders"), ada.get("/shutdowns/y2028/work"))
     for at, tag in ["E-1", "E-2"] {
       shown = ada.get("/exchangers/{tag}")
@@ -131,7 +167,7 @@ test "a start corrects the deadlines that an earlier release saved" {
 }
 
 test "an earlier release's flags are from shutdowns, and its exchangers take orders" {
-  after_upgrade(ada => {
+  after_upgrade(:misjudged, ada => {
     expect ada.get("/flags").text_at("items.0.cause") == "shutdown"
     expect ada.get("/exchangers/E-1").json_at("order") == "null"
 
@@ -141,5 +177,31 @@ test "an earlier release's flags are from shutdowns, and its exchangers take ord
     kill()
     start([])
     expect ada.get("/exchangers/E-1").json_at("order") == order
+  })
+}
+
+fn expect_fifth_tube_counts(ada: TestClient) {
+  shown = ada.get("/exchangers/E")
+  expect shown.int_at("plugged_tubes") == 1 and shown.text_at("replace_by") == "2028-02-29"
+  expect not shown.json_at("jobs").contains(`"plug"`)
+  expect ada.get("/exchangers/E/tubes").text_at("tubes.4.plugged_on") == "2016-03-01"
+
+  run_to = json.decode<RunTo>(ada.get("/exchangers/E/run-to/y2030").body)
+  expect run_to.tubes.map(wear => wear.tube.column) == [1, 2, 3]
+  expect run_to.plugs_needed == 4 and run_to.over_limit_by == 3
+}
+
+test "an earlier release's bundle has no tubes plugged at installation, until they're put in" {
+  after_upgrade(:plugged, ada => {
+    shown = ada.get("/exchangers/E")
+    expect shown.json_at("bundle.plugged_at_installation") == "[]"
+    expect shown.text_at("replace_by") == "2029-01-07"
+
+    corrected = shown.json_at("bundle").replace("[]", `[{"row":1,"column":5}]`)
+    expect ada.put("/exchangers/E/bundle", corrected).status() == 200
+    expect_fifth_tube_counts(ada)
+    kill()
+    start([])
+    expect_fifth_tube_counts(ada)
   })
 }

@@ -20,6 +20,7 @@ pub proof fn no_tube_runs_until_it_leaks(
   require day >= latest.on and is_below(earlier, latest, limits.minimum_wall_mm, Int(day) + 1)
   require tube == source
     or bundle.layout().are_beside(tube, source) and is_unmeasured(history, tube)
+  require not bundle.plugged_at_installation.has(tube)
   require every inspection in history { not inspection.plugged.has(tube) }
   require sift(history) returns _
 
