@@ -14,14 +14,18 @@ import ./roles { Engineer, Inspector }
 import ./state { database, Exchanger, State }
 
 pub fn add_routes(edit router: http.Router<Text>) {
-  router.write("POST /exchangers", create)
   router.read("GET /exchangers", list)
   router.read("GET /exchangers/:tag", show)
   router.write("PUT /exchangers/:tag/limits", set_limits)
-  router.write("PUT /exchangers/:tag/bundle", set_bundle)
   router.write("DELETE /exchangers/:tag", remove)
   router.write("PUT /exchangers/:tag/order", set_order)
   router.write("DELETE /exchangers/:tag/order", cancel_order)
+
+  // These have room to list every tube in the largest bundle.
+  router.with(http.Options { max_body: 2_000_000 }, group => {
+    group.write("POST /exchangers", create)
+    group.write("PUT /exchangers/:tag/bundle", set_bundle)
+  })
 }
 
 data ExchangerView {

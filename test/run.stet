@@ -45,12 +45,31 @@ fn add_shutdown(api: web.Client, year: Int) {
   check(post(api, "/shutdowns", body.finish()) == 201, "a shutdown is added")
 }
 
+data Tube is Json { row: Int, column: Int }
+
+data Bundle is Json {
+  installed_on: Text,
+  nominal_wall_mm: Int,
+  rows: List<Int>,
+  plugged_at_installation: List<Tube>,
+}
+
+// Its plugged tubes are listed from the last one back.
+fn largest_bundle(plugged: Size) -> Bundle {
+  Bundle {
+    installed_on: "1999-01-01",
+    nominal_wall_mm: 3,
+    rows: List.filled(100, 100),
+    plugged_at_installation: List.filled_by(plugged, i => Tube {
+      row: 100 - i / 100,
+      column: 100 - i % 100,
+    }),
+  }
+}
+
 // Its next inspection is due by 2099 at the latest.
-fn add_exchanger(api: web.Client, tag: Str) -> u16? {
-  bundle = json.object()
-    .put("installed_on", "1999-01-01")
-    .put("nominal_wall_mm", 3)
-    .put("rows", List.filled(100, 100))
+fn add_exchanger(api: web.Client, tag: Str, plugged: Size = 0) -> u16? {
+  bundle = largest_bundle(plugged)
   limits = json.object()
     .put("minimum_wall_mm", 1)
     .put("max_plugged_tubes", 9_999)
@@ -60,7 +79,7 @@ fn add_exchanger(api: web.Client, tag: Str) -> u16? {
   post(
     api,
     "/exchangers",
-    json.object().put("tag", tag).object("bundle", bundle).object("limits", limits).finish(),
+    json.object().put("tag", tag).put("bundle", bundle).object("limits", limits).finish(),
   )
 }
 
@@ -99,6 +118,8 @@ fn main() {
 
   for year in 2000..=2020 { add_shutdown(api, year) }
   for year in 3000..3979 { add_shutdown(api, year) }
+  check(add_exchanger(api, "plugged", plugged: 10_000) == 201, "a full list of plugs is taken")
+  _ = api.request("/exchangers/plugged", web.Request { method: "DELETE" })
   for i in 0..5_000 {
     check(add_exchanger(api, "E-{i}") == 201, "an exchanger is added")
   }
@@ -134,6 +155,11 @@ fn main() {
   )
   run_to = api.get("/exchangers/E-0/run-to/y3978").json()
   check(run_to.at("plugs_needed").int() == 10_000, "no tube lasts until then")
+
+  // This bundle has all the readings that it may, and the list doesn't count among them.
+  all_plugged = web.Request { method: "PUT", body: :json(json.encode(largest_bundle(10_000))) }
+  corrected = api.request("/exchangers/E-0/bundle", all_plugged).json()
+  check(corrected.at("plugged_tubes").int() == 10_000, "every tube is plugged at installation")
 
   before = api.get("/exchangers/E-0").body
   _ = exec.stop(server, :kill, 0s)
