@@ -1351,6 +1351,28 @@ test "a tube that was plugged at installation is no part of a sample, or of how 
   })
 }
 
+test "whatever fails, a tube that's listed and reported at once counts once" {
+  set_time_limit(5m)
+  with_plugged_e(eve => {
+    replies = simulate(() => tasks.map_index(2, i => {
+      if i == 0 {
+        eve.put("/exchangers/E/bundle", bundle_with([(1, 1), (1, 5)]))
+      } else {
+        report(eve, "E", "y2025", [], [1])
+      }
+    }))
+
+    shown = eve.get("/exchangers/E")
+    is_listed = shown.int_at("bundle.plugged_at_installation.size") == 2
+    is_reported = eve.get("/exchangers/E/reports").int_at("items.size") == 2
+    if replies[0].end is :status(200) { expect is_listed }
+    if replies[1].end is :status(201) { expect is_reported }
+    expect shown.int_at("plugged_tubes") == 1 + Int(is_listed or is_reported)
+    expect shown.text_at("replace_by")
+      == if is_listed { "2016-03-01" } else if is_reported { "2025-03-01" } else { "2028-02-29" }
+  })
+}
+
 // ## A plain model
 // The deadlines and jobs are proved, but not that a route passes on the right ones. So this keeps
 // the refinery in plain lists, and works everything out afresh after each step.
@@ -1366,6 +1388,7 @@ type Step =
   | withdraw(exchanger: Which)
   | set_limits(exchanger: Which, spare_plugs: Which)
   | install(exchanger: Which, age: Which)
+  | list_plugs(exchanger: Which, columns: [Column; 2], listed: Which)
   | move(planned: Which, deadline: u8, nudge: Nudge)
   | cancel(planned: Which)
   | order(exchanger: Which, arrival: u8, nudge: Nudge, received: Bool)
@@ -1519,6 +1542,11 @@ fn Refinery.take_step(edit self, eve: TestClient, step: Step) {
       @units[at].bundle.installed_on = install_days[age]
       expect eve.put("/exchangers/E-{at}/bundle", json.encode(@units[at].bundle)).status() == 200
     }
+    :list_plugs(at, columns, listed) => {
+      @units[at].bundle.plugged_at_installation =
+        columns[..listed].map(column => Tube { row: 1, column })
+      expect eve.put("/exchangers/E-{at}/bundle", json.encode(@units[at].bundle)).status() == 200
+    }
     :move(planned, deadline, nudge) => {
       at = @shutdowns.find_where(each => each.name == "planned-{planned}") else return
       shutdown = @shutdowns[at]
@@ -1568,6 +1596,10 @@ fn read_pages(client: TestClient, path: Str, show: fn(Reply) -> Text) -> List<Te
 fn Refinery.expect_exchangers(self, eve: TestClient) {
   listed = eve.get("/exchangers")
   for at, unit in @units {
+    plugged =
+      unit.bundle.layout().tubes().filter(tube => unit.bundle.plugged_at_installation.has(tube))
+    expect listed.json_at("items.{at}.bundle.plugged_at_installation") == json.encode(plugged)
+
     due = unit.outlook()
     expect listed.json_at("items.{at}.inspect_by") == json.encode(due.inspect_by)
     expect listed.json_at("items.{at}.replace_by") == json.encode(due.replace_by)
