@@ -29,6 +29,19 @@ pub data GivenBundle is Json {
 
 // Fails with 400 if it lists a tube that isn't in its rows.
 pub fn Bundle.new(given: GivenBundle) -> Bundle {
+  claim succeeds == every tube in given.plugged_at_installation {
+    any inside: Tube {
+      Layout { rows: given.rows }.has(inside) and tube == as_given(inside)
+    }
+  }
+
+  // It keeps just the tubes that were given, once each, by row and then column.
+  claim if succeeds {
+    is_row_by_row(result.plugged_at_installation) and every tube: Tube {
+      result.plugged_at_installation.has(tube) == given.plugged_at_installation.has(as_given(tube))
+    }
+  }
+
   GivenBundle { installed_on, nominal_wall_mm, rows, plugged_at_installation } = given
   var plugged = List<Tube>()
   for tube in plugged_at_installation {
@@ -47,6 +60,16 @@ pub fn Bundle.new(given: GivenBundle) -> Bundle {
   Bundle { installed_on, nominal_wall_mm, rows, plugged_at_installation: plugged }
 }
 
+spec fn as_given(tube: Tube) -> GivenTube { GivenTube { row: tube.row, column: tube.column } }
+
+spec fn is_row_by_row(tubes: [Tube]) -> Bool {
+  every i in 0..tubes.size {
+    every j in i + 1..tubes.size {
+      (tubes[i].row, tubes[i].column) < (tubes[j].row, tubes[j].column)
+    }
+  }
+}
+
 // A rate is a loss divided by the days since installation, so there has to be at least one.
 pub spec fn Bundle.predates(self, history: [Inspection]) -> Bool {
   every inspection in history { @installed_on < inspection.on }
@@ -54,12 +77,19 @@ pub spec fn Bundle.predates(self, history: [Inspection]) -> Bool {
 
 // Returns the day that each plugged tube counts from.
 pub fn Bundle.plugged_tubes(self, history: [Inspection]) -> Map<Tube, Day> {
-  // A tube that was plugged at installation counts once and from then, whatever the reports say.
+  // Each counts once, even if it was both listed and reported.
   claim every tube: Tube {
+    result.has(tube)
+      == (@plugged_at_installation.has(tube) or any each in history { each.plugged.has(tube) })
+  }
+
+  // One that was listed counts from installation, and any other from its first report.
+  claim every tube, day in result {
     if @plugged_at_installation.has(tube) {
-      result.get(tube) == @installed_on
+      day == @installed_on
     } else {
-      result.get(tube) == inspections.plugged_tubes(history).get(tube)
+      (any each in history { each.on == day and each.plugged.has(tube) })
+        and every each in history { each.on >= day or not each.plugged.has(tube) }
     }
   }
 

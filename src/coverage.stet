@@ -111,6 +111,8 @@ spec fn counts(
 
 // Counting what's been gathered by tube is the same as counting from the reports.
 pub proof fn follows_the_reports(bundle: Bundle, history: [Inspection]) {
+  require bundle.predates(history)
+
   spec tubes = bundle.layout().tubes()
   spec samples = sift(history).samples
   spec plugged = bundle.plugged_tubes(history)

@@ -1,10 +1,11 @@
 // An exchanger's deadlines, placed in the calendar.
 import json { Json }
-import ./bundles { Limits }
+import ./bundles { Bundle, Limits }
 import ./calendar { Calendar, Slot, Timing }
 import ./days { Day }
+import ./inspections { Inspection }
 import ./names { Name }
-import ./outlook { Outlook, Wear, is_soonest_first }
+import ./outlook { Outlook, Wear, is_soonest_first, outlook_for, survey }
 
 pub type Work = inspect | plug | replace
 pub Work is Json
@@ -202,4 +203,24 @@ pub proof fn no_tube_wears_out_unannounced(
   }
 
   prove is_seen_to(jobs_for(outlook, limits, ready_on, calendar), outlook, ready_on, calendar, wear)
+}
+
+// Nobody is sent to plug a tube that went in plugged, by a job or to get by until some day.
+pub proof fn no_tube_is_plugged_again(
+  bundle: Bundle,
+  limits: Limits,
+  history: [Inspection],
+  ready_on: Day,
+  calendar: Calendar,
+  day: Day,
+  wear: Wear,
+) {
+  require bundle.predates(history) and bundle.plugged_at_installation.has(wear.tube)
+  require outlook_for(bundle, limits, history) returns _
+
+  claim every job in jobs_for(outlook_for(bundle, limits, history), limits, ready_on, calendar) {
+    not job.plugs(wear)
+  }
+
+  claim not survey(bundle, limits, history).run_to(day, limits.max_plugged_tubes).tubes.has(wear)
 }

@@ -155,3 +155,22 @@ proof fn stays_worn_out(
   claim measure(bundle, limits, sift(history).samples).get(tube)?.worn_out_on is some(end)
     and end <= sample.on
 }
+
+// A bundle that goes in over its limit is due from then, whatever is reported later.
+pub proof fn no_bundle_starts_over_its_limit_unnoticed(
+  bundle: Bundle,
+  limits: Limits,
+  history: [Inspection],
+) {
+  require bundle.predates(history) and bundle.plugged_at_installation.all_distinct(tube => tube)
+  require bundle.plugged_at_installation.size > limits.max_plugged_tubes
+  require survey(bundle, limits, history) returns _
+
+  claim outlook_for(bundle, limits, history).replace_by is some(due) and due <= bundle.installed_on
+
+  found = survey(bundle, limits, history)
+  first_plugs = found.plugged.entry_list().filter(plug => plug.value <= bundle.installed_on)
+  pigeonhole(bundle.plugged_at_installation, tube => tube, first_plugs.map(plug => plug.key))
+  prove found.count_plugged_out_by(bundle.installed_on) >= first_plugs.size
+  prove found.is_used_up(limits, bundle.installed_on)
+}
