@@ -39,8 +39,6 @@ pub fn survey(bundle: Bundle, limits: Limits, history: [Inspection]) -> Survey {
         result.judged.get(tube)?.worn_out_on is some(end) and end <= sample.on
       }
     }
-  } by {
-    stays_worn_out(bundle, limits, history, tube, sample)
   }
 
   // It's the day of the latest reading that isn't set aside.

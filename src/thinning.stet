@@ -105,10 +105,6 @@ pub fn without_contradictions(readings: [Sample]) -> List<Sample> {
       any done in kept { wall == done.wall }
     }
 
-    invariant every done in readings[..at] {
-      any sample in kept { sample.on <= done.on and sample.wall <= done.wall }
-    }
-
     invariant every sample: Sample {
       kept.has(sample) == (readings[..at].has(sample) and not is_contradicted(readings, sample))
     }

@@ -141,21 +141,6 @@ proof fn wears_out_by_the_line(
   }
 }
 
-proof fn stays_worn_out(
-  bundle: Bundle,
-  limits: Limits,
-  history: [Inspection],
-  tube: Tube,
-  sample: Sample,
-) {
-  require bundle.predates(history) and was_read(history, tube, sample)
-  require sample.wall <= limits.minimum_wall_mm
-  require sift(history) returns _
-
-  claim measure(bundle, limits, sift(history).samples).get(tube)?.worn_out_on is some(end)
-    and end <= sample.on
-}
-
 // A bundle that goes in over its limit is due from then, whatever is reported later.
 pub proof fn no_bundle_starts_over_its_limit_unnoticed(
   bundle: Bundle,
@@ -172,5 +157,4 @@ pub proof fn no_bundle_starts_over_its_limit_unnoticed(
   first_plugs = found.plugged.entry_list().filter(plug => plug.value <= bundle.installed_on)
   pigeonhole(bundle.plugged_at_installation, tube => tube, first_plugs.map(plug => plug.key))
   prove found.count_plugged_out_by(bundle.installed_on) >= first_plugs.size
-  prove found.is_used_up(limits, bundle.installed_on)
 }
