@@ -767,18 +767,20 @@ test "a report that races a postponement is flagged just when it's saved first" 
 
 // ## Orders
 
-// Runs a scene on 2027-01-08, and gives it an engineer.
-fn in_january(scene: fn(TestClient)) {
+// Runs a scene on 2027-01-08, with a shutdown in March of each year, and gives it an engineer.
+fn with_shutdowns_in(years: [Int], scene: fn(TestClient)) {
   with_server(() => {
     move_clock(-52 * day)
     eve = hire("eve", "engineer")
-    for year in [2025, 2027, 2030, 2033] {
+    for year in years {
       expect add_shutdown(eve, "y{year}", "{year}-03-01", "{year}-03-20").status() == 201
     }
 
     scene(eve)
   })
 }
+
+fn in_january(scene: fn(TestClient)) { with_shutdowns_in([2025, 2027, 2030, 2033], scene) }
 
 // E's tubes read `walls` in y2025.
 fn with_e_reading(walls: [Str], scene: fn(TestClient)) {
@@ -1370,6 +1372,70 @@ test "whatever fails, a tube that's listed and reported at once counts once" {
     expect shown.int_at("plugged_tubes") == 1 + Int(is_listed or is_reported)
     expect shown.text_at("replace_by")
       == if is_listed { "2016-03-01" } else if is_reported { "2025-03-01" } else { "2028-02-29" }
+  })
+}
+
+// ## Tubes that wear out on one day
+
+fn during_shutdown(scene: fn(TestClient)) {
+  with_shutdowns_in([2019, 2025, 2030, 2033], eve => {
+    expect add_shutdown(eve, "now", "2027-01-04", "2027-01-25").status() == 201
+    scene(eve)
+  })
+}
+
+test "the last plug goes to the thinner of two worn tubes, while the new bundle is late" {
+  during_shutdown(eve => {
+    add_row_of(eve, "E", 3, max_plugged: 1)
+    expect report(eve, "E", "now", ["1.0", "0.5", "1.9"]).status() == 201
+    late = "replace late y2030, missed now, order by 2026-06-18"
+    expect work_in(eve, "now") == "E plug on_time"
+    expect plan_for_e(eve) == "plug [2] on_time now, {late}"
+    for job in [1, 2] {
+      expect eve.get("/exchangers/E").text_at("jobs.{job}.due_by") == "2027-01-04"
+    }
+
+    expect run_e_to(eve, "y2030") == "[2, 1], 2 needed, 1 over"
+
+    expect report(eve, "E", "now", [], [2]).status() == 201
+    expect plan_for_e(eve) == late
+  })
+}
+
+test "measured tubes are plugged before estimates, and none is once the bundle is there" {
+  during_shutdown(eve => {
+    add_row_of(eve, "E", 6, max_plugged: 3)
+    expect report_columns(eve, "E", "now", [(1, "0.9"), (6, "0.5")]).status() == 201
+    expect plan_for_e(eve)
+      == "plug [6, 1, 4] on_time now, replace late y2030, missed now, order by 2026-06-18"
+    expect run_e_to(eve, "y2030") == "[6, 1, 4, 5, 2, 3], 6 needed, 3 over"
+
+    _ = put_order(eve, received_json("2027-01-02").replace("2026-08-01", "2026-06-01"))
+    expect plan_for_e(eve) == "replace on_time now, order by 2026-06-18"
+  })
+}
+
+test "tubes that last as long as a provisional replacement aren't plugged" {
+  during_shutdown(eve => {
+    add_row_of(eve, "E", 6, max_plugged: 3)
+    expect report_columns(eve, "E", "now", [(1, "1.9"), (6, "1.9")]).status() == 201
+    expect eve.get("/exchangers/E").text_at("replace_by") == "2124-08-12"
+    expect plan_for_e(eve) == "replace provisional y2033, order by 2124-01-25"
+  })
+}
+
+test "a postponement flags a tube that wears out with its bundle, which is then listed" {
+  with_shutdowns_in([2025, 2028, 2030, 2033], eve => {
+    add_row_of(eve, "E", 3, max_plugged: 1)
+    expect report_columns(eve, "E", "y2025", [(2, "1.3")]).status() == 201
+    expect eve.get("/exchangers/E").text_at("replace_by") == "2029-01-07"
+    expect plan_for_e(eve) == "replace on_time y2028, order by 2027-08-14"
+
+    expect reschedule(eve, "y2028", "2029-03-01", "2029-03-20").status() == 200
+    expect eve.get("/flags").json_at("items.0.passed")
+      == `[{"work":"inspect","due_by":"2027-02-03"},{"work":"plug","due_by":"2029-01-07"},`
+        + `{"work":"replace","due_by":"2029-01-07"}]`
+    expect plan_for_e(eve).starts_with("plug [2] late y2028, replace late y2028")
   })
 }
 
