@@ -205,6 +205,31 @@ pub proof fn no_tube_wears_out_unannounced(
   prove is_seen_to(jobs_for(outlook, limits, ready_on, calendar), outlook, ready_on, calendar, wear)
 }
 
+// While a replacement is late, a tube that wears out is only left off the lists once other tubes on
+// them have taken every plug. They never take more than that.
+pub proof fn no_plug_is_held_back(
+  bundle: Bundle,
+  limits: Limits,
+  history: [Inspection],
+  ready_on: Day,
+  calendar: Calendar,
+  wear: Wear,
+) {
+  require bundle.predates(history) and survey(bundle, limits, history).has_wear(wear)
+  require outlook_for(bundle, limits, history).replace_by is some(deadline)
+    and calendar.slot_for_bundle(deadline, ready_on).timing == :late
+
+  spec outlook = outlook_for(bundle, limits, history)
+  spec jobs = jobs_for(outlook, limits, ready_on, calendar)
+  spec spare_plugs = max(limits.max_plugged_tubes - bundle.plugged_tubes(history).size, 0)
+  claim every each: Wear {
+    outlook.to_plug.has(each) == any job in jobs { job.plugs(each) }
+  }
+
+  claim outlook.to_plug.has(wear) or outlook.to_plug.size == spare_plugs
+  claim outlook.to_plug.size <= spare_plugs
+}
+
 // Nobody is sent to plug a tube that went in plugged, by a job or to get by until some day.
 pub proof fn no_tube_is_plugged_again(
   bundle: Bundle,

@@ -244,7 +244,7 @@ spec fn Survey.end_of(self, tube: Tube) -> Day? {
   if @plugged.has(tube) { none } else { @judged.get(tube)?.worn_out_on }
 }
 
-spec fn Survey.has_wear(self, wear: Wear) -> Bool {
+pub spec fn Survey.has_wear(self, wear: Wear) -> Bool {
   @end_of(wear.tube) == wear.worn_out_on
     and wear.is_estimate == (@judged.get(wear.tube)?.source != wear.tube)
 }
