@@ -24,6 +24,8 @@
 13. No postponement or changed order puts a replacement off past its deadline without a flag.
 14. A tube that was plugged at installation is never listed for plugging.
 15. An empty `plugged_at_installation` changes no deadline or job.
+16. While a replacement is late, no worn tube goes unlisted if there's a plug left for it, and the
+    listed tubes never take a bundle over its limit.
 
 ## Other rules
 - A tube that first reads thicker than nominal is given no more wall than nominal, but its losses
@@ -62,8 +64,8 @@
   been read.
 - Worn tubes beyond the plug limit aren't listed for plugging, even if the replacement is late. Only
   run-to lists them.
-- Tubes are left off a shutdown's plug list just when their plugging and the replacement are both on
-  time in it, even once the order deadline has passed.
+- A tube to plug that wears out before `replace_by` is left off a shutdown's list just when its
+  plugging and the replacement are both on time in it, even once the order deadline has passed.
 - An order deadline takes no account of when the bundle is ready, so one that's missed stays overdue.
   If no shutdown starts by the bundle's own deadline, it's counted back from that.
 - Recording a bundle uses its order up if `installed_on` gets later and is on or after `ordered_on`.

@@ -95,6 +95,10 @@ spec fn leaves_with_bundle(
   calendar: Calendar,
   wear: Wear,
 ) -> Bool {
+  if outlook.replace_by == wear.worn_out_on {
+    return calendar.slot_for_bundle(wear.worn_out_on, ready_on).timing != :late
+  }
+
   slot = calendar.slot_for(wear.worn_out_on)
   slot.timing == :on_time
     and outlook.replace_by is some(day)
@@ -121,19 +125,26 @@ fn plug_jobs(outlook: Outlook, ready_on: Day, calendar: Calendar) -> List<Job> {
   }
 
   replaced_in = outlook.replace_by.map(day => calendar.slot_for_bundle(day, ready_on))
-  groups = outlook.to_plug.chunks_by(wear => calendar.slot_for(wear.worn_out_on))
-  prove every wear in outlook.to_plug {
+
+  // A tube that lasts as long as its bundle only needs a plug if the new one is late.
+  is_late = replaced_in?.timing == :late
+  needed = outlook.to_plug.filter(wear => is_late or outlook.replace_by != wear.worn_out_on)
+  groups = needed.chunks_by(wear => calendar.slot_for(wear.worn_out_on))
+  prove every wear in needed {
     any tubes in groups { tubes.has(wear) }
   }
 
   prove every tubes in groups {
     every wear in tubes {
-      calendar.slot_for(wear.worn_out_on) == calendar.slot_for(tubes[0].worn_out_on)
+      needed.has(wear)
+        and calendar.slot_for(wear.worn_out_on) == calendar.slot_for(tubes[0].worn_out_on)
     }
   }
 
   prove if is_soonest_first(outlook.to_plug) {
     every tubes in groups { is_soonest_first(tubes) }
+  } by {
+    runs_keep_order(needed, wear => calendar.slot_for(wear.worn_out_on))
   }
 
   groups.filter_map(tubes => {
@@ -142,6 +153,15 @@ fn plug_jobs(outlook: Outlook, ready_on: Day, calendar: Calendar) -> List<Job> {
     if slot.timing == :on_time and replaced_in == slot { return none }
     Job { ..Job(:plug, due_by, slot), tubes: copy tubes }
   })
+}
+
+proof fn runs_keep_order(wear: [Wear], slot_of: fn(Wear) -> Slot) {
+  require is_soonest_first(wear)
+
+  claim every run in wear.chunks_by(slot_of) { is_soonest_first(run) }
+  decreases wear.size
+
+  if wear.chunks_by(slot_of).first() is some(run) { runs_keep_order(wear[run.size..], slot_of) }
 }
 
 pub fn replacement(deadline: Day, limits: Limits, ready_on: Day, calendar: Calendar) -> Job {
@@ -179,7 +199,8 @@ pub fn replacement(deadline: Day, limits: Limits, ready_on: Day, calendar: Calen
 
 // The harm that planning is there to prevent: a tube wears out in service, with no warning. Some
 // job plugs it or replaces its bundle in a shutdown that starts in time, or is shown as late
-// because none does. A replacement only counts if its bundle can be there.
+// because none does. A replacement only counts if its bundle can be there. It may be waiting for a
+// shutdown to be added, but only if the tube lasts until the replacement's own deadline.
 pub proof fn no_tube_wears_out_unannounced(
   outlook: Outlook,
   limits: Limits,
@@ -193,6 +214,8 @@ pub proof fn no_tube_wears_out_unannounced(
     (job.plugs(wear) or job.work == :replace)
       and if job.timing == :late {
         job.plugs(wear) and every each in calendar.open { each.starts_on > wear.worn_out_on }
+      } else if job.work == :replace and job.shutdown is none {
+        job.timing == :provisional and ready_on <= job.due_by and job.due_by == wear.worn_out_on
       } else {
         any each in calendar.open {
           job.shutdown == each.name
@@ -218,6 +241,7 @@ pub proof fn no_plug_is_held_back(
   require bundle.predates(history) and survey(bundle, limits, history).has_wear(wear)
   require outlook_for(bundle, limits, history).replace_by is some(deadline)
     and calendar.slot_for_bundle(deadline, ready_on).timing == :late
+  require jobs_for(outlook_for(bundle, limits, history), limits, ready_on, calendar) returns _
 
   spec outlook = outlook_for(bundle, limits, history)
   spec jobs = jobs_for(outlook, limits, ready_on, calendar)

@@ -973,11 +973,14 @@ test "a shutdown that's under way only takes a bundle once it's received" {
 fn with_provisional_e(scene: fn(TestClient)) { with_e_reading(["1.5", "1.5", "1.5", "1.5"], scene) }
 
 test "a provisional replacement that misses its shutdown is only late if it misses its deadline" {
-  (arrives_on, timing) = each(("2034-03-01", "provisional"), ("2034-03-02", "late"))
+  (arrives_on, plan) = each(
+    ("2034-03-01", "replace provisional"),
+    ("2034-03-02", "plug [1] provisional y2033, replace late"),
+  )
   with_provisional_e(eve => {
     expect plan_for_e(eve) == "replace provisional y2033, order by 2032-08-13"
     expect put_order(eve, order_json(arrives_on)).text_at("replace_by") == "2034-03-01"
-    expect plan_for_e(eve) == "replace {timing} -, missed y2033, order by 2032-08-13"
+    expect plan_for_e(eve) == "{plan} -, missed y2033, order by 2032-08-13"
   })
 }
 
@@ -1002,7 +1005,7 @@ test "a postponement that leaves no room for a provisional replacement flags it"
     expect plan_for_e(eve).starts_with("replace provisional -")
     expect reschedule(eve, "y2033", "2034-02-10", "2034-03-01").json_at("flagged.0.passed")
       == `[{"work":"replace","due_by":"2034-03-01"}]`
-    expect plan_for_e(eve).starts_with("replace late -")
+    expect plan_for_e(eve).starts_with("plug [1] on_time y2033, replace late -")
   })
 }
 

@@ -134,7 +134,7 @@ pub data Outlook {
   plugged_tubes: Int,
   inspect_by: Day?,
   replace_by: Day?,
-  to_plug: List<Wear>,      // the tubes that wear out before the bundle does, soonest first
+  to_plug: List<Wear>,      // the first tubes to wear out, as many as there are plugs for
   disputed_tubes: Int = 0,  // the open tubes whose latest readings are set aside
   last_inspected_on: Day? = none,
 }
@@ -182,13 +182,21 @@ pub fn outlook_for(bundle: Bundle, limits: Limits, history: [Inspection]) -> Out
     }
   }
 
-  // Each open tube that wears out before then is listed, unless there are too many plugs already.
+  // A tube that wears out is only left out if worse ones take every plug. It then lasts as long as
+  // the bundle, unless there are too many plugs already.
   claim is_soonest_first(result.to_plug) and has_no_tube_twice(result.to_plug)
+  claim tubes.is_worst_first(result.to_plug)
+  claim every wear in result.to_plug {
+    tubes.has_wear(wear) and not is_sooner(result.replace_by, wear.worn_out_on)
+  }
+
   claim every wear: Wear {
-    result.to_plug.has(wear)
-      == (tubes.has_wear(wear)
-        and is_sooner(wear.worn_out_on, result.replace_by)
-        and tubes.plugged.size <= limits.max_plugged_tubes)
+    if tubes.has_wear(wear) and not result.to_plug.has(wear) {
+      tubes.plugged.size + result.to_plug.size >= limits.max_plugged_tubes
+        and (every listed in result.to_plug { tubes.goes_before(listed, wear) })
+        and (tubes.plugged.size > limits.max_plugged_tubes
+          or not is_sooner(wear.worn_out_on, result.replace_by))
+    }
   }
 
   found = survey(bundle, limits, history)
@@ -201,7 +209,7 @@ pub fn outlook_for(bundle: Bundle, limits: Limits, history: [Inspection]) -> Out
     limits.max_interval_days,
   )
   spare_plugs = limits.max_plugged_tubes - found.plugged.size
-  (runs_out_on, to_plug) = end_of_bundle(wear, max(spare_plugs, 0))
+  runs_out_on = end_of_bundle(wear, max(spare_plugs, 0))
   replace_by = if spare_plugs < 0 {
     over_on = found.went_over_on(limits.max_plugged_tubes)
     some(min(over_on, runs_out_on else over_on))
@@ -215,7 +223,7 @@ pub fn outlook_for(bundle: Bundle, limits: Limits, history: [Inspection]) -> Out
     plugged_tubes: found.plugged.size,
     inspect_by,
     replace_by,
-    to_plug,
+    to_plug: copy wear.first_items(max(spare_plugs, 0)),
     disputed_tubes: found.disputed.keys().count(tube => not found.plugged.has(tube)),
     last_inspected_on: found.last_inspected_on,
   }
@@ -230,7 +238,7 @@ pub fn Survey.run_to(self, day: Day, limit: PlugLimit) -> RunTo {
     result.tubes.has(wear) == (@has_wear(wear) and wear.worn_out_on < day)
   }
 
-  claim is_soonest_first(result.tubes) and has_no_tube_twice(result.tubes)
+  claim @is_worst_first(result.tubes) and has_no_tube_twice(result.tubes)
   claim result.plugs_needed == @plugged.size + result.tubes.size
   claim result.over_limit_by == max(result.plugs_needed - limit, 0)
 
@@ -282,6 +290,7 @@ spec fn Survey.count_worn_by(self, day: Day) -> Int {
 
 // A plugged tube is left out, or it would count again when it wore out.
 fn Survey.open_tubes_by_wear(self) -> List<Wear> {
+  claim @is_worst_first(result)
   claim is_soonest_first(result) and has_no_tube_twice(result)
   claim every wear in result { not @plugged.has(wear.tube) }
   claim every wear: Wear { result.has(wear) == @has_wear(wear) }
@@ -297,10 +306,38 @@ fn Survey.open_tubes_by_wear(self) -> List<Wear> {
 
   open = @judged.filter_map((tube, evidence) => {
     if @plugged.has(tube) { return none }
-    Wear { tube, worn_out_on: try evidence.worn_out_on, is_estimate: evidence.source != tube }
+    is_estimate = evidence.source != tube
+    (Wear { tube, worn_out_on: try evidence.worn_out_on, is_estimate }, evidence.trend.wall)
   })
 
-  open.sorted_by(wear => (wear.worn_out_on, wear.tube.row, wear.tube.column))
+  prove every day: Day {
+    open.count(each => each.0.worn_out_on <= day) == @count_worn_by(day)
+  }
+
+  in_order = open.sorted_by(
+    ((wear, wall)) => (wear.worn_out_on, wear.is_estimate, wall, wear.tube.row, wear.tube.column)
+  )
+  prove every day: Day {
+    in_order.count(each => each.0.worn_out_on <= day) == @count_worn_by(day)
+  }
+
+  in_order.map(((wear, _)) => wear)
+}
+
+// Whether `a` is the one to plug, if there's only a plug for one.
+spec fn Survey.goes_before(self, a: Wear, b: Wear) -> Bool {
+  if a.worn_out_on != b.worn_out_on { return a.worn_out_on < b.worn_out_on }
+  if a.is_estimate != b.is_estimate { return b.is_estimate }
+  a_wall = @judged.get(a.tube)?.trend.wall else return false
+  b_wall = @judged.get(b.tube)?.trend.wall else return false
+  if a_wall != b_wall { return a_wall < b_wall }
+  (a.tube.row, a.tube.column) < (b.tube.row, b.tube.column)
+}
+
+spec fn Survey.is_worst_first(self, wear: [Wear]) -> Bool {
+  every i in 0..wear.size {
+    every j in i + 1..wear.size { @goes_before(wear[i], wear[j]) }
+  }
 }
 
 pub spec fn is_soonest_first(wear: [Wear]) -> Bool {
@@ -342,28 +379,16 @@ fn inspection_deadline(
 }
 
 // Each tube that wears out uses a spare plug, and the bundle is finished by the first that finds
-// none left. Returns that day, and the tubes to plug before it.
-fn end_of_bundle(wear: [Wear], spare_plugs: PlugLimit) -> (Day?, List<Wear>) {
-  proved require is_soonest_first(wear) and has_no_tube_twice(wear)
+// none left.
+fn end_of_bundle(wear: [Wear], spare_plugs: PlugLimit) -> Day? {
+  proved require is_soonest_first(wear)
 
-  claim result.1.size <= spare_plugs
   claim every day: Day {
-    (result.0 is some(end) and end <= day)
+    (result is some(end) and end <= day)
       == (wear.count(tube => tube.worn_out_on <= day) > spare_plugs)
   }
 
-  claim is_soonest_first(result.1) and has_no_tube_twice(result.1)
-  claim every tube: Wear {
-    result.1.has(tube) == (wear.has(tube) and is_sooner(tube.worn_out_on, result.0))
-  }
-
-  // No tube runs past its day: it's either plugged, or gone with the bundle.
-  claim every tube in wear {
-    result.1.has(tube) or result.0 is some(end) and end <= tube.worn_out_on
-  }
-
-  end = wear.get(spare_plugs)?.worn_out_on
-  (end, wear.first_items(spare_plugs).filter(tube => is_sooner(tube.worn_out_on, end)))
+  wear.get(spare_plugs)?.worn_out_on
 }
 
 // A tube that wore out before it was plugged counts from then, so plugging it puts nothing off.

@@ -57,7 +57,7 @@ test "plugging an overdue bundle past its limit doesn't put off its replacement"
 
 test "an unmeasured neighbor of a thin tube counts against the bundle" {
   outlook = after([found(1_000, [(1, 1.5), (3, 1.9)])])
-  expect outlook.replace_by == Day(2_000) and outlook.to_plug.is_empty()
+  expect outlook.replace_by == Day(2_000) and outlook.to_plug.map(wear => wear.tube.column) == [1]
 }
 
 test "a reading that's been overruled doesn't vouch for the tubes beyond it" {
@@ -254,6 +254,12 @@ fn model_end(tubes: [ModelTube], center: ModelTube) -> Int {
   far_off
 }
 
+fn model_wear(tubes: [ModelTube], center: ModelTube) -> Wear {
+  end = model_end(tubes, center)
+  is_estimate = center.readings.is_empty() or end < model_own_end(center.readings)
+  Wear { tube: center.tube, worn_out_on: Day(end), is_estimate }
+}
+
 // The last visit that read enough of the tubes that were open until then, or else day 0.
 fn model_last_inspected(tubes: [ModelTube]) -> Int {
   for day in [20, 15, 10, 5] {
@@ -284,24 +290,23 @@ fn as_inspection(tubes: [ModelTube], event: Event) -> Inspection? {
 fn expect_model_agrees(rows: Rows, events: [Event], limit: PlugLimit, fraction: Fraction) {
   tubes = model_tubes(rows, events)
   plugged_at_installation = tubes.filter(each => each.plugged_on == 0).map(each => each.tube)
-  outlook = outlook_for(
-    Bundle { installed_on: Day(0), nominal_wall_mm: 0.4, rows, plugged_at_installation },
-    Limits {
-      ..limits,
-      minimum_wall_mm: 0.2,
-      max_plugged_tubes: limit,
-      inspection_fraction: fraction,
-      max_interval_days: 30,
-    },
-    events.filter_map(event => as_inspection(tubes, event)),
-  )
+  thin_bundle = Bundle { installed_on: Day(0), nominal_wall_mm: 0.4, rows, plugged_at_installation }
+  its_limits = Limits {
+    ..limits,
+    minimum_wall_mm: 0.2,
+    max_plugged_tubes: limit,
+    inspection_fraction: fraction,
+    max_interval_days: 30,
+  }
+
+  history = events.filter_map(event => as_inspection(tubes, event))
+  outlook = outlook_for(thin_bundle, its_limits, history)
+  shown = survey(thin_bundle, its_limits, history)
 
   since = model_last_inspected(tubes)
   plugs = tubes.filter_map(tube => tube.plugged_on.map(on => min(on, model_end(tubes, tube))))
-  open = tubes
-    .filter(tube => tube.plugged_on is none)
-    .map(tube => (model_end(tubes, tube), Int(tube.tube.row), Int(tube.tube.column)))
-  ends = open.map(tube => tube.0)
+  open = tubes.filter(tube => tube.plugged_on is none).map(tube => model_wear(tubes, tube))
+  ends = open.map(wear => Int(wear.worn_out_on))
   all_days = List.filled_by(far_off, day => day)
   replace_by = all_days.first_where(day => if plugs.size > limit {
     plugs.count(on => on <= day) > limit or ends.any(end => end <= day)
@@ -316,15 +321,21 @@ fn expect_model_agrees(rows: Rows, events: [Event], limit: PlugLimit, fraction: 
         or (day <= end and 100 * (day - since) <= max(fraction.units * (end - since), 0))
     })
   )
-  to_plug = open.filter(tube => plugs.size <= limit and tube.0 < (replace_by else far_off))
+
+  // These start row by row, and each sort keeps the order of its ties. The walls are those that
+  // are shown, since an estimate may come from either of two tubes that wear out together.
+  worst_first = open
+    .filter(wear => Int(wear.worn_out_on) < far_off)
+    .sorted_by(wear => shown.judged[wear.tube].trend.wall)
+    .sorted_by(wear => wear.is_estimate)
+    .sorted_by(wear => wear.worn_out_on)
 
   expect Int(outlook.known_as_of) == since
   expect outlook.plugged_tubes == plugs.size
   expect outlook.replace_by.map(day => Int(day)) == replace_by
   expect outlook.inspect_by.map(day => Int(day)) == inspect_by
-  expect outlook.to_plug.map(
-    wear => (Int(wear.worn_out_on), Int(wear.tube.row), Int(wear.tube.column))
-  ) == to_plug.sorted()
+  expect outlook.to_plug == worst_first.first_items(max(limit - plugs.size, 0))
+  expect shown.run_to(Day(far_off), limit).tubes == worst_first
 }
 
 type SmallLimit = Int where 0 <= it <= 5
