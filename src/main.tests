@@ -1442,6 +1442,40 @@ test "a postponement flags a tube that wears out with its bundle, which is then 
   })
 }
 
+// ## Readings of plugged tubes
+
+fn dates_of_e(client: TestClient) -> Text {
+  shown = client.get("/exchangers/E")
+  "{deadlines_in(shown)}, measured {shown.text_at("last_measured_on")}"
+}
+
+test "a reading of a tube that's out of service is kept, and only counts if its plug is withdrawn" {
+  during_shutdown(eve => {
+    add_row_of(eve, "E", 5, max_plugged: 1)
+    expect report(eve, "E", "y2019", ["1.7"]).status() == 201
+    plug = report(eve, "E", "y2019", [], [1]).text_at("id")
+
+    again = report(eve, "E", "y2025", ["1.7"])
+    expect again.status() == 201
+    expect again.json_at("readings") == `[{"row":1,"column":1,"wall_mm":1.700}]`
+    expect eve.get("/exchangers/E/reports").json_at("items.2") == again.body
+    expect dates_of_e(eve) == "inspect 2022-08-29, replace 2026-02-27, measured 2019-03-01"
+
+    expect eve.post("/exchangers/E/reports/{plug}/withdrawal", `{"reason":"typo"}`).status() == 200
+    expect dates_of_e(eve) == "inspect 2035-02-27, replace 2046-02-28, measured 2025-03-01"
+  })
+}
+
+test "a reading of a tube that was plugged at installation only counts once it's off the list" {
+  during_shutdown(eve => {
+    add_row_of(eve, "E", 5, max_plugged: 2)
+    expect eve.put("/exchangers/E/bundle", bundle_with([(1, 4)])).status() == 200
+    expect report_columns(eve, "E", "y2025", [(4, "2.0"), (5, "1.25")]).status() == 201
+    expect eve.get("/exchangers/E").json_at("replace_by") == `"2028-02-29"`
+    expect eve.put("/exchangers/E/bundle", without_list).json_at("replace_by") == "null"
+  })
+}
+
 // ## A plain model
 // The deadlines and jobs are proved, but not that a route passes on the right ones. So this keeps
 // the refinery in plain lists, and works everything out afresh after each step.

@@ -4,16 +4,16 @@ import server/rules
 import server/saved_state { Tx }
 import server/scenarios { TestClient, anonymous, as_user, kill, run_command, start }
 import server/store
-import ./bundles { Limits }
+import ./bundles { Bundle, Limits }
 import ./calendar { Period }
 import ./days { Day, RecordedDay }
 import ./inspections { Inspection, Reading }
 import ./layout { Rows }
 import ./main
 import ./names { Name }
-import ./outlook { RunTo, Wear }
+import ./outlook { Outlook, RunTo, Wear }
 import ./postponement { Passed }
-import ./state { Report }
+import ./state { Exchanger, Flag, Report }
 import ./thinning { Wall }
 
 // Today's rules refuse to save a wrong deadline, so this stands in for that release's State.
@@ -118,15 +118,66 @@ fn EarlierState.set_up_plugged(edit self) {
   })
 }
 
-type Refinery = misjudged | plugged
+// The same for a release that had today's types.
+data RecentState {
+  shutdowns: store.Table<Name, Period> = store.Table(),
+  exchangers: store.Table<Name, Exchanger> = store.Table(),
+  reports: store.Table<(Name, Text), Report> = store.Table(),
+  flags: store.Table<(Name, Text), Flag> = store.Table(),
+  outlooks: store.Table<Name, Outlook> = store.Table(),
+}
+
+RecentState is store.Tables
+
+RecentState is saved_state.Stored {
+  fn rules(_before: RecentState, _after: RecentState, edit _tx: Tx) {}
+}
+
+// E's fourth tube was plugged at installation, and that release let it vouch for the first three.
+fn RecentState.set_up_vouched_for(edit self) {
+  on = date("2025-03-01")
+  @shutdowns.put("y2025", Period { starts_on: on, ends_on: date("2025-03-20") })
+  readings: List<Reading> = [
+    Reading { row: 1, column: 4, wall_mm: 2 },
+    Reading { row: 1, column: 5, wall_mm: 1.25 },
+  ]
+  bundle = Bundle {
+    installed_on: date("2016-03-01"),
+    nominal_wall_mm: 2,
+    rows: [5],
+    plugged_at_installation: [readings[0].tube()],
+  }
+
+  @exchangers.put("E", Exchanger { bundle, limits: Limits { ..limits, max_plugged_tubes: 2 } })
+  inspection = Inspection { on, readings, plugged: [] }
+  @reports.put(("E", "2025"), Report { shutdown: "y2025", inspector: "ian", inspection })
+  @outlooks.put("E", Outlook {
+    known_as_of: on,
+    last_measured_on: on,
+    plugged_tubes: 1,
+    inspect_by: date("2026-08-30"),
+    replace_by: none,
+    to_plug: [
+      Wear { tube: readings[1].tube(), worn_out_on: date("2028-02-29"), is_estimate: false },
+    ],
+    last_inspected_on: on,
+  })
+}
+
+type Refinery = misjudged | plugged | vouched_for
 
 fn earlier_release(refinery: Refinery) {
-  database = saved_state.Database<EarlierState>.new()
+  match refinery {
+    :misjudged => save<EarlierState>(saved => saved.set_up_misjudged())
+    :plugged => save<EarlierState>(saved => saved.set_up_plugged())
+    :vouched_for => save<RecentState>(saved => saved.set_up_vouched_for())
+  }
+}
+
+fn save<S: saved_state.Stored>(set_up: pure fn(edit S)) {
+  database = saved_state.Database<S>.new()
   with saved_state.Store = database.open() {
-    database.change(rules.no_caller(), (saved, _) => match refinery {
-      :misjudged => saved.set_up_misjudged()
-      :plugged => saved.set_up_plugged()
-    })
+    database.change(rules.no_caller(), (saved, _) => set_up(edit saved))
   }
 }
 
@@ -203,5 +254,11 @@ test "an earlier release's bundle has no tubes plugged at installation, until th
     kill()
     start([])
     expect_fifth_tube_counts(ada)
+  })
+}
+
+test "a start brings back a replacement that a plugged tube's reading had canceled" {
+  after_upgrade(:vouched_for, ada => {
+    expect ada.get("/exchangers/E").json_at("replace_by") == `"2028-02-29"`
   })
 }
