@@ -102,6 +102,12 @@ pub fn Bundle.plugged_tubes(self, history: [Inspection]) -> Map<Tube, Day> {
   plugged
 }
 
+// The tube was in service until that day.
+pub spec fn was_open(bundle: Bundle, history: [Inspection], tube: Tube, day: Day) -> Bool {
+  (bundle.installed_on >= day or not bundle.plugged_at_installation.has(tube))
+    and every inspection in history { inspection.on >= day or not inspection.plugged.has(tube) }
+}
+
 // So that working out one exchanger's deadlines never holds up other writers for long. Withdrawn
 // reports and an earlier bundle's don't count. They're never removed, so a limit on them would
 // shut an exchanger's inspectors out for good.

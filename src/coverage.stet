@@ -1,5 +1,5 @@
 // Which shutdowns read enough of a bundle to count as its inspection.
-import ./bundles { Bundle }
+import ./bundles { Bundle, was_open }
 import ./days { Day, is_sooner }
 import ./inspections { Inspection, is_evidence, sift }
 import ./layout { Tube }
@@ -12,11 +12,6 @@ pub spec fn is_inspected_on(bundle: Bundle, history: [Inspection], day: Day) -> 
   read =
     tubes.count(tube => was_open(bundle, history, tube, day) and was_measured(history, tube, day))
   read >= 1 and 20 * read >= open
-}
-
-spec fn was_open(bundle: Bundle, history: [Inspection], tube: Tube, day: Day) -> Bool {
-  (bundle.installed_on >= day or not bundle.plugged_at_installation.has(tube))
-    and every inspection in history { inspection.on >= day or not inspection.plugged.has(tube) }
 }
 
 spec fn was_measured(history: [Inspection], tube: Tube, day: Day) -> Bool {

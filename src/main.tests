@@ -1476,6 +1476,45 @@ test "a reading of a tube that was plugged at installation only counts once it's
   })
 }
 
+type Visit = Int where 1 <= it <= 4
+
+// Returns all that's worked out for an exchanger.
+fn answers_about(client: TestClient, tag: Str) -> List<Text> {
+  ["", "/tubes", "/run-to/y2033"].map(path => {
+    reply = client.get("/exchangers/{tag}{path}")
+    expect reply.status() == 200
+    reply.body.replace(tag, "")
+  })
+}
+
+// A tube is plugged at visit 0 if that was at installation.
+test "no reading of a tube that's out of service changes an answer" (
+  plugs: [(Which, Column); 2],
+  readings: [(Visit, Column, Tenths); 8],
+  limit: Which,
+) {
+  with_shutdowns_in([2019, 2021, 2023, 2025, 2030, 2033], eve => {
+    shutdowns = ["y2019", "y2021", "y2023", "y2025"]
+    for tag in ["all-read", "open-read"] {
+      add_row_of(eve, tag, 5, max_plugged: limit + 1)
+      for (visit, column, wall) in readings {
+        is_open = plugs.all(plug => plug.1 != column or plug.0 >= visit)
+        if tag == "open-read" and not is_open { continue }
+        wall_mm = "{Millimeters.units(100 * wall)}"
+        expect report_columns(eve, tag, shutdowns[visit - 1], [(column, wall_mm)]).status() == 201
+      }
+
+      listed = plugs.filter(plug => plug.0 == 0).map(plug => (1, Int(plug.1)))
+      expect eve.put("/exchangers/{tag}/bundle", bundle_with(listed)).status() == 200
+      for (visit, column) in plugs.filter(plug => plug.0 > 0) {
+        expect report(eve, tag, shutdowns[visit - 1], [], [column]).status() == 201
+      }
+    }
+
+    expect answers_about(eve, "all-read") == answers_about(eve, "open-read")
+  })
+}
+
 // ## A plain model
 // The deadlines and jobs are proved, but not that a route passes on the right ones. So this keeps
 // the refinery in plain lists, and works everything out afresh after each step.

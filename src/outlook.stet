@@ -3,7 +3,7 @@
 part proofs/outlook
 
 import json { Json }
-import ./bundles { Bundle, Fraction, Interval, Limits, PlugLimit }
+import ./bundles { Bundle, Fraction, Interval, Limits, PlugLimit, was_open }
 import ./coverage { is_inspected_on }
 import ./days { Day, is_sooner }
 import ./estimates { Evidence }

@@ -158,3 +158,23 @@ pub proof fn no_bundle_starts_over_its_limit_unnoticed(
   pigeonhole(bundle.plugged_at_installation, tube => tube, first_plugs.map(plug => plug.key))
   prove found.count_plugged_out_by(bundle.installed_on) >= first_plugs.size
 }
+
+// Two histories that differ only in their readings of tubes that were out of service have the same
+// estimates and deadlines, and so the same jobs.
+pub proof fn no_plugged_tube_sways_a_deadline(
+  bundle: Bundle,
+  limits: Limits,
+  a: [Inspection],
+  b: [Inspection],
+) {
+  require bundle.predates(a) and bundle.predates(b) and a.size == b.size
+  require every i in 0..a.size {
+    a[i].on == b[i].on
+      and a[i].plugged == b[i].plugged
+      and a[i].readings.filter(reading => was_open(bundle, a, reading.tube(), a[i].on))
+        == b[i].readings.filter(reading => was_open(bundle, b, reading.tube(), b[i].on))
+  }
+
+  claim identical(survey(bundle, limits, a), survey(bundle, limits, b))
+  claim outlook_for(bundle, limits, a) == outlook_for(bundle, limits, b)
+}
