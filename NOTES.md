@@ -1,9 +1,7 @@
 # Notes
 
 ## Open questions
-- Should a reading of a tube that was plugged at installation count as evidence about its neighbors?
-  It does, as any plugged tube's does. But that tube was never in service and may read as new, so the
-  unmeasured tubes that are nearest to it alone would be estimated not to wear.
+None.
 
 ## Rules that must always hold
 1. The faster of a tube's recent and lifetime thinning rates governs its life.
@@ -26,6 +24,8 @@
 15. An empty `plugged_at_installation` changes no deadline or job.
 16. While a replacement is late, no worn tube goes unlisted if there's a plug left for it, and the
     listed tubes never take a bundle over its limit.
+17. A reading of a tube that was already out of service changes no deadline or job. Rules 1 to 3 and 8
+    are about the other readings.
 
 ## Other rules
 - A tube that first reads thicker than nominal is given no more wall than nominal, but its losses
@@ -37,7 +37,7 @@
   speed-up isn't seen.
 - An estimate has no further margin, and old readings don't expire.
 - Each exchanger has a longest interval, which is all that applies if it has no readings or no loss.
-- A plugged tube's readings still count as evidence about its neighbors.
+- A reading of a tube that's out of service still counts toward a bundle's limit on readings.
 - A tube that was measured before is judged by a neighbor if that neighbor was measured more
   recently and wears out sooner. So are the unmeasured tubes that would be estimated from it.
 - Readings and plugs are dated by the first day of their shutdown. If a tube is read more than once

@@ -9,7 +9,8 @@ import ./thinning { Trend }
 pub data Evidence { source: Tube, trend: Trend, worn_out_on: Day? }
 
 // Returns the evidence that each tube is judged by, which is empty if no tube was measured.
-// Plugged tubes count here too, since whatever ate them is still at work on their neighbors.
+// A plugged tube's readings from its time in service count here too, since whatever ate it is still
+// at work on its neighbors.
 pub fn judge_tubes(layout: Layout, measured: Map<Tube, Evidence>) -> Map<Tube, Evidence> {
   claim every tube: Tube {
     if layout.has(tube) { is_cautious(layout, measured, tube, result.get(tube)) }

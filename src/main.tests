@@ -545,12 +545,13 @@ test "a shutdown only counts as an inspection once one open tube in twenty has b
     shown = eve.get("/exchangers/E-1")
     expect shown.text_at("inspect_by") == "2025-02-27"
     expect shown.text_at("last_inspected_on") == "2019-03-01"
-    expect shown.text_at("last_measured_on") == "2025-03-01"
+    expect shown.text_at("last_measured_on") == "2019-03-01"
 
     // 41 tubes are open, so three are needed.
     expect report(eve, "E-1", "y2025", ["1.8", "1.8"]).status() == 201
     expect report(eve, "E-1", "y2025", ["1.8"]).status() == 201
     expect eve.get("/exchangers/E-1").text_at("inspect_by") == "2025-02-27"
+    expect eve.get("/exchangers/E-1").text_at("last_measured_on") == "2025-03-01"
 
     expect report_columns(eve, "E-1", "y2025", [(3, "1.8")], [3]).status() == 201
     inspected = eve.get("/exchangers/E-1")

@@ -23,18 +23,20 @@ pub data Survey {
 pub fn survey(bundle: Bundle, limits: Limits, history: [Inspection]) -> Survey {
   proved require bundle.predates(history)
 
-  claim identical(result.plugged, bundle.plugged_tubes(history))
+  claim result.plugged == bundle.plugged_tubes(history)
+
+  spec counted = bundle.without_plugged_readings(history)
   claim identical(
     result.judged,
-    estimates.judge_tubes(bundle.layout(), measure(bundle, limits, sift(history).samples)),
+    estimates.judge_tubes(bundle.layout(), measure(bundle, limits, sift(counted).samples)),
   )
-  claim identical(result.disputed, sift(history).disputed)
+  claim identical(result.disputed, sift(counted).disputed)
 
   // A tube that's found worn out is so from that day at the latest, whatever is read afterward.
   claim every tube: Tube {
     every sample: Sample {
       if bundle.layout().has(tube)
-          and was_read(history, tube, sample)
+          and was_read(counted, tube, sample)
           and sample.wall <= limits.minimum_wall_mm {
         result.judged.get(tube)?.worn_out_on is some(end) and end <= sample.on
       }
@@ -44,39 +46,42 @@ pub fn survey(bundle: Bundle, limits: Limits, history: [Inspection]) -> Survey {
   // It's the day of the latest reading that isn't set aside.
   claim if result.last_measured_on is some(day) {
     any tube: Tube {
-      any sample: Sample { is_evidence(history, tube, sample) and sample.on == day }
+      any sample: Sample { is_evidence(counted, tube, sample) and sample.on == day }
     }
   }
 
   claim every tube: Tube {
     every sample: Sample {
-      if is_evidence(history, tube, sample) {
+      if is_evidence(counted, tube, sample) {
         result.last_measured_on is some(day) and sample.on <= day
       }
     }
   }
 
-  claim if result.last_inspected_on is some(day) { is_inspected_on(bundle, history, day) }
+  claim if result.last_inspected_on is some(day) { is_inspected_on(bundle, counted, day) }
   claim every day: Day {
-    if is_inspected_on(bundle, history, day) {
+    if is_inspected_on(bundle, counted, day) {
       result.last_inspected_on is some(last) and day <= last
     }
   }
 
-  sifted = sift(history)
+  in_service = bundle.without_plugged_readings(history)
+  sifted = sift(in_service)
   last_measured_on = sifted.samples.filter_map((_, samples) => samples.last()?.on).max()
 
   // This names the reading that the claim asks for, which saves a long search.
   prove if last_measured_on is some(day) {
     any tube, samples in sifted.samples {
-      samples[samples.size - 1].on == day and is_evidence(history, tube, samples[samples.size - 1])
+      samples[samples.size - 1].on == day
+        and is_evidence(in_service, tube, samples[samples.size - 1])
     }
   }
 
-  plugged = bundle.plugged_tubes(history)
+  plugged = bundle.plugged_tubes(in_service)
   tubes = bundle.layout().tubes()
   last_inspected_on = coverage.last_inspected_on(tubes, sifted.samples, plugged)
-  proof coverage.follows_the_reports(bundle, history)
+  proof bundles.plugs_ignore_readings(bundle, in_service, history)
+  proof coverage.follows_the_reports(bundle, in_service)
   Survey {
     plugged,
     judged: estimates.judge_tubes(bundle.layout(), measure(bundle, limits, sifted.samples)),
@@ -149,10 +154,11 @@ pub fn outlook_for(bundle: Bundle, limits: Limits, history: [Inspection]) -> Out
     or result.plugged_tubes + result.to_plug.size <= limits.max_plugged_tubes
 
   // Only a large enough sample restarts the inspection clock, and the latest one always does.
+  spec counted = bundle.without_plugged_readings(history)
   claim result.known_as_of == bundle.installed_on
-    or is_inspected_on(bundle, history, result.known_as_of)
+    or is_inspected_on(bundle, counted, result.known_as_of)
   claim every day: Day {
-    if is_inspected_on(bundle, history, day) { day <= result.known_as_of }
+    if is_inspected_on(bundle, counted, day) { day <= result.known_as_of }
   }
 
   spec tubes = survey(bundle, limits, history)

@@ -102,13 +102,19 @@ test "readings can't creep up by gauge noise at a time" {
 
 test "a reading that's set aside is no part of an inspection's sample" {
   history = [found(1_000, [(1, 1.5)]), found(2_000, [(1, 1.9), (2, 1.9)]), found(1_000, [], [2])]
-  expect after(history).last_measured_on == Day(2_000)
+  expect after(history).last_measured_on == Day(1_000)
   expect after(history).last_inspected_on == Day(1_000)
 }
 
 test "a bundle whose tubes are all plugged can't be inspected" {
   outlook = after([found(1_000, [], [1, 2, 3, 4]), found(2_000, walls)])
   expect outlook.last_inspected_on is none and outlook.inspect_by == Day(3_650)
+}
+
+test "a thin reading counts up to the shutdown that plugs its tube, and no later" {
+  plugged = found(1_000, walls, [4])
+  expect after([found(1_000, [(4, 0.1)], [4])]).replace_by == Day(1_000)
+  expect after([plugged, found(1_001, [(4, 0.1)])]) == after([plugged])
 }
 
 fn installed_with(plugged: [Int]) -> Bundle {
@@ -180,11 +186,12 @@ fn model_tubes(rows: [Position], events: [Event]) -> List<ModelTube> {
           place % rows.sum() == tubes.size
       })
 
+      plugged_on = own.filter_map(event => event.plugs_on()).min()
       tubes.push(ModelTube {
         tube: Tube { row: at + 1, column },
         across: (column - 1) - (length - column),
-        readings: model_readings(own),
-        plugged_on: own.filter_map(event => event.plugs_on()).min(),
+        readings: model_readings(own).filter(((day, _)) => day <= (plugged_on else far_off)),
+        plugged_on,
       })
     }
   }

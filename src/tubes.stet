@@ -53,7 +53,7 @@ fn list(_: Inspector, request: Request, tag: Name) -> Tubes {
     Exchanger { bundle, limits, .. } = state.exchanger(tag)
     history = state.history(tag)
     found = survey(bundle, limits, history)
-    samples = samples_by_tube(history)
+    samples = samples_by_tube(bundle.without_plugged_readings(history))
     tubes = bundle.layout().tubes().map(tube => TubeView {
       row: tube.row,
       column: tube.column,

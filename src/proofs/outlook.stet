@@ -2,8 +2,8 @@
 part of outlook
 
 // The harm that the deadlines are there to prevent, from the inspectors' own figures. Take the last
-// reading of a tube that isn't set aside, and carry on the line to it from when it was new, or from
-// its thinnest reading before. If that's below the minimum after `day`, then neither it nor an
+// reading of a tube that counts as evidence, and carry on the line to it from when it was new, or
+// from its thinnest reading before. If that's below the minimum after `day`, then neither it nor an
 // unmeasured neighbor is left to run past that day.
 pub proof fn no_tube_runs_until_it_leaks(
   bundle: Bundle,
@@ -16,27 +16,30 @@ pub proof fn no_tube_runs_until_it_leaks(
   day: Day,
 ) {
   require bundle.predates(history) and bundle.layout().has(source)
-  require is_line_of_readings(bundle, history, source, earlier, latest)
+
+  spec counted = bundle.without_plugged_readings(history)
+
+  require is_line_of_readings(bundle, counted, source, earlier, latest)
   require day >= latest.on and is_below(earlier, latest, limits.minimum_wall_mm, Int(day) + 1)
   require tube == source
-    or bundle.layout().are_beside(tube, source) and is_unmeasured(history, tube)
+    or bundle.layout().are_beside(tube, source) and is_unmeasured(counted, tube)
   require not bundle.plugged_at_installation.has(tube)
   require every inspection in history { not inspection.plugged.has(tube) }
-  require sift(history) returns _
+  require sift(counted) returns _
 
   spec outlook = outlook_for(bundle, limits, history)
   claim outlook.inspect_by is some(due) and due <= day
   claim (any wear in outlook.to_plug { wear.tube == tube and wear.worn_out_on <= day })
     or outlook.replace_by is some(due) and due <= day
 
-  samples = sift(history).samples[source]
+  samples = sift(counted).samples[source]
   new = Sample { on: bundle.installed_on, wall: bundle.nominal_wall_mm }
   trend = thinning.trend_of(new, samples)
-  follows_the_line(bundle, history, source, earlier, latest, samples)
+  follows_the_line(bundle, counted, source, earlier, latest, samples)
   wears_out_by_the_line(trend, earlier, latest, limits.minimum_wall_mm, day)
-  measured = measure(bundle, limits, sift(history).samples)
+  measured = measure(bundle, limits, sift(counted).samples)
   prove measured.get(source)?.worn_out_on is some(end) and end <= day
-  prove every sample in sift(history).samples.get(tube) else [] { was_read(history, tube, sample) }
+  prove every sample in sift(counted).samples.get(tube) else [] { was_read(counted, tube, sample) }
 
   prove tube == source or not measured.has(tube)
   found = survey(bundle, limits, history)
@@ -177,4 +180,6 @@ pub proof fn no_plugged_tube_sways_a_deadline(
 
   claim identical(survey(bundle, limits, a), survey(bundle, limits, b))
   claim outlook_for(bundle, limits, a) == outlook_for(bundle, limits, b)
+
+  prove bundle.without_plugged_readings(a) == bundle.without_plugged_readings(b)
 }
