@@ -76,6 +76,33 @@ test "the first admin stays removed, though the settings still name them" {
   })
 }
 
+test "an account whose name has an @ is removed like any other, even one that's already saved" {
+  restarts = each(false, true)
+  with_server(() => {
+    people = [
+      ("bob@example.com", "engineer"),
+      ("bob@plant", "inspector"),
+      ("Eve@Example.com", "admin"),
+    ]
+    clients = people.map(((name, role)) => hire(name, role))
+    if restarts {
+      kill()
+      start([])
+    }
+
+    ada = log_in("ada")
+    expect clients[2].delete("/accounts/Eve@Example.com").status() == 403
+    for at, (name, _) in people {
+      expect clients[at].get("/exchangers").status() == 200
+      expect ada.delete("/accounts/{name}").status() == 204
+      expect clients[at].get("/exchangers").status() == 401
+      expect try_login(name, "{name} password").status() == 401
+    }
+
+    expect ada.delete("/accounts/nobody@example.com").status() == 404
+  })
+}
+
 type Person = Int where 0 <= it <= 4
 
 test "just an admin removes an account, anyone's but their own, and its access ends" (
