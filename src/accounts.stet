@@ -54,7 +54,8 @@ fn create(admin: Admin, request: Request, new: NewAccount) -> Response {
 // if two remove each other at once.
 fn remove(admin: Admin, request: Request, name: Str) -> Response {
   database.write(request, admin, (_, tx) => {
-    member = error.found(tx.members.by_name(name))
+    // `by_name` skips a name with an @, as an unconfirmed address. Here an admin chose every name.
+    member = error.found(tx.members.any_by_name(name))
     if member.id == tx.user_id { fail error.forbidden(code: "outranked") }
     members.remove_account(edit tx, member.id, members.allowed_by_app(), database)
     http.empty(204)
