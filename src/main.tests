@@ -978,6 +978,31 @@ test "a bundle that's ordered is planned by its arrival, and isn't listed to ord
   })
 }
 
+test "a missed order deadline stays overdue once the shutdown that it missed is over" {
+  with_shutdowns_in([2019, 2025, 2030, 2033], eve => {
+    expect add_shutdown(eve, "winter", "2026-12-20", "2027-01-08").status() == 201
+    add_row_of(eve, "E", 4, max_plugged: 1)
+    expect report(eve, "E", "y2025", ["1.25", "1.3", "1.34", "1.8"]).status() == 201
+    overdue = `[{"exchanger":"E","order_by":"2026-06-03","days_left":-219,`
+      + `"replace_by":"2029-01-07","shutdown":"y2030","timing":"late","missed_shutdown":"winter"}]`
+    expect eve.get("/orders").json_at("orders") == overdue
+
+    expect reschedule(eve, "winter", "2026-12-20", "2027-01-07").status() == 200
+    expect eve.get("/orders").json_at("orders") == overdue.replace(`"winter"`, "null")
+    expect plan_for_e(eve) == "plug [1] late y2030, replace late y2030, order by 2026-06-03"
+  })
+}
+
+test "a bundle that's good for centuries isn't overdue for a last shutdown that's over" {
+  with_shutdowns_in([2025], eve => {
+    add_row_of(eve, "E", 1)
+    expect report(eve, "E", "y2025", ["1.97"]).status() == 201
+    orders = eve.get("/orders")
+    expect orders.text_at("orders.0.replace_by") == "2316-02-24"
+    expect orders.text_at("orders.0.order_by") == "2315-08-08"
+  })
+}
+
 // Puts a shutdown that's under way in place of y2027.
 fn shut_down_now(eve: TestClient) {
   expect add_shutdown(eve, "now", "2027-01-04", "2027-01-25").status() == 201
