@@ -1,7 +1,7 @@
 // An exchanger's deadlines, placed in the calendar.
 import json { Json }
 import ./bundles { Bundle, Limits }
-import ./calendar { Calendar, Slot, Timing }
+import ./calendar { Calendar, Shutdown, Slot, Timing }
 import ./days { Day }
 import ./inspections { Inspection }
 import ./names { Name }
@@ -195,6 +195,20 @@ pub fn replacement(deadline: Day, limits: Limits, ready_on: Day, calendar: Calen
   order_by =
     needed_on.plus_days(-limits.lead_time_days) else panic("recorded days are in 1900 or later")
   Job { ..Job(:replace, deadline, calendar.slot_for_bundle(deadline, ready_on)), order_by }
+}
+
+// Passing days never change an order deadline, so one that's missed stays overdue.
+pub proof fn no_order_deadline_drifts(
+  deadline: Day,
+  limits: Limits,
+  shutdowns: [Shutdown],
+  today: Day,
+  ready_on: Day,
+  other_day: Day,
+  other_ready_on: Day,
+) {
+  claim replacement(deadline, limits, ready_on, Calendar(shutdowns, today)).order_by
+    == replacement(deadline, limits, other_ready_on, Calendar(shutdowns, other_day)).order_by
 }
 
 // The harm that planning is there to prevent: a tube wears out in service, with no warning. Some
