@@ -26,6 +26,7 @@ None.
     listed tubes never take a bundle over its limit.
 17. A reading of a tube that was already out of service changes no deadline or job. Rules 1 to 3 and 8
     are about the other readings.
+18. Passing days never change an order deadline.
 
 ## Other rules
 - A tube that first reads thicker than nominal is given no more wall than nominal, but its losses
@@ -67,7 +68,7 @@ None.
 - A tube to plug that wears out before `replace_by` is left off a shutdown's list just when its
   plugging and the replacement are both on time in it, even once the order deadline has passed.
 - An order deadline takes no account of when the bundle is ready, so one that's missed stays overdue.
-  If no shutdown starts by the bundle's own deadline, it's counted back from that.
+  Adding a past shutdown to the calendar can change it, and so can removing one.
 - Recording a bundle uses its order up if `installed_on` gets later and is on or after `ordered_on`.
   That flags nothing, and putting the old date back doesn't bring the order back.
 - An order's dates, like all that are entered, are in 1900 or later.

@@ -1,5 +1,6 @@
 // The refinery's shutdowns, which are the only times that a tube can be reached.
 import json { Json }
+import ./bundles { Interval }
 import ./days { Day, RecordedDay, is_sooner }
 import ./names { Name }
 
@@ -20,9 +21,16 @@ pub fn Shutdown.new(name: Name, period: Period) -> Shutdown {
 
 pub fn Shutdown.period(self) -> Period { Period { starts_on: @starts_on, ends_on: @ends_on } }
 
-// The shutdowns that work can still be planned for, in order.
-pub type Calendar { pub readonly open: List<Shutdown>, pub readonly today: Day }
+// Both lists are in order.
+pub type Calendar {
+  pub readonly open: List<Shutdown>,   // the shutdowns that work can still be planned for
+  pub readonly periods: List<Period>,  // every shutdown's days, even if it's over
+  pub readonly today: Day,
+}
   claim is_in_order(@open)
+  claim every i in 0..@periods.size {
+    every j in i..@periods.size { @periods[i].starts_on <= @periods[j].starts_on }
+  }
 
 spec fn is_in_order(shutdowns: [Shutdown]) -> Bool {
   every i in 0..shutdowns.size {
@@ -37,8 +45,17 @@ pub fn Calendar.new(shutdowns: [Shutdown], today: Day) -> Calendar {
     result.open.has(shutdown) == (shutdowns.has(shutdown) and shutdown.ends_on >= today)
   }
 
+  claim every period: Period {
+    result.periods.has(period) == any shutdown in shutdowns { shutdown.period() == period }
+  }
+
   open = shutdowns.filter(shutdown => shutdown.ends_on >= today)
-  Calendar { open: open.sorted_by(shutdown => shutdown.starts_on), today }
+  periods = shutdowns.map(shutdown => shutdown.period())
+  Calendar {
+    open: open.sorted_by(shutdown => shutdown.starts_on),
+    periods: periods.sorted_by(period => period.starts_on),
+    today,
+  }
 }
 
 // - `on_time`: the last shutdown that starts by the deadline.
@@ -133,6 +150,29 @@ pub fn Calendar.slot_for_bundle(self, deadline: Day, ready_on: Day) -> Slot {
 
 pub spec fn Calendar.can_take(self, shutdown: Shutdown, ready_on: Day) -> Bool {
   Int(ready_on) <= max(Int(shutdown.starts_on), Int(@today))
+}
+
+// The day that a bundle's order is counted back from. It takes no account of today or of when the
+// bundle is ready, so that an order deadline that's missed stays overdue.
+pub fn Calendar.bundle_needed_on(self, deadline: Day, max_interval: Interval) -> Day {
+  claim if every each in @periods { each.starts_on > deadline } {
+    result == deadline
+  } else {
+    any last in @periods {
+      spec is_far_off = (every each in @periods { each.starts_on <= last.starts_on })
+        and last.ends_on < deadline
+        and Int(last.starts_on) + max_interval < Int(deadline)
+      last.starts_on <= deadline
+        and (every each in @periods { not last.starts_on < each.starts_on <= deadline })
+        and Int(result) == if is_far_off { Int(deadline) } else { Int(last.starts_on) }
+    }
+  }
+
+  in_time = @periods.partition_point(period => period.starts_on <= deadline)
+  last = @periods[..in_time].last() else return deadline
+  calendar_ends_first = in_time == @periods.size and last.ends_on < deadline
+  another_comes_first = calendar_ends_first and Int(deadline - last.starts_on) > max_interval
+  if another_comes_first { deadline } else { last.starts_on }
 }
 
 // The start of the shutdown that late work waits for.

@@ -2,7 +2,7 @@
 import json { Json }
 import ./bundles { Bundle, Limits }
 import ./calendar { Calendar, Shutdown, Slot, Timing }
-import ./days { Day }
+import ./days { Day, RecordedDay }
 import ./inspections { Inspection }
 import ./names { Name }
 import ./outlook { Outlook, Wear, is_soonest_first, outlook_for, survey }
@@ -167,31 +167,18 @@ proof fn runs_keep_order(wear: [Wear], slot_of: fn(Wear) -> Slot) {
 pub fn replacement(deadline: Day, limits: Limits, ready_on: Day, calendar: Calendar) -> Job {
   claim result.work == :replace and result.due_by == deadline
   claim result.is_in(calendar.slot_for_bundle(deadline, ready_on))
-
-  // A bundle that's ordered by then arrives by its deadline and by the start of the shutdown that
-  // it's wanted for, and one that's ordered a day later doesn't. But it needn't arrive for a
-  // provisional shutdown that another has to follow.
-  spec usual = calendar.slot_for(deadline)
-  spec start = usual.shutdown?.starts_on else deadline
-  spec is_far_off =
-    usual.timing == :provisional and Int(deadline) - Int(start) > limits.max_interval_days
   claim result.order_by is some(day)
     and Int(day) + limits.lead_time_days
-      == Int(if is_far_off { deadline } else { min(deadline, start) })
+      == Int(calendar.bundle_needed_on(deadline, limits.max_interval_days))
 
   // No order is too late, and a short calendar never has one come more than an interval too soon.
   claim result.order_by is some(day)
     and 0 <= Int(deadline) - (Int(day) + limits.lead_time_days)
-    and if usual.timing == :provisional {
+    and if every each in calendar.periods { each.ends_on < deadline } {
       Int(deadline) - (Int(day) + limits.lead_time_days) <= limits.max_interval_days
     }
 
-  // This leaves `ready_on` out, so that an order deadline that's missed stays overdue.
-  wanted = calendar.slot_for(deadline)
-  starts_on: Day = wanted.shutdown?.starts_on else deadline
-  another_comes_first =
-    wanted.timing == :provisional and Int(deadline - starts_on) > limits.max_interval_days
-  needed_on: Day = if another_comes_first { deadline } else { min(starts_on, deadline) }
+  needed_on = calendar.bundle_needed_on(deadline, limits.max_interval_days)
   order_by =
     needed_on.plus_days(-limits.lead_time_days) else panic("recorded days are in 1900 or later")
   Job { ..Job(:replace, deadline, calendar.slot_for_bundle(deadline, ready_on)), order_by }
@@ -199,7 +186,7 @@ pub fn replacement(deadline: Day, limits: Limits, ready_on: Day, calendar: Calen
 
 // Passing days never change an order deadline, so one that's missed stays overdue.
 pub proof fn no_order_deadline_drifts(
-  deadline: Day,
+  deadline: RecordedDay,
   limits: Limits,
   shutdowns: [Shutdown],
   today: Day,

@@ -90,3 +90,26 @@ test "an order deadline doesn't depend on when the bundle is ready" (ready_on: D
       == replacement(Day(450), limits, Day(0), calendar).order_by
   }
 }
+
+test "an order is counted back from the same shutdown, whether or not it's over" {
+  today = each(0, 355, 361, 411, 451, 511)
+  cases: List<(List<Int>, Int)> = [
+    ([], 420),
+    ([451], 420),
+    ([500, 400, 100], 370),
+    ([100, 350], 320),
+    ([100, 349], 420),
+    ([349, 500], 319),
+  ]
+  for (starts, order_by) in cases {
+    expect replacement(Day(450), limits, Day(30), calendar_on(today, starts)).order_by
+      == Day(order_by)
+  }
+
+  // However long before the deadline it starts, one that lasts until then is still the one.
+  for (ends_on, order_by) in [(450, 70), (449, 420)] {
+    long = Shutdown { name: "long", starts_on: Day(100), ends_on: Day(ends_on) }
+    expect replacement(Day(450), limits, Day(30), Calendar([long], Day(today))).order_by
+      == Day(order_by)
+  }
+}

@@ -482,7 +482,7 @@ test "bundles to order are listed with the most urgent first" {
     orders = ian.get("/orders")
     expect orders.int_at("orders.size") == 2
     expect orders.json_at("orders.0")
-      == `{"exchanger":"E-2","order_by":"2026-06-18","days_left":-256,`
+      == `{"exchanger":"E-2","order_by":"2025-02-03","days_left":-756,`
         + `"replace_by":"2027-01-04","shutdown":"y2028","timing":"late","missed_shutdown":null}`
     expect orders.text_at("orders.1.order_by") == "2030-08-13"
   })
@@ -1491,7 +1491,7 @@ test "a postponement flags a tube that wears out with its bundle, which is then 
     expect eve.get("/flags").json_at("items.0.passed")
       == `[{"work":"inspect","due_by":"2027-02-03"},{"work":"plug","due_by":"2029-01-07"},`
         + `{"work":"replace","due_by":"2029-01-07"}]`
-    expect plan_for_e(eve).starts_with("plug [2] late y2028, replace late y2028")
+    expect plan_for_e(eve) == "plug [2] late y2028, replace late y2028, order by 2024-08-13"
   })
 }
 

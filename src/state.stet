@@ -83,6 +83,11 @@ pub fn State.calendar(self, today: Day) -> Calendar {
       == (@shutdowns.row(shutdown.name) == shutdown.period() and shutdown.ends_on >= today)
   }
 
+  // And it has the days of all of them.
+  claim every period: Period {
+    result.periods.has(period) == any (_, saved) in @shutdowns.entries() { saved == period }
+  }
+
   Calendar(@all_shutdowns(), today)
 }
 

@@ -212,7 +212,7 @@ test "a start corrects the deadlines that an earlier release saved" {
       expect orders.text_at("orders.{at}.replace_by") == "2027-04-22"
       expect work.json_at("items.{at}.jobs.1")
         == `{"work":"replace","due_by":"2027-04-22","timing":"late","shutdown":"y2028",`
-          + `"order_by":"2026-10-04"}`
+          + `"order_by":"2024-08-13"}`
     }
   })
 }
