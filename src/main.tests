@@ -1568,6 +1568,40 @@ test "no reading of a tube that's out of service changes an answer" (
   })
 }
 
+// ## Previews that are asked for wrongly
+
+const new_dates = `{"starts_on":"2033-06-01","ends_on":"2033-06-20"}`
+
+fn all_that_is_saved(client: TestClient) -> List<Text> {
+  ["/shutdowns", "/exchangers", "/exchangers/E/reports", "/flags"].map(
+    path => client.get(path).body
+  )
+}
+
+test "a preview that's asked for wrongly is refused, and saves nothing" {
+  during_shutdown(eve => {
+    add_row_of(eve, "E", 4, max_plugged: 1)
+    ian = hire("ian", "inspector")
+    before = all_that_is_saved(eve)
+    mistakes: List<(Str, Str, Text)> = [
+      ("PUT", "/shutdowns/y2033?preveiw=true", new_dates),
+      ("PUT", "/shutdowns/y2033?Preview=true", new_dates),
+      ("PUT", "/exchangers/E/order?preview=true", order_json("2027-03-01")),
+      ("DELETE", "/shutdowns/y2030", `{"preview": true}`),
+    ]
+    for (method, path, body) in mistakes {
+      expect eve.call(method, path, body).status() == 400
+      expect ian.call(method, path, body).status() == 403
+    }
+
+    expect eve.put("/shutdowns/y2033?preview=true", new_dates).status() == 200
+    expect all_that_is_saved(eve) == before
+    for path in ["/orders", "/shutdowns", "/exchangers/E"] {
+      expect eve.get("{path}?x=1").status() == 200
+    }
+  })
+}
+
 // ## A plain model
 // The deadlines and jobs are proved, but not that a route passes on the right ones. So this keeps
 // the refinery in plain lists, and works everything out afresh after each step.
