@@ -1602,6 +1602,79 @@ test "a preview that's asked for wrongly is refused, and saves nothing" {
   })
 }
 
+// Returns a path and a body that the route accepts. A new route has to be added here.
+fn good_request(route: Str, report_id: Str, flag_id: Str) -> (Text, Text) {
+  match route {
+    "POST /shutdowns" => ("/shutdowns", json.encode(one_day("extra", Day(30_000))))
+    "PUT /shutdowns/:name" => ("/shutdowns/y2033", new_dates)
+    "DELETE /shutdowns/:name" => ("/shutdowns/y2030", "")
+    "POST /exchangers" => ("/exchangers", exchanger_json("G"))
+    "DELETE /exchangers/:tag" => ("/exchangers/F", "")
+    "PUT /exchangers/:tag/limits" => ("/exchangers/E/limits", limits.replace("200", "100"))
+    "PUT /exchangers/:tag/bundle" => ("/exchangers/E/bundle", without_list)
+    "PUT /exchangers/:tag/order" => ("/exchangers/E/order", order_json("2027-03-01"))
+    "DELETE /exchangers/:tag/order" => ("/exchangers/E/order", "")
+    "DELETE /exchangers/:tag/flags/:id" => ("/exchangers/E/flags/{flag_id}", "")
+    "POST /exchangers/:tag/reports" =>
+      ("/exchangers/E/reports", `{"shutdown":"y2025","plugged":[{"row":1,"column":1}]}`)
+    "POST /exchangers/:tag/reports/:id/withdrawal" =>
+      ("/exchangers/E/reports/{report_id}/withdrawal", `{"reason":"typo"}`)
+    else => panic("there's no request for this route")
+  }
+}
+
+// Each is a query, and the parameter in it that no route takes.
+const stray_queries: List<(Str, Str)> = [
+  ("dry_run=true", "dry_run"),
+  ("PREVIEW=true", "PREVIEW"),
+  ("previews", "previews"),
+  ("preview%5B%5D=true", "preview[]"),
+  ("?preview=true", "?preview"),
+  ("&limit=", "limit"),
+  ("x=1&preview=true", "x"),
+]
+
+test "no write to a shutdown or an exchanger ignores a parameter or a body" {
+  with_worn_e(eve => {
+    ian = hire("ian", "inspector")
+    add_exchanger(eve, "F")
+    _ = put_order(eve, order_json("2030-03-02"))
+    report_id = eve.get("/exchangers/E/reports").text_at("items.0.id")
+    flag_id = eve.get("/flags").text_at("items.0.id")
+    writes = scenarios.served_routes().filter(((method, pattern)) => {
+      method != "GET" and (pattern.starts_with("/shutdowns") or pattern.starts_with("/exchangers"))
+    })
+
+    expect not writes.is_empty()
+    for (method, pattern) in writes {
+      (path, body) = good_request("{method} {pattern}", report_id, flag_id)
+      var mistakes = stray_queries.map(((query, name)) => ("{path}?{query}", body, "{name}: "))
+      if pattern == "/shutdowns/:name" {
+        mistakes.push(("{path}?preview=false&x=1", body, "x: "))
+      } else {
+        mistakes.push(("{path}?preview=true", body, "preview: "))
+      }
+
+      if method == "DELETE" {
+        for stray in [`{"preview":true}`, "\{}", " "] { mistakes.push((path, stray, "body")) }
+      }
+
+      before = all_that_is_saved(eve)
+      for (target, sent, named) in mistakes {
+        refused = eve.call(method, target, sent)
+        expect refused.status() == 400 and refused.text_at("message").contains(named)
+        expect anonymous().call(method, target, sent).status() == 401
+        expect ian.call(method, target, sent).status()
+          == if pattern == "/exchangers/:tag/reports" { 400 } else { 403 }
+      }
+
+      expect all_that_is_saved(eve) == before
+      expect eve.call(method, path, body).status() < 300
+      expect all_that_is_saved(eve) != before
+    }
+  })
+}
+
 // ## A plain model
 // The deadlines and jobs are proved, but not that a route passes on the right ones. So this keeps
 // the refinery in plain lists, and works everything out afresh after each step.
