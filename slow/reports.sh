@@ -29,6 +29,7 @@ expect 201 1 /exchangers '{"tag": "E-1",
     "max_interval_days": 3650, "lead_time_days": 200}}'
 
 report='{"shutdown": "y2025", "readings": [{"row": 1, "column": 1, "wall_mm": 1.9}]}'
-expect 201 20000 '/exchangers/E-1/reports?n=[1-20000]' "$report"
+# curl makes a request for each number, and doesn't send the fragment.
+expect 201 20000 '/exchangers/E-1/reports#[1-20000]' "$report"
 expect 409 1 /exchangers/E-1/reports "$report"
 echo passed

@@ -12,6 +12,7 @@ import ./orders { Order }
 import ./paging { Page, Wanted }
 import ./roles { Engineer, Inspector }
 import ./state { database, Exchanger, State }
+import ./strict { NoQuery }
 
 pub fn add_routes(edit router: http.Router<Text>) {
   router.read("GET /exchangers", list)
@@ -85,7 +86,7 @@ fn show(_: Inspector, request: Request, tag: Name) -> ExchangerView {
 
 data NewExchanger is Json { tag: Name, bundle: GivenBundle, limits: Limits }
 
-fn create(engineer: Engineer, request: Request, new: NewExchanger) -> Response {
+fn create(engineer: Engineer, request: Request, _: NoQuery, new: NewExchanger) -> Response {
   database.write(request, engineer.caller, (state, tx) => {
     if state.exchangers.has(new.tag) {
       fail error.conflict("an exchanger already has that tag", code: "taken")
@@ -98,7 +99,13 @@ fn create(engineer: Engineer, request: Request, new: NewExchanger) -> Response {
   })
 }
 
-fn set_limits(engineer: Engineer, request: Request, tag: Name, limits: Limits) -> Response {
+fn set_limits(
+  engineer: Engineer,
+  request: Request,
+  _: NoQuery,
+  tag: Name,
+  limits: Limits,
+) -> Response {
   database.write(request, engineer.caller, (state, tx) => {
     save(edit state, tag, Exchanger { ..state.exchanger(tag), limits })
     http.json_of(200, view(state, tag, state.calendar(day_of(tx.now))))
@@ -107,7 +114,13 @@ fn set_limits(engineer: Engineer, request: Request, tag: Name, limits: Limits) -
 
 // This records a replacement, or corrects a mistake. The date of installation decides which reports
 // are of this bundle, so putting the old one back undoes it, apart from an order that was used up.
-fn set_bundle(engineer: Engineer, request: Request, tag: Name, given: GivenBundle) -> Response {
+fn set_bundle(
+  engineer: Engineer,
+  request: Request,
+  _: NoQuery,
+  tag: Name,
+  given: GivenBundle,
+) -> Response {
   database.write(request, engineer.caller, (state, tx) => {
     was = state.exchanger(tag)
     bundle = Bundle(given)
@@ -119,7 +132,13 @@ fn set_bundle(engineer: Engineer, request: Request, tag: Name, given: GivenBundl
   })
 }
 
-fn set_order(engineer: Engineer, request: Request, tag: Name, order: Order) -> Response {
+fn set_order(
+  engineer: Engineer,
+  request: Request,
+  _: NoQuery,
+  tag: Name,
+  order: Order,
+) -> Response {
   database.write(request, engineer.caller, (state, tx) => {
     _ = state.exchanger(tag)
     today = day_of(tx.now)
@@ -134,7 +153,7 @@ fn set_order(engineer: Engineer, request: Request, tag: Name, order: Order) -> R
   })
 }
 
-fn cancel_order(engineer: Engineer, request: Request, tag: Name) -> Response {
+fn cancel_order(engineer: Engineer, request: Request, _: NoQuery, tag: Name) -> Response {
   database.write(request, engineer.caller, (state, tx) => {
     _ = error.found(state.exchanger(tag).order)
     state.set_order(tag, none, day_of(tx.now), tx.new_id())
@@ -143,7 +162,7 @@ fn cancel_order(engineer: Engineer, request: Request, tag: Name) -> Response {
 }
 
 // This is for one that was added by mistake.
-fn remove(engineer: Engineer, request: Request, tag: Name) -> Response {
+fn remove(engineer: Engineer, request: Request, _: NoQuery, tag: Name) -> Response {
   database.write(request, engineer.caller, (state, _) => {
     _ = state.exchanger(tag)
     if state.reports.count_under(tag) > 0 {

@@ -10,6 +10,7 @@ import ./paging { Page, Wanted }
 import ./postponement { Passed }
 import ./roles { Engineer, Inspector }
 import ./state { database, Cause, Flag }
+import ./strict { NoQuery }
 
 pub fn add_routes(edit router: http.Router<Text>) {
   router.read("GET /flags", list)
@@ -40,7 +41,7 @@ fn list(_: Inspector, request: Request, wanted: Wanted) -> Page<FlagView> {
   })
 }
 
-fn clear(engineer: Engineer, request: Request, tag: Name, id: Str) -> Response {
+fn clear(engineer: Engineer, request: Request, _: NoQuery, tag: Name, id: Str) -> Response {
   database.write(request, engineer.caller, (state, _) => {
     _ = error.found(state.flags.get((tag, id)))
     state.flags.remove((tag, id))

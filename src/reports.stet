@@ -10,6 +10,7 @@ import ./names { Name }
 import ./paging { Page, Wanted }
 import ./roles { Engineer, Inspector }
 import ./state { database, Reason, Report }
+import ./strict { NoQuery }
 
 pub fn add_routes(edit router: http.Router<Text>) {
   router.read("GET /exchangers/:tag/reports", list)
@@ -55,7 +56,13 @@ fn list(_: Inspector, request: Request, tag: Name, wanted: Wanted) -> Page<Repor
 
 data NewReport is Json { shutdown: Name, readings: List<Reading> = [], plugged: List<Tube> = [] }
 
-fn submit(inspector: Inspector, request: Request, tag: Name, new: NewReport) -> Response {
+fn submit(
+  inspector: Inspector,
+  request: Request,
+  _: NoQuery,
+  tag: Name,
+  new: NewReport,
+) -> Response {
   error.check(new.readings.size + new.plugged.size > 0, "a report needs a reading or a plug")
   database.write(request, inspector, (state, tx) => {
     exchanger = state.exchanger(tag)
@@ -84,6 +91,7 @@ data Withdrawal is Json { reason: Reason }
 fn withdraw(
   engineer: Engineer,
   request: Request,
+  _: NoQuery,
   tag: Name,
   id: Str,
   withdrawal: Withdrawal,

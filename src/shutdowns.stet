@@ -9,6 +9,7 @@ import ./names { Name }
 import ./postponement { Postponement }
 import ./roles { Engineer, Inspector }
 import ./state { database, Flagged }
+import ./strict { NoQuery, PreviewOnly }
 
 pub fn add_routes(edit router: http.Router<Text>) {
   router.write("POST /shutdowns", create)
@@ -28,7 +29,7 @@ fn list(_: Inspector, request: Request) -> Shutdowns {
 }
 
 // A shutdown may be in the past, so that old inspections can be entered.
-fn create(engineer: Engineer, request: Request, shutdown: Shutdown) -> Response {
+fn create(engineer: Engineer, request: Request, _: NoQuery, shutdown: Shutdown) -> Response {
   database.write(request, engineer.caller, (state, _) => {
     if state.shutdowns.has(shutdown.name) {
       fail error.conflict("a shutdown already has that name", code: "taken")
@@ -48,6 +49,7 @@ data Rescheduled is Json { flagged: List<Flagged> }
 fn reschedule(
   engineer: Engineer,
   request: Request,
+  _: PreviewOnly,
   name: Name,
   trial: Trial,
   period: Period,
@@ -66,7 +68,13 @@ fn reschedule(
 }
 
 // Its work has to wait for the next shutdown, so this flags what a postponement to then would.
-fn cancel(engineer: Engineer, request: Request, name: Name, trial: Trial) -> Response {
+fn cancel(
+  engineer: Engineer,
+  request: Request,
+  _: PreviewOnly,
+  name: Name,
+  trial: Trial,
+) -> Response {
   database.write(request, engineer.caller, (state, tx) => {
     shutdown = state.shutdown(name)
     calendar = state.calendar(day_of(tx.now))
