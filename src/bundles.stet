@@ -136,14 +136,6 @@ pub proof fn plugs_ignore_readings(bundle: Bundle, a: [Inspection], b: [Inspecti
   require every i in 0..a.size { a[i].on == b[i].on and a[i].plugged == b[i].plugged }
 
   claim bundle.plugged_tubes(a) == bundle.plugged_tubes(b)
-
-  prove every tube: Tube {
-    bundle.plugged_tubes(a).has(tube) == bundle.plugged_tubes(b).has(tube)
-  }
-
-  prove every tube: Tube {
-    bundle.plugged_tubes(a).get(tube) == bundle.plugged_tubes(b).get(tube)
-  }
 }
 
 // So that working out one exchanger's deadlines never holds up other writers for long. Withdrawn

@@ -157,6 +157,12 @@ pub proof fn no_bundle_starts_over_its_limit_unnoticed(
   claim outlook_for(bundle, limits, history).replace_by is some(due) and due <= bundle.installed_on
 
   found = survey(bundle, limits, history)
+
+  // Each listed tube is among the plugs that count from installation.
+  prove every tube in bundle.plugged_at_installation {
+    found.plugged.get(tube) == bundle.installed_on
+  }
+
   first_plugs = found.plugged.entry_list().filter(plug => plug.value <= bundle.installed_on)
   pigeonhole(bundle.plugged_at_installation, tube => tube, first_plugs.map(plug => plug.key))
   prove found.count_plugged_out_by(bundle.installed_on) >= first_plugs.size
