@@ -37,6 +37,8 @@ None.
 - A rate comes from one tube's readings. So if each shutdown samples different tubes, a recent
   speed-up isn't seen.
 - An estimate has no further margin, and old readings don't expire.
+- If two of an unmeasured tube's nearest tubes wear out on one day, it may be estimated from either. So
+  the `wall_mm` that places it among the tubes to plug needn't be the thinner one's.
 - Each exchanger has a longest interval, which is all that applies if it has no readings or no loss.
 - A reading of a tube that's out of service still counts toward a bundle's limit on readings.
 - A tube that was measured before is judged by a neighbor if that neighbor was measured more

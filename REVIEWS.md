@@ -1,5 +1,8 @@
 # Reviews
 
+Bugs 1 to 3 have since been fixed, and so have the findings on readings of plugged tubes and on previews
+that were saved. The rest stand.
+
 ## 2027-01-08, at f3afbb7
 
 Two bugs were found. Everything here was seen on the built server.
