@@ -1,4 +1,4 @@
-// These tests run the real server on a simulated network, disk and clock, from 2027-03-01.
+// These tests run the real server on a simulated network, disk and clock. Today is 2027-01-08.
 import json
 import tasks
 import server/access_test { Customer }
@@ -8,7 +8,7 @@ import server/scenarios {
 }
 import ./bundles { Bundle, Limits }
 import ./calendar { Calendar, Shutdown, Slot }
-import ./days { Day }
+import ./days { Day, day_of }
 import ./inspections { Inspection, Reading }
 import ./jobs { Job, jobs_for }
 import ./layout { Tube }
@@ -18,8 +18,13 @@ import ./thinning { Millimeters }
 
 with scenarios
 
+const today = Day.read("2027-01-08") else panic("that isn't a date")
+
 fn with_server(scene: fn()) {
-  scenarios.run(main, settings: ["ADMIN_NAME=ada", "ADMIN_PASSWORD=ada password"], scene)
+  scenarios.run(main, settings: ["ADMIN_NAME=ada", "ADMIN_PASSWORD=ada password"], () => {
+    move_clock(Int(today - day_of(Clock.now())) * day)
+    scene()
+  })
 }
 
 fn try_login(name: Str, password: Str) -> Reply {
@@ -37,6 +42,31 @@ fn hire(name: Str, role: Str) -> TestClient {
 fn add_shutdown(client: TestClient, name: Str, starts_on: Str, ends_on: Str) -> Reply {
   body = json.object().put("name", name).put("starts_on", starts_on).put("ends_on", ends_on)
   client.post("/shutdowns", body.finish())
+}
+
+// A shutdown's name, first day and last day.
+type Dates = (Text, Text, Text)
+
+fn in_march(years: [Int]) -> List<Dates> {
+  years.map(year => ("y{year}", "{year}-03-01", "{year}-03-20"))
+}
+
+const under_way: Dates = ("now", "2027-01-04", "2027-01-25")
+
+const mid_shutdown = in_march([2019, 2022, 2025, 2030, 2033]) + [under_way]
+const every_third_year = in_march([2019, 2022, 2025, 2028, 2031])
+const next_in_march = in_march([2025, 2027, 2030, 2033])
+
+// Gives the scene an engineer, at a refinery that has these shutdowns and no exchangers.
+fn with_refinery(calendar: [Dates], scene: fn(TestClient)) {
+  with_server(() => {
+    eve = hire("eve", "engineer")
+    for (name, starts_on, ends_on) in calendar {
+      expect add_shutdown(eve, name, starts_on, ends_on).status() == 201
+    }
+
+    scene(eve)
+  })
 }
 
 // ## Accounts
@@ -231,7 +261,7 @@ test "an exchanger that makes no sense is refused" {
   with_server(() => {
     eve = hire("eve", "engineer")
     mistakes = [
-      ("2020-03-01", "2027-03-02"),
+      ("2020-03-01", "2027-01-09"),
       ("2020-03-01", "0202-03-01"),
       ("[4]", "[]"),
       ("[4]", "[4,0]"),
@@ -271,25 +301,21 @@ fn report_columns(
   )
 }
 
-// Returns an engineer and an inspector, at a refinery that has E-1, a past shutdown that began
-// 2,000 days after E-1 was installed, and three more to come.
-fn set_up_refinery() -> (TestClient, TestClient) {
-  eve = hire("eve", "engineer")
-  add_exchanger(eve, "E-1")
-  expect add_shutdown(eve, "y2025", "2025-08-22", "2025-09-10").status() == 201
-  for year in [2028, 2031, 2034] {
-    expect add_shutdown(eve, "y{year}", "{year}-03-01", "{year}-03-20").status() == 201
-  }
-
-  (eve, hire("ian", "inspector"))
+// Gives the scene an engineer and an inspector. E-1 has no reports yet, and y2025 began 2,000 days
+// after it was installed.
+fn with_unread_e1(scene: fn(TestClient, TestClient)) {
+  y2025: Dates = ("y2025", "2025-08-22", "2025-09-10")
+  with_refinery(in_march([2028, 2031, 2034]) + [y2025], eve => {
+    add_exchanger(eve, "E-1")
+    scene(eve, hire("ian", "inspector"))
+  })
 }
 
 // Read in y2025, these wear out on 2031-02-12, 2033-11-08, 2047-07-18 and never.
 const usual_walls: List<Str> = ["1.5", "1.6", "1.8", "2"]
 
 test "a report sets the deadlines, and withdrawing it takes them back" {
-  with_server(() => {
-    (eve, ian) = set_up_refinery()
+  with_unread_e1((eve, ian) => {
     expect report(ian, "E-1", "y2025", usual_walls).text_at("inspector") == "ian"
     expected = ian.get("/exchangers/E-1")
     expect expected.text_at("inspect_by") == "2028-05-18"
@@ -308,8 +334,7 @@ test "a report sets the deadlines, and withdrawing it takes them back" {
 }
 
 test "a report has to be of the bundle's tubes, in a shutdown that has started" {
-  with_server(() => {
-    (eve, ian) = set_up_refinery()
+  with_unread_e1((eve, ian) => {
     _ = add_shutdown(eve, "y2020", "2020-03-01", "2020-03-20")
     expect report(ian, "E-1", "y2028", usual_walls).text_at("error") == "not_started"
     expect report(ian, "E-1", "y2020", usual_walls).text_at("error") == "before_installation"
@@ -324,8 +349,7 @@ test "a report has to be of the bundle's tubes, in a shutdown that has started" 
 }
 
 test "each tube shows its wall, its rates and where they came from" {
-  with_server(() => {
-    (eve, ian) = set_up_refinery()
+  with_unread_e1((eve, ian) => {
     expect ian.get("/exchangers/E-1/tubes").json_at("tubes.0.condition") == "null"
 
     _ = add_shutdown(eve, "y2022", "2022-11-26", "2022-12-10")
@@ -346,8 +370,7 @@ test "each tube shows its wall, its rates and where they came from" {
 }
 
 test "a new bundle starts with no readings or plugs, and the old one's reports stay on record" {
-  with_server(() => {
-    (eve, ian) = set_up_refinery()
+  with_unread_e1((eve, ian) => {
     _ = report(ian, "E-1", "y2025", usual_walls, [1])
     before = ian.get("/exchangers/E-1")
 
@@ -366,8 +389,7 @@ test "a new bundle starts with no readings or plugs, and the old one's reports s
 
 test "an inspector can send thousands of readings one at a time, and then go on to a new bundle" {
   set_time_limit(5m)
-  with_server(() => {
-    (eve, ian) = set_up_refinery()
+  with_unread_e1((eve, ian) => {
     _ = add_shutdown(eve, "y2022", "2022-11-26", "2022-12-10")
     for _ in 0..2_001 { expect report(ian, "E-1", "y2022", ["1.9"]).status() == 201 }
 
@@ -379,8 +401,7 @@ test "an inspector can send thousands of readings one at a time, and then go on 
 }
 
 test "an exchanger can be removed only while it has no reports" {
-  with_server(() => {
-    (eve, ian) = set_up_refinery()
+  with_unread_e1((eve, ian) => {
     add_exchanger(eve, "E-2")
     _ = report(ian, "E-1", "y2025", usual_walls)
     expect eve.delete("/exchangers/E-1").status() == 409
@@ -396,8 +417,7 @@ fn report_plugs(client: TestClient, i: Int) -> Reply {
 
 test "whatever fails, reports sent at once are each kept once, and each plug counts once" {
   set_time_limit(5m)
-  with_server(() => {
-    (_, ian) = set_up_refinery()
+  with_unread_e1((_, ian) => {
     replies = simulate(() => tasks.map_index(2, i => report_plugs(ian, i)))
     saved = ian.get("/exchangers/E-1/reports")
     for reply in replies {
@@ -413,8 +433,7 @@ test "whatever fails, reports sent at once are each kept once, and each plug cou
 // ## Planning
 
 test "an exchanger shows the shutdown for each job, and when to order its next bundle" {
-  with_server(() => {
-    (_, ian) = set_up_refinery()
+  with_unread_e1((_, ian) => {
     _ = report(ian, "E-1", "y2025", usual_walls)
     shown = ian.get("/exchangers/E-1")
     expect shown.int_at("jobs.size") == 3
@@ -444,8 +463,7 @@ fn work_in(client: TestClient, shutdown: Str) -> Text {
 }
 
 test "each shutdown lists its work, and work that's skipped moves to the next as late" {
-  with_server(() => {
-    (eve, ian) = set_up_refinery()
+  with_unread_e1((eve, ian) => {
     add_exchanger(eve, "E-2")
     _ = report(ian, "E-1", "y2025", usual_walls)
     expect work_in(ian, "y2028") == "E-1 inspect on_time, E-1 plug on_time, E-2 inspect on_time"
@@ -455,7 +473,7 @@ test "each shutdown lists its work, and work that's skipped moves to the next as
     expect ian.get("/shutdowns/y2099/work").status() == 404
 
     kill()
-    wait(400 * day)
+    wait(452 * day)
     start([])
     expect work_in(log_in("ian"), "y2031")
       == "E-1 inspect late, E-1 plug late, E-1 replace on_time, E-2 inspect late"
@@ -463,42 +481,30 @@ test "each shutdown lists its work, and work that's skipped moves to the next as
 }
 
 test "a tube that's found worn out is listed for plugging when no bundle can be ordered in time" {
-  with_server(() => {
-    (eve, ian) = set_up_refinery()
-    _ = add_shutdown(eve, "y2027", "2027-03-01", "2027-03-20")
-    _ = report(ian, "E-1", "y2027", ["0.9", "1.1", "2", "2"])
+  with_unread_e1((eve, ian) => {
+    _ = add_shutdown(eve, "now", "2027-01-08", "2027-01-27")
+    _ = report(ian, "E-1", "now", ["0.9", "1.1", "2", "2"])
     expect ian.get("/orders").int_at("orders.0.days_left") == -200
-    expect work_in(ian, "y2027") == "E-1 plug on_time"
+    expect work_in(ian, "now") == "E-1 plug on_time"
     expect work_in(ian, "y2028") == "E-1 inspect late, E-1 replace late"
   })
 }
 
 test "bundles to order are listed with the most urgent first" {
-  with_server(() => {
-    (eve, ian) = set_up_refinery()
+  with_unread_e1((eve, ian) => {
     for tag in ["E-2", "E-3"] { add_exchanger(eve, tag) }
     _ = report(ian, "E-1", "y2025", usual_walls)
     _ = report(ian, "E-2", "y2025", ["1.2"])
     orders = ian.get("/orders")
     expect orders.int_at("orders.size") == 2
     expect orders.json_at("orders.0")
-      == `{"exchanger":"E-2","order_by":"2025-02-03","days_left":-756,`
+      == `{"exchanger":"E-2","order_by":"2025-02-03","days_left":-704,`
         + `"replace_by":"2027-01-04","shutdown":"y2028","timing":"late","missed_shutdown":null}`
     expect orders.text_at("orders.1.order_by") == "2030-08-13"
   })
 }
 
 // ## Weak readings
-
-// Returns an engineer, at a refinery with a shutdown every third March from 2019 to 2031.
-fn set_up_calendar() -> TestClient {
-  eve = hire("eve", "engineer")
-  for year in 2019..=2031 by 3 {
-    expect add_shutdown(eve, "y{year}", "{year}-03-01", "{year}-03-20").status() == 201
-  }
-
-  eve
-}
 
 // Adds an exchanger from 2016 that has one row of tubes.
 fn add_row_of(client: TestClient, tag: Str, tubes: Int, max_plugged: Int = 0) {
@@ -524,8 +530,7 @@ fn deadlines_in(shown: Reply) -> Text {
 
 test "a reading that's too much thicker is set aside, until what it contradicts is withdrawn" {
   wall = each("1.95", "1.701")
-  with_server(() => {
-    eve = set_up_calendar()
+  with_refinery(every_third_year, eve => {
     thinnest = add_tube_that_thickens(eve, wall)
     shown = eve.get("/exchangers/E-1")
     expect deadlines_in(shown) == "inspect 2024-09-25, replace 2027-04-22"
@@ -551,8 +556,7 @@ test "a reading that's too much thicker is set aside, until what it contradicts 
 }
 
 test "a reading that's thicker by no more than gauge noise counts as unchanged" {
-  with_server(() => {
-    eve = set_up_calendar()
+  with_refinery(every_third_year, eve => {
     _ = add_tube_that_thickens(eve, "1.7")
     shown = eve.get("/exchangers/E-1")
     expect deadlines_in(shown) == "inspect 2031-11-30, replace 2038-08-30"
@@ -562,8 +566,7 @@ test "a reading that's thicker by no more than gauge noise counts as unchanged" 
 }
 
 test "a shutdown only counts as an inspection once one open tube in twenty has been read" {
-  with_server(() => {
-    eve = set_up_calendar()
+  with_refinery(every_third_year, eve => {
     add_row_of(eve, "E-1", 42, max_plugged: 4)
     expect report(eve, "E-1", "y2019", List.filled(42, "1.8"), [42]).status() == 201
     expect eve.get("/exchangers/E-1").text_at("inspect_by") == "2025-02-27"
@@ -588,12 +591,11 @@ test "a shutdown only counts as an inspection once one open tube in twenty has b
 }
 
 test "too small a sample leaves the inspection on its shutdown's list, and a postponement flags it" {
-  with_server(() => {
-    eve = set_up_calendar()
-    _ = add_shutdown(eve, "y2027", "2027-03-01", "2027-03-20")
+  with_refinery(every_third_year, eve => {
+    _ = add_shutdown(eve, "now", "2027-01-08", "2027-01-27")
     add_row_of(eve, "E-1", 21)
-    expect report(eve, "E-1", "y2027", ["2"]).status() == 201
-    expect work_in(eve, "y2027") == "E-1 inspect late"
+    expect report(eve, "E-1", "now", ["2"]).status() == 201
+    expect work_in(eve, "now") == "E-1 inspect late"
     expect eve.get("/exchangers/E-1").json_at("last_inspected_on") == "null"
 
     // It's due after 4,400 days, in March 2028.
@@ -605,8 +607,7 @@ test "too small a sample leaves the inspection on its shutdown's list, and a pos
 }
 
 test "a report is refused if a reading is over one and a half times nominal, but only as it arrives" {
-  with_server(() => {
-    eve = set_up_calendar()
+  with_refinery(every_third_year, eve => {
     add_row_of(eve, "E-1", 1)
     add_row_of(eve, "E-2", 3)
     before = eve.get("/exchangers").body
@@ -643,8 +644,7 @@ fn replacement_in_y2031(client: TestClient) -> Text {
 }
 
 test "a bundle that's good for centuries isn't ordered for the last shutdown in the calendar" {
-  with_server(() => {
-    eve = set_up_calendar()
+  with_refinery(every_third_year, eve => {
     add_row_of(eve, "E-1", 1)
     _ = report(eve, "E-1", "y2025", ["1.97"])
     expect replacement_in_y2031(eve) == "2316-02-24 provisional y2031 2315-08-08"
@@ -653,8 +653,7 @@ test "a bundle that's good for centuries isn't ordered for the last shutdown in 
 
 test "a provisional bundle is ordered for its shutdown unless another has to come first" {
   (interval, order_by) = each(("1096", "2030-08-13"), ("1095", "2033-08-13"))
-  with_server(() => {
-    eve = set_up_calendar()
+  with_refinery(every_third_year, eve => {
     add_row_of(eve, "E-1", 1)
     _ = report(eve, "E-1", "y2025", ["1.5"])
     changed =
@@ -674,8 +673,7 @@ fn reschedule(client: TestClient, shutdown: Str, starts_on: Str, ends_on: Str) -
 }
 
 test "postponing a shutdown flags the exchangers whose deadlines it passes, until that's cleared" {
-  with_server(() => {
-    (eve, ian) = set_up_refinery()
+  with_unread_e1((eve, ian) => {
     add_exchanger(eve, "E-2")
     _ = report(ian, "E-1", "y2025", usual_walls)
     expect reschedule(ian, "y2028", "2028-05-18", "2028-06-01").status() == 403
@@ -703,8 +701,7 @@ test "postponing a shutdown flags the exchangers whose deadlines it passes, unti
 }
 
 test "a preview or a refused postponement saves nothing" {
-  with_server(() => {
-    (eve, ian) = set_up_refinery()
+  with_unread_e1((eve, ian) => {
     _ = report(ian, "E-1", "y2025", usual_walls)
     before = ian.get("/shutdowns").body
     preview = reschedule(eve, "y2028?preview=true", "2033-12-01", "2033-12-20")
@@ -718,8 +715,7 @@ test "a preview or a refused postponement saves nothing" {
 }
 
 test "canceling a shutdown flags the work that can't wait for the next" {
-  with_server(() => {
-    (eve, ian) = set_up_refinery()
+  with_unread_e1((eve, ian) => {
     _ = report(ian, "E-1", "y2025", usual_walls)
     expect eve.delete("/shutdowns/y2025").status() == 409
     expect eve.delete("/shutdowns/y2028?preview=true").int_at("flagged.0.passed.size") == 2
@@ -732,8 +728,7 @@ test "canceling a shutdown flags the work that can't wait for the next" {
 }
 
 test "removing an old shutdown flags nothing that a later one was in time for" {
-  with_server(() => {
-    (eve, ian) = set_up_refinery()
+  with_unread_e1((eve, ian) => {
     _ = add_shutdown(eve, "y2010", "2010-03-01", "2010-03-20")
     _ = report(ian, "E-1", "y2025", ["1.2"])
     expect eve.delete("/shutdowns/y2010").json_at("flagged") == "[]"
@@ -741,8 +736,7 @@ test "removing an old shutdown flags nothing that a later one was in time for" {
 }
 
 test "a removed exchanger's flags go with it" {
-  with_server(() => {
-    (eve, _) = set_up_refinery()
+  with_unread_e1((eve, _) => {
     expect eve.delete("/shutdowns/y2028").int_at("flagged.size") == 1
     expect eve.delete("/exchangers/E-1").status() == 204
     expect eve.get("/flags").int_at("items.size") == 0
@@ -751,8 +745,7 @@ test "a removed exchanger's flags go with it" {
 
 test "whatever fails, a postponement is never saved without its flags" {
   set_time_limit(5m)
-  with_server(() => {
-    (eve, ian) = set_up_refinery()
+  with_unread_e1((eve, ian) => {
     _ = report(ian, "E-1", "y2025", usual_walls)
 
     // Whichever of these comes second finds that the shutdown has already moved.
@@ -766,8 +759,7 @@ test "whatever fails, a postponement is never saved without its flags" {
 
 test "a report that races a postponement is flagged just when it's saved first" {
   set_time_limit(5m)
-  with_server(() => {
-    (eve, ian) = set_up_refinery()
+  with_unread_e1((eve, ian) => {
     add_exchanger(eve, "E-2")
     _ = report(ian, "E-2", "y2025", usual_walls)
     _ = simulate(() => tasks.map_index(2, i => {
@@ -795,24 +787,9 @@ test "a report that races a postponement is flagged just when it's saved first" 
 
 // ## Orders
 
-// Runs a scene on 2027-01-08, with a shutdown in March of each year, and gives it an engineer.
-fn with_shutdowns_in(years: [Int], scene: fn(TestClient)) {
-  with_server(() => {
-    move_clock(-52 * day)
-    eve = hire("eve", "engineer")
-    for year in years {
-      expect add_shutdown(eve, "y{year}", "{year}-03-01", "{year}-03-20").status() == 201
-    }
-
-    scene(eve)
-  })
-}
-
-fn in_january(scene: fn(TestClient)) { with_shutdowns_in([2025, 2027, 2030, 2033], scene) }
-
 // E's tubes read `walls` in y2025.
 fn with_e_reading(walls: [Str], scene: fn(TestClient)) {
-  in_january(eve => {
+  with_refinery(next_in_march, eve => {
     add_row_of(eve, "E", 4, max_plugged: 1)
     expect report(eve, "E", "y2025", walls).status() == 201
     scene(eve)
@@ -979,7 +956,7 @@ test "a bundle that's ordered is planned by its arrival, and isn't listed to ord
 }
 
 test "a missed order deadline stays overdue once the shutdown that it missed is over" {
-  with_shutdowns_in([2019, 2025, 2030, 2033], eve => {
+  with_refinery(in_march([2019, 2025, 2030, 2033]), eve => {
     expect add_shutdown(eve, "winter", "2026-12-20", "2027-01-08").status() == 201
     add_row_of(eve, "E", 4, max_plugged: 1)
     expect report(eve, "E", "y2025", ["1.25", "1.3", "1.34", "1.8"]).status() == 201
@@ -994,7 +971,7 @@ test "a missed order deadline stays overdue once the shutdown that it missed is 
 }
 
 test "a bundle that's good for centuries isn't overdue for a last shutdown that's over" {
-  with_shutdowns_in([2025], eve => {
+  with_refinery(in_march([2025]), eve => {
     add_row_of(eve, "E", 1)
     expect report(eve, "E", "y2025", ["1.97"]).status() == 201
     orders = eve.get("/orders")
@@ -1268,7 +1245,7 @@ fn add_with_bundle(client: TestClient, tag: Str, body: Str) -> Reply {
 
 // As `with_worn_e`, but E has a fifth tube, which was plugged at installation.
 fn with_plugged_e(scene: fn(TestClient)) {
-  in_january(eve => {
+  with_refinery(next_in_march, eve => {
     expect add_with_bundle(eve, "E", bundle_with([(1, 5)])).status() == 201
     expect report(eve, "E", "y2025", ["1.25", "1.3", "1.34", "1.8"]).status() == 201
     scene(eve)
@@ -1276,7 +1253,7 @@ fn with_plugged_e(scene: fn(TestClient)) {
 }
 
 test "a bundle shows the tubes that were plugged at installation once each, by row and then column" {
-  in_january(eve => {
+  with_refinery(next_in_march, eve => {
     added = add_with_bundle(eve, "F", bundle_with([(2, 1), (1, 5), (1, 4), (2, 1)], "[5,2]"))
     expect added.json_at("bundle.plugged_at_installation") == tubes_json([(1, 4), (1, 5), (2, 1)])
     expect eve.get("/exchangers/F").body == added.body
@@ -1388,7 +1365,7 @@ test "a new bundle has just its own plugs, and takes no report from the shutdown
 }
 
 test "a list that's over the limit is accepted, and doesn't stop its exchanger being removed" {
-  in_january(eve => {
+  with_refinery(next_in_march, eve => {
     added = add_with_bundle(eve, "F", bundle_with([(1, 5), (1, 4)]))
     expect added.json_at("bundle.plugged_at_installation") == tubes_json([(1, 4), (1, 5)])
     expect added.int_at("plugged_tubes") == 2 and added.text_at("replace_by") == "2016-03-01"
@@ -1397,7 +1374,7 @@ test "a list that's over the limit is accepted, and doesn't stop its exchanger b
 }
 
 test "a tube that was plugged at installation is no part of a sample, or of how large it has to be" {
-  in_january(eve => {
+  with_refinery(next_in_march, eve => {
     add_row_of(eve, "G", 21, max_plugged: 1)
     expect report(eve, "G", "y2025", ["1.8"]).status() == 201
     expect eve.get("/exchangers/G").json_at("last_inspected_on") == "null"
@@ -1433,15 +1410,8 @@ test "whatever fails, a tube that's listed and reported at once counts once" {
 
 // ## Tubes that wear out on one day
 
-fn during_shutdown(scene: fn(TestClient)) {
-  with_shutdowns_in([2019, 2025, 2030, 2033], eve => {
-    expect add_shutdown(eve, "now", "2027-01-04", "2027-01-25").status() == 201
-    scene(eve)
-  })
-}
-
 test "the last plug goes to the thinner of two worn tubes, while the new bundle is late" {
-  during_shutdown(eve => {
+  with_refinery(mid_shutdown, eve => {
     add_row_of(eve, "E", 3, max_plugged: 1)
     expect report(eve, "E", "now", ["1.0", "0.5", "1.9"]).status() == 201
     late = "replace late y2030, missed now, order by 2026-06-18"
@@ -1459,7 +1429,7 @@ test "the last plug goes to the thinner of two worn tubes, while the new bundle 
 }
 
 test "measured tubes are plugged before estimates, and none is once the bundle is there" {
-  during_shutdown(eve => {
+  with_refinery(mid_shutdown, eve => {
     add_row_of(eve, "E", 6, max_plugged: 3)
     expect report_columns(eve, "E", "now", [(1, "0.9"), (6, "0.5")]).status() == 201
     expect plan_for_e(eve)
@@ -1472,7 +1442,7 @@ test "measured tubes are plugged before estimates, and none is once the bundle i
 }
 
 test "tubes that last as long as a provisional replacement aren't plugged" {
-  during_shutdown(eve => {
+  with_refinery(mid_shutdown, eve => {
     add_row_of(eve, "E", 6, max_plugged: 3)
     expect report_columns(eve, "E", "now", [(1, "1.9"), (6, "1.9")]).status() == 201
     expect eve.get("/exchangers/E").text_at("replace_by") == "2124-08-12"
@@ -1481,7 +1451,7 @@ test "tubes that last as long as a provisional replacement aren't plugged" {
 }
 
 test "a postponement flags a tube that wears out with its bundle, which is then listed" {
-  with_shutdowns_in([2025, 2028, 2030, 2033], eve => {
+  with_refinery(in_march([2025, 2028, 2030, 2033]), eve => {
     add_row_of(eve, "E", 3, max_plugged: 1)
     expect report_columns(eve, "E", "y2025", [(2, "1.3")]).status() == 201
     expect eve.get("/exchangers/E").text_at("replace_by") == "2029-01-07"
@@ -1503,7 +1473,7 @@ fn dates_of_e(client: TestClient) -> Text {
 }
 
 test "a reading of a tube that's out of service is kept, and only counts if its plug is withdrawn" {
-  during_shutdown(eve => {
+  with_refinery(mid_shutdown, eve => {
     add_row_of(eve, "E", 5, max_plugged: 1)
     expect report(eve, "E", "y2019", ["1.7"]).status() == 201
     plug = report(eve, "E", "y2019", [], [1]).text_at("id")
@@ -1520,7 +1490,7 @@ test "a reading of a tube that's out of service is kept, and only counts if its 
 }
 
 test "a reading of a tube that was plugged at installation only counts once it's off the list" {
-  during_shutdown(eve => {
+  with_refinery(mid_shutdown, eve => {
     add_row_of(eve, "E", 5, max_plugged: 2)
     expect eve.put("/exchangers/E/bundle", bundle_with([(1, 4)])).status() == 200
     expect report_columns(eve, "E", "y2025", [(4, "2.0"), (5, "1.25")]).status() == 201
@@ -1546,7 +1516,7 @@ test "no reading of a tube that's out of service changes an answer" (
   readings: [(Visit, Column, Tenths); 8],
   limit: Which,
 ) {
-  with_shutdowns_in([2019, 2021, 2023, 2025, 2030, 2033], eve => {
+  with_refinery(in_march([2019, 2021, 2023, 2025, 2030, 2033]), eve => {
     shutdowns = ["y2019", "y2021", "y2023", "y2025"]
     for tag in ["all-read", "open-read"] {
       add_row_of(eve, tag, 5, max_plugged: limit + 1)
@@ -1579,7 +1549,7 @@ fn all_that_is_saved(client: TestClient) -> List<Text> {
 }
 
 test "a preview that's asked for wrongly is refused, and saves nothing" {
-  during_shutdown(eve => {
+  with_refinery(mid_shutdown, eve => {
     add_row_of(eve, "E", 4, max_plugged: 1)
     ian = hire("ian", "inspector")
     before = all_that_is_saved(eve)
@@ -1696,7 +1666,6 @@ type Step =
   | order(exchanger: Which, arrival: u8, nudge: Nudge, received: Bool)
   | cancel_order(exchanger: Which)
 
-const today = Day(20_878)
 const past_days = [Day(19_000), Day(19_700), Day(20_400)]
 const install_days = [Day(18_322), Day(18_999), Day(19_000)]
 const order_day = Day(19_000)
@@ -1765,7 +1734,7 @@ fn one_day(name: Str, on: Day) -> Shutdown { Shutdown { name, starts_on: on, end
 
 fn Refinery.new(eve: TestClient) -> Refinery {
   shutdowns = List.filled_by(3, i => one_day("past-{i}", past_days[i]))
-    + List.filled_by(3, i => one_day("planned-{i}", Day(20_878 + 900 * i * i)))
+    + List.filled_by(3, i => one_day("planned-{i}", Day(Int(today) + 900 * i * i)))
   for each in shutdowns {
     expect eve.post("/shutdowns", json.encode(each)).status() == 201
   }
