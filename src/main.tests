@@ -1,5 +1,5 @@
 // These tests run the real server on a simulated network, disk and clock. Today is 2027-01-08.
-import json
+import json { Json }
 import tasks
 import server/access_test { Customer }
 import server/request_search
@@ -224,32 +224,85 @@ test "a shutdown needs its own name and days, even after a crash" {
 
 // ## Exchangers
 
-// One row of four tubes.
-const bundle = `{"installed_on":"2020-03-01","nominal_wall_mm":2,"rows":[4]}`
+// These bodies aren't the server's own types, so that they can hold values that it refuses, and so
+// that the tests fail if it renames a field. A field that's none is left out.
+data TubeBody is Json { row: Int, column: Int }
+data ReadingBody is Json { row: Int, column: Int, wall_mm: F64 }
 
-const limits = `{"minimum_wall_mm":1,"max_plugged_tubes":1,"inspection_fraction":0.5,`
-  + `"max_interval_days":3650,"lead_time_days":200}`
-
-fn exchanger_json(tag: Str) -> Text {
-  "\{\"tag\":\"{tag}\",\"bundle\":{bundle},\"limits\":{limits}}"
+data BundleBody is Json {
+  installed_on: Text = "2016-03-01",
+  nominal_wall_mm: F64 = 2,
+  rows: List<Int> = [4],
+  plugged_at_installation: List<TubeBody>? = none,
 }
 
-fn add_exchanger(client: TestClient, tag: Str) {
-  expect client.post("/exchangers", exchanger_json(tag)).status() == 201
+data LimitsBody is Json {
+  minimum_wall_mm: F64 = 1,
+  max_plugged_tubes: Int = 1,
+  inspection_fraction: F64 = 0.5,
+  max_interval_days: Int = 3_650,
+  lead_time_days: Int = 200,
+}
+
+data ExchangerBody is Json {
+  tag: Text,
+  bundle: BundleBody = BundleBody {},
+  limits: LimitsBody = LimitsBody {},
+}
+
+data ReportBody is Json {
+  shutdown: Text,
+  readings: List<ReadingBody>? = none,
+  plugged: List<TubeBody>? = none,
+}
+
+data OrderBody is Json {
+  reference: Text = "PO-1",
+  ordered_on: Text = "2026-08-01",
+  arrives_on: Text = "2027-03-01",
+  received: Bool? = none,
+}
+
+const from_2020 = BundleBody { installed_on: "2020-03-01" }
+
+fn post_exchanger(
+  client: TestClient,
+  tag: Str,
+  bundle: BundleBody = BundleBody {},
+  limits: LimitsBody = LimitsBody {},
+) -> Reply {
+  client.post("/exchangers", json.encode(ExchangerBody { tag, bundle, limits }))
+}
+
+fn add_exchanger(
+  client: TestClient,
+  tag: Str,
+  bundle: BundleBody = BundleBody {},
+  limits: LimitsBody = LimitsBody {},
+) {
+  expect post_exchanger(client, tag, bundle, limits).status() == 201
+}
+
+fn put_bundle(client: TestClient, tag: Str, bundle: BundleBody) -> Reply {
+  client.put("/exchangers/{tag}/bundle", json.encode(bundle))
+}
+
+fn put_limits(client: TestClient, tag: Str, limits: LimitsBody) -> Reply {
+  client.put("/exchangers/{tag}/limits", json.encode(limits))
 }
 
 test "an engineer adds exchangers and sets their limits, and an inspector only reads them" {
   with_server(() => {
     (eve, ian) = (hire("eve", "engineer"), hire("ian", "inspector"))
-    for tag in ["E-1", "E-2"] { add_exchanger(eve, tag) }
-    expect eve.post("/exchangers", exchanger_json("E-1")).status() == 409
-    expect ian.post("/exchangers", exchanger_json("E-3")).status() == 403
+    for tag in ["E-1", "E-2"] { add_exchanger(eve, tag, from_2020) }
+    expect post_exchanger(eve, "E-1").status() == 409
+    expect post_exchanger(ian, "E-3").status() == 403
     expect ian.get("/exchangers/E-1").text_at("inspect_by") == "2030-02-27"
     expect ian.get("/exchangers/E-3").status() == 404
 
-    sooner = limits.replace("3650", "365")
-    expect ian.put("/exchangers/E-1/limits", sooner).status() == 403
-    expect eve.put("/exchangers/E-1/limits", sooner).text_at("inspect_by") == "2021-03-01"
+    sooner = LimitsBody { max_interval_days: 365 }
+    expect put_limits(ian, "E-1", sooner).status() == 403
+    expect put_limits(eve, "E-1", sooner).text_at("inspect_by") == "2021-03-01"
 
     cursor = ian.get("/exchangers?limit=1").text_at("next")
     rest = ian.get("/exchangers?from={cursor}")
@@ -260,19 +313,23 @@ test "an engineer adds exchangers and sets their limits, and an inspector only r
 test "an exchanger that makes no sense is refused" {
   with_server(() => {
     eve = hire("eve", "engineer")
-    mistakes = [
-      ("2020-03-01", "2027-01-09"),
-      ("2020-03-01", "0202-03-01"),
-      ("[4]", "[]"),
-      ("[4]", "[4,0]"),
-      (`"minimum_wall_mm":1`, `"minimum_wall_mm":2`),
-      (`"minimum_wall_mm":1`, `"minimum_wall_mm":1.0005`),
-      (`"max_plugged_tubes":1`, `"max_plugged_tubes":4`),
-      ("0.5", "0"),
-      ("0.5", "1.01"),
+    bad_bundles = [
+      BundleBody { installed_on: "2027-01-09" },
+      BundleBody { installed_on: "0202-03-01" },
+      BundleBody { rows: [] },
+      BundleBody { rows: [4, 0] },
     ]
-    for (good, bad) in mistakes {
-      expect eve.post("/exchangers", exchanger_json("E-1").replace(good, bad)).status() == 400
+    for bundle in bad_bundles { expect post_exchanger(eve, "E-1", bundle).status() == 400 }
+
+    bad_limits = [
+      LimitsBody { minimum_wall_mm: 2 },
+      LimitsBody { minimum_wall_mm: 1.0005 },
+      LimitsBody { max_plugged_tubes: 4 },
+      LimitsBody { inspection_fraction: 0 },
+      LimitsBody { inspection_fraction: 1.01 },
+    ]
+    for limits in bad_limits {
+      expect post_exchanger(eve, "E-1", limits: limits).status() == 400
     }
   })
 }
@@ -280,7 +337,7 @@ test "an exchanger that makes no sense is refused" {
 // ## Reports
 
 // `walls` has the readings of the first tubes in the row.
-fn report(client: TestClient, tag: Str, shutdown: Str, walls: [Str], plugged: [Int] = []) -> Reply {
+fn report(client: TestClient, tag: Str, shutdown: Str, walls: [F64], plugged: [Int] = []) -> Reply {
   readings = List.filled_by(walls.size, i => (i + 1, walls[i]))
   report_columns(client, tag, shutdown, readings, plugged)
 }
@@ -289,16 +346,24 @@ fn report_columns(
   client: TestClient,
   tag: Str,
   shutdown: Str,
-  walls: [(Int, Str)],
+  walls: [(Int, F64)],
   plugged: [Int] = [],
 ) -> Reply {
-  readings =
-    walls.map(((column, wall)) => "\{\"row\":1,\"column\":{column},\"wall_mm\":{wall}}").join(",")
-  plugs = plugged.map(column => "\{\"row\":1,\"column\":{column}}").join(",")
-  client.post(
-    "/exchangers/{tag}/reports",
-    "\{\"shutdown\":\"{shutdown}\",\"readings\":[{readings}],\"plugged\":[{plugs}]}",
-  )
+  readings = walls.map(((column, wall_mm)) => ReadingBody { row: 1, column, wall_mm })
+  post_report(client, tag, ReportBody { shutdown, readings, plugged: in_first_row(plugged) })
+}
+
+fn post_report(client: TestClient, tag: Str, body: ReportBody) -> Reply {
+  client.post("/exchangers/{tag}/reports", json.encode(body))
+}
+
+fn in_first_row(columns: [Int]) -> List<TubeBody> {
+  columns.map(column => TubeBody { row: 1, column })
+}
+
+fn withdraw(client: TestClient, tag: Str, id: Str, reason: Str = "typo") -> Reply {
+  body = json.object().put("reason", reason)
+  client.post("/exchangers/{tag}/reports/{id}/withdrawal", body.finish())
 }
 
 // Gives the scene an engineer and an inspector. E-1 has no reports yet, and y2025 began 2,000 days
@@ -306,13 +371,13 @@ fn report_columns(
 fn with_unread_e1(scene: fn(TestClient, TestClient)) {
   y2025: Dates = ("y2025", "2025-08-22", "2025-09-10")
   with_refinery(in_march([2028, 2031, 2034]) + [y2025], eve => {
-    add_exchanger(eve, "E-1")
+    add_exchanger(eve, "E-1", from_2020)
     scene(eve, hire("ian", "inspector"))
   })
 }
 
 // Read in y2025, these wear out on 2031-02-12, 2033-11-08, 2047-07-18 and never.
-const usual_walls: List<Str> = ["1.5", "1.6", "1.8", "2"]
+const usual_walls: List<F64> = [1.5, 1.6, 1.8, 2]
 
 test "a report sets the deadlines, and withdrawing it takes them back" {
   with_unread_e1((eve, ian) => {
@@ -321,13 +386,12 @@ test "a report sets the deadlines, and withdrawing it takes them back" {
     expect expected.text_at("inspect_by") == "2028-05-18"
     expect expected.text_at("replace_by") == "2033-11-08"
 
-    typo = report(ian, "E-1", "y2025", ["0.15"], [4]).text_at("id")
+    typo = report(ian, "E-1", "y2025", [0.15], [4]).text_at("id")
     expect ian.get("/exchangers/E-1").text_at("replace_by") == "2025-08-22"
 
-    path = "/exchangers/E-1/reports/{typo}/withdrawal"
-    expect ian.post(path, `{"reason":"typo"}`).status() == 403
-    expect eve.post(path, `{"reason":"typo"}`).status() == 200
-    expect eve.post(path, `{"reason":"again"}`).status() == 409
+    expect withdraw(ian, "E-1", typo).status() == 403
+    expect withdraw(eve, "E-1", typo).status() == 200
+    expect withdraw(eve, "E-1", typo, reason: "again").status() == 409
     expect ian.get("/exchangers/E-1").body == expected.body
     expect ian.get("/exchangers/E-1/reports").text_at("items.1.withdrawn_because") == "typo"
   })
@@ -339,9 +403,9 @@ test "a report has to be of the bundle's tubes, in a shutdown that has started" 
     expect report(ian, "E-1", "y2028", usual_walls).text_at("error") == "not_started"
     expect report(ian, "E-1", "y2020", usual_walls).text_at("error") == "before_installation"
     expect report(ian, "E-1", "y2025", usual_walls, [5]).text_at("error") == "no_such_tube"
-    expect report(ian, "E-1", "y2025", usual_walls + ["1"]).text_at("error") == "no_such_tube"
+    expect report(ian, "E-1", "y2025", usual_walls + [1]).text_at("error") == "no_such_tube"
     expect report(ian, "E-1", "never", usual_walls).status() == 400
-    expect report(ian, "E-1", "y2025", ["-1"]).status() == 400
+    expect report(ian, "E-1", "y2025", [-1]).status() == 400
     expect report(ian, "E-1", "y2025", []).status() == 400
     expect report(ian, "E-9", "y2025", usual_walls).status() == 404
     expect ian.get("/exchangers/E-1/reports").int_at("items.size") == 0
@@ -353,8 +417,8 @@ test "each tube shows its wall, its rates and where they came from" {
     expect ian.get("/exchangers/E-1/tubes").json_at("tubes.0.condition") == "null"
 
     _ = add_shutdown(eve, "y2022", "2022-11-26", "2022-12-10")
-    _ = report(ian, "E-1", "y2025", ["1.9", "1.5"], [4])
-    _ = report(ian, "E-1", "y2022", ["1.8", "1.9"])
+    _ = report(ian, "E-1", "y2025", [1.9, 1.5], [4])
+    _ = report(ian, "E-1", "y2022", [1.8, 1.9])
     shown = ian.get("/exchangers/E-1/tubes")
     expect shown.json_at("tubes.0.condition.wall_mm") == "1.800"
     expect shown.json_at("tubes.0.condition.recent_mm_per_year") == "0.0000"
@@ -374,16 +438,16 @@ test "a new bundle starts with no readings or plugs, and the old one's reports s
     _ = report(ian, "E-1", "y2025", usual_walls, [1])
     before = ian.get("/exchangers/E-1")
 
-    new_bundle = bundle.replace("2020-03-01", "2025-08-22")
-    expect ian.put("/exchangers/E-1/bundle", new_bundle).status() == 403
-    replaced = eve.put("/exchangers/E-1/bundle", new_bundle)
+    new_bundle = BundleBody { installed_on: "2025-08-22" }
+    expect put_bundle(ian, "E-1", new_bundle).status() == 403
+    replaced = put_bundle(eve, "E-1", new_bundle)
     expect replaced.int_at("plugged_tubes") == 0 and replaced.json_at("replace_by") == "null"
     expect ian.get("/exchangers/E-1/reports").int_at("items.size") == 1
     expect report(ian, "E-1", "y2025", usual_walls).status() == 409
 
     // A correction has to fit the reports that it would own.
-    expect eve.put("/exchangers/E-1/bundle", bundle.replace("[4]", "[3]")).status() == 409
-    expect eve.put("/exchangers/E-1/bundle", bundle).body == before.body
+    expect put_bundle(eve, "E-1", BundleBody { ..from_2020, rows: [3] }).status() == 409
+    expect put_bundle(eve, "E-1", from_2020).body == before.body
   })
 }
 
@@ -391,18 +455,18 @@ test "an inspector can send thousands of readings one at a time, and then go on 
   set_time_limit(5m)
   with_unread_e1((eve, ian) => {
     _ = add_shutdown(eve, "y2022", "2022-11-26", "2022-12-10")
-    for _ in 0..2_001 { expect report(ian, "E-1", "y2022", ["1.9"]).status() == 201 }
+    for _ in 0..2_001 { expect report(ian, "E-1", "y2022", [1.9]).status() == 201 }
 
-    new_bundle = bundle.replace("2020-03-01", "2022-12-01")
-    expect eve.put("/exchangers/E-1/bundle", new_bundle).status() == 200
-    expect report(ian, "E-1", "y2025", ["0.9"]).status() == 201
+    new_bundle = BundleBody { installed_on: "2022-12-01" }
+    expect put_bundle(eve, "E-1", new_bundle).status() == 200
+    expect report(ian, "E-1", "y2025", [0.9]).status() == 201
     expect ian.get("/exchangers/E-1").text_at("replace_by") == "2025-08-22"
   })
 }
 
 test "an exchanger can be removed only while it has no reports" {
   with_unread_e1((eve, ian) => {
-    add_exchanger(eve, "E-2")
+    add_exchanger(eve, "E-2", from_2020)
     _ = report(ian, "E-1", "y2025", usual_walls)
     expect eve.delete("/exchangers/E-1").status() == 409
     expect eve.delete("/exchangers/E-2").status() == 204
@@ -464,7 +528,7 @@ fn work_in(client: TestClient, shutdown: Str) -> Text {
 
 test "each shutdown lists its work, and work that's skipped moves to the next as late" {
   with_unread_e1((eve, ian) => {
-    add_exchanger(eve, "E-2")
+    add_exchanger(eve, "E-2", from_2020)
     _ = report(ian, "E-1", "y2025", usual_walls)
     expect work_in(ian, "y2028") == "E-1 inspect on_time, E-1 plug on_time, E-2 inspect on_time"
     expect work_in(ian, "y2031") == "E-1 replace on_time"
@@ -483,7 +547,7 @@ test "each shutdown lists its work, and work that's skipped moves to the next as
 test "a tube that's found worn out is listed for plugging when no bundle can be ordered in time" {
   with_unread_e1((eve, ian) => {
     _ = add_shutdown(eve, "now", "2027-01-08", "2027-01-27")
-    _ = report(ian, "E-1", "now", ["0.9", "1.1", "2", "2"])
+    _ = report(ian, "E-1", "now", [0.9, 1.1, 2, 2])
     expect ian.get("/orders").int_at("orders.0.days_left") == -200
     expect work_in(ian, "now") == "E-1 plug on_time"
     expect work_in(ian, "y2028") == "E-1 inspect late, E-1 replace late"
@@ -492,9 +556,9 @@ test "a tube that's found worn out is listed for plugging when no bundle can be 
 
 test "bundles to order are listed with the most urgent first" {
   with_unread_e1((eve, ian) => {
-    for tag in ["E-2", "E-3"] { add_exchanger(eve, tag) }
+    for tag in ["E-2", "E-3"] { add_exchanger(eve, tag, from_2020) }
     _ = report(ian, "E-1", "y2025", usual_walls)
-    _ = report(ian, "E-2", "y2025", ["1.2"])
+    _ = report(ian, "E-2", "y2025", [1.2])
     orders = ian.get("/orders")
     expect orders.int_at("orders.size") == 2
     expect orders.json_at("orders.0")
@@ -508,18 +572,15 @@ test "bundles to order are listed with the most urgent first" {
 
 // Adds an exchanger from 2016 that has one row of tubes.
 fn add_row_of(client: TestClient, tag: Str, tubes: Int, max_plugged: Int = 0) {
-  body = exchanger_json(tag)
-    .replace("2020-03-01", "2016-03-01")
-    .replace("[4]", "[{tubes}]")
-    .replace(`"max_plugged_tubes":1`, "\"max_plugged_tubes\":{max_plugged}")
-  expect client.post("/exchangers", body).status() == 201
+  limits = LimitsBody { max_plugged_tubes: max_plugged }
+  add_exchanger(client, tag, BundleBody { rows: [tubes] }, limits)
 }
 
 // Adds E-1, whose one tube thins fast and then reads `wall`. Returns the id of its thinnest report.
-fn add_tube_that_thickens(eve: TestClient, wall: Str) -> Text {
+fn add_tube_that_thickens(eve: TestClient, wall: F64) -> Text {
   add_row_of(eve, "E-1", 1)
-  expect report(eve, "E-1", "y2019", ["1.95"]).status() == 201
-  thinnest = report(eve, "E-1", "y2022", ["1.6"]).text_at("id")
+  expect report(eve, "E-1", "y2019", [1.95]).status() == 201
+  thinnest = report(eve, "E-1", "y2022", [1.6]).text_at("id")
   expect report(eve, "E-1", "y2025", [wall]).status() == 201
   thinnest
 }
@@ -529,7 +590,7 @@ fn deadlines_in(shown: Reply) -> Text {
 }
 
 test "a reading that's too much thicker is set aside, until what it contradicts is withdrawn" {
-  wall = each("1.95", "1.701")
+  wall = each(1.95, 1.701)
   with_refinery(every_third_year, eve => {
     thinnest = add_tube_that_thickens(eve, wall)
     shown = eve.get("/exchangers/E-1")
@@ -544,12 +605,11 @@ test "a reading that's too much thicker is set aside, until what it contradicts 
     expect listed.json_at("tubes.0.read_thicker") == "true"
     expect listed.text_at("tubes.0.condition.measured_on") == "2022-03-01"
 
-    path = "/exchangers/E-1/reports/{thinnest}/withdrawal"
-    expect eve.post(path, `{"reason":"typo"}`).status() == 200
+    expect withdraw(eve, "E-1", thinnest).status() == 200
     restored = eve.get("/exchangers/E-1")
     expect restored.text_at("last_measured_on") == "2025-03-01"
     expect restored.int_at("disputed_tubes") == 0
-    if wall == "1.95" {
+    if wall == 1.95 {
       expect deadlines_in(restored) == "inspect 2035-02-27, replace 2196-02-26"
     }
   })
@@ -557,7 +617,7 @@ test "a reading that's too much thicker is set aside, until what it contradicts 
 
 test "a reading that's thicker by no more than gauge noise counts as unchanged" {
   with_refinery(every_third_year, eve => {
-    _ = add_tube_that_thickens(eve, "1.7")
+    _ = add_tube_that_thickens(eve, 1.7)
     shown = eve.get("/exchangers/E-1")
     expect deadlines_in(shown) == "inspect 2031-11-30, replace 2038-08-30"
     expect shown.text_at("last_inspected_on") == "2025-03-01"
@@ -568,22 +628,22 @@ test "a reading that's thicker by no more than gauge noise counts as unchanged" 
 test "a shutdown only counts as an inspection once one open tube in twenty has been read" {
   with_refinery(every_third_year, eve => {
     add_row_of(eve, "E-1", 42, max_plugged: 4)
-    expect report(eve, "E-1", "y2019", List.filled(42, "1.8"), [42]).status() == 201
+    expect report(eve, "E-1", "y2019", List.filled(42, 1.8), [42]).status() == 201
     expect eve.get("/exchangers/E-1").text_at("inspect_by") == "2025-02-27"
 
-    expect report_columns(eve, "E-1", "y2025", [(42, "1.8")]).status() == 201
+    expect report_columns(eve, "E-1", "y2025", [(42, 1.8)]).status() == 201
     shown = eve.get("/exchangers/E-1")
     expect shown.text_at("inspect_by") == "2025-02-27"
     expect shown.text_at("last_inspected_on") == "2019-03-01"
     expect shown.text_at("last_measured_on") == "2019-03-01"
 
     // 41 tubes are open, so three are needed.
-    expect report(eve, "E-1", "y2025", ["1.8", "1.8"]).status() == 201
-    expect report(eve, "E-1", "y2025", ["1.8"]).status() == 201
+    expect report(eve, "E-1", "y2025", [1.8, 1.8]).status() == 201
+    expect report(eve, "E-1", "y2025", [1.8]).status() == 201
     expect eve.get("/exchangers/E-1").text_at("inspect_by") == "2025-02-27"
     expect eve.get("/exchangers/E-1").text_at("last_measured_on") == "2025-03-01"
 
-    expect report_columns(eve, "E-1", "y2025", [(3, "1.8")], [3]).status() == 201
+    expect report_columns(eve, "E-1", "y2025", [(3, 1.8)], [3]).status() == 201
     inspected = eve.get("/exchangers/E-1")
     expect inspected.text_at("last_inspected_on") == "2025-03-01"
     expect inspected.text_at("inspect_by") == "2028-02-28"
@@ -594,13 +654,13 @@ test "too small a sample leaves the inspection on its shutdown's list, and a pos
   with_refinery(every_third_year, eve => {
     _ = add_shutdown(eve, "now", "2027-01-08", "2027-01-27")
     add_row_of(eve, "E-1", 21)
-    expect report(eve, "E-1", "now", ["2"]).status() == 201
+    expect report(eve, "E-1", "now", [2]).status() == 201
     expect work_in(eve, "now") == "E-1 inspect late"
     expect eve.get("/exchangers/E-1").json_at("last_inspected_on") == "null"
 
     // It's due after 4,400 days, in March 2028.
-    longer = limits.replace("3650", "4400")
-    expect eve.put("/exchangers/E-1/limits", longer).text_at("inspect_by") == "2028-03-18"
+    longer = LimitsBody { max_interval_days: 4_400 }
+    expect put_limits(eve, "E-1", longer).text_at("inspect_by") == "2028-03-18"
     expect reschedule(eve, "y2028", "2028-03-19", "2028-04-01").json_at("flagged")
       == `[{"exchanger":"E-1","passed":[{"work":"inspect","due_by":"2028-03-18"}]}]`
   })
@@ -611,23 +671,22 @@ test "a report is refused if a reading is over one and a half times nominal, but
     add_row_of(eve, "E-1", 1)
     add_row_of(eve, "E-2", 3)
     before = eve.get("/exchangers").body
-    for wall in ["13", "3.001"] { expect report(eve, "E-1", "y2025", [wall]).status() == 400 }
+    for wall in [13.0, 3.001] { expect report(eve, "E-1", "y2025", [wall]).status() == 400 }
 
-    refused = report(eve, "E-2", "y2025", ["1.3", "13", "1.3"], [1])
+    refused = report(eve, "E-2", "y2025", [1.3, 13, 1.3], [1])
     expect refused.status() == 400 and refused.text_at("message").contains("row 1, column 2")
     expect eve.get("/exchangers").body == before
     for tag in ["E-1", "E-2"] {
       expect eve.get("/exchangers/{tag}/reports").int_at("items.size") == 0
     }
 
-    saved = report(eve, "E-1", "y2025", ["3"])
+    saved = report(eve, "E-1", "y2025", [3])
     expect saved.status() == 201
-    thinner = `{"installed_on":"2016-03-01","nominal_wall_mm":1.9,"rows":[1]}`
-    expect eve.put("/exchangers/E-1/bundle", thinner).text_at("last_measured_on") == "2025-03-01"
-    expect report(eve, "E-1", "y2025", ["3"]).status() == 400
-    expect report(eve, "E-1", "y2025", ["1.8"]).status() == 201
-    path = "/exchangers/E-1/reports/{saved.text_at("id")}/withdrawal"
-    expect eve.post(path, `{"reason":"typo"}`).status() == 200
+    thinner = BundleBody { nominal_wall_mm: 1.9, rows: [1] }
+    expect put_bundle(eve, "E-1", thinner).text_at("last_measured_on") == "2025-03-01"
+    expect report(eve, "E-1", "y2025", [3]).status() == 400
+    expect report(eve, "E-1", "y2025", [1.8]).status() == 201
+    expect withdraw(eve, "E-1", saved.text_at("id")).status() == 200
   })
 }
 
@@ -646,19 +705,18 @@ fn replacement_in_y2031(client: TestClient) -> Text {
 test "a bundle that's good for centuries isn't ordered for the last shutdown in the calendar" {
   with_refinery(every_third_year, eve => {
     add_row_of(eve, "E-1", 1)
-    _ = report(eve, "E-1", "y2025", ["1.97"])
+    _ = report(eve, "E-1", "y2025", [1.97])
     expect replacement_in_y2031(eve) == "2316-02-24 provisional y2031 2315-08-08"
   })
 }
 
 test "a provisional bundle is ordered for its shutdown unless another has to come first" {
-  (interval, order_by) = each(("1096", "2030-08-13"), ("1095", "2033-08-13"))
+  (interval, order_by) = each((1_096, "2030-08-13"), (1_095, "2033-08-13"))
   with_refinery(every_third_year, eve => {
     add_row_of(eve, "E-1", 1)
-    _ = report(eve, "E-1", "y2025", ["1.5"])
-    changed =
-      limits.replace("3650", interval).replace(`"max_plugged_tubes":1`, `"max_plugged_tubes":0`)
-    expect eve.put("/exchangers/E-1/limits", changed).status() == 200
+    _ = report(eve, "E-1", "y2025", [1.5])
+    changed = LimitsBody { max_plugged_tubes: 0, max_interval_days: interval }
+    expect put_limits(eve, "E-1", changed).status() == 200
     expect replacement_in_y2031(eve) == "2034-03-01 provisional y2031 {order_by}"
   })
 }
@@ -674,7 +732,7 @@ fn reschedule(client: TestClient, shutdown: Str, starts_on: Str, ends_on: Str) -
 
 test "postponing a shutdown flags the exchangers whose deadlines it passes, until that's cleared" {
   with_unread_e1((eve, ian) => {
-    add_exchanger(eve, "E-2")
+    add_exchanger(eve, "E-2", from_2020)
     _ = report(ian, "E-1", "y2025", usual_walls)
     expect reschedule(ian, "y2028", "2028-05-18", "2028-06-01").status() == 403
     expect reschedule(eve, "y2028", "2028-05-18", "2028-06-01").json_at("flagged") == "[]"
@@ -730,7 +788,7 @@ test "canceling a shutdown flags the work that can't wait for the next" {
 test "removing an old shutdown flags nothing that a later one was in time for" {
   with_unread_e1((eve, ian) => {
     _ = add_shutdown(eve, "y2010", "2010-03-01", "2010-03-20")
-    _ = report(ian, "E-1", "y2025", ["1.2"])
+    _ = report(ian, "E-1", "y2025", [1.2])
     expect eve.delete("/shutdowns/y2010").json_at("flagged") == "[]"
   })
 }
@@ -760,7 +818,7 @@ test "whatever fails, a postponement is never saved without its flags" {
 test "a report that races a postponement is flagged just when it's saved first" {
   set_time_limit(5m)
   with_unread_e1((eve, ian) => {
-    add_exchanger(eve, "E-2")
+    add_exchanger(eve, "E-2", from_2020)
     _ = report(ian, "E-2", "y2025", usual_walls)
     _ = simulate(() => tasks.map_index(2, i => {
       if i == 0 {
@@ -788,7 +846,7 @@ test "a report that races a postponement is flagged just when it's saved first" 
 // ## Orders
 
 // E's tubes read `walls` in y2025.
-fn with_e_reading(walls: [Str], scene: fn(TestClient)) {
+fn with_e_reading(walls: [F64], scene: fn(TestClient)) {
   with_refinery(next_in_march, eve => {
     add_row_of(eve, "E", 4, max_plugged: 1)
     expect report(eve, "E", "y2025", walls).status() == 201
@@ -797,28 +855,23 @@ fn with_e_reading(walls: [Str], scene: fn(TestClient)) {
 }
 
 // The first three tubes wear out on 2028-02-29, 2029-01-07 and 2029-10-19.
-fn with_worn_e(scene: fn(TestClient)) { with_e_reading(["1.25", "1.3", "1.34", "1.8"], scene) }
+fn with_worn_e(scene: fn(TestClient)) { with_e_reading([1.25, 1.3, 1.34, 1.8], scene) }
 
-fn order_json(arrives_on: Str, ordered_on: Str = "2026-08-01", reference: Str = "PO-1") -> Text {
-  json.object()
-    .put("reference", reference)
-    .put("ordered_on", ordered_on)
-    .put("arrives_on", arrives_on)
-    .finish()
+fn arriving(arrives_on: Str) -> OrderBody { OrderBody { arrives_on } }
+fn received_on(arrives_on: Str) -> OrderBody { OrderBody { arrives_on, received: true } }
+
+fn put_order(client: TestClient, tag: Str, order: OrderBody) -> Reply {
+  client.put("/exchangers/{tag}/order", json.encode(order))
 }
 
-fn received_json(arrives_on: Str) -> Text {
-  order_json(arrives_on).replace("}", `,"received":true}`)
-}
-
-fn put_order(client: TestClient, body: Str, tag: Str = "E") -> Reply {
-  reply = client.put("/exchangers/{tag}/order", body)
+fn set_order(client: TestClient, tag: Str, order: OrderBody) -> Reply {
+  reply = put_order(client, tag, order)
   expect reply.status() == 200
   reply
 }
 
-fn install_on(client: TestClient, date: Str) -> Reply {
-  client.put("/exchangers/E/bundle", bundle.replace("2020-03-01", date))
+fn install_on(client: TestClient, installed_on: Str) -> Reply {
+  put_bundle(client, "E", BundleBody { installed_on })
 }
 
 test "an order says when the bundle is ready, until it's overwritten or canceled" {
@@ -827,15 +880,15 @@ test "an order says when the bundle is ready, until it's overwritten or canceled
     expect before.json_at("order") == "null" and before.text_at("bundle_ready_on") == "2027-07-27"
     expect eve.delete("/exchangers/E/order").status() == 404
 
-    ordered = put_order(eve, order_json("2027-03-01"))
+    ordered = set_order(eve, "E", arriving("2027-03-01"))
     expect ordered.text_at("bundle_ready_on") == "2027-03-01"
     expect ordered.json_at("order")
       == `{"reference":"PO-1","ordered_on":"2026-08-01","arrives_on":"2027-03-01","received":false}`
     expect eve.get("/exchangers").json_at("items.0") == ordered.body
-    expect eve.put("/exchangers/E/limits", limits).body == ordered.body
+    expect put_limits(eve, "E", LimitsBody {}).body == ordered.body
 
-    expect put_order(eve, order_json("2027-01-08")).text_at("bundle_ready_on") == "2027-01-09"
-    expect put_order(eve, received_json("2027-01-08")).text_at("bundle_ready_on") == "2027-01-08"
+    expect set_order(eve, "E", arriving("2027-01-08")).text_at("bundle_ready_on") == "2027-01-09"
+    expect set_order(eve, "E", received_on("2027-01-08")).text_at("bundle_ready_on") == "2027-01-08"
 
     canceled = eve.delete("/exchangers/E/order")
     expect canceled.status() == 200 and canceled.json_at("order") == "null"
@@ -845,23 +898,25 @@ test "an order says when the bundle is ready, until it's overwritten or canceled
 
 test "an order is refused if it makes no sense, or isn't an engineer's" {
   with_worn_e(eve => {
-    saved = put_order(eve, order_json("2027-01-08", "2027-01-08", "é".repeat(50)))
+    longest = "é".repeat(50)
+    same_day = OrderBody { reference: longest, ordered_on: "2027-01-08", arrives_on: "2027-01-08" }
+    saved = set_order(eve, "E", same_day)
     ian = hire("ian", "inspector")
-    expect ian.put("/exchangers/E/order", order_json("2027-03-01")).status() == 403
+    expect put_order(ian, "E", arriving("2027-03-01")).status() == 403
     expect ian.delete("/exchangers/E/order").status() == 403
-    expect eve.put("/exchangers/F/order", order_json("2027-03-01")).status() == 404
+    expect put_order(eve, "F", arriving("2027-03-01")).status() == 404
     expect eve.delete("/exchangers/F/order").status() == 404
 
     mistakes = [
-      order_json("2027-03-01", ordered_on: "2027-01-09"),
-      order_json("2027-03-01", ordered_on: "0226-08-01"),
-      order_json("2026-07-31"),
-      received_json("2027-01-09"),
-      order_json("2027-03-01", reference: ""),
-      order_json("2027-03-01", reference: " \t"),
-      order_json("2027-03-01", reference: "é".repeat(50) + "x"),
+      OrderBody { ordered_on: "2027-01-09" },
+      OrderBody { ordered_on: "0226-08-01" },
+      OrderBody { ordered_on: "2026-08-01", arrives_on: "2026-07-31" },
+      received_on("2027-01-09"),
+      OrderBody { reference: "" },
+      OrderBody { reference: " \t" },
+      OrderBody { reference: longest + "x" },
     ]
-    for body in mistakes { expect eve.put("/exchangers/E/order", body).status() == 400 }
+    for body in mistakes { expect put_order(eve, "E", body).status() == 400 }
     expect ian.get("/exchangers/E").body == saved.body
   })
 }
@@ -869,7 +924,7 @@ test "an order is refused if it makes no sense, or isn't an engineer's" {
 test "a bundle uses an order up for good, if it goes in later and not before it was ordered" {
   installed_on = each("2026-08-01", "2027-01-08")
   with_worn_e(eve => {
-    order = put_order(eve, received_json("2027-01-06")).json_at("order")
+    order = set_order(eve, "E", received_on("2027-01-06")).json_at("order")
     for date in ["2016-03-02", "2026-07-31"] {
       expect install_on(eve, date).json_at("order") == order
     }
@@ -885,7 +940,7 @@ test "a bundle uses an order up for good, if it goes in later and not before it 
 test "a bundle whose date gets no later leaves an order alone" {
   with_worn_e(eve => {
     expect install_on(eve, "2027-01-08").status() == 200
-    order = put_order(eve, order_json("2027-03-01")).json_at("order")
+    order = set_order(eve, "E", arriving("2027-03-01")).json_at("order")
     for date in ["2027-01-08", "2027-01-07"] {
       expect install_on(eve, date).json_at("order") == order
     }
@@ -895,9 +950,9 @@ test "a bundle whose date gets no later leaves an order alone" {
 test "a removed exchanger's order goes with it" {
   with_worn_e(eve => {
     add_exchanger(eve, "F")
-    _ = put_order(eve, order_json("2027-03-01"), "F")
+    _ = set_order(eve, "F", arriving("2027-03-01"))
     expect eve.delete("/exchangers/F").status() == 204
-    expect eve.post("/exchangers", exchanger_json("F")).json_at("order") == "null"
+    expect post_exchanger(eve, "F").json_at("order") == "null"
     expect eve.get("/deliveries").json_at("deliveries") == "[]"
   })
 }
@@ -937,10 +992,11 @@ test "a bundle that isn't ordered takes its lead time from today" {
       == `[{"exchanger":"E","order_by":"2026-08-13","days_left":-148,"replace_by":"2029-01-07",`
         + `"shutdown":"y2030","timing":"late","missed_shutdown":"y2027"}]`
 
-    expect eve.put("/exchangers/E/limits", limits.replace("200", "52")).status() == 200
+    expect put_limits(eve, "E", LimitsBody { lead_time_days: 52 }).status() == 200
     expect plan_for_e(eve) == "replace on_time y2027, order by 2027-01-08"
-    expect eve.put("/exchangers/E/limits", limits.replace("200", "53")).status() == 200
-    expect plan_for_e(eve) == misses_y2027.replace("2026-08-13", "2027-01-07")
+    expect put_limits(eve, "E", LimitsBody { lead_time_days: 53 }).status() == 200
+    expect plan_for_e(eve)
+      == "plug [1] on_time y2027, replace late y2030, missed y2027, order by 2027-01-07"
     expect eve.get("/flags").int_at("items.size") == 0
   })
 }
@@ -948,7 +1004,7 @@ test "a bundle that isn't ordered takes its lead time from today" {
 test "a bundle that's ordered is planned by its arrival, and isn't listed to order" {
   with_worn_e(eve => {
     for (arrives_on, plan) in [("2027-03-01", makes_y2027), ("2027-03-02", misses_y2027)] {
-      _ = put_order(eve, order_json(arrives_on))
+      _ = set_order(eve, "E", arriving(arrives_on))
       expect plan_for_e(eve) == plan
       expect eve.get("/orders").json_at("orders") == "[]"
     }
@@ -959,13 +1015,13 @@ test "a missed order deadline stays overdue once the shutdown that it missed is 
   with_refinery(in_march([2019, 2025, 2030, 2033]), eve => {
     expect add_shutdown(eve, "winter", "2026-12-20", "2027-01-08").status() == 201
     add_row_of(eve, "E", 4, max_plugged: 1)
-    expect report(eve, "E", "y2025", ["1.25", "1.3", "1.34", "1.8"]).status() == 201
+    expect report(eve, "E", "y2025", [1.25, 1.3, 1.34, 1.8]).status() == 201
     overdue = `[{"exchanger":"E","order_by":"2026-06-03","days_left":-219,`
-      + `"replace_by":"2029-01-07","shutdown":"y2030","timing":"late","missed_shutdown":"winter"}]`
-    expect eve.get("/orders").json_at("orders") == overdue
+      + `"replace_by":"2029-01-07","shutdown":"y2030","timing":"late",`
+    expect eve.get("/orders").json_at("orders") == overdue + `"missed_shutdown":"winter"}]`
 
     expect reschedule(eve, "winter", "2026-12-20", "2027-01-07").status() == 200
-    expect eve.get("/orders").json_at("orders") == overdue.replace(`"winter"`, "null")
+    expect eve.get("/orders").json_at("orders") == overdue + `"missed_shutdown":null}]`
     expect plan_for_e(eve) == "plug [1] late y2030, replace late y2030, order by 2026-06-03"
   })
 }
@@ -973,7 +1029,7 @@ test "a missed order deadline stays overdue once the shutdown that it missed is 
 test "a bundle that's good for centuries isn't overdue for a last shutdown that's over" {
   with_refinery(in_march([2025]), eve => {
     add_row_of(eve, "E", 1)
-    expect report(eve, "E", "y2025", ["1.97"]).status() == 201
+    expect report(eve, "E", "y2025", [1.97]).status() == 201
     orders = eve.get("/orders")
     expect orders.text_at("orders.0.replace_by") == "2316-02-24"
     expect orders.text_at("orders.0.order_by") == "2315-08-08"
@@ -991,16 +1047,16 @@ fn shut_down_now(eve: TestClient) {
 test "a shutdown that's under way only takes a bundle once it's received" {
   with_worn_e(eve => {
     shut_down_now(eve)
-    expect put_order(eve, order_json("2027-01-06")).text_at("bundle_ready_on") == "2027-01-09"
+    expect set_order(eve, "E", arriving("2027-01-06")).text_at("bundle_ready_on") == "2027-01-09"
     expect plan_for_e(eve)
       == "plug [1] on_time now, replace late y2030, missed now, order by 2026-06-18"
-    expect put_order(eve, received_json("2027-01-06")).text_at("bundle_ready_on") == "2027-01-06"
+    expect set_order(eve, "E", received_on("2027-01-06")).text_at("bundle_ready_on") == "2027-01-06"
     expect plan_for_e(eve) == "replace on_time now, order by 2026-06-18"
   })
 }
 
 // The bundle is due on 2034-03-01, after the calendar ends.
-fn with_provisional_e(scene: fn(TestClient)) { with_e_reading(["1.5", "1.5", "1.5", "1.5"], scene) }
+fn with_provisional_e(scene: fn(TestClient)) { with_e_reading([1.5, 1.5, 1.5, 1.5], scene) }
 
 test "a provisional replacement that misses its shutdown is only late if it misses its deadline" {
   (arrives_on, plan) = each(
@@ -1009,15 +1065,16 @@ test "a provisional replacement that misses its shutdown is only late if it miss
   )
   with_provisional_e(eve => {
     expect plan_for_e(eve) == "replace provisional y2033, order by 2032-08-13"
-    expect put_order(eve, order_json(arrives_on)).text_at("replace_by") == "2034-03-01"
+    expect set_order(eve, "E", arriving(arrives_on)).text_at("replace_by") == "2034-03-01"
     expect plan_for_e(eve) == "{plan} -, missed y2033, order by 2032-08-13"
   })
 }
 
 test "a postponement flags a late replacement just if it's planned in that shutdown" {
   with_worn_e(eve => {
-    _ = put_order(eve, order_json("2030-03-02"))
-    expect plan_for_e(eve) == misses_y2027.replace("y2030", "y2033")
+    _ = set_order(eve, "E", arriving("2030-03-02"))
+    expect plan_for_e(eve)
+      == "plug [1] on_time y2027, replace late y2033, missed y2027, order by 2026-08-13"
     flagged = `[{"exchanger":"E","passed":[{"work":"replace","due_by":"2029-01-07"}]}]`
     expect reschedule(eve, "y2033?preview=true", "2033-06-01", "2033-06-20").json_at("flagged")
       == flagged
@@ -1030,7 +1087,7 @@ test "a postponement flags a late replacement just if it's planned in that shutd
 
 test "a postponement that leaves no room for a provisional replacement flags it" {
   with_provisional_e(eve => {
-    _ = put_order(eve, order_json("2034-03-01"))
+    _ = set_order(eve, "E", arriving("2034-03-01"))
     expect reschedule(eve, "y2033", "2034-02-09", "2034-02-28").json_at("flagged") == "[]"
     expect plan_for_e(eve).starts_with("replace provisional -")
     expect reschedule(eve, "y2033", "2034-02-10", "2034-03-01").json_at("flagged.0.passed")
@@ -1054,9 +1111,9 @@ const lost_y2027 = "order y2027 2027-03-01 2030-03-01"
 
 test "an order that slips past its shutdown is flagged once" {
   with_worn_e(eve => {
-    expect put_order(eve, order_json("2027-03-01")).json_at("is_flagged") == "false"
+    expect set_order(eve, "E", arriving("2027-03-01")).json_at("is_flagged") == "false"
     for _ in 0..2 {
-      expect put_order(eve, order_json("2027-03-02")).json_at("is_flagged") == "true"
+      expect set_order(eve, "E", arriving("2027-03-02")).json_at("is_flagged") == "true"
       expect flags_raised(eve) == [lost_y2027]
     }
 
@@ -1069,7 +1126,7 @@ test "an order that slips past its shutdown is flagged once" {
 
 test "canceling an order that was in time is flagged" {
   with_worn_e(eve => {
-    _ = put_order(eve, order_json("2027-03-01"))
+    _ = set_order(eve, "E", arriving("2027-03-01"))
     expect eve.delete("/exchangers/E/order").json_at("is_flagged") == "true"
     expect flags_raised(eve) == [lost_y2027]
   })
@@ -1077,12 +1134,16 @@ test "canceling an order that was in time is flagged" {
 
 test "a late replacement is flagged for each shutdown that it loses, but not for one that it gains" {
   with_worn_e(eve => {
-    for date in ["2030-03-02", "2033-03-02"] { _ = put_order(eve, order_json(date)) }
-    expect plan_for_e(eve) == misses_y2027.replace("y2030", "-")
+    for date in ["2030-03-02", "2033-03-02"] { _ = set_order(eve, "E", arriving(date)) }
+    expect plan_for_e(eve)
+      == "plug [1] on_time y2027, replace late -, missed y2027, order by 2026-08-13"
     raised = flags_raised(eve)
     expect raised == ["order y2030 2030-03-01 2033-03-01", "order y2033 2033-03-01 null"]
 
-    for date in ["9999-12-31", "2033-03-01", "2030-03-01"] { _ = put_order(eve, order_json(date)) }
+    for date in ["9999-12-31", "2033-03-01", "2030-03-01"] {
+      _ = set_order(eve, "E", arriving(date))
+    }
+
     expect flags_raised(eve) == raised
   })
 }
@@ -1091,10 +1152,10 @@ test "a provisional replacement is flagged once its order passes its deadline, i
   slips_twice = each(false, true)
   with_provisional_e(eve => {
     if slips_twice {
-      expect put_order(eve, order_json("2034-03-01")).json_at("is_flagged") == "false"
+      expect set_order(eve, "E", arriving("2034-03-01")).json_at("is_flagged") == "false"
     }
 
-    _ = put_order(eve, order_json("2034-03-02"))
+    _ = set_order(eve, "E", arriving("2034-03-02"))
     expect flags_raised(eve) == ["order y2033 2033-03-01 null"]
   })
 }
@@ -1102,7 +1163,7 @@ test "a provisional replacement is flagged once its order passes its deadline, i
 test "an order that's used up flags nothing, even if the old bundle is put back" {
   with_worn_e(eve => {
     shut_down_now(eve)
-    _ = put_order(eve, received_json("2027-01-06"))
+    _ = set_order(eve, "E", received_on("2027-01-06"))
     for date in ["2016-03-02", "2027-01-08", "2016-03-01"] {
       expect install_on(eve, date).json_at("is_flagged") == "false"
     }
@@ -1114,7 +1175,7 @@ test "an order that's used up flags nothing, even if the old bundle is put back"
 test "neither an earlier shutdown nor a passing day flags the replacement that it makes late" {
   moves_shutdown = each(true, false)
   with_worn_e(eve => {
-    _ = put_order(eve, order_json("2027-03-01"))
+    _ = set_order(eve, "E", arriving("2027-03-01"))
     if moves_shutdown {
       expect reschedule(eve, "y2027", "2027-02-28", "2027-03-20").status() == 200
     } else {
@@ -1130,10 +1191,13 @@ test "neither an earlier shutdown nor a passing day flags the replacement that i
 test "whatever fails, orders that are changed at once are saved with just one flag" {
   set_time_limit(5m)
   with_worn_e(eve => {
-    _ = put_order(eve, order_json("2027-03-01"))
-    path = "/exchangers/E/order"
+    _ = set_order(eve, "E", arriving("2027-03-01"))
     replies = simulate(() => tasks.map_index(2, i => {
-      if i == 0 { eve.put(path, order_json("2027-03-02")) } else { eve.delete(path) }
+      if i == 0 {
+        put_order(eve, "E", arriving("2027-03-02"))
+      } else {
+        eve.delete("/exchangers/E/order")
+      }
     }))
 
     has_changed = eve.get("/exchangers/E").text_at("bundle_ready_on") != "2027-03-01"
@@ -1148,10 +1212,10 @@ test "every order is a delivery, by its arrival and then its tag" {
   with_worn_e(eve => {
     for (tag, arrives_on) in [("G", "2027-03-01"), ("F", "2027-03-01"), ("D", "2027-03-03")] {
       add_exchanger(eve, tag)
-      _ = put_order(eve, order_json(arrives_on), tag)
+      _ = set_order(eve, tag, arriving(arrives_on))
     }
 
-    _ = put_order(eve, order_json("2027-03-02"))
+    _ = set_order(eve, "E", arriving("2027-03-02"))
     listed = hire("ian", "inspector").get("/deliveries")
     tags = List.filled_by(
       listed.int_at("deliveries.size"),
@@ -1172,12 +1236,12 @@ test "a delivery is overdue from the day after it's due, until it's received" {
   with_worn_e(eve => {
     shut_down_now(eve)
     for (order, is_overdue, shutdown) in [
-      (order_json("2027-01-08"), "false", "y2030"),
-      (order_json("2027-01-07"), "true", "y2030"),
-      (order_json("2027-01-06"), "true", "y2030"),
-      (received_json("2027-01-06"), "false", "now"),
+      (arriving("2027-01-08"), "false", "y2030"),
+      (arriving("2027-01-07"), "true", "y2030"),
+      (arriving("2027-01-06"), "true", "y2030"),
+      (received_on("2027-01-06"), "false", "now"),
     ] {
-      _ = put_order(eve, order)
+      _ = set_order(eve, "E", order)
       listed = eve.get("/deliveries")
       expect listed.json_at("deliveries.0.is_overdue") == is_overdue
       expect listed.text_at("deliveries.0.shutdown") == shutdown
@@ -1206,7 +1270,7 @@ test "running to a shutdown takes a plug for each tube that wouldn't last, whate
 }
 
 test "the worst tubes come first, estimates count, and one that lasts to the first day doesn't" {
-  with_e_reading(["1.34", "1.3", "1.25"], eve => {
+  with_e_reading([1.34, 1.3, 1.25], eve => {
     expect add_shutdown(eve, "y2029", "2029-10-19", "2029-10-30").status() == 201
     expect run_e_to(eve, "y2029") == "[3, 4, 2], 3 needed, 2 over"
     expect run_e_to(eve, "y2030") == "[3, 4, 2, 1], 4 needed, 3 over"
@@ -1226,36 +1290,28 @@ test "a bundle can only be run to a known shutdown that isn't over" {
 
 // ## Tubes plugged at installation
 
-fn tubes_json(tubes: [(Int, Int)]) -> Text {
-  "[{tubes.map(((row, column)) => "\{\"row\":{row},\"column\":{column}}").join(",")}]"
+fn five_tubes(plugged: [Int]) -> BundleBody {
+  BundleBody { rows: [5], plugged_at_installation: in_first_row(plugged) }
 }
 
-// A bundle from 2016. Each of `plugged` is a row and a column.
-fn bundle_with(plugged: [(Int, Int)], rows: Str = "[5]") -> Text {
-  bundle
-    .replace("2020-03-01", "2016-03-01")
-    .replace("[4]", "{rows},\"plugged_at_installation\":{tubes_json(plugged)}")
-}
-
-const without_list = `{"installed_on":"2016-03-01","nominal_wall_mm":2,"rows":[5]}`
-
-fn add_with_bundle(client: TestClient, tag: Str, body: Str) -> Reply {
-  client.post("/exchangers", exchanger_json(tag).replace(bundle, body))
-}
+const without_list = BundleBody { rows: [5] }
 
 // As `with_worn_e`, but E has a fifth tube, which was plugged at installation.
 fn with_plugged_e(scene: fn(TestClient)) {
   with_refinery(next_in_march, eve => {
-    expect add_with_bundle(eve, "E", bundle_with([(1, 5)])).status() == 201
-    expect report(eve, "E", "y2025", ["1.25", "1.3", "1.34", "1.8"]).status() == 201
+    expect post_exchanger(eve, "E", five_tubes(plugged: [5])).status() == 201
+    expect report(eve, "E", "y2025", [1.25, 1.3, 1.34, 1.8]).status() == 201
     scene(eve)
   })
 }
 
 test "a bundle shows the tubes that were plugged at installation once each, by row and then column" {
   with_refinery(next_in_march, eve => {
-    added = add_with_bundle(eve, "F", bundle_with([(2, 1), (1, 5), (1, 4), (2, 1)], "[5,2]"))
-    expect added.json_at("bundle.plugged_at_installation") == tubes_json([(1, 4), (1, 5), (2, 1)])
+    in_second_row = TubeBody { row: 2, column: 1 }
+    jumbled = [in_second_row] + in_first_row([5, 4]) + [in_second_row]
+    added = post_exchanger(eve, "F", BundleBody { rows: [5, 2], plugged_at_installation: jumbled })
+    expect added.json_at("bundle.plugged_at_installation")
+      == `[{"row":1,"column":4},{"row":1,"column":5},{"row":2,"column":1}]`
     expect eve.get("/exchangers/F").body == added.body
     expect eve.get("/exchangers").json_at("items.0") == added.body
   })
@@ -1263,36 +1319,38 @@ test "a bundle shows the tubes that were plugged at installation once each, by r
 
 test "each request gives the whole list, and leaving it out means none" {
   with_plugged_e(eve => {
-    (path, list) = ("/exchangers/E/bundle", "bundle.plugged_at_installation")
-    expect eve.put("/exchangers/E/limits", limits).json_at(list) == tubes_json([(1, 5)])
-    expect eve.put(path, bundle_with([(1, 2)])).json_at(list) == tubes_json([(1, 2)])
-    expect eve.put(path, without_list).json_at(list) == "[]"
+    list = "bundle.plugged_at_installation"
+    expect put_limits(eve, "E", LimitsBody {}).json_at(list) == json.encode(in_first_row([5]))
+    expect put_bundle(eve, "E", five_tubes(plugged: [2])).json_at(list)
+      == json.encode(in_first_row([2]))
+    expect put_bundle(eve, "E", without_list).json_at(list) == "[]"
   })
 }
 
 test "a list is refused if it has a tube outside its request's rows, or isn't an engineer's" {
   with_plugged_e(eve => {
     before = eve.get("/exchangers").body
-    mistakes = [
-      ("[5]", 1, 6),
-      ("[4]", 1, 5),
-      ("[3]", 1, 5),  // E's report doesn't fit this either.
-      ("[5]", 2, 1),
-      ("[5,2]", 2, 3),
-      ("[5]", 0, 1),
-      ("[5]", 1, -1),
-      ("[100]", 1, 101),
+    mistakes: List<(List<Int>, Int, Int)> = [
+      ([5], 1, 6),
+      ([4], 1, 5),
+      ([3], 1, 5),  // E's report doesn't fit this either.
+      ([5], 2, 1),
+      ([5, 2], 2, 3),
+      ([5], 0, 1),
+      ([5], 1, -1),
+      ([100], 1, 101),
     ]
     for (rows, row, column) in mistakes {
-      body = bundle_with([(1, 1), (row, column)], rows)
-      for refused in [eve.put("/exchangers/E/bundle", body), add_with_bundle(eve, "F", body)] {
+      listed = in_first_row([1]) + [TubeBody { row, column }]
+      body = BundleBody { rows, plugged_at_installation: listed }
+      for refused in [put_bundle(eve, "E", body), post_exchanger(eve, "F", body)] {
         expect refused.status() == 400
         expect refused.text_at("message").contains("row {row}, column {column},")
       }
     }
 
     ian = hire("ian", "inspector")
-    expect ian.put("/exchangers/E/bundle", bundle_with([(1, 4)])).status() == 403
+    expect put_bundle(ian, "E", five_tubes(plugged: [4])).status() == 403
     expect eve.get("/exchangers").body == before
     expect_fifth_tube_counts(eve)
   })
@@ -1317,13 +1375,13 @@ test "a tube that was plugged at installation counts once and from then, even if
 
 test "changing the list updates the plan at once, but flags nothing and keeps the order" {
   with_plugged_e(eve => {
-    order = put_order(eve, order_json("2027-06-01")).json_at("order")
-    emptied = eve.put("/exchangers/E/bundle", without_list)
+    order = set_order(eve, "E", arriving("2027-06-01")).json_at("order")
+    emptied = put_bundle(eve, "E", without_list)
     expect emptied.int_at("plugged_tubes") == 0 and emptied.text_at("replace_by") == "2029-01-07"
     expect eve.get("/deliveries").text_at("deliveries.0.replace_by") == "2029-01-07"
     expect plan_for_e(eve) == misses_y2027
 
-    restored = eve.put("/exchangers/E/bundle", bundle_with([(1, 5)]))
+    restored = put_bundle(eve, "E", five_tubes(plugged: [5]))
     expect_fifth_tube_counts(eve)
     expect emptied.json_at("order") == order and restored.json_at("order") == order
     expect flags_raised(eve).is_empty()
@@ -1332,9 +1390,9 @@ test "changing the list updates the plan at once, but flags nothing and keeps th
 
 test "a list that makes a replacement late flags nothing" {
   with_plugged_e(eve => {
-    _ = put_order(eve, order_json("2027-03-01"))
+    _ = set_order(eve, "E", arriving("2027-03-01"))
     expect plan_for_e(eve) == makes_y2027
-    expect eve.put("/exchangers/E/bundle", bundle_with([(1, 4), (1, 5)])).status() == 200
+    expect put_bundle(eve, "E", five_tubes(plugged: [4, 5])).status() == 200
     expect plan_for_e(eve) == "replace late y2027, order by 2015-08-14"
     expect flags_raised(eve).is_empty()
   })
@@ -1345,7 +1403,7 @@ test "a reported plug adds to those from installation, until it's withdrawn" {
     id = report(eve, "E", "y2025", [], [1]).text_at("id")
     shown = eve.get("/exchangers/E")
     expect shown.int_at("plugged_tubes") == 2 and shown.text_at("replace_by") == "2025-03-01"
-    expect eve.post("/exchangers/E/reports/{id}/withdrawal", `{"reason":"typo"}`).status() == 200
+    expect withdraw(eve, "E", id).status() == 200
     expect_fifth_tube_counts(eve)
   })
 }
@@ -1353,21 +1411,21 @@ test "a reported plug adds to those from installation, until it's withdrawn" {
 test "a new bundle has just its own plugs, and takes no report from the shutdown that installed it" {
   with_plugged_e(eve => {
     expect add_shutdown(eve, "now", "2027-01-04", "2027-01-25").status() == 201
-    new_bundle = bundle_with([(1, 2)]).replace("2016-03-01", "2027-01-08")
-    replaced = eve.put("/exchangers/E/bundle", new_bundle)
+    new_bundle = BundleBody { ..five_tubes(plugged: [2]), installed_on: "2027-01-08" }
+    replaced = put_bundle(eve, "E", new_bundle)
     expect replaced.int_at("plugged_tubes") == 1 and replaced.json_at("replace_by") == "null"
 
     listed = eve.get("/exchangers/E/tubes")
     expect listed.text_at("tubes.1.plugged_on") == "2027-01-08"
     expect listed.json_at("tubes.4.plugged_on") == "null"
-    expect report(eve, "E", "now", ["2"]).status() == 409
+    expect report(eve, "E", "now", [2]).status() == 409
   })
 }
 
 test "a list that's over the limit is accepted, and doesn't stop its exchanger being removed" {
   with_refinery(next_in_march, eve => {
-    added = add_with_bundle(eve, "F", bundle_with([(1, 5), (1, 4)]))
-    expect added.json_at("bundle.plugged_at_installation") == tubes_json([(1, 4), (1, 5)])
+    added = post_exchanger(eve, "F", five_tubes(plugged: [5, 4]))
+    expect added.json_at("bundle.plugged_at_installation") == json.encode(in_first_row([4, 5]))
     expect added.int_at("plugged_tubes") == 2 and added.text_at("replace_by") == "2016-03-01"
     expect eve.delete("/exchangers/F").status() == 204
   })
@@ -1376,13 +1434,13 @@ test "a list that's over the limit is accepted, and doesn't stop its exchanger b
 test "a tube that was plugged at installation is no part of a sample, or of how large it has to be" {
   with_refinery(next_in_march, eve => {
     add_row_of(eve, "G", 21, max_plugged: 1)
-    expect report(eve, "G", "y2025", ["1.8"]).status() == 201
+    expect report(eve, "G", "y2025", [1.8]).status() == 201
     expect eve.get("/exchangers/G").json_at("last_inspected_on") == "null"
 
-    path = "/exchangers/G/bundle"
-    expect eve.put(path, bundle_with([(1, 21)], "[21]")).text_at("last_inspected_on")
-      == "2025-03-01"
-    expect eve.put(path, bundle_with([(1, 1)], "[21]")).json_at("last_inspected_on") == "null"
+    for (column, last_inspected_on) in [(21, `"2025-03-01"`), (1, "null")] {
+      bundle = BundleBody { rows: [21], plugged_at_installation: in_first_row([column]) }
+      expect put_bundle(eve, "G", bundle).json_at("last_inspected_on") == last_inspected_on
+    }
   })
 }
 
@@ -1391,7 +1449,7 @@ test "whatever fails, a tube that's listed and reported at once counts once" {
   with_plugged_e(eve => {
     replies = simulate(() => tasks.map_index(2, i => {
       if i == 0 {
-        eve.put("/exchangers/E/bundle", bundle_with([(1, 1), (1, 5)]))
+        put_bundle(eve, "E", five_tubes(plugged: [1, 5]))
       } else {
         report(eve, "E", "y2025", [], [1])
       }
@@ -1413,7 +1471,7 @@ test "whatever fails, a tube that's listed and reported at once counts once" {
 test "the last plug goes to the thinner of two worn tubes, while the new bundle is late" {
   with_refinery(mid_shutdown, eve => {
     add_row_of(eve, "E", 3, max_plugged: 1)
-    expect report(eve, "E", "now", ["1.0", "0.5", "1.9"]).status() == 201
+    expect report(eve, "E", "now", [1.0, 0.5, 1.9]).status() == 201
     late = "replace late y2030, missed now, order by 2026-06-18"
     expect work_in(eve, "now") == "E plug on_time"
     expect plan_for_e(eve) == "plug [2] on_time now, {late}"
@@ -1431,12 +1489,12 @@ test "the last plug goes to the thinner of two worn tubes, while the new bundle 
 test "measured tubes are plugged before estimates, and none is once the bundle is there" {
   with_refinery(mid_shutdown, eve => {
     add_row_of(eve, "E", 6, max_plugged: 3)
-    expect report_columns(eve, "E", "now", [(1, "0.9"), (6, "0.5")]).status() == 201
+    expect report_columns(eve, "E", "now", [(1, 0.9), (6, 0.5)]).status() == 201
     expect plan_for_e(eve)
       == "plug [6, 1, 4] on_time now, replace late y2030, missed now, order by 2026-06-18"
     expect run_e_to(eve, "y2030") == "[6, 1, 4, 5, 2, 3], 6 needed, 3 over"
 
-    _ = put_order(eve, received_json("2027-01-02").replace("2026-08-01", "2026-06-01"))
+    _ = set_order(eve, "E", OrderBody { ..received_on("2027-01-02"), ordered_on: "2026-06-01" })
     expect plan_for_e(eve) == "replace on_time now, order by 2026-06-18"
   })
 }
@@ -1444,7 +1502,7 @@ test "measured tubes are plugged before estimates, and none is once the bundle i
 test "tubes that last as long as a provisional replacement aren't plugged" {
   with_refinery(mid_shutdown, eve => {
     add_row_of(eve, "E", 6, max_plugged: 3)
-    expect report_columns(eve, "E", "now", [(1, "1.9"), (6, "1.9")]).status() == 201
+    expect report_columns(eve, "E", "now", [(1, 1.9), (6, 1.9)]).status() == 201
     expect eve.get("/exchangers/E").text_at("replace_by") == "2124-08-12"
     expect plan_for_e(eve) == "replace provisional y2033, order by 2124-01-25"
   })
@@ -1453,7 +1511,7 @@ test "tubes that last as long as a provisional replacement aren't plugged" {
 test "a postponement flags a tube that wears out with its bundle, which is then listed" {
   with_refinery(in_march([2025, 2028, 2030, 2033]), eve => {
     add_row_of(eve, "E", 3, max_plugged: 1)
-    expect report_columns(eve, "E", "y2025", [(2, "1.3")]).status() == 201
+    expect report_columns(eve, "E", "y2025", [(2, 1.3)]).status() == 201
     expect eve.get("/exchangers/E").text_at("replace_by") == "2029-01-07"
     expect plan_for_e(eve) == "replace on_time y2028, order by 2027-08-14"
 
@@ -1475,16 +1533,16 @@ fn dates_of_e(client: TestClient) -> Text {
 test "a reading of a tube that's out of service is kept, and only counts if its plug is withdrawn" {
   with_refinery(mid_shutdown, eve => {
     add_row_of(eve, "E", 5, max_plugged: 1)
-    expect report(eve, "E", "y2019", ["1.7"]).status() == 201
+    expect report(eve, "E", "y2019", [1.7]).status() == 201
     plug = report(eve, "E", "y2019", [], [1]).text_at("id")
 
-    again = report(eve, "E", "y2025", ["1.7"])
+    again = report(eve, "E", "y2025", [1.7])
     expect again.status() == 201
     expect again.json_at("readings") == `[{"row":1,"column":1,"wall_mm":1.700}]`
     expect eve.get("/exchangers/E/reports").json_at("items.2") == again.body
     expect dates_of_e(eve) == "inspect 2022-08-29, replace 2026-02-27, measured 2019-03-01"
 
-    expect eve.post("/exchangers/E/reports/{plug}/withdrawal", `{"reason":"typo"}`).status() == 200
+    expect withdraw(eve, "E", plug).status() == 200
     expect dates_of_e(eve) == "inspect 2035-02-27, replace 2046-02-28, measured 2025-03-01"
   })
 }
@@ -1492,10 +1550,10 @@ test "a reading of a tube that's out of service is kept, and only counts if its 
 test "a reading of a tube that was plugged at installation only counts once it's off the list" {
   with_refinery(mid_shutdown, eve => {
     add_row_of(eve, "E", 5, max_plugged: 2)
-    expect eve.put("/exchangers/E/bundle", bundle_with([(1, 4)])).status() == 200
-    expect report_columns(eve, "E", "y2025", [(4, "2.0"), (5, "1.25")]).status() == 201
+    expect put_bundle(eve, "E", five_tubes(plugged: [4])).status() == 200
+    expect report_columns(eve, "E", "y2025", [(4, 2.0), (5, 1.25)]).status() == 201
     expect eve.get("/exchangers/E").json_at("replace_by") == `"2028-02-29"`
-    expect eve.put("/exchangers/E/bundle", without_list).json_at("replace_by") == "null"
+    expect put_bundle(eve, "E", without_list).json_at("replace_by") == "null"
   })
 }
 
@@ -1523,12 +1581,12 @@ test "no reading of a tube that's out of service changes an answer" (
       for (visit, column, wall) in readings {
         is_open = plugs.all(plug => plug.1 != column or plug.0 >= visit)
         if tag == "open-read" and not is_open { continue }
-        wall_mm = "{Millimeters.units(100 * wall)}"
+        wall_mm = F64(wall) / 10
         expect report_columns(eve, tag, shutdowns[visit - 1], [(column, wall_mm)]).status() == 201
       }
 
-      listed = plugs.filter(plug => plug.0 == 0).map(plug => (1, Int(plug.1)))
-      expect eve.put("/exchangers/{tag}/bundle", bundle_with(listed)).status() == 200
+      listed = plugs.filter(plug => plug.0 == 0).map(plug => Int(plug.1))
+      expect put_bundle(eve, "{tag}", five_tubes(plugged: listed)).status() == 200
       for (visit, column) in plugs.filter(plug => plug.0 > 0) {
         expect report(eve, tag, shutdowns[visit - 1], [], [column]).status() == 201
       }
@@ -1556,7 +1614,7 @@ test "a preview that's asked for wrongly is refused, and saves nothing" {
     mistakes: List<(Str, Str, Text)> = [
       ("PUT", "/shutdowns/y2033?preveiw=true", new_dates),
       ("PUT", "/shutdowns/y2033?Preview=true", new_dates),
-      ("PUT", "/exchangers/E/order?preview=true", order_json("2027-03-01")),
+      ("PUT", "/exchangers/E/order?preview=true", json.encode(OrderBody {})),
       ("DELETE", "/shutdowns/y2030", `{"preview": true}`),
     ]
     for (method, path, body) in mistakes {
@@ -1575,14 +1633,16 @@ test "a preview that's asked for wrongly is refused, and saves nothing" {
 // Returns a path and a body that the route accepts. A new route has to be added here.
 fn good_request(route: Str, report_id: Str, flag_id: Str) -> (Text, Text) {
   match route {
-    "POST /shutdowns" => ("/shutdowns", json.encode(one_day("extra", Day(30_000))))
+    "POST /shutdowns" =>
+      ("/shutdowns", `{"name":"extra","starts_on":"2052-02-20","ends_on":"2052-02-20"}`)
     "PUT /shutdowns/:name" => ("/shutdowns/y2033", new_dates)
     "DELETE /shutdowns/:name" => ("/shutdowns/y2030", "")
-    "POST /exchangers" => ("/exchangers", exchanger_json("G"))
+    "POST /exchangers" => ("/exchangers", json.encode(ExchangerBody { tag: "G" }))
     "DELETE /exchangers/:tag" => ("/exchangers/F", "")
-    "PUT /exchangers/:tag/limits" => ("/exchangers/E/limits", limits.replace("200", "100"))
-    "PUT /exchangers/:tag/bundle" => ("/exchangers/E/bundle", without_list)
-    "PUT /exchangers/:tag/order" => ("/exchangers/E/order", order_json("2027-03-01"))
+    "PUT /exchangers/:tag/limits" =>
+      ("/exchangers/E/limits", json.encode(LimitsBody { lead_time_days: 100 }))
+    "PUT /exchangers/:tag/bundle" => ("/exchangers/E/bundle", json.encode(BundleBody { rows: [5] }))
+    "PUT /exchangers/:tag/order" => ("/exchangers/E/order", json.encode(OrderBody {}))
     "DELETE /exchangers/:tag/order" => ("/exchangers/E/order", "")
     "DELETE /exchangers/:tag/flags/:id" => ("/exchangers/E/flags/{flag_id}", "")
     "POST /exchangers/:tag/reports" =>
@@ -1608,7 +1668,7 @@ test "no write to a shutdown or an exchanger ignores a parameter or a body" {
   with_worn_e(eve => {
     ian = hire("ian", "inspector")
     add_exchanger(eve, "F")
-    _ = put_order(eve, order_json("2030-03-02"))
+    _ = set_order(eve, "E", arriving("2030-03-02"))
     report_id = eve.get("/exchangers/E/reports").text_at("items.0.id")
     flag_id = eve.get("/flags").text_at("items.0.id")
     writes = scenarios.served_routes().filter(((method, pattern)) => {
@@ -1741,11 +1801,11 @@ fn Refinery.new(eve: TestClient) -> Refinery {
 
   units = List.filled_by(3, i => Unit {
     tag: "E-{i}",
-    bundle: json.decode<Bundle>(bundle),
-    limits: json.decode<Limits>(limits),
+    bundle: json.decode<Bundle>(json.encode(from_2020)),
+    limits: json.decode<Limits>(json.encode(LimitsBody {})),
   })
 
-  for unit in units { add_exchanger(eve, unit.tag) }
+  for unit in units { add_exchanger(eve, unit.tag, from_2020) }
   Refinery { units, shutdowns }
 }
 
@@ -1796,8 +1856,7 @@ fn Refinery.take_step(edit self, eve: TestClient, step: Step) {
     :plug(at, past, column) => @units[at].send(eve, past, [], [Tube { row: 1, column }])
     :withdraw(at) => {
       (id, _) = @units[at].reports.pop() else return
-      expect eve.post("/exchangers/E-{at}/reports/{id}/withdrawal", `{"reason":"typo"}`).status()
-        == 200
+      expect withdraw(eve, "E-{at}", id).status() == 200
     }
     :set_limits(at, spare_plugs) => {
       @units[at].limits.max_plugged_tubes = spare_plugs + 1
@@ -1959,12 +2018,12 @@ fn set_up_crew(name: Str) -> Customer {
   (engineer, inspector) =
     (hire("{name}-engineer", "engineer"), hire("{name}-inspector", "inspector"))
   year = 2021 + engineer.get("/shutdowns").int_at("shutdowns.size")
-  add_exchanger(engineer, name)
+  add_exchanger(engineer, name, from_2020)
   _ = add_shutdown(engineer, "{name}-past", "{year}-03-01", "{year}-03-20")
   _ = add_shutdown(engineer, "{name}-next", "{year + 8}-03-01", "{year + 8}-03-20")
   _ = report(inspector, name, "{name}-past", usual_walls, [4])
   _ = reschedule(engineer, "{name}-next", "{year + 20}-03-01", "{year + 20}-03-20")
-  _ = put_order(engineer, received_json("2027-01-06"), name)
+  _ = set_order(engineer, name, received_on("2027-01-06"))
   Customer {
     people: [engineer, inspector],
     staff: [log_in("ada")],
