@@ -1,73 +1,34 @@
 // These tests run the real server on a simulated network, disk and clock. Today is 2027-01-08.
-import json { Json }
+import json
 import tasks
 import server/access_test { Customer }
 import server/request_search
 import server/scenarios {
-  Reply, TestClient, anonymous, as_user, day, kill, move_clock, power_loss, start, wait,
+  Reply, TestClient, anonymous, day, kill, move_clock, power_loss, start, wait,
 }
 import ./bundles { Bundle, Limits }
 import ./calendar { Calendar, Shutdown, Slot }
-import ./days { Day, day_of }
+import ./days { Day }
 import ./inspections { Inspection, Reading }
 import ./jobs { Job, jobs_for }
 import ./layout { Tube }
 import ./orders { Order }
 import ./outlook { Outlook, outlook_for }
 import ./thinning { Millimeters }
+import ./scenes/refinery {
+  every_third_year, from_2020, in_march, makes_y2027, mid_shutdown, misses_y2027, next_in_march,
+  shut_down_now, today, usual_walls, with_e_reading, with_plugged_e, with_provisional_e,
+  with_refinery, with_server, with_unread_e1, with_worn_e,
+}
+import ./scenes/replies { deadlines_in, flags_raised, plan_for_e, read_pages, run_e_to, work_in }
+import ./scenes/requests {
+  BundleBody, ExchangerBody, LimitsBody, OrderBody, TubeBody, add_exchanger, add_row_of,
+  add_shutdown, arriving, five_tubes, hire, in_first_row, install_on, log_in, post_exchanger,
+  put_bundle, put_limits, put_order, received_on, report, report_columns, reschedule, set_order,
+  try_login, withdraw,
+}
 
 with scenarios
-
-const today = Day.read("2027-01-08") else panic("that isn't a date")
-
-fn with_server(scene: fn()) {
-  scenarios.run(main, settings: ["ADMIN_NAME=ada", "ADMIN_PASSWORD=ada password"], () => {
-    move_clock(Int(today - day_of(Clock.now())) * day)
-    scene()
-  })
-}
-
-fn try_login(name: Str, password: Str) -> Reply {
-  anonymous().post("/login", json.object().put("name", name).put("password", password).finish())
-}
-
-fn log_in(name: Str) -> TestClient { as_user(name).with_login(try_login(name, "{name} password")) }
-
-fn hire(name: Str, role: Str) -> TestClient {
-  body = json.object().put("name", name).put("password", "{name} password").put("role", role)
-  expect log_in("ada").post("/accounts", body.finish()).status() == 201
-  log_in(name)
-}
-
-fn add_shutdown(client: TestClient, name: Str, starts_on: Str, ends_on: Str) -> Reply {
-  body = json.object().put("name", name).put("starts_on", starts_on).put("ends_on", ends_on)
-  client.post("/shutdowns", body.finish())
-}
-
-// A shutdown's name, first day and last day.
-type Dates = (Text, Text, Text)
-
-fn in_march(years: [Int]) -> List<Dates> {
-  years.map(year => ("y{year}", "{year}-03-01", "{year}-03-20"))
-}
-
-const under_way: Dates = ("now", "2027-01-04", "2027-01-25")
-
-const mid_shutdown = in_march([2019, 2022, 2025, 2030, 2033]) + [under_way]
-const every_third_year = in_march([2019, 2022, 2025, 2028, 2031])
-const next_in_march = in_march([2025, 2027, 2030, 2033])
-
-// Gives the scene an engineer, at a refinery that has these shutdowns and no exchangers.
-fn with_refinery(calendar: [Dates], scene: fn(TestClient)) {
-  with_server(() => {
-    eve = hire("eve", "engineer")
-    for (name, starts_on, ends_on) in calendar {
-      expect add_shutdown(eve, name, starts_on, ends_on).status() == 201
-    }
-
-    scene(eve)
-  })
-}
 
 // ## Accounts
 
@@ -224,73 +185,6 @@ test "a shutdown needs its own name and days, even after a crash" {
 
 // ## Exchangers
 
-// These bodies aren't the server's own types, so that they can hold values that it refuses, and so
-// that the tests fail if it renames a field. A field that's none is left out.
-data TubeBody is Json { row: Int, column: Int }
-data ReadingBody is Json { row: Int, column: Int, wall_mm: F64 }
-
-data BundleBody is Json {
-  installed_on: Text = "2016-03-01",
-  nominal_wall_mm: F64 = 2,
-  rows: List<Int> = [4],
-  plugged_at_installation: List<TubeBody>? = none,
-}
-
-data LimitsBody is Json {
-  minimum_wall_mm: F64 = 1,
-  max_plugged_tubes: Int = 1,
-  inspection_fraction: F64 = 0.5,
-  max_interval_days: Int = 3_650,
-  lead_time_days: Int = 200,
-}
-
-data ExchangerBody is Json {
-  tag: Text,
-  bundle: BundleBody = BundleBody {},
-  limits: LimitsBody = LimitsBody {},
-}
-
-data ReportBody is Json {
-  shutdown: Text,
-  readings: List<ReadingBody>? = none,
-  plugged: List<TubeBody>? = none,
-}
-
-data OrderBody is Json {
-  reference: Text = "PO-1",
-  ordered_on: Text = "2026-08-01",
-  arrives_on: Text = "2027-03-01",
-  received: Bool? = none,
-}
-
-const from_2020 = BundleBody { installed_on: "2020-03-01" }
-
-fn post_exchanger(
-  client: TestClient,
-  tag: Str,
-  bundle: BundleBody = BundleBody {},
-  limits: LimitsBody = LimitsBody {},
-) -> Reply {
-  client.post("/exchangers", json.encode(ExchangerBody { tag, bundle, limits }))
-}
-
-fn add_exchanger(
-  client: TestClient,
-  tag: Str,
-  bundle: BundleBody = BundleBody {},
-  limits: LimitsBody = LimitsBody {},
-) {
-  expect post_exchanger(client, tag, bundle, limits).status() == 201
-}
-
-fn put_bundle(client: TestClient, tag: Str, bundle: BundleBody) -> Reply {
-  client.put("/exchangers/{tag}/bundle", json.encode(bundle))
-}
-
-fn put_limits(client: TestClient, tag: Str, limits: LimitsBody) -> Reply {
-  client.put("/exchangers/{tag}/limits", json.encode(limits))
-}
-
 test "an engineer adds exchangers and sets their limits, and an inspector only reads them" {
   with_server(() => {
     (eve, ian) = (hire("eve", "engineer"), hire("ian", "inspector"))
@@ -335,49 +229,6 @@ test "an exchanger that makes no sense is refused" {
 }
 
 // ## Reports
-
-// `walls` has the readings of the first tubes in the row.
-fn report(client: TestClient, tag: Str, shutdown: Str, walls: [F64], plugged: [Int] = []) -> Reply {
-  readings = List.filled_by(walls.size, i => (i + 1, walls[i]))
-  report_columns(client, tag, shutdown, readings, plugged)
-}
-
-fn report_columns(
-  client: TestClient,
-  tag: Str,
-  shutdown: Str,
-  walls: [(Int, F64)],
-  plugged: [Int] = [],
-) -> Reply {
-  readings = walls.map(((column, wall_mm)) => ReadingBody { row: 1, column, wall_mm })
-  post_report(client, tag, ReportBody { shutdown, readings, plugged: in_first_row(plugged) })
-}
-
-fn post_report(client: TestClient, tag: Str, body: ReportBody) -> Reply {
-  client.post("/exchangers/{tag}/reports", json.encode(body))
-}
-
-fn in_first_row(columns: [Int]) -> List<TubeBody> {
-  columns.map(column => TubeBody { row: 1, column })
-}
-
-fn withdraw(client: TestClient, tag: Str, id: Str, reason: Str = "typo") -> Reply {
-  body = json.object().put("reason", reason)
-  client.post("/exchangers/{tag}/reports/{id}/withdrawal", body.finish())
-}
-
-// Gives the scene an engineer and an inspector. E-1 has no reports yet, and y2025 began 2,000 days
-// after it was installed.
-fn with_unread_e1(scene: fn(TestClient, TestClient)) {
-  y2025: Dates = ("y2025", "2025-08-22", "2025-09-10")
-  with_refinery(in_march([2028, 2031, 2034]) + [y2025], eve => {
-    add_exchanger(eve, "E-1", from_2020)
-    scene(eve, hire("ian", "inspector"))
-  })
-}
-
-// Read in y2025, these wear out on 2031-02-12, 2033-11-08, 2047-07-18 and never.
-const usual_walls: List<F64> = [1.5, 1.6, 1.8, 2]
 
 test "a report sets the deadlines, and withdrawing it takes them back" {
   with_unread_e1((eve, ian) => {
@@ -511,21 +362,6 @@ test "an exchanger shows the shutdown for each job, and when to order its next b
   })
 }
 
-// Returns a shutdown's work list, as in "E-1 inspect on_time, E-2 replace late".
-fn work_in(client: TestClient, shutdown: Str) -> Text {
-  list = client.get("/shutdowns/{shutdown}/work")
-  var lines = List<Text>()
-  for i in 0..list.int_at("items.size") {
-    tag = list.text_at("items.{i}.exchanger")
-    for j in 0..list.int_at("items.{i}.jobs.size") {
-      job = "items.{i}.jobs.{j}"
-      lines.push("{tag} {list.text_at("{job}.work")} {list.text_at("{job}.timing")}")
-    }
-  }
-
-  lines.join(", ")
-}
-
 test "each shutdown lists its work, and work that's skipped moves to the next as late" {
   with_unread_e1((eve, ian) => {
     add_exchanger(eve, "E-2", from_2020)
@@ -570,12 +406,6 @@ test "bundles to order are listed with the most urgent first" {
 
 // ## Weak readings
 
-// Adds an exchanger from 2016 that has one row of tubes.
-fn add_row_of(client: TestClient, tag: Str, tubes: Int, max_plugged: Int = 0) {
-  limits = LimitsBody { max_plugged_tubes: max_plugged }
-  add_exchanger(client, tag, BundleBody { rows: [tubes] }, limits)
-}
-
 // Adds E-1, whose one tube thins fast and then reads `wall`. Returns the id of its thinnest report.
 fn add_tube_that_thickens(eve: TestClient, wall: F64) -> Text {
   add_row_of(eve, "E-1", 1)
@@ -583,10 +413,6 @@ fn add_tube_that_thickens(eve: TestClient, wall: F64) -> Text {
   thinnest = report(eve, "E-1", "y2022", [1.6]).text_at("id")
   expect report(eve, "E-1", "y2025", [wall]).status() == 201
   thinnest
-}
-
-fn deadlines_in(shown: Reply) -> Text {
-  "inspect {shown.text_at("inspect_by")}, replace {shown.text_at("replace_by")}"
 }
 
 test "a reading that's too much thicker is set aside, until what it contradicts is withdrawn" {
@@ -723,13 +549,6 @@ test "a provisional bundle is ordered for its shutdown unless another has to com
 
 // ## Postponing
 
-fn reschedule(client: TestClient, shutdown: Str, starts_on: Str, ends_on: Str) -> Reply {
-  client.put(
-    "/shutdowns/{shutdown}",
-    json.object().put("starts_on", starts_on).put("ends_on", ends_on).finish(),
-  )
-}
-
 test "postponing a shutdown flags the exchangers whose deadlines it passes, until that's cleared" {
   with_unread_e1((eve, ian) => {
     add_exchanger(eve, "E-2", from_2020)
@@ -845,35 +664,6 @@ test "a report that races a postponement is flagged just when it's saved first" 
 
 // ## Orders
 
-// E's tubes read `walls` in y2025.
-fn with_e_reading(walls: [F64], scene: fn(TestClient)) {
-  with_refinery(next_in_march, eve => {
-    add_row_of(eve, "E", 4, max_plugged: 1)
-    expect report(eve, "E", "y2025", walls).status() == 201
-    scene(eve)
-  })
-}
-
-// The first three tubes wear out on 2028-02-29, 2029-01-07 and 2029-10-19.
-fn with_worn_e(scene: fn(TestClient)) { with_e_reading([1.25, 1.3, 1.34, 1.8], scene) }
-
-fn arriving(arrives_on: Str) -> OrderBody { OrderBody { arrives_on } }
-fn received_on(arrives_on: Str) -> OrderBody { OrderBody { arrives_on, received: true } }
-
-fn put_order(client: TestClient, tag: Str, order: OrderBody) -> Reply {
-  client.put("/exchangers/{tag}/order", json.encode(order))
-}
-
-fn set_order(client: TestClient, tag: Str, order: OrderBody) -> Reply {
-  reply = put_order(client, tag, order)
-  expect reply.status() == 200
-  reply
-}
-
-fn install_on(client: TestClient, installed_on: Str) -> Reply {
-  put_bundle(client, "E", BundleBody { installed_on })
-}
-
 test "an order says when the bundle is ready, until it's overwritten or canceled" {
   with_worn_e(eve => {
     before = eve.get("/exchangers/E")
@@ -959,31 +749,6 @@ test "a removed exchanger's order goes with it" {
 
 // ## Planning for when the bundle can be there
 
-fn columns_in(reply: Reply, path: Str) -> List<Int> {
-  List.filled_by(reply.int_at("{path}.size"), i => reply.int_at("{path}.{i}.tube.column"))
-}
-
-// Returns E's plugging and replacement, once it has checked that the work lists have them.
-fn plan_for_e(client: TestClient) -> Text {
-  jobs = json.decode<List<Job>>(client.get("/exchangers/E").json_at("jobs"))
-  var parts = List<Text>()
-  for job in jobs.filter(job => job.work != :inspect) {
-    if job.shutdown is some(name) {
-      expect client.get("/shutdowns/{name}/work").contains(json.encode(job))
-    }
-
-    columns = job.tubes.map(tubes => " {tubes.map(wear => wear.tube.column)}") else ""
-    parts.push("{job.work}{columns} {job.timing} {job.shutdown else "-"}")
-    if job.missed_shutdown is some(name) { parts.push("missed {name}") }
-    if job.order_by is some(date) { parts.push("order by {date}") }
-  }
-
-  parts.join(", ")
-}
-
-const makes_y2027 = "replace on_time y2027, order by 2026-08-13"
-const misses_y2027 = "plug [1] on_time y2027, replace late y2030, missed y2027, order by 2026-08-13"
-
 test "a bundle that isn't ordered takes its lead time from today" {
   with_worn_e(eve => {
     expect plan_for_e(eve) == misses_y2027
@@ -1036,14 +801,6 @@ test "a bundle that's good for centuries isn't overdue for a last shutdown that'
   })
 }
 
-// Puts a shutdown that's under way in place of y2027.
-fn shut_down_now(eve: TestClient) {
-  expect add_shutdown(eve, "now", "2027-01-04", "2027-01-25").status() == 201
-  expect eve.delete("/shutdowns/y2027").status() == 200
-  id = eve.get("/flags").text_at("items.0.id")
-  expect eve.delete("/exchangers/E/flags/{id}").status() == 204
-}
-
 test "a shutdown that's under way only takes a bundle once it's received" {
   with_worn_e(eve => {
     shut_down_now(eve)
@@ -1054,9 +811,6 @@ test "a shutdown that's under way only takes a bundle once it's received" {
     expect plan_for_e(eve) == "replace on_time now, order by 2026-06-18"
   })
 }
-
-// The bundle is due on 2034-03-01, after the calendar ends.
-fn with_provisional_e(scene: fn(TestClient)) { with_e_reading([1.5, 1.5, 1.5, 1.5], scene) }
 
 test "a provisional replacement that misses its shutdown is only late if it misses its deadline" {
   (arrives_on, plan) = each(
@@ -1097,15 +851,6 @@ test "a postponement that leaves no room for a provisional replacement flags it"
 }
 
 // ## Flags from orders
-
-// Each is as in "order y2027 2027-03-01 null".
-fn flags_raised(client: TestClient) -> List<Text> {
-  read_pages(client, "/flags", page => {
-    ["cause", "shutdown", "postponed_from", "postponed_to"]
-      .map(field => page.json_at("items.0.{field}").replace("\"", ""))
-      .join(" ")
-  })
-}
 
 const lost_y2027 = "order y2027 2027-03-01 2030-03-01"
 
@@ -1251,11 +996,6 @@ test "a delivery is overdue from the day after it's due, until it's received" {
 
 // ## Getting by
 
-fn run_e_to(client: TestClient, shutdown: Str) -> Text {
-  reply = client.get("/exchangers/E/run-to/{shutdown}")
-  "{columns_in(reply, "tubes")}, {reply.int_at("plugs_needed")} needed, {reply.int_at("over_limit_by")} over"
-}
-
 test "running to a shutdown takes a plug for each tube that wouldn't last, whatever the limit" {
   with_worn_e(_ => {
     ian = hire("ian", "inspector")
@@ -1290,20 +1030,7 @@ test "a bundle can only be run to a known shutdown that isn't over" {
 
 // ## Tubes plugged at installation
 
-fn five_tubes(plugged: [Int]) -> BundleBody {
-  BundleBody { rows: [5], plugged_at_installation: in_first_row(plugged) }
-}
-
 const without_list = BundleBody { rows: [5] }
-
-// As `with_worn_e`, but E has a fifth tube, which was plugged at installation.
-fn with_plugged_e(scene: fn(TestClient)) {
-  with_refinery(next_in_march, eve => {
-    expect post_exchanger(eve, "E", five_tubes(plugged: [5])).status() == 201
-    expect report(eve, "E", "y2025", [1.25, 1.3, 1.34, 1.8]).status() == 201
-    scene(eve)
-  })
-}
 
 test "a bundle shows the tubes that were plugged at installation once each, by row and then column" {
   with_refinery(next_in_march, eve => {
@@ -1910,16 +1637,6 @@ fn Refinery.take_step(edit self, eve: TestClient, step: Step) {
         == if @units[at].order is none { 404 } else { 200 }
       @units[at].set_order(none, @shutdowns)
     }
-  }
-}
-
-// Reads a list one item at a time, and returns what `show` makes of each page that has one.
-fn read_pages(client: TestClient, path: Str, show: fn(Reply) -> Text) -> List<Text> {
-  var shown = List<Text>(), page = client.get("{path}?limit=1")
-  loop {
-    if page.int_at("items.size") > 0 { shown.push(show(page)) }
-    if page.json_at("next") == "null" { return shown }
-    page = client.get("{path}?limit=1&from={page.text_at("next")}")
   }
 }
 
