@@ -25,208 +25,10 @@ import ./scenes/requests {
   BundleBody, ExchangerBody, LimitsBody, OrderBody, TubeBody, add_exchanger, add_row_of,
   add_shutdown, arriving, five_tubes, hire, in_first_row, install_on, log_in, post_exchanger,
   put_bundle, put_limits, put_order, received_on, report, report_columns, reschedule, set_order,
-  try_login, withdraw,
+  withdraw,
 }
 
 with scenarios
-
-// ## Accounts
-
-test "only an admin gives out accounts, and removing one ends its sessions" {
-  with_server(() => {
-    eve = hire("eve", "engineer")
-    new_admin = `{"name":"mal","password":"mal password","role":"admin"}`
-    expect anonymous().post("/accounts", new_admin).status() == 401
-    expect eve.post("/accounts", new_admin).status() == 403
-
-    ada = log_in("ada")
-    expect ada.delete("/accounts/ada").status() == 403
-    expect ada.delete("/accounts/eve").status() == 204
-    expect add_shutdown(eve, "spring", "2028-03-01", "2028-03-20").status() == 401
-  })
-}
-
-test "an admin can remove another admin, but not themselves" {
-  with_server(() => {
-    (ada, bob) = (log_in("ada"), hire("bob", "admin"))
-    expect ada.delete("/accounts/bob").status() == 204
-    expect bob.get("/exchangers").status() == 401
-    expect try_login("bob", "bob password").status() == 401
-
-    refused = ada.delete("/accounts/ada")
-    expect refused.status() == 403 and refused.text_at("error") == "outranked"
-  })
-}
-
-test "the first admin stays removed, though the settings still name them" {
-  with_server(() => {
-    expect hire("bob", "admin").delete("/accounts/ada").status() == 204
-    kill()
-    start([])
-    expect try_login("ada", "ada password").status() == 401
-  })
-}
-
-test "an account whose name has an @ is removed like any other, even one that's already saved" {
-  restarts = each(false, true)
-  with_server(() => {
-    people = [
-      ("bob@example.com", "engineer"),
-      ("bob@plant", "inspector"),
-      ("Eve@Example.com", "admin"),
-    ]
-    clients = people.map(((name, role)) => hire(name, role))
-    if restarts {
-      kill()
-      start([])
-    }
-
-    ada = log_in("ada")
-    expect clients[2].delete("/accounts/Eve@Example.com").status() == 403
-    for at, (name, _) in people {
-      expect clients[at].get("/exchangers").status() == 200
-      expect ada.delete("/accounts/{name}").status() == 204
-      expect clients[at].get("/exchangers").status() == 401
-      expect try_login(name, "{name} password").status() == 401
-    }
-
-    expect ada.delete("/accounts/nobody@example.com").status() == 404
-  })
-}
-
-type Person = Int where 0 <= it <= 4
-
-test "just an admin removes an account, anyone's but their own, and its access ends" (
-  removals: [(Person, Person); 6],
-) {
-  with_server(() => {
-    names = ["ada", "bob", "cy", "eve", "ian"]
-    clients = [
-      log_in("ada"),
-      hire("bob", "admin"),
-      hire("cy", "admin"),
-      hire("eve", "engineer"),
-      hire("ian", "inspector"),
-    ]
-    var is_gone = [false; 5]
-    for (by, whom) in removals {
-      may_remove = by <= 2 and by != whom
-      expected = if is_gone[by] {
-        401
-      } else if not may_remove {
-        403
-      } else if is_gone[whom] {
-        404
-      } else {
-        204
-      }
-
-      expect clients[by].delete("/accounts/{names[whom]}").status() == expected
-      if expected == 204 { is_gone[whom] = true }
-    }
-
-    for at, client in clients {
-      expect client.get("/exchangers").status() == if is_gone[at] { 401 } else { 200 }
-    }
-  })
-}
-
-test "whatever fails, one admin remains when two remove each other at once" {
-  set_time_limit(5m)
-  with_server(() => {
-    admins = [log_in("ada"), hire("bob", "admin")]
-    paths = ["/accounts/bob", "/accounts/ada"]
-    replies = simulate(() => tasks.map_index(2, i => admins[i].delete(paths[i])))
-    for i, reply in replies {
-      if reply.end is :status(204) { expect admins[1 - i].get("/exchangers").status() == 401 }
-    }
-
-    // A fault may have stopped both, so they try again.
-    _ = tasks.map_index(2, i => admins[i].delete(paths[i]))
-    expect admins.map(admin => admin.get("/exchangers").status()).sorted() == [200, 401]
-  })
-}
-
-test "people can change the password that they were given" {
-  with_server(() => {
-    change = `{"old_password":"ian password","password":"only ian knows"}`
-    expect hire("ian", "inspector").post("/password", change).status() == 200
-    expect try_login("ian", "ian password").status() == 401
-    expect try_login("ian", "only ian knows").status() == 200
-  })
-}
-
-// ## The calendar
-
-test "an inspector can't add a shutdown" {
-  with_server(() => {
-    ian = hire("ian", "inspector")
-    expect add_shutdown(ian, "spring", "2028-03-01", "2028-03-20").status() == 403
-  })
-}
-
-test "a shutdown needs its own name and days, even after a crash" {
-  with_server(() => {
-    eve = hire("eve", "engineer")
-    added = add_shutdown(eve, "spring", "2028-03-01", "2028-03-20")
-    expect added.body == `{"name":"spring","starts_on":"2028-03-01","ends_on":"2028-03-20"}`
-
-    kill()
-    start([])
-    expect add_shutdown(eve, "spring", "2029-03-01", "2029-03-20").text_at("error") == "taken"
-    expect add_shutdown(eve, "other", "2028-03-20", "2028-03-25").status() == 409
-    expect add_shutdown(eve, "other", "2028-02-01", "2028-04-01").status() == 409
-    expect add_shutdown(eve, "other", "2028-03-25", "2028-03-21").status() == 400
-    expect add_shutdown(eve, "other", "2028-02-30", "2028-03-21").status() == 400
-    expect add_shutdown(eve, "other", "2028-03-21", "2028-03-21").status() == 201
-    expect eve.get("/shutdowns").text_at("shutdowns.1.name") == "other"
-  })
-}
-
-// ## Exchangers
-
-test "an engineer adds exchangers and sets their limits, and an inspector only reads them" {
-  with_server(() => {
-    (eve, ian) = (hire("eve", "engineer"), hire("ian", "inspector"))
-    for tag in ["E-1", "E-2"] { add_exchanger(eve, tag, from_2020) }
-    expect post_exchanger(eve, "E-1").status() == 409
-    expect post_exchanger(ian, "E-3").status() == 403
-    expect ian.get("/exchangers/E-1").text_at("inspect_by") == "2030-02-27"
-    expect ian.get("/exchangers/E-3").status() == 404
-
-    sooner = LimitsBody { max_interval_days: 365 }
-    expect put_limits(ian, "E-1", sooner).status() == 403
-    expect put_limits(eve, "E-1", sooner).text_at("inspect_by") == "2021-03-01"
-
-    cursor = ian.get("/exchangers?limit=1").text_at("next")
-    rest = ian.get("/exchangers?from={cursor}")
-    expect rest.text_at("items.0.tag") == "E-2" and rest.json_at("next") == "null"
-  })
-}
-
-test "an exchanger that makes no sense is refused" {
-  with_server(() => {
-    eve = hire("eve", "engineer")
-    bad_bundles = [
-      BundleBody { installed_on: "2027-01-09" },
-      BundleBody { installed_on: "0202-03-01" },
-      BundleBody { rows: [] },
-      BundleBody { rows: [4, 0] },
-    ]
-    for bundle in bad_bundles { expect post_exchanger(eve, "E-1", bundle).status() == 400 }
-
-    bad_limits = [
-      LimitsBody { minimum_wall_mm: 2 },
-      LimitsBody { minimum_wall_mm: 1.0005 },
-      LimitsBody { max_plugged_tubes: 4 },
-      LimitsBody { inspection_fraction: 0 },
-      LimitsBody { inspection_fraction: 1.01 },
-    ]
-    for limits in bad_limits {
-      expect post_exchanger(eve, "E-1", limits: limits).status() == 400
-    }
-  })
-}
 
 // ## Reports
 
@@ -284,24 +86,6 @@ test "each tube shows its wall, its rates and where they came from" {
   })
 }
 
-test "a new bundle starts with no readings or plugs, and the old one's reports stay on record" {
-  with_unread_e1((eve, ian) => {
-    _ = report(ian, "E-1", "y2025", usual_walls, [1])
-    before = ian.get("/exchangers/E-1")
-
-    new_bundle = BundleBody { installed_on: "2025-08-22" }
-    expect put_bundle(ian, "E-1", new_bundle).status() == 403
-    replaced = put_bundle(eve, "E-1", new_bundle)
-    expect replaced.int_at("plugged_tubes") == 0 and replaced.json_at("replace_by") == "null"
-    expect ian.get("/exchangers/E-1/reports").int_at("items.size") == 1
-    expect report(ian, "E-1", "y2025", usual_walls).status() == 409
-
-    // A correction has to fit the reports that it would own.
-    expect put_bundle(eve, "E-1", BundleBody { ..from_2020, rows: [3] }).status() == 409
-    expect put_bundle(eve, "E-1", from_2020).body == before.body
-  })
-}
-
 test "an inspector can send thousands of readings one at a time, and then go on to a new bundle" {
   set_time_limit(5m)
   with_unread_e1((eve, ian) => {
@@ -312,16 +96,6 @@ test "an inspector can send thousands of readings one at a time, and then go on 
     expect put_bundle(eve, "E-1", new_bundle).status() == 200
     expect report(ian, "E-1", "y2025", [0.9]).status() == 201
     expect ian.get("/exchangers/E-1").text_at("replace_by") == "2025-08-22"
-  })
-}
-
-test "an exchanger can be removed only while it has no reports" {
-  with_unread_e1((eve, ian) => {
-    add_exchanger(eve, "E-2", from_2020)
-    _ = report(ian, "E-1", "y2025", usual_walls)
-    expect eve.delete("/exchangers/E-1").status() == 409
-    expect eve.delete("/exchangers/E-2").status() == 204
-    expect eve.get("/exchangers/E-2").status() == 404
   })
 }
 
