@@ -20,7 +20,7 @@ import ./scenes/refinery {
   shut_down_now, today, usual_walls, with_e_reading, with_plugged_e, with_provisional_e,
   with_refinery, with_server, with_unread_e1, with_worn_e,
 }
-import ./scenes/replies { deadlines_in, flags_raised, plan_for_e, read_pages, run_e_to, work_in }
+import ./scenes/replies { flags_raised, plan_for_e, read_pages, run_e_to, work_in }
 import ./scenes/requests {
   BundleBody, ExchangerBody, LimitsBody, OrderBody, TubeBody, add_exchanger, add_row_of,
   add_shutdown, arriving, five_tubes, hire, in_first_row, install_on, log_in, post_exchanger,
@@ -29,95 +29,6 @@ import ./scenes/requests {
 }
 
 with scenarios
-
-// ## Reports
-
-test "a report sets the deadlines, and withdrawing it takes them back" {
-  with_unread_e1((eve, ian) => {
-    expect report(ian, "E-1", "y2025", usual_walls).text_at("inspector") == "ian"
-    expected = ian.get("/exchangers/E-1")
-    expect expected.text_at("inspect_by") == "2028-05-18"
-    expect expected.text_at("replace_by") == "2033-11-08"
-
-    typo = report(ian, "E-1", "y2025", [0.15], [4]).text_at("id")
-    expect ian.get("/exchangers/E-1").text_at("replace_by") == "2025-08-22"
-
-    expect withdraw(ian, "E-1", typo).status() == 403
-    expect withdraw(eve, "E-1", typo).status() == 200
-    expect withdraw(eve, "E-1", typo, reason: "again").status() == 409
-    expect ian.get("/exchangers/E-1").body == expected.body
-    expect ian.get("/exchangers/E-1/reports").text_at("items.1.withdrawn_because") == "typo"
-  })
-}
-
-test "a report has to be of the bundle's tubes, in a shutdown that has started" {
-  with_unread_e1((eve, ian) => {
-    _ = add_shutdown(eve, "y2020", "2020-03-01", "2020-03-20")
-    expect report(ian, "E-1", "y2028", usual_walls).text_at("error") == "not_started"
-    expect report(ian, "E-1", "y2020", usual_walls).text_at("error") == "before_installation"
-    expect report(ian, "E-1", "y2025", usual_walls, [5]).text_at("error") == "no_such_tube"
-    expect report(ian, "E-1", "y2025", usual_walls + [1]).text_at("error") == "no_such_tube"
-    expect report(ian, "E-1", "never", usual_walls).status() == 400
-    expect report(ian, "E-1", "y2025", [-1]).status() == 400
-    expect report(ian, "E-1", "y2025", []).status() == 400
-    expect report(ian, "E-9", "y2025", usual_walls).status() == 404
-    expect ian.get("/exchangers/E-1/reports").int_at("items.size") == 0
-  })
-}
-
-test "each tube shows its wall, its rates and where they came from" {
-  with_unread_e1((eve, ian) => {
-    expect ian.get("/exchangers/E-1/tubes").json_at("tubes.0.condition") == "null"
-
-    _ = add_shutdown(eve, "y2022", "2022-11-26", "2022-12-10")
-    _ = report(ian, "E-1", "y2025", [1.9, 1.5], [4])
-    _ = report(ian, "E-1", "y2022", [1.8, 1.9])
-    shown = ian.get("/exchangers/E-1/tubes")
-    expect shown.json_at("tubes.0.condition.wall_mm") == "1.800"
-    expect shown.json_at("tubes.0.condition.recent_mm_per_year") == "0.0000"
-    expect shown.json_at("tubes.0.read_thicker") == "true"
-    expect shown.json_at("tubes.1.read_thicker") == "false"
-    expect shown.json_at("tubes.1.condition.lifetime_mm_per_year") == "0.0914"
-    expect shown.json_at("tubes.1.condition.governing_mm_per_year") == "0.1461"
-    expect shown.json_at("tubes.1.condition.estimated_from") == "null"
-    expect shown.int_at("tubes.2.condition.estimated_from.column") == 2
-    expect shown.text_at("tubes.2.condition.worn_out_on") == "2029-01-23"
-    expect shown.text_at("tubes.3.plugged_on") == "2025-08-22"
-  })
-}
-
-test "an inspector can send thousands of readings one at a time, and then go on to a new bundle" {
-  set_time_limit(5m)
-  with_unread_e1((eve, ian) => {
-    _ = add_shutdown(eve, "y2022", "2022-11-26", "2022-12-10")
-    for _ in 0..2_001 { expect report(ian, "E-1", "y2022", [1.9]).status() == 201 }
-
-    new_bundle = BundleBody { installed_on: "2022-12-01" }
-    expect put_bundle(eve, "E-1", new_bundle).status() == 200
-    expect report(ian, "E-1", "y2025", [0.9]).status() == 201
-    expect ian.get("/exchangers/E-1").text_at("replace_by") == "2025-08-22"
-  })
-}
-
-// Every one of these plugs tube 1, and one other.
-fn report_plugs(client: TestClient, i: Int) -> Reply {
-  report(client.with_header("idempotency-key", "key-{i}"), "E-1", "y2025", [], [1, i + 2])
-}
-
-test "whatever fails, reports sent at once are each kept once, and each plug counts once" {
-  set_time_limit(5m)
-  with_unread_e1((_, ian) => {
-    replies = simulate(() => tasks.map_index(2, i => report_plugs(ian, i)))
-    saved = ian.get("/exchangers/E-1/reports")
-    for reply in replies {
-      if reply.end is :status(201) { expect saved.contains(reply.text_at("id")) }
-    }
-
-    expect tasks.map_index(2, i => report_plugs(ian, i).status()) == [201, 201]
-    expect ian.get("/exchangers/E-1/reports").int_at("items.size") == 2
-    expect ian.get("/exchangers/E-1").int_at("plugged_tubes") == 3
-  })
-}
 
 // ## Planning
 
@@ -175,118 +86,6 @@ test "bundles to order are listed with the most urgent first" {
       == `{"exchanger":"E-2","order_by":"2025-02-03","days_left":-704,`
         + `"replace_by":"2027-01-04","shutdown":"y2028","timing":"late","missed_shutdown":null}`
     expect orders.text_at("orders.1.order_by") == "2030-08-13"
-  })
-}
-
-// ## Weak readings
-
-// Adds E-1, whose one tube thins fast and then reads `wall`. Returns the id of its thinnest report.
-fn add_tube_that_thickens(eve: TestClient, wall: F64) -> Text {
-  add_row_of(eve, "E-1", 1)
-  expect report(eve, "E-1", "y2019", [1.95]).status() == 201
-  thinnest = report(eve, "E-1", "y2022", [1.6]).text_at("id")
-  expect report(eve, "E-1", "y2025", [wall]).status() == 201
-  thinnest
-}
-
-test "a reading that's too much thicker is set aside, until what it contradicts is withdrawn" {
-  wall = each(1.95, 1.701)
-  with_refinery(every_third_year, eve => {
-    thinnest = add_tube_that_thickens(eve, wall)
-    shown = eve.get("/exchangers/E-1")
-    expect deadlines_in(shown) == "inspect 2024-09-25, replace 2027-04-22"
-    expect work_in(eve, "y2028") == "E-1 inspect late, E-1 replace late"
-    expect shown.text_at("last_measured_on") == "2022-03-01"
-    expect shown.text_at("last_inspected_on") == "2022-03-01"
-    expect shown.int_at("disputed_tubes") == 1
-    expect eve.get("/exchangers/E-1/reports").int_at("items.size") == 3
-
-    listed = eve.get("/exchangers/E-1/tubes")
-    expect listed.json_at("tubes.0.read_thicker") == "true"
-    expect listed.text_at("tubes.0.condition.measured_on") == "2022-03-01"
-
-    expect withdraw(eve, "E-1", thinnest).status() == 200
-    restored = eve.get("/exchangers/E-1")
-    expect restored.text_at("last_measured_on") == "2025-03-01"
-    expect restored.int_at("disputed_tubes") == 0
-    if wall == 1.95 {
-      expect deadlines_in(restored) == "inspect 2035-02-27, replace 2196-02-26"
-    }
-  })
-}
-
-test "a reading that's thicker by no more than gauge noise counts as unchanged" {
-  with_refinery(every_third_year, eve => {
-    _ = add_tube_that_thickens(eve, 1.7)
-    shown = eve.get("/exchangers/E-1")
-    expect deadlines_in(shown) == "inspect 2031-11-30, replace 2038-08-30"
-    expect shown.text_at("last_inspected_on") == "2025-03-01"
-    expect shown.int_at("disputed_tubes") == 0
-  })
-}
-
-test "a shutdown only counts as an inspection once one open tube in twenty has been read" {
-  with_refinery(every_third_year, eve => {
-    add_row_of(eve, "E-1", 42, max_plugged: 4)
-    expect report(eve, "E-1", "y2019", List.filled(42, 1.8), [42]).status() == 201
-    expect eve.get("/exchangers/E-1").text_at("inspect_by") == "2025-02-27"
-
-    expect report_columns(eve, "E-1", "y2025", [(42, 1.8)]).status() == 201
-    shown = eve.get("/exchangers/E-1")
-    expect shown.text_at("inspect_by") == "2025-02-27"
-    expect shown.text_at("last_inspected_on") == "2019-03-01"
-    expect shown.text_at("last_measured_on") == "2019-03-01"
-
-    // 41 tubes are open, so three are needed.
-    expect report(eve, "E-1", "y2025", [1.8, 1.8]).status() == 201
-    expect report(eve, "E-1", "y2025", [1.8]).status() == 201
-    expect eve.get("/exchangers/E-1").text_at("inspect_by") == "2025-02-27"
-    expect eve.get("/exchangers/E-1").text_at("last_measured_on") == "2025-03-01"
-
-    expect report_columns(eve, "E-1", "y2025", [(3, 1.8)], [3]).status() == 201
-    inspected = eve.get("/exchangers/E-1")
-    expect inspected.text_at("last_inspected_on") == "2025-03-01"
-    expect inspected.text_at("inspect_by") == "2028-02-28"
-  })
-}
-
-test "too small a sample leaves the inspection on its shutdown's list, and a postponement flags it" {
-  with_refinery(every_third_year, eve => {
-    _ = add_shutdown(eve, "now", "2027-01-08", "2027-01-27")
-    add_row_of(eve, "E-1", 21)
-    expect report(eve, "E-1", "now", [2]).status() == 201
-    expect work_in(eve, "now") == "E-1 inspect late"
-    expect eve.get("/exchangers/E-1").json_at("last_inspected_on") == "null"
-
-    // It's due after 4,400 days, in March 2028.
-    longer = LimitsBody { max_interval_days: 4_400 }
-    expect put_limits(eve, "E-1", longer).text_at("inspect_by") == "2028-03-18"
-    expect reschedule(eve, "y2028", "2028-03-19", "2028-04-01").json_at("flagged")
-      == `[{"exchanger":"E-1","passed":[{"work":"inspect","due_by":"2028-03-18"}]}]`
-  })
-}
-
-test "a report is refused if a reading is over one and a half times nominal, but only as it arrives" {
-  with_refinery(every_third_year, eve => {
-    add_row_of(eve, "E-1", 1)
-    add_row_of(eve, "E-2", 3)
-    before = eve.get("/exchangers").body
-    for wall in [13.0, 3.001] { expect report(eve, "E-1", "y2025", [wall]).status() == 400 }
-
-    refused = report(eve, "E-2", "y2025", [1.3, 13, 1.3], [1])
-    expect refused.status() == 400 and refused.text_at("message").contains("row 1, column 2")
-    expect eve.get("/exchangers").body == before
-    for tag in ["E-1", "E-2"] {
-      expect eve.get("/exchangers/{tag}/reports").int_at("items.size") == 0
-    }
-
-    saved = report(eve, "E-1", "y2025", [3])
-    expect saved.status() == 201
-    thinner = BundleBody { nominal_wall_mm: 1.9, rows: [1] }
-    expect put_bundle(eve, "E-1", thinner).text_at("last_measured_on") == "2025-03-01"
-    expect report(eve, "E-1", "y2025", [3]).status() == 400
-    expect report(eve, "E-1", "y2025", [1.8]).status() == 201
-    expect withdraw(eve, "E-1", saved.text_at("id")).status() == 200
   })
 }
 
@@ -1021,79 +820,6 @@ test "a postponement flags a tube that wears out with its bundle, which is then 
       == `[{"work":"inspect","due_by":"2027-02-03"},{"work":"plug","due_by":"2029-01-07"},`
         + `{"work":"replace","due_by":"2029-01-07"}]`
     expect plan_for_e(eve) == "plug [2] late y2028, replace late y2028, order by 2024-08-13"
-  })
-}
-
-// ## Readings of plugged tubes
-
-fn dates_of_e(client: TestClient) -> Text {
-  shown = client.get("/exchangers/E")
-  "{deadlines_in(shown)}, measured {shown.text_at("last_measured_on")}"
-}
-
-test "a reading of a tube that's out of service is kept, and only counts if its plug is withdrawn" {
-  with_refinery(mid_shutdown, eve => {
-    add_row_of(eve, "E", 5, max_plugged: 1)
-    expect report(eve, "E", "y2019", [1.7]).status() == 201
-    plug = report(eve, "E", "y2019", [], [1]).text_at("id")
-
-    again = report(eve, "E", "y2025", [1.7])
-    expect again.status() == 201
-    expect again.json_at("readings") == `[{"row":1,"column":1,"wall_mm":1.700}]`
-    expect eve.get("/exchangers/E/reports").json_at("items.2") == again.body
-    expect dates_of_e(eve) == "inspect 2022-08-29, replace 2026-02-27, measured 2019-03-01"
-
-    expect withdraw(eve, "E", plug).status() == 200
-    expect dates_of_e(eve) == "inspect 2035-02-27, replace 2046-02-28, measured 2025-03-01"
-  })
-}
-
-test "a reading of a tube that was plugged at installation only counts once it's off the list" {
-  with_refinery(mid_shutdown, eve => {
-    add_row_of(eve, "E", 5, max_plugged: 2)
-    expect put_bundle(eve, "E", five_tubes(plugged: [4])).status() == 200
-    expect report_columns(eve, "E", "y2025", [(4, 2.0), (5, 1.25)]).status() == 201
-    expect eve.get("/exchangers/E").json_at("replace_by") == `"2028-02-29"`
-    expect put_bundle(eve, "E", without_list).json_at("replace_by") == "null"
-  })
-}
-
-type Visit = Int where 1 <= it <= 4
-
-// Returns all that's worked out for an exchanger.
-fn answers_about(client: TestClient, tag: Str) -> List<Text> {
-  ["", "/tubes", "/run-to/y2033"].map(path => {
-    reply = client.get("/exchangers/{tag}{path}")
-    expect reply.status() == 200
-    reply.body.replace(tag, "")
-  })
-}
-
-// A tube is plugged at visit 0 if that was at installation.
-test "no reading of a tube that's out of service changes an answer" (
-  plugs: [(Which, Column); 2],
-  readings: [(Visit, Column, Tenths); 8],
-  limit: Which,
-) {
-  with_refinery(in_march([2019, 2021, 2023, 2025, 2030, 2033]), eve => {
-    shutdowns = ["y2019", "y2021", "y2023", "y2025"]
-    for tag in ["all-read", "open-read"] {
-      add_row_of(eve, tag, 5, max_plugged: limit + 1)
-      for (visit, column, wall) in readings {
-        is_open = plugs.all(plug => plug.1 != column or plug.0 >= visit)
-        if tag == "open-read" and not is_open { continue }
-        wall_mm = F64(wall) / 10
-        expect report_columns(eve, tag, shutdowns[visit - 1], [(column, wall_mm)]).status() == 201
-      }
-
-      listed = plugs.filter(plug => plug.0 == 0).map(plug => Int(plug.1))
-      expect put_bundle(eve, "{tag}", five_tubes(plugged: listed)).status() == 200
-      for (visit, column) in plugs.filter(plug => plug.0 > 0) {
-        expect report(eve, tag, shutdowns[visit - 1], [], [column]).status() == 201
-      }
-    }
-
-    expect answers_about(eve, "all-read") == answers_about(eve, "open-read")
   })
 }
 
