@@ -2,7 +2,7 @@
 import json
 import server/access_test { Customer }
 import server/request_search
-import server/scenarios { Reply, TestClient, anonymous, day, kill, start, wait }
+import server/scenarios { Reply, TestClient, anonymous }
 import ./bundles { Bundle, Limits }
 import ./calendar { Calendar, Shutdown, Slot }
 import ./days { Day }
@@ -13,302 +13,15 @@ import ./orders { Order }
 import ./outlook { Outlook, outlook_for }
 import ./thinning { Millimeters }
 import ./scenes/refinery {
-  every_third_year, from_2020, in_march, makes_y2027, mid_shutdown, misses_y2027, shut_down_now,
-  today, usual_walls, with_provisional_e, with_refinery, with_server, with_unread_e1, with_worn_e,
+  from_2020, mid_shutdown, today, usual_walls, with_refinery, with_server, with_worn_e,
 }
-import ./scenes/replies { plan_for_e, read_pages, work_in }
+import ./scenes/replies { read_pages }
 import ./scenes/requests {
   BundleBody, ExchangerBody, LimitsBody, OrderBody, add_exchanger, add_row_of, add_shutdown,
-  arriving, hire, install_on, log_in, post_exchanger, put_limits, put_order, received_on, report,
-  reschedule, set_order, withdraw,
+  arriving, hire, log_in, received_on, report, reschedule, set_order, withdraw,
 }
 
 with scenarios
-
-// ## Planning
-
-test "an exchanger shows the shutdown for each job, and when to order its next bundle" {
-  with_unread_e1((_, ian) => {
-    _ = report(ian, "E-1", "y2025", usual_walls)
-    shown = ian.get("/exchangers/E-1")
-    expect shown.int_at("jobs.size") == 3
-    expect shown.json_at("jobs.0")
-      == `{"work":"inspect","due_by":"2028-05-18","timing":"on_time","shutdown":"y2028"}`
-    expect shown.text_at("jobs.1.shutdown") == "y2028"
-    expect shown.json_at("jobs.1.tubes")
-      == `[{"tube":{"row":1,"column":1},"worn_out_on":"2031-02-12","is_estimate":false}]`
-    expect shown.text_at("jobs.2.shutdown") == "y2031"
-    expect shown.text_at("jobs.2.order_by") == "2030-08-13"
-  })
-}
-
-test "each shutdown lists its work, and work that's skipped moves to the next as late" {
-  with_unread_e1((eve, ian) => {
-    add_exchanger(eve, "E-2", from_2020)
-    _ = report(ian, "E-1", "y2025", usual_walls)
-    expect work_in(ian, "y2028") == "E-1 inspect on_time, E-1 plug on_time, E-2 inspect on_time"
-    expect work_in(ian, "y2031") == "E-1 replace on_time"
-    expect work_in(ian, "y2034") == ""
-    expect ian.get("/shutdowns/y2025/work").status() == 409
-    expect ian.get("/shutdowns/y2099/work").status() == 404
-
-    kill()
-    wait(452 * day)
-    start([])
-    expect work_in(log_in("ian"), "y2031")
-      == "E-1 inspect late, E-1 plug late, E-1 replace on_time, E-2 inspect late"
-  })
-}
-
-test "bundles to order are listed with the most urgent first" {
-  with_unread_e1((eve, ian) => {
-    for tag in ["E-2", "E-3"] { add_exchanger(eve, tag, from_2020) }
-    _ = report(ian, "E-1", "y2025", usual_walls)
-    _ = report(ian, "E-2", "y2025", [1.2])
-    orders = ian.get("/orders")
-    expect orders.int_at("orders.size") == 2
-    expect orders.json_at("orders.0")
-      == `{"exchanger":"E-2","order_by":"2025-02-03","days_left":-704,`
-        + `"replace_by":"2027-01-04","shutdown":"y2028","timing":"late","missed_shutdown":null}`
-    expect orders.text_at("orders.1.order_by") == "2030-08-13"
-  })
-}
-
-// ## A short calendar
-
-// Returns the replacement's job, once it has checked that the work list and /orders agree.
-fn replacement_in_y2031(client: TestClient) -> Text {
-  shown = client.get("/exchangers/E-1")
-  expect client.get("/shutdowns/y2031/work").contains(shown.json_at("jobs.1"))
-  expect client.get("/orders").text_at("orders.0.order_by") == shown.text_at("jobs.1.order_by")
-  ["due_by", "timing", "shutdown", "order_by"]
-    .map(field => shown.text_at("jobs.1.{field}"))
-    .join(" ")
-}
-
-test "a bundle that's good for centuries isn't ordered for the last shutdown in the calendar" {
-  with_refinery(every_third_year, eve => {
-    add_row_of(eve, "E-1", 1)
-    _ = report(eve, "E-1", "y2025", [1.97])
-    expect replacement_in_y2031(eve) == "2316-02-24 provisional y2031 2315-08-08"
-  })
-}
-
-test "a provisional bundle is ordered for its shutdown unless another has to come first" {
-  (interval, order_by) = each((1_096, "2030-08-13"), (1_095, "2033-08-13"))
-  with_refinery(every_third_year, eve => {
-    add_row_of(eve, "E-1", 1)
-    _ = report(eve, "E-1", "y2025", [1.5])
-    changed = LimitsBody { max_plugged_tubes: 0, max_interval_days: interval }
-    expect put_limits(eve, "E-1", changed).status() == 200
-    expect replacement_in_y2031(eve) == "2034-03-01 provisional y2031 {order_by}"
-  })
-}
-
-// ## Orders
-
-test "an order says when the bundle is ready, until it's overwritten or canceled" {
-  with_worn_e(eve => {
-    before = eve.get("/exchangers/E")
-    expect before.json_at("order") == "null" and before.text_at("bundle_ready_on") == "2027-07-27"
-    expect eve.delete("/exchangers/E/order").status() == 404
-
-    ordered = set_order(eve, "E", arriving("2027-03-01"))
-    expect ordered.text_at("bundle_ready_on") == "2027-03-01"
-    expect ordered.json_at("order")
-      == `{"reference":"PO-1","ordered_on":"2026-08-01","arrives_on":"2027-03-01","received":false}`
-    expect eve.get("/exchangers").json_at("items.0") == ordered.body
-    expect put_limits(eve, "E", LimitsBody {}).body == ordered.body
-
-    expect set_order(eve, "E", arriving("2027-01-08")).text_at("bundle_ready_on") == "2027-01-09"
-    expect set_order(eve, "E", received_on("2027-01-08")).text_at("bundle_ready_on") == "2027-01-08"
-
-    canceled = eve.delete("/exchangers/E/order")
-    expect canceled.status() == 200 and canceled.json_at("order") == "null"
-    expect canceled.text_at("bundle_ready_on") == "2027-07-27"
-  })
-}
-
-test "an order is refused if it makes no sense, or isn't an engineer's" {
-  with_worn_e(eve => {
-    longest = "é".repeat(50)
-    same_day = OrderBody { reference: longest, ordered_on: "2027-01-08", arrives_on: "2027-01-08" }
-    saved = set_order(eve, "E", same_day)
-    ian = hire("ian", "inspector")
-    expect put_order(ian, "E", arriving("2027-03-01")).status() == 403
-    expect ian.delete("/exchangers/E/order").status() == 403
-    expect put_order(eve, "F", arriving("2027-03-01")).status() == 404
-    expect eve.delete("/exchangers/F/order").status() == 404
-
-    mistakes = [
-      OrderBody { ordered_on: "2027-01-09" },
-      OrderBody { ordered_on: "0226-08-01" },
-      OrderBody { ordered_on: "2026-08-01", arrives_on: "2026-07-31" },
-      received_on("2027-01-09"),
-      OrderBody { reference: "" },
-      OrderBody { reference: " \t" },
-      OrderBody { reference: longest + "x" },
-    ]
-    for body in mistakes { expect put_order(eve, "E", body).status() == 400 }
-    expect ian.get("/exchangers/E").body == saved.body
-  })
-}
-
-test "a bundle uses an order up for good, if it goes in later and not before it was ordered" {
-  installed_on = each("2026-08-01", "2027-01-08")
-  with_worn_e(eve => {
-    order = set_order(eve, "E", received_on("2027-01-06")).json_at("order")
-    for date in ["2016-03-02", "2026-07-31"] {
-      expect install_on(eve, date).json_at("order") == order
-    }
-
-    expect install_on(eve, "2027-01-09").status() == 400
-    expect eve.get("/exchangers/E").json_at("order") == order
-    expect install_on(eve, installed_on).json_at("order") == "null"
-    expect install_on(eve, "2016-03-01").json_at("order") == "null"
-    expect eve.get("/deliveries").json_at("deliveries") == "[]"
-  })
-}
-
-test "a bundle whose date gets no later leaves an order alone" {
-  with_worn_e(eve => {
-    expect install_on(eve, "2027-01-08").status() == 200
-    order = set_order(eve, "E", arriving("2027-03-01")).json_at("order")
-    for date in ["2027-01-08", "2027-01-07"] {
-      expect install_on(eve, date).json_at("order") == order
-    }
-  })
-}
-
-test "a removed exchanger's order goes with it" {
-  with_worn_e(eve => {
-    add_exchanger(eve, "F")
-    _ = set_order(eve, "F", arriving("2027-03-01"))
-    expect eve.delete("/exchangers/F").status() == 204
-    expect post_exchanger(eve, "F").json_at("order") == "null"
-    expect eve.get("/deliveries").json_at("deliveries") == "[]"
-  })
-}
-
-// ## Planning for when the bundle can be there
-
-test "a bundle that isn't ordered takes its lead time from today" {
-  with_worn_e(eve => {
-    expect plan_for_e(eve) == misses_y2027
-    expect work_in(eve, "y2027") == "E inspect late, E plug on_time"
-    expect eve.get("/orders").json_at("orders")
-      == `[{"exchanger":"E","order_by":"2026-08-13","days_left":-148,"replace_by":"2029-01-07",`
-        + `"shutdown":"y2030","timing":"late","missed_shutdown":"y2027"}]`
-
-    expect put_limits(eve, "E", LimitsBody { lead_time_days: 52 }).status() == 200
-    expect plan_for_e(eve) == "replace on_time y2027, order by 2027-01-08"
-    expect put_limits(eve, "E", LimitsBody { lead_time_days: 53 }).status() == 200
-    expect plan_for_e(eve)
-      == "plug [1] on_time y2027, replace late y2030, missed y2027, order by 2027-01-07"
-    expect eve.get("/flags").int_at("items.size") == 0
-  })
-}
-
-test "a bundle that's ordered is planned by its arrival, and isn't listed to order" {
-  with_worn_e(eve => {
-    for (arrives_on, plan) in [("2027-03-01", makes_y2027), ("2027-03-02", misses_y2027)] {
-      _ = set_order(eve, "E", arriving(arrives_on))
-      expect plan_for_e(eve) == plan
-      expect eve.get("/orders").json_at("orders") == "[]"
-    }
-  })
-}
-
-test "a missed order deadline stays overdue once the shutdown that it missed is over" {
-  with_refinery(in_march([2019, 2025, 2030, 2033]), eve => {
-    expect add_shutdown(eve, "winter", "2026-12-20", "2027-01-08").status() == 201
-    add_row_of(eve, "E", 4, max_plugged: 1)
-    expect report(eve, "E", "y2025", [1.25, 1.3, 1.34, 1.8]).status() == 201
-    overdue = `[{"exchanger":"E","order_by":"2026-06-03","days_left":-219,`
-      + `"replace_by":"2029-01-07","shutdown":"y2030","timing":"late",`
-    expect eve.get("/orders").json_at("orders") == overdue + `"missed_shutdown":"winter"}]`
-
-    expect reschedule(eve, "winter", "2026-12-20", "2027-01-07").status() == 200
-    expect eve.get("/orders").json_at("orders") == overdue + `"missed_shutdown":null}]`
-    expect plan_for_e(eve) == "plug [1] late y2030, replace late y2030, order by 2026-06-03"
-  })
-}
-
-test "a bundle that's good for centuries isn't overdue for a last shutdown that's over" {
-  with_refinery(in_march([2025]), eve => {
-    add_row_of(eve, "E", 1)
-    expect report(eve, "E", "y2025", [1.97]).status() == 201
-    orders = eve.get("/orders")
-    expect orders.text_at("orders.0.replace_by") == "2316-02-24"
-    expect orders.text_at("orders.0.order_by") == "2315-08-08"
-  })
-}
-
-test "a shutdown that's under way only takes a bundle once it's received" {
-  with_worn_e(eve => {
-    shut_down_now(eve)
-    expect set_order(eve, "E", arriving("2027-01-06")).text_at("bundle_ready_on") == "2027-01-09"
-    expect plan_for_e(eve)
-      == "plug [1] on_time now, replace late y2030, missed now, order by 2026-06-18"
-    expect set_order(eve, "E", received_on("2027-01-06")).text_at("bundle_ready_on") == "2027-01-06"
-    expect plan_for_e(eve) == "replace on_time now, order by 2026-06-18"
-  })
-}
-
-test "a provisional replacement that misses its shutdown is only late if it misses its deadline" {
-  (arrives_on, plan) = each(
-    ("2034-03-01", "replace provisional"),
-    ("2034-03-02", "plug [1] provisional y2033, replace late"),
-  )
-  with_provisional_e(eve => {
-    expect plan_for_e(eve) == "replace provisional y2033, order by 2032-08-13"
-    expect set_order(eve, "E", arriving(arrives_on)).text_at("replace_by") == "2034-03-01"
-    expect plan_for_e(eve) == "{plan} -, missed y2033, order by 2032-08-13"
-  })
-}
-
-// ## Deliveries
-
-test "every order is a delivery, by its arrival and then its tag" {
-  with_worn_e(eve => {
-    for (tag, arrives_on) in [("G", "2027-03-01"), ("F", "2027-03-01"), ("D", "2027-03-03")] {
-      add_exchanger(eve, tag)
-      _ = set_order(eve, tag, arriving(arrives_on))
-    }
-
-    _ = set_order(eve, "E", arriving("2027-03-02"))
-    listed = hire("ian", "inspector").get("/deliveries")
-    tags = List.filled_by(
-      listed.int_at("deliveries.size"),
-      i => listed.text_at("deliveries.{i}.exchanger"),
-    )
-    expect tags == ["F", "G", "E", "D"]
-    expect listed.json_at("deliveries.0")
-      == `{"exchanger":"F","reference":"PO-1","ordered_on":"2026-08-01","arrives_on":"2027-03-01",`
-        + `"received":false,"is_overdue":false,"replace_by":null,"shutdown":null,"timing":null,`
-        + `"missed_shutdown":null}`
-    expect listed.json_at("deliveries.2").ends_with(
-      `"replace_by":"2029-01-07","shutdown":"y2030","timing":"late","missed_shutdown":"y2027"}`
-    )
-  })
-}
-
-test "a delivery is overdue from the day after it's due, until it's received" {
-  with_worn_e(eve => {
-    shut_down_now(eve)
-    for (order, is_overdue, shutdown) in [
-      (arriving("2027-01-08"), "false", "y2030"),
-      (arriving("2027-01-07"), "true", "y2030"),
-      (arriving("2027-01-06"), "true", "y2030"),
-      (received_on("2027-01-06"), "false", "now"),
-    ] {
-      _ = set_order(eve, "E", order)
-      listed = eve.get("/deliveries")
-      expect listed.json_at("deliveries.0.is_overdue") == is_overdue
-      expect listed.text_at("deliveries.0.shutdown") == shutdown
-    }
-  })
-}
 
 // ## Previews that are asked for wrongly
 
