@@ -1,5 +1,5 @@
 // Each shutdown lasts from the day that it's named for until ten days later.
-fn calendar_on(today: Int, starts: [Int]) -> Calendar {
+pub fn calendar_on(today: Int, starts: [Int]) -> Calendar {
   shutdowns =
     starts.map(day => Shutdown { name: "s{day}", starts_on: Day(day), ends_on: Day(day + 10) })
   Calendar(shutdowns, Day(today))

@@ -1,11 +1,5 @@
-import ./calendar { Shutdown }
+import ./calendar { Shutdown, calendar_on }
 import ./layout { Tube }
-
-fn calendar_on(today: Int, starts: [Int]) -> Calendar {
-  shutdowns =
-    starts.map(day => Shutdown { name: "s{day}", starts_on: Day(day), ends_on: Day(day + 10) })
-  Calendar(shutdowns, Day(today))
-}
 
 const limits = Limits {
   minimum_wall_mm: 1,

@@ -1,8 +1,9 @@
-// These tests start the real server on data that an earlier release saved.
+// These tests start the real server on data that an earlier release saved. Today's rules refuse to
+// save a wrong deadline, so the data is written through stand-ins for State that have no rules.
 import json
 import server/rules
 import server/saved_state { Tx }
-import server/scenarios { TestClient, anonymous, as_user, kill, run_command, start }
+import server/scenarios { TestClient, kill, run_command, start }
 import server/store
 import ./bundles { Bundle, Limits }
 import ./calendar { Period }
@@ -13,29 +14,37 @@ import ./main
 import ./names { Name }
 import ./outlook { Outlook, RunTo, Wear }
 import ./postponement { Passed }
+import ./scenes/requests { five_tubes, log_in, put_bundle }
 import ./state { Exchanger, Flag, Report }
 import ./thinning { Wall }
 
-// Today's rules refuse to save a wrong deadline, so this stands in for that release's State.
-data EarlierState {
+// The rows as the first release saved them. They had no orders, tubes plugged at installation,
+// causes of flags, disputed tubes or day of the last inspection.
+data FirstFormatState {
   shutdowns: store.Table<Name, Period> = store.Table(),
-  exchangers: store.Table<Name, EarlierExchanger> = store.Table(),
+  exchangers: store.Table<Name, FirstFormatExchanger> = store.Table(),
   reports: store.Table<(Name, Text), Report> = store.Table(),
-  flags: store.Table<(Name, Text), EarlierFlag> = store.Table(),
-  outlooks: store.Table<Name, EarlierOutlook> = store.Table(),
+  flags: store.Table<(Name, Text), FirstFormatFlag> = store.Table(),
+  outlooks: store.Table<Name, FirstFormatOutlook> = store.Table(),
 }
 
-EarlierState is store.Tables
+FirstFormatState is store.Tables
 
-EarlierState is saved_state.Stored {
-  fn rules(_before: EarlierState, _after: EarlierState, edit _tx: Tx) {}
+FirstFormatState is saved_state.Stored {
+  fn rules(_before: FirstFormatState, _after: FirstFormatState, edit _tx: Tx) {}
 }
 
-data EarlierBundle { installed_on: RecordedDay, nominal_wall_mm: Wall, rows: Rows }
-data EarlierExchanger { bundle: EarlierBundle, limits: Limits }
-data EarlierFlag { shutdown: Name, postponed_from: Day, postponed_to: Day?, passed: List<Passed> }
+data FirstFormatBundle { installed_on: RecordedDay, nominal_wall_mm: Wall, rows: Rows }
+data FirstFormatExchanger { bundle: FirstFormatBundle, limits: Limits }
 
-data EarlierOutlook {
+data FirstFormatFlag {
+  shutdown: Name,
+  postponed_from: Day,
+  postponed_to: Day?,
+  passed: List<Passed>,
+}
+
+data FirstFormatOutlook {
   known_as_of: Day,
   last_measured_on: Day?,
   plugged_tubes: Int,
@@ -55,9 +64,9 @@ const limits = Limits {
 }
 
 // The tube reads 1.95, 1.6 and then 1.95 mm, and that release took the last reading at its word.
-fn EarlierState.add_exchanger(edit self, tag: Name) {
-  @exchangers.put(tag, EarlierExchanger {
-    bundle: EarlierBundle { installed_on: date("2016-03-01"), nominal_wall_mm: 2, rows: [1] },
+fn FirstFormatState.add_exchanger(edit self, tag: Name) {
+  @exchangers.put(tag, FirstFormatExchanger {
+    bundle: FirstFormatBundle { installed_on: date("2016-03-01"), nominal_wall_mm: 2, rows: [1] },
     limits,
   })
 
@@ -68,7 +77,7 @@ fn EarlierState.add_exchanger(edit self, tag: Name) {
     @reports.put((tag, "{year}"), Report { shutdown: "y{year}", inspector: "ian", inspection })
   }
 
-  @outlooks.put(tag, EarlierOutlook {
+  @outlooks.put(tag, FirstFormatOutlook {
     known_as_of: date("2025-03-01"),
     last_measured_on: date("2025-03-01"),
     plugged_tubes: 0,
@@ -78,15 +87,15 @@ fn EarlierState.add_exchanger(edit self, tag: Name) {
   })
 }
 
-fn EarlierState.add_shutdown(edit self, year: Int) {
+fn FirstFormatState.add_shutdown(edit self, year: Int) {
   period = Period { starts_on: date("{year}-03-01"), ends_on: date("{year}-03-20") }
   @shutdowns.put("y{year}", period)
 }
 
-fn EarlierState.set_up_misjudged(edit self) {
+fn FirstFormatState.set_up_misjudged(edit self) {
   for year in 2019..=2031 by 3 { @add_shutdown(year) }
   for tag in ["E-1", "E-2"] { @add_exchanger(tag) }
-  @flags.put(("E-1", "0"), EarlierFlag {
+  @flags.put(("E-1", "0"), FirstFormatFlag {
     shutdown: "y2028",
     postponed_from: date("2027-04-01"),
     postponed_to: date("2028-03-01"),
@@ -95,10 +104,10 @@ fn EarlierState.set_up_misjudged(edit self) {
 }
 
 // E's fifth tube was plugged at installation, which that release couldn't record.
-fn EarlierState.set_up_plugged(edit self) {
+fn FirstFormatState.set_up_plugged(edit self) {
   for year in [2025, 2027, 2030, 2033] { @add_shutdown(year) }
-  @exchangers.put("E", EarlierExchanger {
-    bundle: EarlierBundle { installed_on: date("2016-03-01"), nominal_wall_mm: 2, rows: [5] },
+  @exchangers.put("E", FirstFormatExchanger {
+    bundle: FirstFormatBundle { installed_on: date("2016-03-01"), nominal_wall_mm: 2, rows: [5] },
     limits: Limits { ..limits, max_plugged_tubes: 1 },
   })
 
@@ -106,7 +115,7 @@ fn EarlierState.set_up_plugged(edit self) {
   readings = List.filled_by(4, i => Reading { row: 1, column: i + 1, wall_mm: walls[i] })
   inspection = Inspection { on: date("2025-03-01"), readings, plugged: [] }
   @reports.put(("E", "2025"), Report { shutdown: "y2025", inspector: "ian", inspection })
-  @outlooks.put("E", EarlierOutlook {
+  @outlooks.put("E", FirstFormatOutlook {
     known_as_of: date("2025-03-01"),
     last_measured_on: date("2025-03-01"),
     plugged_tubes: 0,
@@ -118,8 +127,8 @@ fn EarlierState.set_up_plugged(edit self) {
   })
 }
 
-// The same for a release that had today's types.
-data RecentState {
+// The rows as they're saved today, for a release that only worked its deadlines out another way.
+data CurrentFormatState {
   shutdowns: store.Table<Name, Period> = store.Table(),
   exchangers: store.Table<Name, Exchanger> = store.Table(),
   reports: store.Table<(Name, Text), Report> = store.Table(),
@@ -127,14 +136,14 @@ data RecentState {
   outlooks: store.Table<Name, Outlook> = store.Table(),
 }
 
-RecentState is store.Tables
+CurrentFormatState is store.Tables
 
-RecentState is saved_state.Stored {
-  fn rules(_before: RecentState, _after: RecentState, edit _tx: Tx) {}
+CurrentFormatState is saved_state.Stored {
+  fn rules(_before: CurrentFormatState, _after: CurrentFormatState, edit _tx: Tx) {}
 }
 
 // E's fourth tube was plugged at installation, and that release let it vouch for the first three.
-fn RecentState.set_up_vouched_for(edit self) {
+fn CurrentFormatState.set_up_vouched_for(edit self) {
   on = date("2025-03-01")
   @shutdowns.put("y2025", Period { starts_on: on, ends_on: date("2025-03-20") })
   readings: List<Reading> = [
@@ -168,9 +177,9 @@ type Refinery = misjudged | plugged | vouched_for
 
 fn earlier_release(refinery: Refinery) {
   match refinery {
-    :misjudged => save<EarlierState>(saved => saved.set_up_misjudged())
-    :plugged => save<EarlierState>(saved => saved.set_up_plugged())
-    :vouched_for => save<RecentState>(saved => saved.set_up_vouched_for())
+    :misjudged => save<FirstFormatState>(saved => saved.set_up_misjudged())
+    :plugged => save<FirstFormatState>(saved => saved.set_up_plugged())
+    :vouched_for => save<CurrentFormatState>(saved => saved.set_up_vouched_for())
   }
 }
 
@@ -196,8 +205,7 @@ fn after_upgrade(refinery: Refinery, scene: fn(TestClient)) {
   scenarios.run(either_release, autostart: false, settings, () => {
     expect run_command(refinery.name).exit_code == 0
     start([])
-    login = anonymous().post("/login", `{"name":"ada","password":"ada password"}`)
-    scene(as_user("ada").with_login(login))
+    scene(log_in("ada"))
   })
 }
 
@@ -248,8 +256,7 @@ test "an earlier release's bundle has no tubes plugged at installation, until th
     expect shown.json_at("bundle.plugged_at_installation") == "[]"
     expect shown.text_at("replace_by") == "2029-01-07"
 
-    corrected = shown.json_at("bundle").replace("[]", `[{"row":1,"column":5}]`)
-    expect ada.put("/exchangers/E/bundle", corrected).status() == 200
+    expect put_bundle(ada, "E", five_tubes(plugged: [5])).status() == 200
     expect_fifth_tube_counts(ada)
     kill()
     start([])
