@@ -1,6 +1,6 @@
 // Logging in, and giving out and removing accounts.
 import tasks
-import server/scenarios { anonymous, kill, start }
+import server/scenarios { anonymous, day, kill, move_clock, start }
 import ./refinery { with_server }
 import ./requests { add_shutdown, hire, log_in, try_login }
 
@@ -127,5 +127,33 @@ test "people can change the password that they were given" {
     expect hire("ian", "inspector").post("/password", change).status() == 200
     expect try_login("ian", "ian password").status() == 401
     expect try_login("ian", "only ian knows").status() == 200
+  })
+}
+
+test "a new account that's repeated with its idempotency key doesn't get the first reply" {
+  with_server(() => {
+    ada = log_in("ada").with_header("idempotency-key", "hire-bob")
+    bob = `{"name":"bob","password":"bob password","role":"inspector"}`
+    expect ada.post("/accounts", bob).status() == 201
+    again = ada.post("/accounts", bob)
+    expect again.status() == 409 and again.text_at("error") == "already_done"
+  })
+}
+
+test "logging out ends just that session" {
+  with_server(() => {
+    (first, second) = (hire("bob", "inspector"), log_in("bob"))
+    expect first.post("/logout", "").status() == 204
+    expect first.get("/orders").status() == 401 and second.get("/orders").status() == 200
+  })
+}
+
+test "a token lasts 30 days from its login, even if it's in use" {
+  with_server(() => {
+    ada = log_in("ada")
+    move_clock(30 * day - 1m)
+    expect ada.get("/orders").status() == 200
+    move_clock(2m)
+    expect ada.get("/orders").status() == 401
   })
 }

@@ -1,6 +1,8 @@
 // Adding, changing, listing and removing exchangers.
 import server/scenarios
-import ./refinery { from_2020, usual_walls, with_server, with_unread_e1 }
+import ./refinery {
+  from_2020, mid_shutdown, usual_walls, with_refinery, with_server, with_unread_e1,
+}
 import ./requests {
   BundleBody, LimitsBody, add_exchanger, hire, post_exchanger, put_bundle, put_limits, report,
 }
@@ -75,5 +77,20 @@ test "an exchanger can be removed only while it has no reports" {
     expect eve.delete("/exchangers/E-1").status() == 409
     expect eve.delete("/exchangers/E-2").status() == 204
     expect eve.get("/exchangers/E-2").status() == 404
+  })
+}
+
+test "a page has 50 exchangers, or from 1 to 200 if that's asked for" {
+  with_refinery(mid_shutdown, eve => {
+    for number in 1..=51 { add_exchanger(eve, "E{number.zero_pad(2)}") }
+    first = eve.get("/exchangers")
+    expect first.int_at("items.size") == 50
+
+    rest = eve.get("/exchangers?from={first.text_at("next")}")
+    expect rest.int_at("items.size") == 1 and rest.text_at("items.0.tag") == "E51"
+    expect rest.json_at("next") == "null"
+    for (limit, status) in [(200, 200), (0, 400), (201, 400)] {
+      expect eve.get("/exchangers?limit={limit}").status() == status
+    }
   })
 }

@@ -2,8 +2,8 @@
 import tasks
 import server/scenarios { day, move_clock, power_loss, start }
 import ./refinery {
-  from_2020, in_march, makes_y2027, shut_down_now, usual_walls, with_plugged_e, with_provisional_e,
-  with_refinery, with_unread_e1, with_worn_e,
+  from_2020, in_march, makes_y2027, mid_shutdown, shut_down_now, usual_walls, with_plugged_e,
+  with_provisional_e, with_refinery, with_unread_e1, with_worn_e,
 }
 import ./replies { flags_raised, plan_for_e, work_in }
 import ./requests {
@@ -75,6 +75,22 @@ test "removing an old shutdown flags nothing that a later one was in time for" {
     _ = add_shutdown(eve, "y2010", "2010-03-01", "2010-03-20")
     _ = report(ian, "E-1", "y2025", [1.2])
     expect eve.delete("/shutdowns/y2010").json_at("flagged") == "[]"
+  })
+}
+
+test "a past shutdown moves an order deadline, and canceling it flags the replacement" {
+  with_refinery(mid_shutdown, eve => {
+    add_row_of(eve, "E", 1)
+    expect report(eve, "E", "y2025", [1.1]).status() == 201
+    expect eve.get("/exchangers/E").text_at("replace_by") == "2026-03-01"
+    expect plan_for_e(eve).ends_with("order by 2024-08-13")
+
+    expect add_shutdown(eve, "autumn", "2025-10-01", "2025-10-05").status() == 201
+    expect plan_for_e(eve).ends_with("order by 2025-03-15") and flags_raised(eve).is_empty()
+
+    expect eve.delete("/shutdowns/autumn").json_at("flagged")
+      == `[{"exchanger":"E","passed":[{"work":"replace","due_by":"2026-03-01"}]}]`
+    expect plan_for_e(eve).ends_with("order by 2024-08-13")
   })
 }
 

@@ -3,8 +3,8 @@ import server/scenarios { TestClient }
 import ./refinery { every_third_year, in_march, mid_shutdown, with_refinery, with_unread_e1 }
 import ./replies { deadlines_in, work_in }
 import ./requests {
-  BundleBody, LimitsBody, add_row_of, add_shutdown, five_tubes, put_bundle, put_limits, report,
-  report_columns, reschedule, withdraw,
+  BundleBody, LimitsBody, ReadingBody, ReportBody, add_exchanger, add_row_of, add_shutdown,
+  five_tubes, post_report, put_bundle, put_limits, report, report_columns, reschedule, withdraw,
 }
 
 with scenarios
@@ -29,6 +29,36 @@ test "each tube shows its wall, its rates and where they came from" {
     expect shown.int_at("tubes.2.condition.estimated_from.column") == 2
     expect shown.text_at("tubes.2.condition.worn_out_on") == "2029-01-23"
     expect shown.text_at("tubes.3.plugged_on") == "2025-08-22"
+  })
+}
+
+test "the nearest measured tube is counted in steps between neighbors, and the worse one wins a tie" {
+  with_refinery(mid_shutdown, eve => {
+    add_exchanger(eve, "E", BundleBody { rows: List.filled(9, 9) })
+    readings: List<ReadingBody> = [
+      ReadingBody { row: 1, column: 7, wall_mm: 0.9 },
+      ReadingBody { row: 6, column: 6, wall_mm: 2 },
+    ]
+    expect post_report(eve, "E", ReportBody { shutdown: "now", readings }).status() == 201
+
+    listed = eve.get("/exchangers/E/tubes")
+    expect listed.json_at("tubes.0.condition.estimated_from") == `{"row":6,"column":6}`
+    expect listed.json_at("tubes.0.condition.worn_out_on") == "null"
+    expect listed.json_at("tubes.1.condition.estimated_from") == `{"row":1,"column":7}`
+    expect listed.text_at("tubes.1.condition.worn_out_on") == "2027-01-04"
+  })
+}
+
+test "an unchanged reading ends a fast recent rate, however soon it comes" {
+  with_refinery(mid_shutdown, eve => {
+    add_row_of(eve, "E", 1)
+    expect report(eve, "E", "y2022", [1.95]).status() == 201
+    expect report(eve, "E", "y2025", [1.5]).status() == 201
+    expect eve.get("/exchangers/E").text_at("replace_by") == "2028-06-30"
+
+    expect add_shutdown(eve, "stop", "2025-03-25", "2025-03-26").status() == 201
+    expect report(eve, "E", "stop", [1.5]).status() == 201
+    expect eve.get("/exchangers/E").text_at("replace_by") == "2034-04-18"
   })
 }
 

@@ -6,6 +6,7 @@ import ./requests {
   BundleBody, add_exchanger, add_row_of, add_shutdown, five_tubes, hire, post_exchanger, report,
 }
 
+// The simulated clock starts on another day, so `with_server` moves it to this one.
 pub const today = Day.read("2027-01-08") else panic("that isn't a date")
 
 pub fn with_server(scene: fn()) {
@@ -23,6 +24,8 @@ pub fn in_march(years: [Int]) -> List<Dates> {
 }
 
 const under_way: Dates = ("now", "2027-01-04", "2027-01-25")
+
+// The calendars that several scenes share.
 pub const mid_shutdown = in_march([2019, 2022, 2025, 2030, 2033]) + [under_way]
 pub const every_third_year = in_march([2019, 2022, 2025, 2028, 2031])
 pub const next_in_march = in_march([2025, 2027, 2030, 2033])
@@ -66,6 +69,7 @@ pub fn with_e_reading(walls: [F64], scene: fn(TestClient)) {
 // The first three tubes wear out on 2028-02-29, 2029-01-07 and 2029-10-19.
 pub fn with_worn_e(scene: fn(TestClient)) { with_e_reading([1.25, 1.3, 1.34, 1.8], scene) }
 
+// That E's plan, as `plan_for_e` gives it, if its new bundle is there for y2027 and if it isn't.
 pub const makes_y2027 = "replace on_time y2027, order by 2026-08-13"
 
 pub const misses_y2027 =

@@ -1,8 +1,10 @@
 // Sending and withdrawing reports. readings.tests has what's made of them.
 import tasks
 import server/scenarios { Reply, TestClient }
-import ./refinery { every_third_year, usual_walls, with_refinery, with_unread_e1 }
-import ./requests { BundleBody, add_row_of, add_shutdown, put_bundle, report, withdraw }
+import ./refinery { every_third_year, mid_shutdown, usual_walls, with_refinery, with_unread_e1 }
+import ./requests {
+  BundleBody, add_exchanger, add_row_of, add_shutdown, put_bundle, report, report_columns, withdraw,
+}
 
 with scenarios
 
@@ -93,5 +95,17 @@ test "a report is refused if a reading is over one and a half times nominal, but
     expect report(eve, "E-1", "y2025", [3]).status() == 400
     expect report(eve, "E-1", "y2025", [1.8]).status() == 201
     expect withdraw(eve, "E-1", saved.text_at("id")).status() == 200
+  })
+}
+
+test "a report that doesn't fit its bundle or shutdown is told that, even if a reading is too thick" {
+  with_refinery(mid_shutdown, eve => {
+    add_exchanger(eve, "E")
+    outside = report_columns(eve, "E", "y2025", [(5, 13)])
+    expect outside.status() == 409 and outside.text_at("error") == "no_such_tube"
+    early = report(eve, "E", "y2030", [13])
+    expect early.status() == 409 and early.text_at("error") == "not_started"
+    expect report(eve, "E", "y2025", [13]).status() == 400
+    expect eve.get("/exchangers/E/reports").int_at("items.size") == 0
   })
 }

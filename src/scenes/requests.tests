@@ -1,9 +1,12 @@
-// The requests that scenes make.
+// The requests that scenes make. `hire`, `add_exchanger`, `add_row_of` and `set_order` expect to
+// succeed, and the others leave the reply for their caller to check.
 import json { Json }
 import server/scenarios { Reply, TestClient, anonymous, as_user }
 
-// These bodies aren't the server's own types, so that they can hold values that it refuses, and so
+// ## Bodies
+// These aren't the server's own types, so that they can hold values that it refuses, and so
 // that the tests fail if it renames a field. A field that's none is left out.
+
 pub data TubeBody is Json { row: Int, column: Int }
 pub data ReadingBody is Json { row: Int, column: Int, wall_mm: F64 }
 
@@ -52,6 +55,8 @@ pub fn five_tubes(plugged: [Int]) -> BundleBody {
 pub fn arriving(arrives_on: Str) -> OrderBody { OrderBody { arrives_on } }
 pub fn received_on(arrives_on: Str) -> OrderBody { OrderBody { arrives_on, received: true } }
 
+// ## Accounts
+
 pub fn try_login(name: Str, password: Str) -> Reply {
   anonymous().post("/login", json.object().put("name", name).put("password", password).finish())
 }
@@ -66,6 +71,8 @@ pub fn hire(name: Str, role: Str) -> TestClient {
   log_in(name)
 }
 
+// ## Shutdowns
+
 pub fn add_shutdown(client: TestClient, name: Str, starts_on: Str, ends_on: Str) -> Reply {
   body = json.object().put("name", name).put("starts_on", starts_on).put("ends_on", ends_on)
   client.post("/shutdowns", body.finish())
@@ -77,6 +84,8 @@ pub fn reschedule(client: TestClient, shutdown: Str, starts_on: Str, ends_on: St
     json.object().put("starts_on", starts_on).put("ends_on", ends_on).finish(),
   )
 }
+
+// ## Exchangers
 
 pub fn post_exchanger(
   client: TestClient,
@@ -124,7 +133,9 @@ pub fn set_order(client: TestClient, tag: Str, order: OrderBody) -> Reply {
   reply
 }
 
-fn post_report(client: TestClient, tag: Str, body: ReportBody) -> Reply {
+// ## Reports
+
+pub fn post_report(client: TestClient, tag: Str, body: ReportBody) -> Reply {
   client.post("/exchangers/{tag}/reports", json.encode(body))
 }
 
