@@ -2,7 +2,7 @@
 // to.
 import error
 import json { Json }
-import ./days { Day, RecordedDay, is_sooner }
+import ./days { Day, RecordedDay }
 import ./inspections { Inspection, Reading }
 import ./layout { Layout, Rows, Tube }
 import ./thinning { Wall }
@@ -106,29 +106,6 @@ pub fn Bundle.plugged_tubes(self, history: [Inspection]) -> Map<Tube, Day> {
 pub spec fn was_open(bundle: Bundle, history: [Inspection], tube: Tube, day: Day) -> Bool {
   (bundle.installed_on >= day or not bundle.plugged_at_installation.has(tube))
     and every inspection in history { inspection.on >= day or not inspection.plugged.has(tube) }
-}
-
-// A tube that's out of service doesn't wear, so a reading of it says nothing about the others.
-pub fn Bundle.without_plugged_readings(self, history: [Inspection]) -> List<Inspection> {
-  proved require @predates(history)
-
-  claim result.size == history.size and every at, inspection in history {
-    result[at] == Inspection {
-      ..inspection,
-      readings: inspection.readings.filter(
-        reading => was_open(self, history, reading.tube(), inspection.on)
-      ),
-    }
-  }
-
-  plugged = @plugged_tubes(history)
-  history.map(inspection => Inspection {
-    on: inspection.on,
-    readings: inspection.readings.filter(
-      reading => not is_sooner(plugged.get(reading.tube()), inspection.on)
-    ),
-    plugged: inspection.plugged,
-  })
 }
 
 pub proof fn plugs_ignore_readings(bundle: Bundle, a: [Inspection], b: [Inspection]) {

@@ -1,8 +1,9 @@
 // Which shutdowns read enough of a bundle to count as its inspection.
 import ./bundles { Bundle, was_open }
 import ./days { Day, is_sooner }
-import ./inspections { Inspection, is_evidence, sift }
+import ./inspections { Inspection }
 import ./layout { Tube }
+import ./sifting { is_evidence, sift }
 import ./thinning { Sample, is_oldest_first }
 
 // The reports of that day read at least one in twenty of the tubes that were open until then.

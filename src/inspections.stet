@@ -2,7 +2,7 @@
 import json { Json }
 import ./days { Day }
 import ./layout { Position, Tube }
-import ./thinning { Sample, Wall, is_contradicted, is_oldest_first, without_contradictions }
+import ./thinning { Sample, Wall, is_oldest_first }
 
 pub data Reading is Json { row: Position, column: Position, wall_mm: Wall }
 
@@ -73,90 +73,6 @@ spec fn covers(by_tube: Map<Tube, List<Sample>>, day: Day, readings: [Reading]) 
   every reading in readings {
     by_tube.get(Tube { row: reading.row, column: reading.column }) is some(samples)
       and any sample in samples { sample.on == day and sample.wall <= reading.wall_mm }
-  }
-}
-
-// `samples` leaves out the readings that are set aside. A tube is `disputed` if its latest one is.
-pub data Sifted { samples: Map<Tube, List<Sample>>, disputed: Set<Tube> }
-
-pub fn sift(inspections: [Inspection]) -> Sifted {
-  claim every _, samples in result.samples { not samples.is_empty() and is_oldest_first(samples) }
-
-  // No reading that's set aside is kept.
-  claim every tube, samples in result.samples {
-    every sample in samples { is_evidence(inspections, tube, sample) }
-  }
-
-  // No other is left out, unless its tube has one at least as thin on the same day.
-  claim every tube: Tube {
-    every reading: Sample {
-      if is_evidence(inspections, tube, reading) {
-        result.samples.get(tube) is some(samples)
-          and any sample in samples { sample.on == reading.on and sample.wall <= reading.wall }
-      }
-    }
-  }
-
-  // Setting readings aside never hides how thin a tube was, or how soon.
-  claim every tube: Tube {
-    every reading: Sample {
-      if was_read(inspections, tube, reading) {
-        result.samples.get(tube) is some(samples)
-          and any sample in samples { sample.on <= reading.on and sample.wall <= reading.wall }
-      }
-    }
-  }
-
-  claim every tube: Tube { result.disputed.has(tube) == is_disputed(inspections, tube) } by {
-    if samples_by_tube(inspections).get(tube) is some(readings) {
-      kept = result.samples[tube]
-      prove was_read(inspections, tube, readings[readings.size - 1])
-      prove is_evidence(inspections, tube, kept[kept.size - 1])
-    }
-  }
-
-  var samples = Map<Tube, List<Sample>>(), disputed = Set<Tube>()
-  by_tube = samples_by_tube(inspections)
-  for tube, readings in by_tube {
-    invariant every each: Tube {
-      samples.has(each) == (by_tube.has(each) and not _rest.has(each))
-    }
-
-    invariant every each in disputed { samples.has(each) }
-    invariant every each, done in samples {
-      by_tube.get(each) is some(all)
-        and done == without_contradictions(all)
-        and disputed.has(each) == (done.last() != all.last())
-    }
-
-    kept = without_contradictions(readings)
-    if kept.last() != readings.last() { disputed.add(tube) }
-    samples[tube] = kept
-  }
-
-  Sifted { samples, disputed }
-}
-
-// Metal doesn't grow back, so a reading is set aside if it's more than gauge noise over one from an
-// earlier shutdown.
-pub spec fn is_set_aside(inspections: [Inspection], tube: Tube, sample: Sample) -> Bool {
-  any earlier: Sample {
-    was_read(inspections, tube, earlier)
-      and earlier.on < sample.on
-      and sample.wall.units - earlier.wall.units > 100
-  }
-}
-
-pub spec fn is_evidence(inspections: [Inspection], tube: Tube, sample: Sample) -> Bool {
-  was_read(inspections, tube, sample) and not is_set_aside(inspections, tube, sample)
-}
-
-// The tube has a reading that's newer than all of its evidence.
-spec fn is_disputed(inspections: [Inspection], tube: Tube) -> Bool {
-  any latest: Sample {
-    was_read(inspections, tube, latest) and every other: Sample {
-      if is_evidence(inspections, tube, other) { other.on < latest.on }
-    }
   }
 }
 

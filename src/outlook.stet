@@ -7,8 +7,9 @@ import ./bundles { Bundle, Fraction, Interval, Limits, PlugLimit, was_open }
 import ./coverage { is_inspected_on }
 import ./days { Day, is_sooner }
 import ./estimates { Evidence }
-import ./inspections { Inspection, is_evidence, sift, was_read }
+import ./inspections { Inspection, was_read }
 import ./layout { Tube }
+import ./sifting { is_evidence, sift, without_plugged_readings }
 import ./thinning { Rate, Sample, Trend, Wall, found_worn_on, is_oldest_first }
 
 // What's known about each of a bundle's tubes.
@@ -25,7 +26,7 @@ pub fn survey(bundle: Bundle, limits: Limits, history: [Inspection]) -> Survey {
 
   claim result.plugged == bundle.plugged_tubes(history)
 
-  spec counted = bundle.without_plugged_readings(history)
+  spec counted = without_plugged_readings(bundle, history)
   claim identical(
     result.judged,
     estimates.judge_tubes(bundle.layout(), measure(bundle, limits, sift(counted).samples)),
@@ -65,7 +66,7 @@ pub fn survey(bundle: Bundle, limits: Limits, history: [Inspection]) -> Survey {
     }
   }
 
-  in_service = bundle.without_plugged_readings(history)
+  in_service = without_plugged_readings(bundle, history)
   sifted = sift(in_service)
   last_measured_on = sifted.samples.filter_map((_, samples) => samples.last()?.on).max()
 
@@ -154,7 +155,7 @@ pub fn outlook_for(bundle: Bundle, limits: Limits, history: [Inspection]) -> Out
     or result.plugged_tubes + result.to_plug.size <= limits.max_plugged_tubes
 
   // Only a large enough sample restarts the inspection clock, and the latest one always does.
-  spec counted = bundle.without_plugged_readings(history)
+  spec counted = without_plugged_readings(bundle, history)
   claim result.known_as_of == bundle.installed_on
     or is_inspected_on(bundle, counted, result.known_as_of)
   claim every day: Day {

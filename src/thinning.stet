@@ -81,47 +81,6 @@ fn thinnest(readings: [Sample]) -> Wall {
   wall
 }
 
-const gauge_noise: Wall = 0.1
-
-// Leaves out each reading that's more than gauge noise over an earlier one.
-pub fn without_contradictions(readings: [Sample]) -> List<Sample> {
-  proved require not readings.is_empty() and is_oldest_first(readings)
-
-  claim not result.is_empty() and is_oldest_first(result)
-  claim every sample: Sample {
-    result.has(sample) == (readings.has(sample) and not is_contradicted(readings, sample))
-  }
-
-  claim every reading in readings {
-    any sample in result { sample.on <= reading.on and sample.wall <= reading.wall }
-  }
-
-  var kept = List<Sample>(), wall = readings[0].wall
-  for at, reading in readings {
-    invariant every done in readings[..at] { wall <= done.wall }
-    invariant if at == 0 {
-      wall == readings[0].wall
-    } else {
-      any done in kept { wall == done.wall }
-    }
-
-    invariant every sample: Sample {
-      kept.has(sample) == (readings[..at].has(sample) and not is_contradicted(readings, sample))
-    }
-
-    if reading.wall - wall <= gauge_noise { kept.push(reading) }
-    wall = min(wall, reading.wall)
-  }
-
-  kept
-}
-
-pub spec fn is_contradicted(readings: [Sample], sample: Sample) -> Bool {
-  any earlier in readings {
-    earlier.on < sample.on and sample.wall - earlier.wall > gauge_noise
-  }
-}
-
 // Whether the latest reading is thicker than an earlier one, which means that one of them is off.
 pub fn reads_thicker(readings: [Sample]) -> Bool {
   readings.last() is some(latest) and latest.wall > thinnest(readings)

@@ -9,6 +9,7 @@ import ./layout { Tube }
 import ./names { Name }
 import ./outlook { survey }
 import ./roles { Inspector }
+import ./sifting { without_plugged_readings }
 import ./state { database, Exchanger }
 import ./thinning { MillimetersPerYear, Wall, reads_thicker }
 
@@ -53,7 +54,7 @@ fn list(_: Inspector, request: Request, tag: Name) -> Tubes {
     Exchanger { bundle, limits, .. } = state.exchanger(tag)
     history = state.history(tag)
     found = survey(bundle, limits, history)
-    samples = samples_by_tube(bundle.without_plugged_readings(history))
+    samples = samples_by_tube(without_plugged_readings(bundle, history))
     tubes = bundle.layout().tubes().map(tube => TubeView {
       row: tube.row,
       column: tube.column,

@@ -17,7 +17,7 @@ pub proof fn no_tube_runs_until_it_leaks(
 ) {
   require bundle.predates(history) and bundle.layout().has(source)
 
-  spec counted = bundle.without_plugged_readings(history)
+  spec counted = without_plugged_readings(bundle, history)
 
   require is_line_of_readings(bundle, counted, source, earlier, latest)
   require day >= latest.on and is_below(earlier, latest, limits.minimum_wall_mm, Int(day) + 1)
@@ -187,5 +187,5 @@ pub proof fn no_plugged_tube_sways_a_deadline(
   claim identical(survey(bundle, limits, a), survey(bundle, limits, b))
   claim outlook_for(bundle, limits, a) == outlook_for(bundle, limits, b)
 
-  prove bundle.without_plugged_readings(a) == bundle.without_plugged_readings(b)
+  prove without_plugged_readings(bundle, a) == without_plugged_readings(bundle, b)
 }
