@@ -273,4 +273,6 @@ pub proof fn no_tube_is_plugged_again(
   }
 
   claim not survey(bundle, limits, history).run_to(day, limits.max_plugged_tubes).tubes.has(wear)
+
+  prove not outlook_for(bundle, limits, history).to_plug.has(wear)
 }

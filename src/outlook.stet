@@ -17,6 +17,7 @@ pub data Survey {
   plugged: Map<Tube, Day>,
   judged: Map<Tube, Evidence>,
   disputed: Set<Tube>,
+  read_thicker: Set<Tube>,
   last_measured_on: Day?,
   last_inspected_on: Day?,
 }
@@ -26,18 +27,18 @@ pub fn survey(bundle: Bundle, limits: Limits, history: [Inspection]) -> Survey {
 
   claim result.plugged == bundle.plugged_tubes(history)
 
-  spec counted = without_plugged_readings(bundle, history)
+  spec in_service = without_plugged_readings(bundle, history)
   claim identical(
     result.judged,
-    estimates.judge_tubes(bundle.layout(), measure(bundle, limits, sift(counted).samples)),
+    estimates.judge_tubes(bundle.layout(), measure(bundle, limits, sift(in_service).samples)),
   )
-  claim identical(result.disputed, sift(counted).disputed)
+  claim identical(result.disputed, sift(in_service).disputed)
 
   // A tube that's found worn out is so from that day at the latest, whatever is read afterward.
   claim every tube: Tube {
     every sample: Sample {
       if bundle.layout().has(tube)
-          and was_read(counted, tube, sample)
+          and was_read(in_service, tube, sample)
           and sample.wall <= limits.minimum_wall_mm {
         result.judged.get(tube)?.worn_out_on is some(end) and end <= sample.on
       }
@@ -47,49 +48,56 @@ pub fn survey(bundle: Bundle, limits: Limits, history: [Inspection]) -> Survey {
   // It's the day of the latest reading that isn't set aside.
   claim if result.last_measured_on is some(day) {
     any tube: Tube {
-      any sample: Sample { is_evidence(counted, tube, sample) and sample.on == day }
+      any sample: Sample { is_evidence(in_service, tube, sample) and sample.on == day }
     }
   }
 
   claim every tube: Tube {
     every sample: Sample {
-      if is_evidence(counted, tube, sample) {
+      if is_evidence(in_service, tube, sample) {
         result.last_measured_on is some(day) and sample.on <= day
       }
     }
   }
 
-  claim if result.last_inspected_on is some(day) { is_inspected_on(bundle, counted, day) }
+  claim if result.last_inspected_on is some(day) { is_inspected_on(bundle, in_service, day) }
   claim every day: Day {
-    if is_inspected_on(bundle, counted, day) {
+    if is_inspected_on(bundle, in_service, day) {
       result.last_inspected_on is some(last) and day <= last
     }
   }
 
   in_service = without_plugged_readings(bundle, history)
   sifted = sift(in_service)
-  last_measured_on = sifted.samples.filter_map((_, samples) => samples.last()?.on).max()
-
-  // This names the reading that the claim asks for, which saves a long search.
-  prove if last_measured_on is some(day) {
-    any tube, samples in sifted.samples {
-      samples[samples.size - 1].on == day
-        and is_evidence(in_service, tube, samples[samples.size - 1])
-    }
-  }
-
   plugged = bundle.plugged_tubes(in_service)
   tubes = bundle.layout().tubes()
+  proof coverage.follows_the_reports(bundle, history)
   last_inspected_on = coverage.last_inspected_on(tubes, sifted.samples, plugged)
-  proof bundles.plugs_ignore_readings(bundle, in_service, history)
-  proof coverage.follows_the_reports(bundle, in_service)
+  proof bundles.plugs_ignore_readings(bundle, without_plugged_readings(bundle, history), history)
   Survey {
     plugged,
     judged: estimates.judge_tubes(bundle.layout(), measure(bundle, limits, sifted.samples)),
     disputed: sifted.disputed,
-    last_measured_on,
+    read_thicker: sifted.read_thicker,
+    last_measured_on: latest_day(sifted.samples),
     last_inspected_on,
   }
+}
+
+fn latest_day(by_tube: Map<Tube, List<Sample>>) -> Day? {
+  proved require every _, samples in by_tube { is_oldest_first(samples) }
+
+  claim if result is some(day) {
+    any _, samples in by_tube {
+      any sample in samples { sample.on == day }
+    }
+  }
+
+  claim every _, samples in by_tube {
+    every sample in samples { result is some(day) and sample.on <= day }
+  }
+
+  by_tube.filter_map((_, samples) => samples.last()?.on).max()
 }
 
 // Returns what each measured tube's own readings show.
@@ -155,11 +163,11 @@ pub fn outlook_for(bundle: Bundle, limits: Limits, history: [Inspection]) -> Out
     or result.plugged_tubes + result.to_plug.size <= limits.max_plugged_tubes
 
   // Only a large enough sample restarts the inspection clock, and the latest one always does.
-  spec counted = without_plugged_readings(bundle, history)
+  spec in_service = without_plugged_readings(bundle, history)
   claim result.known_as_of == bundle.installed_on
-    or is_inspected_on(bundle, counted, result.known_as_of)
+    or is_inspected_on(bundle, in_service, result.known_as_of)
   claim every day: Day {
-    if is_inspected_on(bundle, counted, day) { day <= result.known_as_of }
+    if is_inspected_on(bundle, in_service, day) { day <= result.known_as_of }
   }
 
   spec tubes = survey(bundle, limits, history)

@@ -4,7 +4,7 @@ import ./bundles { Bundle, was_open }
 import ./days { is_sooner }
 import ./inspections { Inspection, samples_by_tube, was_read }
 import ./layout { Tube }
-import ./thinning { Sample, Wall, is_oldest_first }
+import ./thinning { Sample, Wall, is_oldest_first, reads_thicker }
 
 // A tube that's out of service doesn't wear, so a reading of it says nothing about the others.
 pub fn without_plugged_readings(bundle: Bundle, history: [Inspection]) -> List<Inspection> {
@@ -29,8 +29,11 @@ pub fn without_plugged_readings(bundle: Bundle, history: [Inspection]) -> List<I
   })
 }
 
-// `samples` leaves out the readings that are set aside. A tube is `disputed` if its latest one is.
-pub data Sifted { samples: Map<Tube, List<Sample>>, disputed: Set<Tube> }
+pub data Sifted {
+  samples: Map<Tube, List<Sample>>,  // without the readings that are set aside
+  disputed: Set<Tube>,  // the tubes whose latest readings are set aside
+  read_thicker: Set<Tube>,  // those whose latest is over an earlier one, even by gauge noise
+}
 
 pub fn sift(inspections: [Inspection]) -> Sifted {
   claim every _, samples in result.samples { not samples.is_empty() and is_oldest_first(samples) }
@@ -68,7 +71,7 @@ pub fn sift(inspections: [Inspection]) -> Sifted {
     }
   }
 
-  var samples = Map<Tube, List<Sample>>(), disputed = Set<Tube>()
+  var samples = Map<Tube, List<Sample>>(), disputed = Set<Tube>(), read_thicker = Set<Tube>()
   by_tube = samples_by_tube(inspections)
   for tube, readings in by_tube {
     invariant every each: Tube {
@@ -84,10 +87,11 @@ pub fn sift(inspections: [Inspection]) -> Sifted {
 
     kept = without_set_aside(readings)
     if kept.last() != readings.last() { disputed.add(tube) }
+    if reads_thicker(readings) { read_thicker.add(tube) }
     samples[tube] = kept
   }
 
-  Sifted { samples, disputed }
+  Sifted { samples, disputed, read_thicker }
 }
 
 // Metal doesn't grow back, so a reading is set aside if it's more than gauge noise over one from an

@@ -4,14 +4,12 @@ import server/http { Request }
 import server/verbs { Verbs }
 import ./days { Day }
 import ./estimates { Evidence }
-import ./inspections { samples_by_tube }
 import ./layout { Tube }
 import ./names { Name }
 import ./outlook { survey }
 import ./roles { Inspector }
-import ./sifting { without_plugged_readings }
 import ./state { database, Exchanger }
-import ./thinning { MillimetersPerYear, Wall, reads_thicker }
+import ./thinning { MillimetersPerYear, Wall }
 
 pub fn add_routes(edit router: http.Router<Text>) {
   router.read("GET /exchangers/:tag/tubes", list)
@@ -52,14 +50,12 @@ data Tubes is Json { tubes: List<TubeView> }
 fn list(_: Inspector, request: Request, tag: Name) -> Tubes {
   database.read(request, state => {
     Exchanger { bundle, limits, .. } = state.exchanger(tag)
-    history = state.history(tag)
-    found = survey(bundle, limits, history)
-    samples = samples_by_tube(without_plugged_readings(bundle, history))
+    found = survey(bundle, limits, state.history(tag))
     tubes = bundle.layout().tubes().map(tube => TubeView {
       row: tube.row,
       column: tube.column,
       plugged_on: found.plugged.get(tube),
-      read_thicker: samples.get(tube) is some(readings) and reads_thicker(readings),
+      read_thicker: found.read_thicker.has(tube),
       condition: found.judged.get(tube).map(evidence => Condition(tube, evidence)),
     })
 

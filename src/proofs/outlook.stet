@@ -17,29 +17,31 @@ pub proof fn no_tube_runs_until_it_leaks(
 ) {
   require bundle.predates(history) and bundle.layout().has(source)
 
-  spec counted = without_plugged_readings(bundle, history)
+  spec in_service = without_plugged_readings(bundle, history)
 
-  require is_line_of_readings(bundle, counted, source, earlier, latest)
+  require is_line_of_readings(bundle, in_service, source, earlier, latest)
   require day >= latest.on and is_below(earlier, latest, limits.minimum_wall_mm, Int(day) + 1)
   require tube == source
-    or bundle.layout().are_beside(tube, source) and is_unmeasured(counted, tube)
+    or bundle.layout().are_beside(tube, source) and is_unmeasured(in_service, tube)
   require not bundle.plugged_at_installation.has(tube)
   require every inspection in history { not inspection.plugged.has(tube) }
-  require sift(counted) returns _
+  require sift(in_service) returns _
 
   spec outlook = outlook_for(bundle, limits, history)
   claim outlook.inspect_by is some(due) and due <= day
   claim (any wear in outlook.to_plug { wear.tube == tube and wear.worn_out_on <= day })
     or outlook.replace_by is some(due) and due <= day
 
-  samples = sift(counted).samples[source]
+  samples = sift(in_service).samples[source]
   new = Sample { on: bundle.installed_on, wall: bundle.nominal_wall_mm }
   trend = thinning.trend_of(new, samples)
-  follows_the_line(bundle, counted, source, earlier, latest, samples)
+  follows_the_line(bundle, in_service, source, earlier, latest, samples)
   wears_out_by_the_line(trend, earlier, latest, limits.minimum_wall_mm, day)
-  measured = measure(bundle, limits, sift(counted).samples)
+  measured = measure(bundle, limits, sift(in_service).samples)
   prove measured.get(source)?.worn_out_on is some(end) and end <= day
-  prove every sample in sift(counted).samples.get(tube) else [] { was_read(counted, tube, sample) }
+  prove every sample in sift(in_service).samples.get(tube) else [] {
+    was_read(in_service, tube, sample)
+  }
 
   prove tube == source or not measured.has(tube)
   found = survey(bundle, limits, history)
