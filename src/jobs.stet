@@ -51,7 +51,7 @@ pub fn jobs_for(outlook: Outlook, limits: Limits, ready_on: Day, calendar: Calen
   claim every job in result {
     match job.work {
       :inspect => outlook.inspect_by == job.due_by
-        and job.is_in(calendar.slot_for(job.due_by, after: outlook.known_as_of))
+        and job.is_in(calendar.slot_for(job.due_by, after: outlook.clock_starts_on))
       :plug => job.plugs_tubes_of(outlook, ready_on, calendar)
       :replace => outlook.replace_by == job.due_by
         and job == replacement(job.due_by, limits, ready_on, calendar)
@@ -61,7 +61,7 @@ pub fn jobs_for(outlook: Outlook, limits: Limits, ready_on: Day, calendar: Calen
   var jobs = List<Job>()
   if outlook.inspect_by is some(day) {
     // Inspecting it again in the same shutdown would show nothing new.
-    jobs.push(Job(:inspect, day, calendar.slot_for(day, after: outlook.known_as_of)))
+    jobs.push(Job(:inspect, day, calendar.slot_for(day, after: outlook.clock_starts_on)))
   }
 
   jobs.append(plug_jobs(outlook, ready_on, calendar))

@@ -11,7 +11,7 @@ const limits = Limits {
 
 // It was inspected on day 100.
 const worn = Outlook {
-  known_as_of: Day(100),
+  clock_starts_on: Day(100),
   last_measured_on: Day(100),
   plugged_tubes: 0,
   inspect_by: Day(175),

@@ -3,6 +3,7 @@
 part proofs/outlook
 
 import json { Json }
+import server/store
 import ./bundles { Bundle, Fraction, Interval, Limits, PlugLimit, was_open }
 import ./coverage { is_inspected_on }
 import ./days { Day, is_sooner }
@@ -143,7 +144,8 @@ pub data Wear is Json { tube: Tube, worn_out_on: Day, is_estimate: Bool }
 
 // A deadline is none if it never comes.
 pub data Outlook {
-  known_as_of: Day,  // its last inspection, or else its installation
+  // The time to the next inspection is counted from the last one, or else from installation.
+  clock_starts_on: Day,
   last_measured_on: Day?,
   plugged_tubes: Int,
   inspect_by: Day?,
@@ -152,6 +154,8 @@ pub data Outlook {
   disputed_tubes: Int = 0,  // the open tubes whose latest readings are set aside
   last_inspected_on: Day? = none,
 }
+
+pub Outlook is store.Row { clock_starts_on as "known_as_of" }  // its name in saved rows
 
 pub fn outlook_for(bundle: Bundle, limits: Limits, history: [Inspection]) -> Outlook {
   proved require bundle.predates(history)
@@ -164,25 +168,25 @@ pub fn outlook_for(bundle: Bundle, limits: Limits, history: [Inspection]) -> Out
 
   // Only a large enough sample restarts the inspection clock, and the latest one always does.
   spec in_service = without_plugged_readings(bundle, history)
-  claim result.known_as_of == bundle.installed_on
-    or is_inspected_on(bundle, in_service, result.known_as_of)
+  claim result.clock_starts_on == bundle.installed_on
+    or is_inspected_on(bundle, in_service, result.clock_starts_on)
   claim every day: Day {
-    if is_inspected_on(bundle, in_service, day) { day <= result.known_as_of }
+    if is_inspected_on(bundle, in_service, day) { day <= result.clock_starts_on }
   }
 
   spec tubes = survey(bundle, limits, history)
   claim result.last_measured_on == tubes.last_measured_on
     and result.last_inspected_on == tubes.last_inspected_on
-    and result.known_as_of == (tubes.last_inspected_on else bundle.installed_on)
+    and result.clock_starts_on == (tubes.last_inspected_on else bundle.installed_on)
 
   claim result.disputed_tubes == tubes.disputed.keys().count(tube => not tubes.plugged.has(tube))
 
   // The inspection is on the last day that it can wait until.
   claim if result.inspect_by is some(day) {
-    tubes.can_wait(limits, result.known_as_of, Int(day))
-      and not tubes.can_wait(limits, result.known_as_of, Int(day) + 1)
+    tubes.can_wait(limits, result.clock_starts_on, Int(day))
+      and not tubes.can_wait(limits, result.clock_starts_on, Int(day) + 1)
   } else {
-    tubes.can_wait(limits, result.known_as_of, Int(days.last_day) + 1)
+    tubes.can_wait(limits, result.clock_starts_on, Int(days.last_day) + 1)
   }
 
   // The replacement is on the first day that too many tubes are out of service.
@@ -233,7 +237,7 @@ pub fn outlook_for(bundle: Bundle, limits: Limits, history: [Inspection]) -> Out
   }
 
   Outlook {
-    known_as_of: since,
+    clock_starts_on: since,
     last_measured_on: found.last_measured_on,
     plugged_tubes: found.plugged.size,
     inspect_by,

@@ -337,7 +337,7 @@ fn expect_model_agrees(rows: Rows, events: [Event], limit: PlugLimit, fraction: 
     .sorted_by(wear => wear.is_estimate)
     .sorted_by(wear => wear.worn_out_on)
 
-  expect Int(outlook.known_as_of) == since
+  expect Int(outlook.clock_starts_on) == since
   expect outlook.plugged_tubes == plugs.size
   expect outlook.replace_by.map(day => Int(day)) == replace_by
   expect outlook.inspect_by.map(day => Int(day)) == inspect_by

@@ -31,7 +31,7 @@ pub fn Postponement.passed_deadlines(self, outlook: Outlook, ready_on: Day) -> L
   claim every passed in result { @delays(outlook, ready_on, passed.work, passed.due_by) }
 
   var passed = List<Passed>()
-  if outlook.inspect_by is some(due_by) and @passes(due_by, after: outlook.known_as_of) {
+  if outlook.inspect_by is some(due_by) and @passes(due_by, after: outlook.clock_starts_on) {
     passed.push(Passed { work: :inspect, due_by })
   }
 
@@ -90,7 +90,7 @@ fn is_in(day: Day, from: Day, to: Day?) -> Bool { from <= day and is_sooner(day,
 // chance. Or the work is a replacement, and has turned late.
 spec fn Postponement.delays(self, outlook: Outlook, ready_on: Day, work: Work, day: Day) -> Bool {
   was_next_chance = match work {
-    :inspect => @calendar.next_start(outlook.known_as_of) == @shutdown.starts_on
+    :inspect => @calendar.next_start(outlook.clock_starts_on) == @shutdown.starts_on
     :plug => @calendar.next_start(none) == @shutdown.starts_on
     :replace => @calendar.slot_for_bundle(day, ready_on).shutdown == @shutdown
   }

@@ -2,7 +2,7 @@ import ./layout { Tube }
 import ./outlook { Wear }
 
 const worn = Outlook {
-  known_as_of: Day(100),
+  clock_starts_on: Day(100),
   last_measured_on: Day(100),
   plugged_tubes: 0,
   inspect_by: Day(175),

@@ -161,7 +161,7 @@ fn CurrentFormatState.set_up_vouched_for(edit self) {
   inspection = Inspection { on, readings, plugged: [] }
   @reports.put(("E", "2025"), Report { shutdown: "y2025", inspector: "ian", inspection })
   @outlooks.put("E", Outlook {
-    known_as_of: on,
+    clock_starts_on: on,
     last_measured_on: on,
     plugged_tubes: 1,
     inspect_by: date("2026-08-30"),
