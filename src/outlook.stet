@@ -191,7 +191,8 @@ pub fn outlook_for(bundle: Bundle, limits: Limits, history: [Inspection]) -> Out
 
   // The replacement is on the first day that too many tubes are out of service.
   claim every day: Day {
-    (result.replace_by is some(end) and end <= day) == tubes.is_used_up(limits, day)
+    (result.replace_by is some(end) and end <= day)
+      == tubes.is_used_up(limits.max_plugged_tubes, day)
   }
 
   // However many plugs follow, it never runs on with too many tubes that are plugged or worn out.
@@ -201,14 +202,13 @@ pub fn outlook_for(bundle: Bundle, limits: Limits, history: [Inspection]) -> Out
     }
   }
 
-  // A tube that wears out is only left out if worse ones take every plug. It then lasts as long as
-  // the bundle, unless there are too many plugs already.
-  claim is_soonest_first(result.to_plug) and has_no_tube_twice(result.to_plug)
-  claim tubes.is_worst_first(result.to_plug)
+  claim tubes.is_worst_first(result.to_plug) and has_no_tube_twice(result.to_plug)
   claim every wear in result.to_plug {
     tubes.has_wear(wear) and not is_sooner(result.replace_by, wear.worn_out_on)
   }
 
+  // A tube that wears out is only left out if worse ones take every plug. It then lasts as long as
+  // the bundle, unless there are too many plugs already.
   claim every wear: Wear {
     if tubes.has_wear(wear) and not result.to_plug.has(wear) {
       tubes.plugged.size + result.to_plug.size >= limits.max_plugged_tubes
@@ -220,29 +220,21 @@ pub fn outlook_for(bundle: Bundle, limits: Limits, history: [Inspection]) -> Out
 
   found = survey(bundle, limits, history)
   wear = found.open_tubes_by_wear()
-  since = found.last_inspected_on else bundle.installed_on
+  clock_starts_on = found.last_inspected_on else bundle.installed_on
   inspect_by = inspection_deadline(
-    since,
+    clock_starts_on,
     wear.first()?.worn_out_on,
     limits.inspection_fraction,
     limits.max_interval_days,
   )
-  spare_plugs = limits.max_plugged_tubes - found.plugged.size
-  runs_out_on = end_of_bundle(wear, max(spare_plugs, 0))
-  replace_by = if spare_plugs < 0 {
-    over_on = found.went_over_on(limits.max_plugged_tubes)
-    some(min(over_on, runs_out_on else over_on))
-  } else {
-    runs_out_on
-  }
 
   Outlook {
-    clock_starts_on: since,
+    clock_starts_on,
     last_measured_on: found.last_measured_on,
     plugged_tubes: found.plugged.size,
     inspect_by,
-    replace_by,
-    to_plug: copy wear.first_items(max(spare_plugs, 0)),
+    replace_by: found.replacement_deadline(wear, limits.max_plugged_tubes),
+    to_plug: copy wear.first_items(found.spare_plugs(limits.max_plugged_tubes)),
     disputed_tubes: found.disputed.keys().count(tube => not found.plugged.has(tube)),
     last_inspected_on: found.last_inspected_on,
   }
@@ -289,9 +281,8 @@ spec fn Survey.can_wait(self, limits: Limits, since: Day, day: Int) -> Bool {
 }
 
 // An open tube has worn out with no plug left for it, or the plugged ones alone are too many.
-spec fn Survey.is_used_up(self, limits: Limits, day: Day) -> Bool {
-  @count_worn_by(day) > max(limits.max_plugged_tubes - @plugged.size, 0)
-    or @count_plugged_out_by(day) > limits.max_plugged_tubes
+spec fn Survey.is_used_up(self, limit: PlugLimit, day: Day) -> Bool {
+  @count_worn_by(day) > max(limit - @plugged.size, 0) or @count_plugged_out_by(day) > limit
 }
 
 // How many of the plugged tubes were already plugged or worn out by that day.
@@ -309,8 +300,7 @@ spec fn Survey.count_worn_by(self, day: Day) -> Int {
 
 // A plugged tube is left out, or it would count again when it wore out.
 fn Survey.open_tubes_by_wear(self) -> List<Wear> {
-  claim @is_worst_first(result)
-  claim is_soonest_first(result) and has_no_tube_twice(result)
+  claim @is_worst_first(result) and has_no_tube_twice(result)
   claim every wear in result { not @plugged.has(wear.tube) }
   claim every wear: Wear { result.has(wear) == @has_wear(wear) }
   claim every tube: Tube {
@@ -359,6 +349,8 @@ spec fn Survey.is_worst_first(self, wear: [Wear]) -> Bool {
   }
 }
 
+// This follows from `is_worst_first`. A proof that has no Survey, such as one about jobs or flags,
+// needs this weaker order, since it doesn't know the walls that break ties.
 pub spec fn is_soonest_first(wear: [Wear]) -> Bool {
   every i in 0..wear.size {
     every j in i..wear.size { wear[i].worn_out_on <= wear[j].worn_out_on }
@@ -397,9 +389,27 @@ fn inspection_deadline(
   since.plus_days(min(Int(worn - since) * fraction.units / 100, max_interval))
 }
 
-// Each tube that wears out uses a spare plug, and the bundle is finished by the first that finds
-// none left.
-fn end_of_bundle(wear: [Wear], spare_plugs: PlugLimit) -> Day? {
+fn Survey.spare_plugs(self, limit: PlugLimit) -> PlugLimit { max(limit - @plugged.size, 0) }
+
+// The bundle is due when it runs out of plugs, or when its plugs alone went over the limit if that
+// came first.
+fn Survey.replacement_deadline(self, wear: [Wear], limit: PlugLimit) -> Day? {
+  proved require wear == @open_tubes_by_wear()
+
+  claim every day: Day {
+    (result is some(end) and end <= day) == @is_used_up(limit, day)
+  }
+
+  claim if @plugged.size <= limit { result == wear.get(limit - @plugged.size)?.worn_out_on }
+
+  runs_out_on = plugs_run_out_on(wear, @spare_plugs(limit))
+  if @plugged.size <= limit { return runs_out_on }
+  over_on = @went_over_on(limit)
+  min(over_on, runs_out_on else over_on)
+}
+
+// Each tube that wears out uses a spare plug. This is the day of the first that finds none left.
+fn plugs_run_out_on(wear: [Wear], spare_plugs: PlugLimit) -> Day? {
   proved require is_soonest_first(wear)
 
   claim every day: Day {

@@ -54,7 +54,7 @@ pub proof fn no_tube_runs_until_it_leaks(
     })
 
     prove if found.plugged.size > limits.max_plugged_tubes {
-      found.is_used_up(limits, days.last_day)
+      found.is_used_up(limits.max_plugged_tubes, days.last_day)
     }
   }
 }
