@@ -1,11 +1,12 @@
 // An exchanger's deadlines, placed in the calendar.
 import json { Json }
 import ./bundles { Bundle, Limits }
-import ./calendar { Calendar, Shutdown, Slot, Timing }
-import ./days { Day, RecordedDay }
+import ./calendar { Calendar, Slot, Timing }
+import ./days { Day }
 import ./inspections { Inspection }
 import ./names { Name }
 import ./outlook { Outlook, Wear, is_soonest_first, outlook_for, survey }
+import ./replacements { Replacement, plan_replacement }
 
 pub type Work = inspect | plug | replace
 pub Work is Json
@@ -54,7 +55,7 @@ pub fn jobs_for(outlook: Outlook, limits: Limits, ready_on: Day, calendar: Calen
         and job.is_in(calendar.slot_for(job.due_by, after: outlook.clock_starts_on))
       :plug => job.plugs_tubes_of(outlook, ready_on, calendar)
       :replace => outlook.replace_by == job.due_by
-        and job == replacement(job.due_by, limits, ready_on, calendar)
+        and job.carries_out(plan_replacement(job.due_by, limits, ready_on, calendar))
     }
   }
 
@@ -65,7 +66,11 @@ pub fn jobs_for(outlook: Outlook, limits: Limits, ready_on: Day, calendar: Calen
   }
 
   jobs.append(plug_jobs(outlook, ready_on, calendar))
-  if outlook.replace_by is some(day) { jobs.push(replacement(day, limits, ready_on, calendar)) }
+  if outlook.replace_by is some(day) {
+    Replacement { slot, order_by } = plan_replacement(day, limits, ready_on, calendar)
+    jobs.push(Job { ..Job(:replace, day, slot), order_by })
+  }
+
   jobs
 }
 
@@ -73,6 +78,10 @@ spec fn Job.is_in(self, slot: Slot) -> Bool {
   @timing == slot.timing
     and @shutdown == slot.shutdown?.name
     and @missed_shutdown == slot.missed?.name
+}
+
+spec fn Job.carries_out(self, plan: Replacement) -> Bool {
+  @is_in(plan.slot) and @order_by == plan.order_by and @tubes is none
 }
 
 spec fn Job.plugs(self, wear: Wear) -> Bool {
@@ -162,40 +171,6 @@ proof fn runs_keep_order(wear: [Wear], slot_of: fn(Wear) -> Slot) {
   decreases wear.size
 
   if wear.chunks_by(slot_of).first() is some(run) { runs_keep_order(wear[run.size..], slot_of) }
-}
-
-pub fn replacement(deadline: Day, limits: Limits, ready_on: Day, calendar: Calendar) -> Job {
-  claim result.work == :replace and result.due_by == deadline
-  claim result.is_in(calendar.slot_for_bundle(deadline, ready_on))
-  claim result.order_by is some(day)
-    and Int(day) + limits.lead_time_days
-      == Int(calendar.bundle_needed_on(deadline, limits.max_interval_days))
-
-  // No order is too late, and a short calendar never has one come more than an interval too soon.
-  claim result.order_by is some(day)
-    and 0 <= Int(deadline) - (Int(day) + limits.lead_time_days)
-    and if every each in calendar.periods { each.ends_on < deadline } {
-      Int(deadline) - (Int(day) + limits.lead_time_days) <= limits.max_interval_days
-    }
-
-  needed_on = calendar.bundle_needed_on(deadline, limits.max_interval_days)
-  order_by =
-    needed_on.plus_days(-limits.lead_time_days) else panic("recorded days are in 1900 or later")
-  Job { ..Job(:replace, deadline, calendar.slot_for_bundle(deadline, ready_on)), order_by }
-}
-
-// Passing days never change an order deadline, so one that's missed stays overdue.
-pub proof fn no_order_deadline_drifts(
-  deadline: RecordedDay,
-  limits: Limits,
-  shutdowns: [Shutdown],
-  today: Day,
-  ready_on: Day,
-  other_day: Day,
-  other_ready_on: Day,
-) {
-  claim replacement(deadline, limits, ready_on, Calendar(shutdowns, today)).order_by
-    == replacement(deadline, limits, other_ready_on, Calendar(shutdowns, other_day)).order_by
 }
 
 // The harm that planning is there to prevent: a tube wears out in service, with no warning. Some

@@ -1,4 +1,4 @@
-import ./calendar { Shutdown, calendar_on }
+import ./calendar { calendar_on }
 import ./layout { Tube }
 
 const limits = Limits {
@@ -64,46 +64,4 @@ test "a tube that wears out before the next shutdown is late, even if the bundle
 test "the shutdown that's under way can take plugs, but not a second inspection" {
   expect plan(105, [100, 400, 500])
     == "inspect late s400, plug 3 on_time s100, replace on_time s400"
-}
-
-test "a bundle is ordered for its shutdown, or for its deadline if that comes first" {
-  expect replacement(Day(450), limits, Day(30), calendar_on(0, [400, 500])).order_by == Day(370)
-  expect replacement(Day(450), limits, Day(30), calendar_on(0, [500])).order_by == Day(420)
-}
-
-test "only a provisional shutdown is passed over for being too long before the deadline" {
-  expect replacement(Day(450), limits, Day(30), calendar_on(0, [350])).order_by == Day(320)
-  expect replacement(Day(450), limits, Day(30), calendar_on(0, [349])).order_by == Day(420)
-  expect replacement(Day(450), limits, Day(30), calendar_on(0, [349, 500])).order_by == Day(319)
-}
-
-test "an order deadline doesn't depend on when the bundle is ready" (ready_on: Day) {
-  for starts in [[400, 500], [500], [350], [349]] {
-    calendar = calendar_on(0, starts)
-    expect replacement(Day(450), limits, ready_on, calendar).order_by
-      == replacement(Day(450), limits, Day(0), calendar).order_by
-  }
-}
-
-test "an order is counted back from the same shutdown, whether or not it's over" {
-  today = each(0, 355, 361, 411, 451, 511)
-  cases: List<(List<Int>, Int)> = [
-    ([], 420),
-    ([451], 420),
-    ([500, 400, 100], 370),
-    ([100, 350], 320),
-    ([100, 349], 420),
-    ([349, 500], 319),
-  ]
-  for (starts, order_by) in cases {
-    expect replacement(Day(450), limits, Day(30), calendar_on(today, starts)).order_by
-      == Day(order_by)
-  }
-
-  // However long before the deadline it starts, one that lasts until then is still the one.
-  for (ends_on, order_by) in [(450, 70), (449, 420)] {
-    long = Shutdown { name: "long", starts_on: Day(100), ends_on: Day(ends_on) }
-    expect replacement(Day(450), limits, Day(30), Calendar([long], Day(today))).order_by
-      == Day(order_by)
-  }
 }

@@ -4,13 +4,14 @@ import error
 import json { Json }
 import server/http { Request }
 import server/verbs { Verbs }
-import ./calendar { Shutdown, Timing }
+import ./calendar { Calendar, Shutdown, Timing }
 import ./days { Day, day_of }
-import ./jobs { Job, replacement }
+import ./jobs { Job }
 import ./names { Name }
 import ./orders { Reference }
 import ./outlook { RunTo, survey }
 import ./paging { Page, Wanted }
+import ./replacements { Replacement, plan_replacement }
 import ./roles { Inspector }
 import ./state { database, Exchanger, State }
 
@@ -44,6 +45,11 @@ fn list_work(_: Inspector, request: Request, name: Name, wanted: Wanted) -> Page
   })
 }
 
+fn plan_for(exchanger: Exchanger, replace_by: Day, calendar: Calendar) -> Replacement {
+  ready_on = exchanger.bundle_ready_on(calendar.today)
+  plan_replacement(replace_by, exchanger.limits, ready_on, calendar)
+}
+
 // `days_left` is negative once the order deadline has passed.
 data ToOrder {
   exchanger: Name,
@@ -68,16 +74,15 @@ fn list_orders(_: Inspector, request: Request) -> Orders {
       replace_by = try state.outlook(tag).replace_by
       exchanger = state.exchanger(tag)
       if exchanger.order is not none { return none }
-      job = replacement(replace_by, exchanger.limits, exchanger.bundle_ready_on(today), calendar)
-      order_by = job.order_by else panic("a replacement has an order deadline")
+      Replacement { slot, order_by } = plan_for(exchanger, replace_by, calendar)
       ToOrder {
         exchanger: tag,
         order_by,
         days_left: Int(order_by - today),
         replace_by,
-        shutdown: job.shutdown,
-        timing: job.timing,
-        missed_shutdown: job.missed_shutdown,
+        shutdown: slot.shutdown?.name,
+        timing: slot.timing,
+        missed_shutdown: slot.missed?.name,
       }
     })
 
@@ -112,7 +117,7 @@ fn list_deliveries(_: Inspector, request: Request) -> Deliveries {
       exchanger = state.exchanger(tag)
       order = try exchanger.order
       replace_by = state.outlook(tag).replace_by
-      slot = replace_by.map(day => calendar.slot_for_bundle(day, exchanger.bundle_ready_on(today)))
+      slot = replace_by.map(day => plan_for(exchanger, day, calendar).slot)
       Delivery {
         exchanger: tag,
         reference: order.reference,
