@@ -126,7 +126,7 @@ spec fn Job.plugs_tubes_of(self, outlook: Outlook, ready_on: Day, calendar: Cale
   }
 }
 
-// One job for each shutdown, apart from the one in which the bundle comes out anyway.
+// Groups the tubes that need plugs into jobs, by shutdown and timing.
 fn plug_jobs(outlook: Outlook, ready_on: Day, calendar: Calendar) -> List<Job> {
   claim every wear in outlook.to_plug { is_seen_to(result, outlook, ready_on, calendar, wear) }
   claim every job in result {
@@ -134,37 +134,55 @@ fn plug_jobs(outlook: Outlook, ready_on: Day, calendar: Calendar) -> List<Job> {
   }
 
   replaced_in = outlook.replace_by.map(day => calendar.slot_for_bundle(day, ready_on))
-
-  // A tube that lasts as long as its bundle only needs a plug if the new one is late.
-  is_late = replaced_in?.timing == :late
-  needed = outlook.to_plug.filter(wear => is_late or outlook.replace_by != wear.worn_out_on)
-  groups = needed.chunks_by(wear => calendar.slot_for(wear.worn_out_on))
-  prove every wear in needed {
+  groups = outlook.to_plug.chunks_by(
+    wear => slot_for_plug(wear, outlook.replace_by, replaced_in, calendar)
+  )
+  prove every wear in outlook.to_plug {
     any tubes in groups { tubes.has(wear) }
+  }
+
+  prove every wear: Wear {
+    slot_for_plug(wear, outlook.replace_by, replaced_in, calendar)
+      == if leaves_with_bundle(outlook, ready_on, calendar, wear) {
+        none
+      } else {
+        some(calendar.slot_for(wear.worn_out_on))
+      }
   }
 
   prove every tubes in groups {
     every wear in tubes {
-      needed.has(wear)
-        and calendar.slot_for(wear.worn_out_on) == calendar.slot_for(tubes[0].worn_out_on)
+      outlook.to_plug.has(wear)
+        and slot_for_plug(wear, outlook.replace_by, replaced_in, calendar)
+          == slot_for_plug(tubes[0], outlook.replace_by, replaced_in, calendar)
     }
   }
 
   prove if is_soonest_first(outlook.to_plug) {
     every tubes in groups { is_soonest_first(tubes) }
   } by {
-    runs_keep_order(needed, wear => calendar.slot_for(wear.worn_out_on))
+    runs_keep_order(
+      outlook.to_plug,
+      wear => slot_for_plug(wear, outlook.replace_by, replaced_in, calendar),
+    )
   }
 
   groups.filter_map(tubes => {
-    due_by = tubes[0].worn_out_on
-    slot = calendar.slot_for(due_by)
-    if slot.timing == :on_time and replaced_in == slot { return none }
-    Job { ..Job(:plug, due_by, slot), tubes: copy tubes }
+    slot = try slot_for_plug(tubes[0], outlook.replace_by, replaced_in, calendar)
+    Job { ..Job(:plug, tubes[0].worn_out_on, slot), tubes: copy tubes }
   })
 }
 
-proof fn runs_keep_order(wear: [Wear], slot_of: fn(Wear) -> Slot) {
+// Returns none if the tube leaves with its bundle, and so needs no plug. It does if it lasts as
+// long as the bundle and the new one isn't late, or if the shutdown that would plug it on time also
+// replaces the bundle.
+fn slot_for_plug(wear: Wear, replace_by: Day?, replaced_in: Slot?, calendar: Calendar) -> Slot? {
+  if replace_by == wear.worn_out_on and replaced_in?.timing != :late { return none }
+  slot = calendar.slot_for(wear.worn_out_on)
+  if slot.timing == :on_time and replaced_in == slot { none } else { slot }
+}
+
+proof fn runs_keep_order(wear: [Wear], slot_of: fn(Wear) -> Slot?) {
   require is_soonest_first(wear)
 
   claim every run in wear.chunks_by(slot_of) { is_soonest_first(run) }
