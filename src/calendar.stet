@@ -32,6 +32,12 @@ pub type Calendar {
     every j in i..@periods.size { @periods[i].starts_on <= @periods[j].starts_on }
   }
 
+  // The two lists agree on the shutdowns that aren't over.
+  claim every each in @open { each.ends_on >= @today and @periods.has(each.period()) }
+  claim every period in @periods {
+    period.ends_on < @today or any each in @open { each.period() == period }
+  }
+
 spec fn is_in_order(shutdowns: [Shutdown]) -> Bool {
   every i in 0..shutdowns.size {
     every j in i..shutdowns.size { shutdowns[i].starts_on <= shutdowns[j].starts_on }
@@ -105,8 +111,14 @@ pub fn Calendar.slot_for(self, deadline: Day, after: Day? = none) -> Slot {
   if in_time <= first { return Slot { timing: :late, shutdown: @open.get(first) } }
 
   last = @open[in_time - 1]
-  calendar_ends_first = in_time == @open.size and last.ends_on < deadline
-  Slot { timing: if calendar_ends_first { :provisional } else { :on_time }, shutdown: last }
+  is_provisional = @ends_before(deadline, last.period())
+  Slot { timing: if is_provisional { :provisional } else { :on_time }, shutdown: last }
+}
+
+// Whether the calendar runs out before the deadline. `last` is the last shutdown to start by then.
+fn Calendar.ends_before(self, deadline: Day, last: Period) -> Bool {
+  another_follows = @periods.last() is some(latest) and latest.starts_on > deadline
+  last.ends_on < deadline and not another_follows
 }
 
 // Chooses the shutdown for a replacement, whose bundle can't be there before `ready_on`.
@@ -170,8 +182,8 @@ pub fn Calendar.bundle_needed_on(self, deadline: Day, max_interval: Interval) ->
 
   in_time = @periods.partition_point(period => period.starts_on <= deadline)
   last = @periods[..in_time].last() else return deadline
-  calendar_ends_first = in_time == @periods.size and last.ends_on < deadline
-  another_comes_first = calendar_ends_first and Int(deadline - last.starts_on) > max_interval
+  another_comes_first =
+    @ends_before(deadline, last) and Int(deadline - last.starts_on) > max_interval
   if another_comes_first { deadline } else { last.starts_on }
 }
 
