@@ -1,4 +1,6 @@
 // The stored data, and the rules that every change to it has to follow.
+part state/flag_checks, state/flag_raising
+
 import error
 import json { Json }
 import server/saved_state { Tx }
@@ -89,6 +91,21 @@ pub fn State.calendar(self, today: Day) -> Calendar {
   }
 
   Calendar(@all_shutdowns(), today)
+}
+
+pub fn State.first_start_after(self, day: Day) -> Day? {
+  claim if result is some(first) {
+    first > day and any (_, period) in @shutdowns.entries() { period.starts_on == first }
+  }
+
+  claim every (_, period) in @shutdowns.entries() {
+    if period.starts_on > day { result is some(first) and first <= period.starts_on }
+  }
+
+  @shutdowns.all()
+    .values()
+    .filter_map(period => if period.starts_on > day { some(Day(period.starts_on)) } else { none })
+    .min()
 }
 
 pub fn State.has_reports_from(self, shutdown: Name) -> Bool {
@@ -186,161 +203,6 @@ fn State.is_up_to_date(self, tag: Name) -> Bool { @outlooks.get(tag) == @current
 // The exchangers whose deadlines were saved by a release that worked them out another way.
 pub fn State.out_of_date(self) -> List<Name> {
   @exchangers.all().keys().filter(tag => not @is_up_to_date(tag))
-}
-
-pub data Flagged is Json { exchanger: Name, passed: List<Passed> }
-
-// Saves a flag with this id on each exchanger that has a deadline passed, and returns those.
-pub fn State.raise_flags(edit self, move: Postponement, id: Str) -> List<Flagged> {
-  claim every tag: Name {
-    if (old self).outlooks.row(tag) is some(outlook) and move.must_flag(outlook) {
-      @flags.row((tag, id)) is some(flag) and flag.records(move) and not flag.passed.is_empty()
-    }
-  }
-
-  // The result lists just the flags that were saved, and each has its own exchanger's deadlines.
-  claim every each in result {
-    @outlooks.row(each.exchanger) is some(outlook)
-      and @exchangers.row(each.exchanger) is some(exchanger)
-      and each.passed
-        == move.passed_deadlines(outlook, exchanger.bundle_ready_on(move.calendar.today))
-      and not each.passed.is_empty()
-      and @flags.row((each.exchanger, id)) is some(flag)
-      and flag.records(move)
-      and flag.passed == each.passed
-  }
-
-  claim every tag: Name {
-    if @outlooks.row(tag) is some(outlook)
-        and @exchangers.row(tag) is some(exchanger)
-        and not move.passed_deadlines(outlook, exchanger.bundle_ready_on(move.calendar.today))
-          .is_empty() {
-      any each in result { each.exchanger == tag }
-    }
-  }
-
-  claim every key: (Name, Text) {
-    @flags.row(key) == (old self).flags.row(key)
-      or key.1 == id and any each in result { each.exchanger == key.0 }
-  }
-
-  var flagged = List<Flagged>()
-  for tag in @outlooks.all().keys() {
-    outlook = @outlooks.get(tag) else panic("the key is from this table")
-    exchanger = @exchangers.get(tag) else panic("only an exchanger has deadlines")
-    passed = move.passed_deadlines(outlook, exchanger.bundle_ready_on(move.calendar.today))
-    if passed.is_empty() { continue }
-    flag = Flag {
-      shutdown: move.shutdown.name,
-      postponed_from: move.shutdown.starts_on,
-      postponed_to: move.to,
-      passed,
-    }
-
-    @flags.put((tag, id), flag)
-    flagged.push(Flagged { exchanger: tag, passed })
-  }
-
-  flagged
-}
-
-spec fn Flag.records(self, move: Postponement) -> Bool {
-  @cause == :shutdown
-    and @shutdown == move.shutdown.name
-    and @postponed_from == move.shutdown.starts_on
-    and @postponed_to == move.to
-}
-
-// Records or cancels an order, and saves a flag with this id if that puts the replacement off.
-// Fails with 404 if there's no such exchanger.
-pub fn State.set_order(edit self, tag: Name, order: Order?, today: Day, id: Str) {
-  before = @exchanger(tag)
-  after = Exchanger { ..before, order }
-  @exchangers.put(tag, after)
-  @refresh_outlook(tag)
-
-  due_by = @outlook(tag).replace_by else return
-  calendar = @calendar(today)
-  was = calendar.slot_for_bundle(due_by, before.bundle_ready_on(today))
-  now = calendar.slot_for_bundle(due_by, after.bundle_ready_on(today))
-  lost = orders.lost_shutdown(was, now) else return
-  @flags.insert((tag, id), Flag {
-    shutdown: lost.name,
-    postponed_from: lost.starts_on,
-    postponed_to: now.shutdown?.starts_on,
-    passed: [Passed { work: :replace, due_by }],
-    cause: :order,
-  })
-}
-
-// Whether the replacement is no worse off than it was with `old_order`, or has a flag that says so.
-fn State.has_flagged_order(self, tag: Name, old_order: Order?, today: Day) -> Bool {
-  exchanger = @exchangers.get(tag) else return true
-  due_by = @outlooks.get(tag)?.replace_by else return true
-  calendar = @calendar(today)
-  earlier = Exchanger { ..exchanger, order: old_order }
-  was = calendar.slot_for_bundle(due_by, earlier.bundle_ready_on(today))
-  now = calendar.slot_for_bundle(due_by, exchanger.bundle_ready_on(today))
-  now.is_no_worse_than(was)
-    or (was.shutdown else was.missed) is some(lost)
-      and @has_flag(tag, :order, lost.name, lost.starts_on, now.shutdown?.starts_on)
-}
-
-// Whether each exchanger with a deadline from `from` to the day before `to` has a flag that says
-// so.
-fn State.has_flagged_all(self, shutdown: Name, from: Day, to: Day?) -> Bool {
-  claim result == every (tag, outlook) in @outlooks.entries() {
-    if has_deadline_in(outlook, from, to) {
-      any (key, flag) in @flags.entries() {
-        key.0 == tag and flag.warns_of(:shutdown, shutdown, from, to)
-      }
-    }
-  }
-
-  for row in @outlooks.all() {
-    if is_due_in(row.value(), from, to)
-        and not @has_flag(row.key(), :shutdown, shutdown, from, to) {
-      return false
-    }
-  }
-
-  true
-}
-
-// The newest come first, so this seldom looks at more than one.
-fn State.has_flag(self, tag: Name, cause: Cause, shutdown: Name, from: Day, to: Day?) -> Bool {
-  claim result == any (key, flag) in @flags.entries() {
-    key.0 == tag and flag.warns_of(cause, shutdown, from, to)
-  }
-
-  for row in @flags.all().under(tag).reversed() {
-    if row.value().warns_of(cause, shutdown, from, to) { return true }
-  }
-
-  false
-}
-
-fn Flag.warns_of(self, cause: Cause, shutdown: Name, from: Day, to: Day?) -> Bool {
-  @cause == cause
-    and @shutdown == shutdown
-    and @postponed_from == from
-    and not is_sooner(@postponed_to, to)
-    and not @passed.is_empty()
-}
-
-pub fn State.first_start_after(self, day: Day) -> Day? {
-  claim if result is some(first) {
-    first > day and any (_, period) in @shutdowns.entries() { period.starts_on == first }
-  }
-
-  claim every (_, period) in @shutdowns.entries() {
-    if period.starts_on > day { result is some(first) and first <= period.starts_on }
-  }
-
-  @shutdowns.all()
-    .values()
-    .filter_map(period => if period.starts_on > day { some(Day(period.starts_on)) } else { none })
-    .min()
 }
 
 pub State is saved_state.Stored {
