@@ -1,5 +1,6 @@
-// The stored data, and the rules that every change to it has to follow.
-part state/flag_checks, state/flag_raising
+// The stored tables, and how to read them. The parts in state/ have the rules that every change has
+// to follow, and the code that raises and checks flags.
+part state/change_rules, state/flag_checks, state/flag_raising
 
 import error
 import json { Json }
@@ -203,119 +204,4 @@ fn State.is_up_to_date(self, tag: Name) -> Bool { @outlooks.get(tag) == @current
 // The exchangers whose deadlines were saved by a release that worked them out another way.
 pub fn State.out_of_date(self) -> List<Name> {
   @exchangers.all().keys().filter(tag => not @is_up_to_date(tag))
-}
-
-pub State is saved_state.Stored {
-  keeps_members = true
-
-  fn rules(before: State, after: State, edit tx: Tx) {
-    // A new table won't compile until it's listed here.
-    State { shutdowns, exchangers, reports, flags, outlooks } = after
-
-    is_engineer = tx.role >= roles.engineer_rank
-    same_calendar = shutdowns.all_changes(before.shutdowns, (_, _, _) => false)
-    tx.guard_rule("only an engineer changes the calendar", is_engineer or same_calendar)
-
-    same_exchangers = exchangers.all_changes(before.exchangers, (_, _, _) => false)
-    tx.guard_rule("only an engineer changes an exchanger", is_engineer or same_exchangers)
-
-    same_flags = flags.all_old_rows(before.flags, _ => false)
-    tx.guard_rule("only an engineer clears a flag", is_engineer or same_flags)
-
-    dates_hold = shutdowns.all_changes(before.shutdowns, (name, was, now) => {
-      was?.starts_on == now?.starts_on or not before.has_reports_from(name)
-    })
-
-    tx.guard_rule(
-      "a shutdown that has reports keeps its first day",
-      dates_hold,
-      message: "That shutdown has reports, so only its end can change.",
-    )
-
-    // The work of a shutdown that's canceled waits for the next one.
-    are_flagged = shutdowns.all_changes(before.shutdowns, (name, old_period, new_period) => {
-      from = old_period?.starts_on else return true
-      if new_period is some(period) {
-        period.starts_on <= from or after.has_flagged_all(name, from, period.starts_on)
-      } else {
-        after.has_flagged_all(name, from, after.first_start_after(from))
-      }
-    })
-
-    kept_flagged =
-      tx.keeps_rule("a postponement flags every exchanger whose deadline it passes", are_flagged)
-    proved require kept_flagged
-
-    // An order that a new bundle uses up has done its job.
-    orders_are_flagged = exchangers.all_changes(before.exchangers, (tag, old_row, new_row) => {
-      was = old_row else return true
-      now = new_row else return true
-      now.order == was.order
-        or now.order is none and now.bundle.installed_on > was.bundle.installed_on
-        or after.has_flagged_order(tag, was.order, day_of(tx.now))
-    })
-
-    kept_orders = tx.keeps_rule("an order that puts a replacement off flags it", orders_are_flagged)
-    proved require kept_orders
-
-    only_withdrawn = reports.all_changes(before.reports, (_, old_report, new_report) => {
-      was = old_report else return true
-      now = new_report else return false
-      Report { ..now, withdrawn_because: none } == was
-    })
-
-    kept_reports = tx.keeps_rule("a report stays as it was written", only_withdrawn)
-    proved require kept_reports
-
-    same_reports = reports.all_old_rows(before.reports, _ => false)
-    tx.guard_rule("only an engineer withdraws a report", is_engineer or same_reports)
-
-    are_dated = reports.all_changes(before.reports, (_, old_report, new_report) => {
-      report = new_report else return true
-      old_report is not none or shutdowns.get(report.shutdown)?.starts_on == report.inspection.on
-    })
-
-    kept_dated = tx.keeps_rule("a new report is dated by its shutdown's first day", are_dated)
-    proved require kept_dated
-
-    are_plausible = reports.all_changes(before.reports, ((tag, _), old_report, new_report) => {
-      if old_report is not none { return true }
-      report = new_report else return true
-      nominal = exchangers.get(tag)?.bundle.nominal_wall_mm else return false
-      report.inspection.readings.all(reading => 2 * reading.wall_mm.units <= 3 * nominal.units)
-    })
-
-    kept_plausible = tx.keeps_rule("no new reading is over 1.5 times nominal", are_plausible)
-    proved require kept_plausible
-
-    is_fresh = exchangers.all_changes(before.exchangers, (tag, _, _) => after.is_up_to_date(tag))
-      and reports.all_changes(before.reports, ((tag, _), _, _) => after.is_up_to_date(tag))
-      and outlooks.all_changes(before.outlooks, (tag, _, _) => {
-        // The first two skip a tag that was tested above, since a large bundle takes a while.
-        exchangers.get(tag) != before.exchangers.get(tag)
-          or reports.count_under(tag) != before.reports.count_under(tag)
-          or after.is_up_to_date(tag)
-      })
-
-    kept_fresh = tx.keeps_rule("saved deadlines are never out of date", is_fresh)
-    proved require kept_fresh
-
-    are_apart = shutdowns.all_changes(before.shutdowns, (name, _, changed) => {
-      period = changed else return true
-      shutdowns.all().to_list().all(((other, dates)) => other == name or not dates.overlaps(period))
-    })
-
-    tx.guard_rule("shutdowns don't overlap", are_apart, message: "That overlaps another shutdown.")
-
-    tx.guard_rule(
-      "at most 1,000 shutdowns",
-      shutdowns.size() <= 1_000,
-      message: "There are too many shutdowns.",
-    )
-    tx.guard_rule(
-      "at most 5,000 exchangers",
-      exchangers.size() <= 5_000,
-      message: "There are too many exchangers.",
-    )
-  }
 }
