@@ -2,14 +2,15 @@
 import error
 import json { Json }
 import server/http { Created, Reply, Request, Response }
+import server/saved_state { Tx }
 import server/verbs { Verbs }
 import ./calendar { Period, Shutdown }
-import ./days { day_of }
+import ./days { Day, day_of, is_sooner }
 import ./names { Name }
 import ./postponement { Postponement }
 import ./roles { Engineer, Inspector }
-import ./state { database, Flagged }
-import ./strict { NoQuery, PreviewOnly }
+import ./state { database, Flagged, State }
+import ./strict { NoQuery, Only }
 
 pub fn add_routes(edit router: http.Router<Text>) {
   router.write("POST /shutdowns", create)
@@ -45,45 +46,52 @@ data Trial is http.Query { preview: Bool = false }
 
 data Rescheduled is Json { flagged: List<Flagged> }
 
-// The flags are saved in the same change as the dates, so no report can slip in between.
 fn reschedule(
   engineer: Engineer,
   request: Request,
-  _: PreviewOnly,
+  _: Only<Trial>,
   name: Name,
   trial: Trial,
   period: Period,
 ) -> Response {
   database.write(request, engineer.caller, (state, tx) => {
-    shutdown = state.shutdown(name)
-    calendar = state.calendar(day_of(tx.now))
-    state.shutdowns.put(name, period)
-    new_calendar = state.calendar(calendar.today)
-    move = Postponement { shutdown, to: period.starts_on, calendar, new_calendar }
-    is_later = period.starts_on > shutdown.starts_on
-    flagged = if is_later { state.raise_flags(move, tx.new_id()) } else { List<Flagged>() }
-    if trial.preview { tx.dry_run() }
-    http.json_of(200, Rescheduled { flagged })
+    move_or_cancel(edit state, edit tx, name, trial, new_period: period)
   })
 }
 
-// Its work has to wait for the next shutdown, so this flags what a postponement to then would.
 fn cancel(
   engineer: Engineer,
   request: Request,
-  _: PreviewOnly,
+  _: Only<Trial>,
   name: Name,
   trial: Trial,
 ) -> Response {
   database.write(request, engineer.caller, (state, tx) => {
-    shutdown = state.shutdown(name)
-    calendar = state.calendar(day_of(tx.now))
-    state.shutdowns.remove(name)
-    next = state.first_start_after(shutdown.starts_on)
-    new_calendar = state.calendar(calendar.today)
-    move = Postponement { shutdown, to: next, calendar, new_calendar }
-    flagged = state.raise_flags(move, tx.new_id())
-    if trial.preview { tx.dry_run() }
-    http.json_of(200, Rescheduled { flagged })
+    move_or_cancel(edit state, edit tx, name, trial, new_period: none)
   })
+}
+
+// The flags are saved in the same change as the dates, so no report can slip in between.
+fn move_or_cancel(
+  edit state: State,
+  edit tx: Tx,
+  name: Name,
+  trial: Trial,
+  new_period: Period?,
+) -> Response {
+  shutdown = state.shutdown(name)
+  calendar = state.calendar(day_of(tx.now))
+  to: Day? = if new_period is some(period) {
+    state.shutdowns.put(name, period)
+    period.starts_on
+  } else {
+    state.shutdowns.remove(name)
+    state.first_start_after(shutdown.starts_on)  // Its work has to wait for the next one.
+  }
+
+  move = Postponement { shutdown, to, calendar, new_calendar: state.calendar(calendar.today) }
+  is_put_off = is_sooner(shutdown.starts_on, to)
+  flagged = if is_put_off { state.raise_flags(move, tx.new_id()) } else { List<Flagged>() }
+  if trial.preview { tx.dry_run() }
+  http.json_of(200, Rescheduled { flagged })
 }

@@ -1,6 +1,7 @@
 // Inputs that refuse what a write would otherwise ignore, which may be a preview that's asked for
 // wrongly. Each write to a shutdown or an exchanger takes one of these.
 import error
+import format
 import url
 import server/http { Request }
 
@@ -14,15 +15,18 @@ pub NoQuery is http.Input {
   }
 }
 
-pub data PreviewOnly {}
+// Allows just the parameters that are Q's fields. The handler takes a Q too, to read them.
+pub data Only<Q> {}
 
-pub PreviewOnly is http.Input {
+pub Only<Q: http.Query> is http.Input {
   source = :query
-  fn read(request: Request, _name: Str) -> PreviewOnly {
-    refuse_extras(request, allowed: ["preview"])
-    PreviewOnly {}
+  fn read(request: Request, _name: Str) -> Only<Q> {
+    refuse_extras(request, allowed: field_names<Q>)
+    Only {}
   }
 }
+
+const field_names<Q: http.Query>: List<Str> = format.names_of<Q, http.InQuery>()
 
 fn refuse_extras(request: Request, allowed: [Str]) {
   (_, query) = request.target().cut('?')

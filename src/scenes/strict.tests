@@ -41,6 +41,20 @@ test "a preview that's asked for wrongly is refused, and saves nothing" {
   })
 }
 
+test "a stray parameter is refused first, then an impossible name, and then a bad preview" {
+  with_refinery(mid_shutdown, eve => {
+    for (method, body) in [("PUT", new_dates), ("DELETE", "")] {
+      for (target, field) in [
+        ("a.b?preview=maybe&x=1", "x"),
+        ("a.b?preview=maybe", "name"),
+        ("y2033?preview=maybe", "preview"),
+      ] {
+        expect eve.call(method, "/shutdowns/{target}", body).text_at("field") == field
+      }
+    }
+  })
+}
+
 // Returns a path and a body that the route accepts. A new route has to be added here.
 fn good_request(route: Str, report_id: Str, flag_id: Str) -> (Text, Text) {
   match route {
