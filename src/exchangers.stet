@@ -1,7 +1,8 @@
 // The routes for exchangers, and their bundles, limits and orders.
 import error
 import json { Json }
-import server/http { Created, Reply, Request, Response }
+import server/http { Request, Response }
+import server/saved_state { Tx }
 import server/verbs { Verbs }
 import ./bundles { Bundle, GivenBundle, Limits }
 import ./calendar { Calendar }
@@ -70,6 +71,11 @@ fn view(state: State, tag: Name, calendar: Calendar) -> ExchangerView {
   }
 }
 
+// A write's reply shows the exchanger as the change leaves it.
+fn respond(status: u16, state: State, tag: Name, tx: Tx) -> Response {
+  http.json_of(status, view(state, tag, state.calendar(day_of(tx.now))))
+}
+
 fn list(_: Inspector, request: Request, wanted: Wanted) -> Page<ExchangerView> {
   today = day_of(Clock.now())
   database.read(request, state => {
@@ -95,7 +101,7 @@ fn create(engineer: Engineer, request: Request, _: NoQuery, new: NewExchanger) -
     bundle = Bundle(new.bundle)
     check_installed(bundle, day_of(tx.now))
     save(edit state, new.tag, Exchanger { bundle, limits: new.limits })
-    Created(view(state, new.tag, state.calendar(day_of(tx.now)))).respond()
+    respond(201, state, new.tag, tx)
   })
 }
 
@@ -108,7 +114,7 @@ fn set_limits(
 ) -> Response {
   database.write(request, engineer.caller, (state, tx) => {
     save(edit state, tag, Exchanger { ..state.exchanger(tag), limits })
-    http.json_of(200, view(state, tag, state.calendar(day_of(tx.now))))
+    respond(200, state, tag, tx)
   })
 }
 
@@ -128,7 +134,7 @@ fn set_bundle(
     exchanger = Exchanger { ..was, bundle, order: if is_used_up { none } else { was.order } }
     check_installed(bundle, day_of(tx.now))
     save(edit state, tag, exchanger)
-    http.json_of(200, view(state, tag, state.calendar(day_of(tx.now))))
+    respond(200, state, tag, tx)
   })
 }
 
@@ -140,7 +146,7 @@ fn set_order(
   order: Order,
 ) -> Response {
   database.write(request, engineer.caller, (state, tx) => {
-    _ = state.exchanger(tag)
+    state.check_exchanger_exists(tag)
     today = day_of(tx.now)
     error.check(order.ordered_on <= today, "ordered_on can't be in the future")
     error.check(
@@ -149,22 +155,22 @@ fn set_order(
     )
 
     state.set_order(tag, order, today, tx.new_id())
-    http.json_of(200, view(state, tag, state.calendar(today)))
+    respond(200, state, tag, tx)
   })
 }
 
 fn cancel_order(engineer: Engineer, request: Request, _: NoQuery, tag: Name) -> Response {
   database.write(request, engineer.caller, (state, tx) => {
-    _ = error.found(state.exchanger(tag).order)
+    if state.exchanger(tag).order is none { fail error.not_found() }
     state.set_order(tag, none, day_of(tx.now), tx.new_id())
-    http.json_of(200, view(state, tag, state.calendar(day_of(tx.now))))
+    respond(200, state, tag, tx)
   })
 }
 
 // This is for one that was added by mistake.
 fn remove(engineer: Engineer, request: Request, _: NoQuery, tag: Name) -> Response {
   database.write(request, engineer.caller, (state, _) => {
-    _ = state.exchanger(tag)
+    state.check_exchanger_exists(tag)
     if state.reports.count_under(tag) > 0 {
       fail error.conflict("that exchanger has reports", code: "has_reports")
     }

@@ -43,7 +43,7 @@ fn list(_: Inspector, request: Request, wanted: Wanted) -> Page<FlagView> {
 
 fn clear(engineer: Engineer, request: Request, _: NoQuery, tag: Name, id: Str) -> Response {
   database.write(request, engineer.caller, (state, _) => {
-    _ = error.found(state.flags.get((tag, id)))
+    if not state.flags.has((tag, id)) { fail error.not_found() }
     state.flags.remove((tag, id))
     http.empty(204)
   })

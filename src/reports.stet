@@ -48,7 +48,7 @@ fn view(id: Str, report: Report) -> ReportView {
 
 fn list(_: Inspector, request: Request, tag: Name, wanted: Wanted) -> Page<ReportView> {
   database.read(request, state => {
-    _ = state.exchanger(tag)
+    state.check_exchanger_exists(tag)
     rows = state.reports.all().under(tag)
     Page(rows.page(wanted.from, wanted.limit, ((_, id), report) => some(view(id, report))))
   })

@@ -116,6 +116,11 @@ pub fn State.has_reports_from(self, shutdown: Name) -> Bool {
 // Fails with 404 if there's no such exchanger.
 pub fn State.exchanger(self, tag: Name) -> Exchanger { error.found(@exchangers.get(tag)) }
 
+// Fails with 404 too, for a route that doesn't need the row.
+pub fn State.check_exchanger_exists(self, tag: Name) {
+  if not @exchangers.has(tag) { fail error.not_found() }
+}
+
 pub fn State.outlook(self, tag: Name) -> Outlook { error.found(@outlooks.get(tag)) }
 
 pub fn State.jobs(self, tag: Name, calendar: Calendar) -> List<Job> {
