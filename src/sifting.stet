@@ -141,6 +141,7 @@ fn without_set_aside(readings: [Sample]) -> List<Sample> {
       any done in kept { wall == done.wall }
     }
 
+    // So far, it has kept just the readings that aren't set aside.
     invariant every sample: Sample {
       kept.has(sample) == (readings[..at].has(sample) and not is_set_aside_among(readings, sample))
     }
