@@ -2,7 +2,7 @@
 import json { Json }
 import ./bundles { Bundle, Limits }
 import ./calendar { Calendar, Slot, Timing }
-import ./days { Day }
+import ./days { Day, is_sooner }
 import ./inspections { Inspection }
 import ./names { Name }
 import ./outlook { Outlook, Wear, is_soonest_first, outlook_for, survey }
@@ -133,56 +133,60 @@ fn plug_jobs(outlook: Outlook, ready_on: Day, calendar: Calendar) -> List<Job> {
     job.work == :plug and job.plugs_tubes_of(outlook, ready_on, calendar)
   }
 
-  replaced_in = outlook.replace_by.map(day => calendar.slot_for_bundle(day, ready_on))
-  groups = outlook.to_plug.chunks_by(
-    wear => slot_for_plug(wear, outlook.replace_by, replaced_in, calendar)
-  )
-  prove every wear in outlook.to_plug {
+  needed = tubes_needing_plugs(outlook, ready_on, calendar)
+  groups = needed.chunks_by(wear => calendar.slot_for(wear.worn_out_on))
+  prove every wear in needed {
     any tubes in groups { tubes.has(wear) }
-  }
-
-  prove every wear: Wear {
-    slot_for_plug(wear, outlook.replace_by, replaced_in, calendar)
-      == if leaves_with_bundle(outlook, ready_on, calendar, wear) {
-        none
-      } else {
-        some(calendar.slot_for(wear.worn_out_on))
-      }
   }
 
   prove every tubes in groups {
     every wear in tubes {
-      outlook.to_plug.has(wear)
-        and slot_for_plug(wear, outlook.replace_by, replaced_in, calendar)
-          == slot_for_plug(tubes[0], outlook.replace_by, replaced_in, calendar)
+      needed.has(wear)
+        and calendar.slot_for(wear.worn_out_on) == calendar.slot_for(tubes[0].worn_out_on)
     }
   }
 
   prove if is_soonest_first(outlook.to_plug) {
     every tubes in groups { is_soonest_first(tubes) }
   } by {
-    runs_keep_order(
-      outlook.to_plug,
-      wear => slot_for_plug(wear, outlook.replace_by, replaced_in, calendar),
-    )
+    runs_keep_order(needed, wear => calendar.slot_for(wear.worn_out_on))
   }
 
-  groups.filter_map(tubes => {
-    slot = try slot_for_plug(tubes[0], outlook.replace_by, replaced_in, calendar)
-    Job { ..Job(:plug, tubes[0].worn_out_on, slot), tubes: copy tubes }
+  groups.map(tubes => {
+    due_by = tubes[0].worn_out_on
+    Job { ..Job(:plug, due_by, calendar.slot_for(due_by)), tubes: copy tubes }
   })
 }
 
-// Returns none if the tube leaves with its bundle, and so needs no plug. It does if it lasts as
-// long as the bundle and the new one isn't late, or if the shutdown that would plug it on time also
-// replaces the bundle.
-fn slot_for_plug(wear: Wear, replace_by: Day?, replaced_in: Slot?, calendar: Calendar) -> Slot? {
-  if replace_by == wear.worn_out_on and replaced_in?.timing != :late { return none }
-  slot = calendar.slot_for(wear.worn_out_on)
-  if slot.timing == :on_time and replaced_in == slot { none } else { slot }
+// Leaves out the tubes that leave with their bundle, and so need no plugs.
+fn tubes_needing_plugs(outlook: Outlook, ready_on: Day, calendar: Calendar) -> List<Wear> {
+  claim every wear: Wear {
+    result.has(wear)
+      == (outlook.to_plug.has(wear) and not leaves_with_bundle(outlook, ready_on, calendar, wear))
+  }
+
+  claim if is_soonest_first(outlook.to_plug) { is_soonest_first(result) }
+
+  replace_by = outlook.replace_by else return outlook.to_plug
+  replaced_in = calendar.slot_for_bundle(replace_by, ready_on)
+  match replaced_in.timing {
+    :late => outlook.to_plug
+
+    // The replacement may yet move to a later shutdown, so a tube has to last as long as the
+    // bundle.
+    :provisional => outlook.to_plug.filter(wear => wear.worn_out_on != replace_by)
+
+    // A tube leaves if it would be plugged in the same shutdown. The two tests of its day only save
+    // searching the calendar for each tube.
+    :on_time => outlook.to_plug.filter(wear => {
+      day = wear.worn_out_on
+      if day == replace_by { return false }
+      is_sooner(day, replaced_in.shutdown?.starts_on) or calendar.slot_for(day) != replaced_in
+    })
+  }
 }
 
-proof fn runs_keep_order(wear: [Wear], slot_of: fn(Wear) -> Slot?) {
+proof fn runs_keep_order(wear: [Wear], slot_of: fn(Wear) -> Slot) {
   require is_soonest_first(wear)
 
   claim every run in wear.chunks_by(slot_of) { is_soonest_first(run) }
